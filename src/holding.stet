@@ -1,0 +1,94 @@
+// The shares of one security in one account, purchase by purchase.
+import time
+import ./amounts { Money, Shares, TooLarge }
+
+pub table Origin | label: Str {
+  bought         | "bought"
+  reinvested     | "reinvested"
+  added          | "added"
+}
+
+// The record that a lot came from. Nothing that happens later changes it.
+pub data Purchase { line: Int, date: time.Date, origin: Origin, is_cost_known: Bool }
+
+// What's left of a purchase.
+pub data Lot { purchase: Purchase, shares: Shares, cost: Money }
+
+pub spec fn shares_in(lots: [Lot]) -> Int { lots.sum(lot => lot.shares.units) }
+pub spec fn cost_of(lots: [Lot]) -> Int { lots.sum(lot => lot.cost.units) }
+
+pub type Holding { pub readonly lots: List<Lot> = [], pub readonly shares: Shares = 0 }
+  claim @shares.units == shares_in(@lots)
+  // The lots are in order, oldest first.
+  claim every i in 0..@lots.size {
+    every j in i..@lots.size { @lots[i].purchase.date <= @lots[j].purchase.date }
+  }
+
+pub fn Holding.new() -> Holding { Holding {} }
+
+pub fn Holding.cost(self) -> Money {
+  claim result.units == cost_of(@lots)
+
+  @lots.sum(lot => lot.cost)
+}
+
+// Puts the lot after all those that were bought on its day or earlier.
+pub fn Holding.add(edit self, lot: Lot) {
+  claim fails == (old @shares.units + lot.shares.units > Int.max_value())
+  claim if fails { self == old self }
+  claim if succeeds { is_permutation(@lots, old @lots + [lot]) }
+  claim if succeeds { cost_of(@lots) == cost_of(old @lots) + lot.cost.units }
+
+  @shares = @shares.checked_add(lot.shares) else fail TooLarge {}
+  var at = @lots.size
+  while at > 0 and @lots[at - 1].purchase.date > lot.purchase.date { at -= 1 }
+  @lots.insert(at, lot)
+}
+
+// Takes `wanted` shares out of a larger lot, with their part of its cost to the nearest cent.
+fn Lot.take_part(edit self, wanted: Shares) -> Lot {
+  require wanted < @shares
+  claim result.shares == wanted and @shares == old @shares - wanted
+  claim result.cost + @cost == old @cost
+  claim result.purchase == old @purchase and @purchase == old @purchase
+  claim 2 * (result.cost.units * old @shares.units - old @cost.units * wanted.units).abs()
+    <= old @shares.units
+
+  cost = @cost.mul_div(wanted.units, @shares.units, :half_up) else never
+  @shares -= wanted
+  @cost -= cost
+  Lot { purchase: @purchase, shares: wanted, cost }
+}
+
+// Takes out the oldest `wanted` shares, or all that there are if that's fewer.
+pub fn Holding.take_oldest(edit self, wanted: Shares) -> Holding {
+  claim result.shares == min(wanted, old @shares) and @shares == old @shares - result.shares
+  claim cost_of(result.lots) + cost_of(@lots) == cost_of(old @lots)
+
+  // No share is taken while an older one stays.
+  claim every gone in result.lots {
+    every kept in @lots { gone.purchase.date <= kept.purchase.date }
+  }
+
+  // No purchase is invented, on either side.
+  claim result.lots.size <= old @lots.size and @lots.size <= old @lots.size
+  claim every i, lot in result.lots { lot.purchase == (old @lots)[i].purchase }
+  claim every i, lot in @lots {
+    lot.purchase == (old @lots)[old @lots.size - @lots.size + i].purchase
+  }
+
+  var whole_lots = 0, left: Shares = wanted
+  while whole_lots < @lots.size and @lots[whole_lots].shares <= left {
+    invariant left.units == wanted.units - shares_in(@lots[..whole_lots])
+
+    left -= @lots[whole_lots].shares
+    whole_lots += 1
+  }
+
+  var taken = copy @lots[..whole_lots]
+  @lots.remove_range(0, whole_lots)
+  if left > 0 and not @lots.is_empty() { taken.push(@lots[0].take_part(left)) }
+  shares = min(wanted, @shares)
+  @shares -= shares
+  Holding { lots: taken, shares }
+}
