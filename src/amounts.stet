@@ -8,3 +8,41 @@ pub type Shares = Billionths where it >= 0
 
 // A total has outgrown its type, which for shares is about nine billion.
 pub data TooLarge {}
+
+pub type Positive = Int where it > 0
+
+// A split gives `after` shares for every `before`.
+pub data Ratio { after: Positive, before: Positive }
+
+// What a split rounds to, in billionths of a share.
+pub type Step = Int where it == 1 or it == 1000
+
+// Most records give shares to six places at most. A split of such a number is rounded to six places
+// too, or a later sale of "all 66.666667 shares" would be a little more than was held.
+pub fn step_of(shares: Shares) -> Step {
+  if shares.units % 1000 == 0 { 1000 } else { 1 }
+}
+
+// The number of steps that's nearest to `units` times the ratio. A half goes up.
+pub spec fn steps_in(units: Int, ratio: Ratio, step: Step) -> Int {
+  (units * ratio.after + ratio.before * step / 2) / (ratio.before * step)
+}
+
+pub fn Ratio.apply(self, shares: Shares, step: Step) -> Shares {
+  claim fails == (steps_in(shares.units, self, step) * step > Int.max_value())
+  claim if succeeds { result.units == steps_in(shares.units, self, step) * step }
+
+  // The result is within half a step of the exact answer.
+  claim if succeeds {
+    2 * (result.units * @before - shares.units * @after).abs() <= @before * step
+  }
+
+  divisor = i128(@before) * step
+  steps = (i128(shares.units) * @after + divisor / 2) / divisor
+  Billionths.units(Int.of(steps * step) else fail TooLarge {})
+}
+
+expect Ratio { after: 3, before: 2 }.apply(101, step_of(101)) == 151.5
+expect Ratio { after: 2, before: 3 }.apply(100, step_of(100)) == 66.666667
+expect Ratio { after: 2, before: 3 }.apply(0.0000001, step_of(0.0000001)) == 0.000000067
+expect Ratio { after: 10, before: 1 }.apply(1_000_000_000, 1) fails TooLarge {}

@@ -1,6 +1,6 @@
 // The shares of one security in one account, purchase by purchase.
 import time
-import ./amounts { Money, Shares, TooLarge }
+import ./amounts { Money, Ratio, Shares, Step, TooLarge }
 
 pub table Origin | label: Str {
   bought         | "bought"
@@ -91,4 +91,43 @@ pub fn Holding.take_oldest(edit self, wanted: Shares) -> Holding {
   shares = min(wanted, @shares)
   @shares -= shares
   Holding { lots: taken, shares }
+}
+
+// The finest step that any lot is counted in.
+pub fn Holding.step(self) -> Step {
+  if @lots.all(lot => amounts.step_of(lot.shares) == 1000) { 1000 } else { 1 }
+}
+
+// Multiplies the shares by the ratio. It rounds the running total and not each lot, so that the
+// errors of many small lots can't add up.
+pub fn Holding.split(edit self, ratio: Ratio, step: Step) {
+  claim if fails { self == old self }
+  claim if succeeds {
+    @shares.units == amounts.steps_in(old @shares.units, ratio, step) * step
+  }
+
+  // Every lot keeps its date and its cost.
+  claim @lots.size == old @lots.size
+  claim every i, lot in @lots {
+    lot.purchase == (old @lots)[i].purchase and lot.cost == (old @lots)[i].cost
+  }
+
+  claim cost_of(@lots) == cost_of(old @lots)
+
+  var lots = List<Lot>(), before: Shares = 0, after: Shares = 0
+  for at, lot in @lots {
+    invariant before.units == shares_in(@lots[..at]) and after.units == shares_in(lots)
+    invariant after.units == amounts.steps_in(before.units, ratio, step) * step
+    invariant lots.size == at and cost_of(lots) == cost_of(@lots[..at])
+    invariant every i in 0..at {
+      lots[i].purchase == @lots[i].purchase and lots[i].cost == @lots[i].cost
+    }
+
+    before += lot.shares
+    total = ratio.apply(before, step)
+    lots.push(Lot { ..lot, shares: total - after })
+    after = total
+  }
+
+  self = Holding { lots, shares: after }
 }

@@ -38,3 +38,21 @@ test "too many shares to count are refused" {
   var holding = holding_of([lot(1995, 9_000_000_000, 1)])
   expect holding.add(lot(1996, 9_000_000_000, 1)) fails TooLarge {}
 }
+
+test "a split changes each lot's shares and not its cost" {
+  var holding = holding_of([lot(1995, 100, 1000), lot(1999, 5, 90)])
+  holding.split(Ratio { after: 3, before: 2 }, holding.step())
+  expect holding.lots == [lot(1995, 150, 1000), lot(1999, 7.5, 90)]
+}
+
+test "a reverse split's thirds still add up" {
+  var holding = holding_of([lot(1995, 100, 1), lot(1996, 100, 2), lot(1997, 100, 3)])
+  holding.split(Ratio { after: 1, before: 3 }, holding.step())
+  expect holding.lots == [lot(1995, 33.333333, 1), lot(1996, 33.333334, 2), lot(1997, 33.333333, 3)]
+}
+
+test "a split keeps all nine places of a finely counted holding" {
+  var holding = holding_of([lot(1995, 0.123456789, 1)])
+  holding.split(Ratio { after: 2, before: 1 }, holding.step())
+  expect holding.shares == 0.246913578
+}
