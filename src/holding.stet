@@ -45,6 +45,18 @@ pub fn Holding.add(edit self, lot: Lot) {
   @lots.insert(at, lot)
 }
 
+pub fn Holding.add_all(edit self, lots: [Lot]) {
+  claim if succeeds { is_permutation(@lots, old @lots + lots) }
+  claim if succeeds { cost_of(@lots) == cost_of(old @lots) + cost_of(lots) }
+
+  for at, lot in lots {
+    invariant is_permutation(@lots, old @lots + lots[..at])
+    invariant cost_of(@lots) == cost_of(old @lots) + cost_of(lots[..at])
+
+    @add(lot)
+  }
+}
+
 // Takes `wanted` shares out of a larger lot, with their part of its cost to the nearest cent.
 fn Lot.take_part(edit self, wanted: Shares) -> Lot {
   require wanted < @shares

@@ -1,11 +1,4 @@
-fn lot(year: Int, shares: Shares, cost: Money) -> Lot {
-  date = time.Date.of(year, 1, 1) else panic("that's a date")
-  Lot {
-    purchase: Purchase { line: year, date, origin: :bought, is_cost_known: true },
-    shares,
-    cost,
-  }
-}
+import ./samples { lot }
 
 fn holding_of(lots: [Lot]) -> Holding {
   var holding = Holding()

@@ -1,0 +1,105 @@
+// Every holding, with the totals of what was paid and what was sold.
+import ./amounts { Money, Ratio, Shares, TooLarge }
+import ./holding { Holding, Lot, cost_of }
+
+// Where shares are held. An account's name is empty if the file doesn't give one.
+pub data Place { account: Text, security: Text }
+
+pub type Ledger {
+  pub readonly holdings: Map<Place, Holding> = Map(),
+  pub readonly paid: Money = 0,
+  pub readonly sold: Money = 0,  // the cost of the shares that are gone, not what they fetched
+}
+  // Cost sold plus cost remaining equals cost paid.
+  claim @sold.units + @holdings.values().sum(held => cost_of(held.lots)) == @paid.units
+
+pub fn Ledger.new() -> Ledger { Ledger {} }
+
+pub fn Ledger.shares_at(self, place: Place) -> Shares {
+  if @holdings.get(place) is some(held) { held.shares } else { 0 }
+}
+
+// Adds up the lots themselves, so that the report's totals are a real check.
+pub fn Ledger.remaining(self) -> Money {
+  claim @sold + result == @paid
+
+  @holdings.values().sum(held => held.cost())
+}
+
+pub fn Ledger.buy(edit self, place: Place, lot: Lot) {
+  claim fails
+    == (old @paid.units + lot.cost.units > Int.max_value()
+      or (old self).shares_at(place).units + lot.shares.units > Int.max_value())
+  claim if succeeds { @paid == old @paid + lot.cost and @sold == old @sold }
+  claim if succeeds {
+    @shares_at(place) == (old self).shares_at(place) + lot.shares
+  }
+
+  claim every other: Place {
+    other == place or @holdings.get(other) == (old @holdings).get(other)
+  }
+
+  paid = @paid.checked_add(lot.cost) else fail TooLarge {}
+  @holdings.get_or_insert(place, Holding()).add(lot)
+  @paid = paid
+}
+
+// Sells the oldest shares, and returns how many of those wanted weren't there.
+pub fn Ledger.sell(edit self, place: Place, wanted: Shares) -> Shares {
+  claim result == max(wanted - (old self).shares_at(place), 0)
+  claim @shares_at(place) == max((old self).shares_at(place) - wanted, 0)
+  claim @paid == old @paid and @sold >= old @sold
+  claim every other: Place {
+    other == place or @holdings.get(other) == (old @holdings).get(other)
+  }
+
+  edit held = @holdings.get(place) else return wanted
+  taken = held.take_oldest(wanted)
+  @sold += taken.cost()
+  wanted - taken.shares
+}
+
+pub fn Ledger.split(edit self, place: Place, ratio: Ratio) {
+  claim @paid == old @paid and @sold == old @sold
+  claim every other: Place {
+    other == place or @holdings.get(other) == (old @holdings).get(other)
+  }
+
+  edit held = @holdings.get(place) else return
+  held.split(ratio, held.step())
+}
+
+// Shares that leave one place and arrive in another, perhaps as a different number of shares.
+pub data Move { from: Place, to: Place, sent: Shares, received: Shares }
+  where sent > 0, received > 0
+
+// Moves the oldest shares with their dates and costs, and returns how many of those sent weren't
+// there. Nothing arrives in place of the missing ones.
+pub fn Ledger.move(edit self, move: Move) -> Shares {
+  claim if succeeds {
+    result == max(move.sent - (old self).shares_at(move.from), 0)
+  }
+
+  claim @paid == old @paid and @sold == old @sold
+  claim if fails { identical(self, old self) }
+  claim every other: Place {
+    other == move.from or other == move.to or @holdings.get(other) == (old @holdings).get(other)
+  }
+
+  // This works on copies, so that a failure loses nothing.
+  var source = copy @holdings.get(move.from) else return move.sent
+  var moved = source.take_oldest(move.sent)
+  missing = move.sent - moved.shares
+  ratio = Ratio { after: move.received.units, before: move.sent.units }
+  moved.split(ratio, min(moved.step(), amounts.step_of(move.received)))
+  var target = if move.to == move.from {
+    source
+  } else {
+    copy @holdings.get(move.to) else Holding()
+  }
+
+  target.add_all(moved.lots)
+  @holdings[move.from] = source
+  @holdings[move.to] = target
+  missing
+}

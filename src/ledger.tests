@@ -1,0 +1,46 @@
+import ./samples { lot }
+
+fn place(security: Str) -> Place { Place { account: "", security } }
+
+fn with_two_purchases() -> Ledger {
+  var ledger = Ledger()
+  ledger.buy(place("A"), lot(1995, 100, 1000))
+  ledger.buy(place("A"), lot(1999, 50, 900))
+  ledger
+}
+
+test "a sale after a split takes its part of the cost" {
+  var ledger = with_two_purchases()
+  ledger.split(place("A"), Ratio { after: 2, before: 1 })
+  expect ledger.sell(place("A"), 210) == 0
+  expect (ledger.paid, ledger.sold, ledger.remaining()) == (1900, 1090, 810)
+}
+
+test "a sale of too many reports the rest, and owes nothing to a later purchase" {
+  var ledger = with_two_purchases()
+  expect ledger.sell(place("A"), 160) == 10
+  expect ledger.sell(place("B"), 5) == 5
+  ledger.buy(place("A"), lot(2001, 7, 70))
+  expect ledger.holdings[place("A")].lots == [lot(2001, 7, 70)]
+}
+
+test "moved lots take their turn by the day they were bought" {
+  var ledger = with_two_purchases()
+  ledger.buy(place("B"), lot(1997, 1, 30))
+  expect ledger.move(Move { from: place("A"), to: place("B"), sent: 150, received: 75 }) == 0
+  expect ledger.holdings[place("A")].lots.is_empty()
+  expect ledger.holdings[place("B")].lots
+    == [lot(1995, 50, 1000), lot(1997, 1, 30), lot(1999, 25, 900)]
+}
+
+test "only the shares that were there arrive" {
+  var ledger = with_two_purchases()
+  expect ledger.move(Move { from: place("A"), to: place("B"), sent: 200, received: 400 }) == 50
+  expect ledger.shares_at(place("B")) == 300
+}
+
+test "shares can come back to the place they left" {
+  var ledger = with_two_purchases()
+  expect ledger.move(Move { from: place("A"), to: place("A"), sent: 150, received: 15 }) == 0
+  expect ledger.holdings[place("A")].lots == [lot(1995, 10, 1000), lot(1999, 5, 900)]
+}
