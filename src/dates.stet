@@ -1,0 +1,126 @@
+// Dates as QIF files write them, and which order a whole file's dates are in.
+import time { Date }
+
+pub table Order | label: Str {
+  mdy           | "month/day/year"
+  dmy           | "day/month/year"
+  ymd           | "year/month/day"
+}
+
+const month_names: List<Text> = [
+  "january", "february", "march", "april", "may", "june", "july", "august", "september", "october",
+  "november", "december",
+]
+
+const separators = ascii_set("/-.,' ")
+
+fn month_named(word: Str) -> Int? {
+  if word.size < 3 { return none }
+  lower = word.lower_ascii()
+  1 + (try month_names.find_where(name => name.starts_with(lower)))
+}
+
+fn small_number(word: Str) -> Int? {
+  if word.size > 2 { none } else { word.parse_digits(10) }
+}
+
+// Quicken puts an apostrophe before the years from 2000 on. Other programs don't, so a year below
+// 50 is one of those too. The clock has no say, so that a file always gives the same table.
+fn read_year(word: Str, has_apostrophe: Bool) -> Int? {
+  if word.size == 4 and not word.starts_with("0") { return word.parse_digits(10) }
+  short = try small_number(word)
+  if has_apostrophe or short < 50 { 2000 + short } else { 1900 + short }
+}
+
+// A date that begins with a full year, or names its month, is the same in every order.
+pub fn read(text: Str, order: Order) -> Date? {
+  [first, second, third] =
+    text.split_in(separators).filter(word => not word.is_empty()) else return none
+
+  has_apostrophe = text.has('\'')
+  own_order: Order = if first.size == 4 {
+    :ymd
+  } else if month_named(first) is not none {
+    :mdy
+  } else if month_named(second) is not none {
+    :dmy
+  } else {
+    order
+  }
+
+  if own_order is :ymd and has_apostrophe { return none }
+  (year, month, day) = match own_order {
+    :mdy => (third, first, second)
+    :dmy => (third, second, first)
+    :ymd => (first, second, third)
+  }
+
+  month_number = try (small_number(month) else month_named(month))
+  Date.of(try read_year(year, has_apostrophe), month_number, try small_number(day))
+}
+
+// A date as the file has it.
+pub data Written { line: Int, text: Text }
+
+fn Written.fits(self, order: Order) -> Bool { read(@text, order) is not none }
+
+pub type Reason =
+  | chosen  // by the user
+  | shown_by(Written)
+  | sequence  // only this order has the records running through time in one direction
+  | no_difference
+  | guess
+
+pub data Settled { order: Order, reason: Reason }
+
+// The file has a date that can only be month first, and one that can only be day first.
+pub data Mixed { month_first: Written, day_first: Written }
+
+// A run is the dates of one list of records, which is usually oldest first or newest first.
+fn is_in_sequence(runs: [List<Written>], order: Order) -> Bool {
+  runs.all(run => {
+    days = run.filter_map(date => read(date.text, order))
+    days.is_sorted() or days.reversed().is_sorted()
+  })
+}
+
+fn settle_month_and_day(runs: [List<Written>], all: [Written]) -> Settled {
+  only_mdy = all.first_where(date => date.fits(:mdy) and not date.fits(:dmy))
+  only_dmy = all.first_where(date => date.fits(:dmy) and not date.fits(:mdy))
+  if only_mdy is some(month_first) {
+    if only_dmy is some(day_first) { fail Mixed { month_first, day_first } }
+    return Settled { order: :mdy, reason: :shown_by(month_first) }
+  }
+
+  if only_dmy is some(day_first) { return Settled { order: :dmy, reason: :shown_by(day_first) } }
+  if all.all(date => read(date.text, :mdy) == read(date.text, :dmy)) {
+    return Settled { order: :mdy, reason: :no_difference }
+  }
+
+  match (is_in_sequence(runs, :mdy), is_in_sequence(runs, :dmy)) {
+    (true, false) => Settled { order: :mdy, reason: :sequence }
+    (false, true) => Settled { order: :dmy, reason: :sequence }
+    else => Settled { order: :mdy, reason: :guess }
+  }
+}
+
+// Year first is rare, and nearly any day-first date of this century can be read that way. So it's
+// only used if it reads more dates than either of the other orders.
+pub fn settle(runs: [List<Written>]) -> Settled {
+  all = runs.flat_map(run => run)
+  year_last = max(all.count(date => date.fits(:mdy)), all.count(date => date.fits(:dmy)))
+  lead = all.count(date => date.fits(:ymd)) - year_last
+  if lead > 0 {
+    // A single such date may be a slip, such as 31/02/05.
+    witness =
+      all.first_where(date => date.fits(:ymd) and not date.fits(:mdy) and not date.fits(:dmy))
+    return Settled {
+      order: :ymd,
+      reason: if lead > 1 and witness is some(date) { :shown_by(date) } else { :guess },
+    }
+  }
+
+  settled = settle_month_and_day(runs, all)
+  is_rivaled = lead == 0 and is_in_sequence(runs, :ymd) and not is_in_sequence(runs, settled.order)
+  if is_rivaled { Settled { ..settled, reason: :guess } } else { settled }
+}

@@ -1,0 +1,51 @@
+fn iso(text: Str, order: Order = :mdy) -> Text? { "{try read(text, order)}" }
+
+expect iso("1/ 2/96") == "1996-01-02"
+expect iso("1/ 2/96", :dmy) == "1996-02-01"
+expect iso("96.01.02", :ymd) == "1996-01-02"
+expect iso("1/ 2' 3") == "2003-01-02"
+expect iso("12/25'2004") == "2004-12-25"
+expect iso("1/2'55") == "2055-01-02"
+expect iso("1/2/49") == "2049-01-02"
+expect iso("1/2/50") == "1950-01-02"
+expect iso("2/29/00") == "2000-02-29"
+expect iso(each("1996-12-25", "25-Dec-96", "December 25, 1996"), each(Order.all)) == "1996-12-25"
+expect iso(each("", "2/29/97", "1/2", "1/2/103", "1/2/3/4", "x/2/96", "1/2/0096")) is none
+
+fn settled(texts: [Str]) -> Settled {
+  var run = List<Written>()
+  for index, text in texts { run.push(Written { line: index + 1, text }) }
+  settle([run])
+}
+
+test "one late date settles the whole file" {
+  expect settled(["1/2/96", "3/4/97", "25/4/98"])
+    == Settled { order: :dmy, reason: :shown_by(Written { line: 3, text: "25/4/98" }) }
+  expect settled(["1/2/96", "4/25/98"]) is Settled { order: :mdy, reason: :shown_by(_) }
+  expect settled(["96/01/02", "98/04/25", "01/02/03"])
+    is Settled { order: :ymd, reason: :shown_by(_) }
+}
+
+test "a date that's wrong in any order isn't evidence" {
+  expect settled(["31/2/96", "4/25/98", "soon"]) is Settled { order: :mdy, reason: :shown_by(_) }
+}
+
+test "the sequence of the records settles what no one date does" {
+  expect settled(["5/1/96", "2/3/96", "7/6/96"]) == Settled { order: :dmy, reason: :sequence }
+  expect settled(["6/7/96", "3/2/96", "1/5/96"]) == Settled { order: :mdy, reason: :sequence }
+}
+
+test "an order that the file doesn't settle is called a guess" {
+  expect settled(["1/2/96", "3/4/97"]) == Settled { order: :mdy, reason: :guess }
+  expect settled(["1/2/05", "31/02/05"]).reason == :guess
+  expect settled(["13/01/20", "14/01/05", "15/01/12"]) == Settled { order: :dmy, reason: :guess }
+}
+
+test "no guess is needed if the order makes no difference" {
+  expect settled(["1/1/96", "1997-03-04"]).reason == :no_difference
+  expect settle([]).reason == :no_difference
+}
+
+test "a file that mixes orders is refused" {
+  expect settled(["1/25/96", "25/1/97"]) fails Mixed { .. }
+}
