@@ -1,0 +1,144 @@
+// Works out what an investment record does to the shares.
+import time { Date }
+import ./amounts { Money, Ratio, Shares }
+import ./dates
+import ./flags { Flag }
+import ./holding { Lot, Origin, Purchase }
+import ./ledger { Place }
+import ./numbers { Number, SplitStyle }
+import ./qif { Record }
+
+pub type Action = buy(Lot) | sell(Shares) | split(Ratio) | arrive(Lot) | leave(Shares)
+
+pub data Entry { line: Int, date: Date, place: Place, action: Action }
+
+// How this file writes what QIF leaves open.
+pub data Dialect { order: dates.Order, splits: SplitStyle }
+
+// Why a record has to be left out.
+pub data Unusable { why: Text }
+
+type Verb = buy | reinvest | sell | split | arrive | leave | return_capital | cash_only | unknown
+
+table verb_of(name: Str) -> Verb {
+  "buy" or "buyx"         => :buy
+  "reinvdiv" or "reinvint" or "reinvlg" or "reinvmd" or "reinvsh" => :reinvest
+  "sell" or "sellx"       => :sell
+  "stksplit"              => :split
+  "shrsin"                => :arrive
+  "shrsout"               => :leave
+  "rtrncap" or "rtrncapx" => :return_capital
+  "div" or "divx" or "intinc" or "intincx" or "margint" or "margintx" => :cash_only
+  "cglong" or "cglongx" or "cgmid" or "cgmidx" or "cgshort" or "cgshortx" => :cash_only
+  "miscinc" or "miscincx" or "miscexp" or "miscexpx" or "reminder" or "reprice" => :cash_only
+  "cash" or "xin" or "xout" or "contribx" or "withdrwx" => :cash_only
+  else                    => :unknown
+}
+
+fn required(record: Record, letter: u8, what: Str) -> Str {
+  record.get(letter) else fail Unusable { why: "it has no {what}" }
+}
+
+fn unreadable(what: Str, text: Str) -> Unusable {
+  Unusable { why: "its {what}, \"{text}\", can't be read" }
+}
+
+// A field that's missing is zero.
+fn number_in(record: Record, letter: u8, what: Str) -> Number {
+  text = record.get(letter) else return Number.whole(0)
+  numbers.read(text) else fail unreadable(what, text)
+}
+
+fn shares_of(quantity: Number) -> Shares {
+  if quantity.is_negative() { fail Unusable { why: "its number of shares is negative" } }
+  shares = quantity.to_shares() else fail Unusable { why: "its number of shares is too large" }
+  if shares == 0 { fail Unusable { why: "it has no number of shares" } }
+  shares
+}
+
+// The total is what she really paid, and includes the commission. The price is often rounded, so
+// it's only used where there's no total. Some programs write money that goes out as negative.
+fn cost_of(record: Record, quantity: Number) -> Money {
+  var cost = number_in(record, 'T', "total").abs()
+  if cost.is_zero() { cost = number_in(record, 'U', "total").abs() }
+  if cost.is_zero() {
+    price = number_in(record, 'I', "price").abs()
+    if price.is_zero() { fail Unusable { why: "it has no total and no price" } }
+    cost = price.times(quantity).plus(number_in(record, 'O', "commission").abs())
+  }
+
+  cost.to_money() else fail Unusable { why: "its cost is too large" }
+}
+
+// Shares whose cost can't be told are still held, so they're kept and flagged.
+fn lot_of(record: Record, date: Date, origin: Origin, edit flags: List<Flag>) -> Lot {
+  quantity = number_in(record, 'Q', "number of shares")
+  shares = shares_of(quantity)
+  purchase = Purchase { line: record.line, date, origin, is_cost_known: true }
+  cost = cost_of(record, quantity) catch e {
+    // Shares that arrive may yet get their cost from the place they left.
+    if origin is not :added {
+      flags.push(Flag {
+        line: record.line,
+        message: "The cost of this purchase is unknown: {e.why}.",
+      })
+    }
+
+    return Lot { purchase: Purchase { ..purchase, is_cost_known: false }, shares, cost: 0 }
+  }
+
+  Lot { purchase, shares, cost }
+}
+
+// Some programs write shares that go out as negative.
+fn outgoing_shares(record: Record) -> Shares {
+  shares_of(number_in(record, 'Q', "number of shares").abs())
+}
+
+fn ratio_of(record: Record, style: SplitStyle) -> Ratio {
+  text = required(record, 'Q', "ratio")
+  numbers.read_split(text, style) else fail unreadable("ratio", text)
+}
+
+fn check_whole(record: Record) {
+  if not record.is_finished {
+    fail Unusable { why: "it doesn't end in ^, so it may be cut short" }
+  }
+
+  for letter in "DNYQITO".bytes {
+    if record.fields.count(field => field.letter == letter) > 1 {
+      fail Unusable { why: "it has more than one {Char(letter)} line, so a ^ may be missing" }
+    }
+  }
+}
+
+// Returns none for a record that leaves the shares as they are.
+pub fn read(record: Record, account: Str, dialect: Dialect, edit flags: List<Flag>) -> Entry? {
+  check_whole(record)
+  if record.get('N') is none and record.get('Q') is none { return none }
+  name = required(record, 'N', "action")
+  verb = verb_of(name.lower_ascii())
+  if verb is :cash_only { return none }
+
+  security = required(record, 'Y', "security")
+  written = required(record, 'D', "date")
+  date = dates.read(written, dialect.order)
+    else fail Unusable { why: "its date, \"{written}\", can't be read as {dialect.order.label}" }
+  action: Action = match verb {
+    :buy => :buy(lot_of(record, date, :bought, edit flags))
+    :reinvest => :buy(lot_of(record, date, :reinvested, edit flags))
+    :arrive => :arrive(lot_of(record, date, :added, edit flags))
+    :sell => :sell(outgoing_shares(record))
+    :leave => :leave(outgoing_shares(record))
+    :split => :split(ratio_of(record, dialect.splits))
+    :return_capital => {
+      fail Unusable {
+        why: "it's a return of capital, which may put the tax basis below what was paid",
+      }
+    }
+    :unknown => fail Unusable { why: "this program doesn't follow the action \"{name}\"" }
+    :cash_only => never
+  }
+
+  Entry { line: record.line, date, place: Place { account, security }, action }
+}

@@ -1,0 +1,61 @@
+// Reads one record, whose lines are written with | between them.
+fn read_one(lines: Str, edit flags: List<Flag>) -> Entry? {
+  sections = qif.read(lines.replace("|", "\n"))
+  read(sections[0].records[0], "IRA", Dialect { order: :mdy, splits: :quicken }, edit flags)
+}
+
+fn action(fields: Str) -> Action? {
+  var flags = List<Flag>()
+  entry = try read_one("D1/2/96|YAcme|{fields}|^", edit flags)
+  expect flags.is_empty()
+  entry.action
+}
+
+fn cost(fields: Str) -> Money? {
+  :buy(lot) = try action("NBuy|{fields}") else return none
+  lot.cost
+}
+
+expect cost("Q100|I12 3/8|O30|T1,267.51") == 1267.51
+expect cost("Q100|I12 3/8|O30") == 1267.50
+expect cost("Q100|I12 3/8|T0.00") == 1237.50
+expect cost("Q100|Iabout 12|T-1,200") == 1200
+expect cost("Q100|U1,200") == 1200
+expect cost("Q3|I1/8") == 0.38
+
+expect action("NReinvDiv|Q1.5|T30")
+  is some(:buy(Lot { purchase: Purchase { origin: :reinvested, .. }, .. }))
+
+expect action("NShrsIn|Q5")
+  is some(:arrive(Lot { purchase: Purchase { is_cost_known: false, .. }, .. }))
+
+expect action(each("NSell|Q5", "NSELLX|Q-5")) == :sell(5)
+expect action("NShrsOut|Q5") == :leave(5)
+expect action("NStkSplit|Q15") == :split(Ratio { after: 3, before: 2 })
+expect action(each("NDiv|T5", "NXIn|T5", "T5")) is none
+
+test "a purchase whose cost can't be told is kept and flagged" {
+  var flags = List<Flag>()
+  entry = read_one("D1/2/96|NBuy|YAcme|Q5|{each("O10", "T12,50", "Ix")}|^", edit flags)
+  expect entry?.action is some(:buy(lot)) and lot.shares == 5 and not lot.purchase.is_cost_known
+  expect flags.size == 1
+}
+
+test "a record that can't be followed says why" {
+  (lines, why) = each(
+    ("D1/2/96|NBuy|YAcme|Q10", "it doesn't end in ^, so it may be cut short"),
+    ("D1/2/96|NDiv|D1/3/96|NBuy|^", "it has more than one D line, so a ^ may be missing"),
+    ("D1/2/96|YAcme|Q10|^", "it has no action"),
+    ("D1/2/96|NBuy|Q10|^", "it has no security"),
+    ("NBuy|YAcme|Q10|^", "it has no date"),
+    ("D2/30/96|NBuy|YAcme|Q10|^", `its date, "2/30/96", can't be read as month/day/year`),
+    ("D1/2/96|NBuy|YAcme|I5|T50|^", "it has no number of shares"),
+    ("D1/2/96|NBuy|YAcme|Q-10|^", "its number of shares is negative"),
+    ("D1/2/96|NSell|YAcme|Qall|^", `its number of shares, "all", can't be read`),
+    ("D1/2/96|NSell|YAcme|Q99999999999|^", "its number of shares is too large"),
+    ("D1/2/96|NStkSplit|YAcme|Q0|^", `its ratio, "0", can't be read`),
+    ("D1/2/96|NShtSell|YAcme|Q5|^", `this program doesn't follow the action "ShtSell"`),
+  )
+  var flags = List<Flag>()
+  expect read_one(lines, edit flags) fails Unusable { why }
+}
