@@ -84,6 +84,11 @@ fn is_in_sequence(runs: [List<Written>], order: Order) -> Bool {
   })
 }
 
+pub fn is_newest_first(run: [Written], order: Order) -> Bool {
+  days = run.filter_map(date => read(date.text, order))
+  days.reversed().is_sorted() and not days.is_sorted()
+}
+
 fn settle_month_and_day(runs: [List<Written>], all: [Written]) -> Settled {
   only_mdy = all.first_where(date => date.fits(:mdy) and not date.fits(:dmy))
   only_dmy = all.first_where(date => date.fits(:dmy) and not date.fits(:mdy))

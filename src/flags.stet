@@ -1,2 +1,2 @@
-// Something that the reader of the table should check, and the line of the file where it arose.
-pub data Flag { line: Int, message: Text }
+// Something that the reader of the table should check. It has no line if it's about the whole file.
+pub data Flag { line: Int?, message: Text }

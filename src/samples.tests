@@ -11,3 +11,14 @@ pub fn lot(year: Int, shares: Shares, cost: Money) -> Lot {
     cost,
   }
 }
+
+// Makes a file from records whose fields are written with | between them. A header has no caret.
+pub fn file(records: [Str]) -> Text {
+  var text = ""
+  for record in records {
+    text.add(record.replace("|", "\n"))
+    text.add(if record.starts_with("!") and not record.has('|') { "\n" } else { "\n^\n" })
+  }
+
+  text
+}
