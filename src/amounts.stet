@@ -46,3 +46,10 @@ expect Ratio { after: 3, before: 2 }.apply(101, step_of(101)) == 151.5
 expect Ratio { after: 2, before: 3 }.apply(100, step_of(100)) == 66.666667
 expect Ratio { after: 2, before: 3 }.apply(0.0000001, step_of(0.0000001)) == 0.000000067
 expect Ratio { after: 10, before: 1 }.apply(1_000_000_000, 1) fails TooLarge {}
+
+pub fn shares_text(shares: Shares) -> Text { shares.text().without_trailing_zeros().with_commas() }
+pub fn money_text(money: Money) -> Text { money.text().with_commas() }
+
+expect shares_text(1200) == "1,200"
+expect shares_text(0.125) == "0.125"
+expect money_text(1200) == "1,200.00"

@@ -5,6 +5,10 @@ import ./holding { Holding, Lot, cost_of }
 // Where shares are held. An account's name is empty if the file doesn't give one.
 pub data Place { account: Text, security: Text }
 
+pub fn Place.label(self) -> Text {
+  if @account.is_empty() { @security } else { "{@security} in {@account}" }
+}
+
 pub type Ledger {
   pub readonly holdings: Map<Place, Holding> = Map(),
   pub readonly paid: Money = 0,

@@ -1,0 +1,84 @@
+// Follows a history through the ledger, and notes what a reader should know about it.
+import time { Date }
+import ./amounts { Ratio, Shares, shares_text }
+import ./entries { Entry }
+import ./flags { Flag }
+import ./holding { Lot }
+import ./ledger { Ledger, Place }
+import ./schedule
+
+// Something other than a trade that changed a holding. The report lists these to be checked.
+pub data Change { date: Date, description: Text }
+
+pub data Outcome { ledger: Ledger, changes: List<Change> = [], flags: List<Flag> = [] }
+
+// The record at this line made a total too large to count.
+pub data Overflow { line: Int }
+
+fn Outcome.flag(edit self, entry: Entry, message: Str) {
+  @flags.push(Flag { line: entry.line, message: "{entry.date}, {entry.place.label()}: {message}" })
+}
+
+fn shortage(verb: Str, wanted: Shares, missing: Shares) -> Text {
+  held = wanted - missing
+  shown = if held == 0 { "none" } else { "only {shares_text(held)}" }
+  "{shares_text(wanted)} {verb}, but the history shows {shown}. "
+    + "No purchase was invented for the missing {shares_text(missing)}."
+}
+
+fn Outcome.dispose(edit self, entry: Entry, wanted: Shares, verb: Str) {
+  // A sale is flagged exactly when it's of more shares than the history shows.
+  claim @flags.size
+    == old @flags.size + if wanted > (old @ledger).shares_at(entry.place) { 1 } else { 0 }
+  claim @ledger.paid == old @ledger.paid
+
+  missing = @ledger.sell(entry.place, wanted)
+  if missing > 0 { @flag(entry, shortage(verb, wanted, missing)) }
+}
+
+fn Outcome.add(edit self, entry: Entry, lot: Lot) {
+  @ledger.buy(entry.place, lot)
+  cost = if lot.purchase.is_cost_known {
+    "the cost that the record gives"
+  } else {
+    "an unknown cost"
+  }
+
+  @flag(
+    entry,
+    "{shares_text(lot.shares)} added with no purchase, so shown with this date and {cost}.",
+  )
+}
+
+fn Outcome.split(edit self, entry: Entry, ratio: Ratio) {
+  before = @ledger.shares_at(entry.place)
+  if before == 0 {
+    @flag(entry, "a split, but the history shows no shares to split.")
+    return
+  }
+
+  @ledger.split(entry.place, ratio)
+  after = @ledger.shares_at(entry.place)
+  description = "{entry.place.label()} split {ratio.after} for {ratio.before}: "
+    + "{shares_text(before)} became {shares_text(after)}"
+  @changes.push(Change { date: entry.date, description })
+}
+
+fn Outcome.apply(edit self, entry: Entry) {
+  match entry.action {
+    :buy(lot) => @ledger.buy(entry.place, lot)
+    :arrive(lot) => @add(entry, lot)
+    :sell(shares) => @dispose(entry, shares, "sold")
+    :leave(shares) => @dispose(entry, shares, "removed")
+    :split(ratio) => @split(entry, ratio)
+  }
+}
+
+pub fn run(all: [Entry]) -> Outcome {
+  var outcome = Outcome { ledger: Ledger() }
+  for entry in schedule.of(all) {
+    outcome.apply(entry) catch _ { fail Overflow { line: entry.line } }
+  }
+
+  outcome
+}
