@@ -4,7 +4,7 @@
 - **How is a renaming written?** QIF has no record for one. We take a ShrsOut and a ShrsIn on the same day as one, and let the user name others with `--rename`. A shared ticker symbol is only flagged, since symbols get reused.
 - **What if the whole file doesn't settle the date order?** If several orders fit, we use the likeliest and flag it. If the file mixes orders, we refuse it until `--dates` chooses one.
 - **Does a return of capital lower a cost?** We say no, since cost sold plus cost remaining has to equal cost paid. It's flagged, because a tax basis would be lower.
-- **Is a split's quantity the ratio, or ten times the ratio?** We follow Quicken, where `Q20` is 2 for 1. `--plain-splits` reads `Q2` as 2 for 1.
+- **Is a split's quantity the ratio, or ten times the ratio?** We follow Quicken, where `Q20` is 2 for 1. `--splits plain` reads `Q2` as 2 for 1.
 
 ## Rules that must always hold
 1. A split changes how many shares I have, and never what they cost or when I bought them.

@@ -1,0 +1,118 @@
+// Writes the table of what's still held, and what's needed to check it.
+import printf
+import unicode
+import ./amounts { Shares, money_text, shares_text }
+import ./dates { Settled }
+import ./flags { Flag }
+import ./holding { Holding }
+import ./ledger { Ledger, Place }
+import ./replay { Outcome }
+
+fn dates_line(settled: Settled) -> Text {
+  reading = "Dates are read as {settled.order.label}"
+  match settled.reason {
+    :chosen => "{reading}, as you asked."
+    :shown_by(date) => "{reading}, because line {date.line} has {date.text}."
+    :sequence => "{reading}, because only that puts the records in sequence."
+    :no_difference => "Dates read the same with the month or the day first."
+    :guess => "{reading}, which is a guess."
+  }
+}
+
+// The size of the point and what follows it.
+fn fraction_size(text: Str) -> Int { text.size - text.bytes.find_or_end('.') }
+
+// Pads the number so that the points in its column line up.
+fn shares_cell(shares: Shares, widest_fraction: Int) -> Text {
+  text = shares_text(shares)
+  text + " ".repeat(widest_fraction - fraction_size(text))
+}
+
+fn has_unknown_cost(held: Holding) -> Bool { held.lots.any(lot => not lot.purchase.is_cost_known) }
+
+fn holding_rows(security: Str, held: Holding, widest_fraction: Int) -> List<List<Text>> {
+  var rows = List<List<Text>>()
+  for lot in held.lots {
+    purchase = lot.purchase
+    shares = shares_cell(lot.shares, widest_fraction)
+    cost = if purchase.is_cost_known { money_text(lot.cost) } else { "unknown" }
+    rows.push([security, "{purchase.date}", purchase.origin.label, shares, cost, "{purchase.line}"])
+  }
+
+  if held.lots.size > 1 {
+    cost = if has_unknown_cost(held) { "unknown" } else { money_text(held.cost()) }
+    rows.push([security, "total", "", shares_cell(held.shares, widest_fraction), cost])
+  }
+
+  rows
+}
+
+fn account_table(ledger: Ledger, places: [Place]) -> Text {
+  var widest_fraction = 0
+  for place in places {
+    for lot in ledger.holdings[place].lots {
+      widest_fraction = max(widest_fraction, fraction_size(shares_text(lot.shares)))
+    }
+  }
+
+  var rows: List<List<Text>> = [["Security", "Date", "How", "Shares", "Cost", "Line"]]
+  for index, place in places {
+    if index > 0 { rows.push([]) }
+    rows.append(holding_rows(place.security, ledger.holdings[place], widest_fraction))
+  }
+
+  unicode.format_table(rows, [:left, :left, :left, :right, :right, :right])
+}
+
+fn holdings(ledger: Ledger) -> Text {
+  places = ledger.holdings.keys()
+    .filter(place => not ledger.holdings[place].lots.is_empty())
+    .sorted_by(place => (unicode.name_key(place.account), unicode.name_key(place.security)))
+  if places.is_empty() { return "No shares are still held.\n" }
+  tables = places.chunks_by(place => place.account).map(group => {
+    account = group[0].account
+    title = if account.is_empty() { "Still held" } else { "Still held in {account}" }
+    line(title) + account_table(ledger, group)
+  })
+
+  tables.join("\n")
+}
+
+fn totals(ledger: Ledger) -> Text {
+  rows: List<List<Text>> = [
+    ["Cost sold or removed", money_text(ledger.sold)],
+    ["Cost remaining", money_text(ledger.remaining())],
+    ["Cost paid", money_text(ledger.paid)],
+  ]
+  text = unicode.format_table(rows, [:left, :right])
+  is_partial = ledger.holdings.any((_, held) => has_unknown_cost(held))
+  if is_partial {
+    text + "These totals leave out the costs that are unknown.\n"
+  } else {
+    text
+  }
+}
+
+// Names come from the file, so they mustn't be able to send commands to the terminal.
+fn line(text: Str) -> Text { printf.replace_control_chars(text) + "\n" }
+
+fn flag_line(flag: Flag) -> Text {
+  line(if flag.line is some(number) { "Line {number}: {flag.message}" } else { flag.message })
+}
+
+// The flags come last, where they're still on the screen after a long table.
+pub fn write(settled: Settled, outcome: Outcome) -> Text {
+  var parts: List<Text> = [line(dates_line(settled)), holdings(outcome.ledger)]
+  if not outcome.changes.is_empty() {
+    changes = outcome.changes.map(change => line("{change.date}  {change.description}"))
+    parts.push("Splits, renamings and transfers\n" + changes.join(""))
+  }
+
+  parts.push(totals(outcome.ledger))
+  if not outcome.flags.is_empty() {
+    flagged = outcome.flags.sorted_by(flag => flag.line else 0).map(flag_line)
+    parts.push("FLAGGED: {flagged.size.with_noun("thing", "things")} to check\n" + flagged.join(""))
+  }
+
+  parts.join("\n")
+}
