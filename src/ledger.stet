@@ -77,11 +77,13 @@ pub fn Ledger.split(edit self, place: Place, ratio: Ratio) {
 pub data Move { from: Place, to: Place, sent: Shares, received: Shares }
   where sent > 0, received > 0
 
-// Moves the oldest shares with their dates and costs, and returns how many of those sent weren't
-// there. Nothing arrives in place of the missing ones.
-pub fn Ledger.move(edit self, move: Move) -> Shares {
+// How many of the shares sent weren't there, and the cost of those that were.
+pub data Moved { missing: Shares, cost: Money }
+
+// Moves the oldest shares with their dates and costs. Nothing arrives in place of missing ones.
+pub fn Ledger.move(edit self, move: Move) -> Moved {
   claim if succeeds {
-    result == max(move.sent - (old self).shares_at(move.from), 0)
+    result.missing == max(move.sent - (old self).shares_at(move.from), 0)
   }
 
   claim @paid == old @paid and @sold == old @sold
@@ -91,7 +93,7 @@ pub fn Ledger.move(edit self, move: Move) -> Shares {
   }
 
   // This works on copies, so that a failure loses nothing.
-  var source = copy @holdings.get(move.from) else return move.sent
+  var source = copy @holdings.get(move.from) else return Moved { missing: move.sent, cost: 0 }
   var moved = source.take_oldest(move.sent)
   missing = move.sent - moved.shares
   ratio = Ratio { after: move.received.units, before: move.sent.units }
@@ -105,5 +107,5 @@ pub fn Ledger.move(edit self, move: Move) -> Shares {
   target.add_all(moved.lots)
   @holdings[move.from] = source
   @holdings[move.to] = target
-  missing
+  Moved { missing, cost: moved.cost() }
 }

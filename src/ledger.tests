@@ -27,7 +27,8 @@ test "a sale of too many reports the rest, and owes nothing to a later purchase"
 test "moved lots take their turn by the day they were bought" {
   var ledger = with_two_purchases()
   ledger.buy(place("B"), lot(1997, 1, 30))
-  expect ledger.move(Move { from: place("A"), to: place("B"), sent: 150, received: 75 }) == 0
+  expect ledger.move(Move { from: place("A"), to: place("B"), sent: 150, received: 75 })
+    == Moved { missing: 0, cost: 1900 }
   expect ledger.holdings[place("A")].lots.is_empty()
   expect ledger.holdings[place("B")].lots
     == [lot(1995, 50, 1000), lot(1997, 1, 30), lot(1999, 25, 900)]
@@ -35,12 +36,14 @@ test "moved lots take their turn by the day they were bought" {
 
 test "only the shares that were there arrive" {
   var ledger = with_two_purchases()
-  expect ledger.move(Move { from: place("A"), to: place("B"), sent: 200, received: 400 }) == 50
+  expect ledger.move(Move { from: place("A"), to: place("B"), sent: 200, received: 400 }).missing
+    == 50
   expect ledger.shares_at(place("B")) == 300
 }
 
 test "shares can come back to the place they left" {
   var ledger = with_two_purchases()
-  expect ledger.move(Move { from: place("A"), to: place("A"), sent: 150, received: 15 }) == 0
+  expect ledger.move(Move { from: place("A"), to: place("A"), sent: 150, received: 15 }).missing
+    == 0
   expect ledger.holdings[place("A")].lots == [lot(1995, 10, 1000), lot(1999, 5, 900)]
 }

@@ -1,10 +1,11 @@
 // Follows a history through the ledger, and notes what a reader should know about it.
 import time { Date }
-import ./amounts { Ratio, Shares, shares_text }
+import ./amounts { Ratio, Shares, money_text, shares_text }
 import ./entries { Entry }
 import ./flags { Flag }
 import ./holding { Lot }
 import ./ledger { Ledger, Place }
+import ./pairs { Pair }
 import ./schedule
 
 // Something other than a trade that changed a holding. The report lists these to be checked.
@@ -74,10 +75,45 @@ fn Outcome.apply(edit self, entry: Entry) {
   }
 }
 
+// There's nothing to carry over from a place that holds no shares. And a part of a holding that
+// leaves, with a different number arriving, is more likely a fee and a gift than a merger.
+fn is_believable(move: ledger.Move, held: Shares) -> Bool {
+  held > 0 and (move.sent == move.received or move.sent >= held)
+}
+
+fn Outcome.apply_pair(edit self, pair: Pair) {
+  move = pair.move
+  if not is_believable(move, @ledger.shares_at(move.from)) {
+    for entry in pair.departures + pair.arrivals { @apply(entry) }
+    return
+  }
+
+  entry = pair.departures[0]
+  moved = @ledger.move(move)
+  description = "{shares_text(move.sent)} {move.from.label()} became "
+    + "{shares_text(move.received)} {move.to.label()}, at the same cost of {money_text(moved.cost)}"
+  @changes.push(Change { date: entry.date, description })
+  if moved.missing > 0 { @flag(entry, shortage("moved", move.sent, moved.missing)) }
+  if pair.disputes(moved.cost) {
+    @flag(
+      pair.arrivals[0],
+      "these shares keep the cost of {money_text(moved.cost)} that they had as "
+        + "{move.from.label()}, though the file gives another here.",
+    )
+  }
+}
+
 pub fn run(all: [Entry]) -> Outcome {
   var outcome = Outcome { ledger: Ledger() }
-  for entry in schedule.of(all) {
-    outcome.apply(entry) catch _ { fail Overflow { line: entry.line } }
+  for event in schedule.of(all) {
+    {
+      match event {
+        :single(entry) => outcome.apply(entry)
+        :pair(pair) => outcome.apply_pair(pair)
+      }
+    } catch _ {
+      fail Overflow { line: event.entry().line }
+    }
   }
 
   outcome

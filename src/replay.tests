@@ -82,3 +82,69 @@ test "a total that's too large names its line" {
     line: 7,
   }
 }
+
+fn after_two_purchases(records: [Str]) -> Outcome {
+  purchases: List<Str> = ["D1/2/96|NBuy|YOld|Q100|T1000", "D1/2/97|NBuy|YOld|Q50|T900"]
+  replayed(purchases + records)
+}
+
+test "a renaming keeps each purchase's date and cost" {
+  outcome = after_two_purchases([
+    "D1/2/99|NShrsIn|YNew|Q150",
+    "D1/2/99|NShrsOut|YOld|Q150",
+    "D1/3/99|NSell|YNew|Q10",
+  ])
+  expect outcome.lots() == ["New 1996-01-02 90 900.00", "New 1997-01-02 50 900.00"]
+  expect outcome.changes[0].description == "150 Old became 150 New, at the same cost of 1,900.00"
+  expect outcome.flags.is_empty()
+}
+
+test "a merger may arrive lot by lot, after the sale of its odd fraction" {
+  outcome = after_two_purchases([
+    "D1/2/99|NSell|YNew|Q0.5",
+    "D1/2/99|NShrsOut|YOld|Q150",
+    "D1/2/99|NShrsIn|YNew|Q25|T1000",
+    "D1/2/99|NShrsIn|YNew|Q12.5|T900",
+  ])
+  expect outcome.lots() == ["New 1996-01-02 24.5 980.00", "New 1997-01-02 12.5 900.00"]
+  expect outcome.flags.is_empty()
+}
+
+test "a transfer comes between the day's records of both accounts" {
+  outcome = replayed([
+    "!Account|NTo",
+    "!Type:Invst|D1/2/99|NShrsIn|YA|Q11",
+    "D1/2/99|NStkSplit|YA|Q20",
+    "!Account|NFrom",
+    "!Type:Invst|D1/2/96|NBuy|YA|Q10|T50",
+    "D1/2/99|NReinvDiv|YA|Q1|T7",
+    "D1/2/99|NShrsOut|YA|Q11",
+  ])
+  expect outcome.lots() == ["A in To 1996-01-02 20 50.00", "A in To 1999-01-02 2 7.00"]
+  expect outcome.flags.is_empty()
+}
+
+test "a renaming of too many shares, or at another cost, is flagged" {
+  outcome = after_two_purchases(["D1/2/99|NShrsOut|YOld|Q160", "D1/2/99|NShrsIn|YNew|Q160|T5000"])
+  expect outcome.lots() == ["New 1996-01-02 100 1000.00", "New 1997-01-02 50 900.00"]
+  expect outcome.messages() == [
+    "1999-01-02, Old: 160 moved, but the history shows only 150. No purchase was invented for the missing 10.",
+    "1999-01-02, New: these shares keep the cost of 1,900.00 that they had as Old, though the file gives another here.",
+  ]
+}
+
+test "a fee and a gift on one day aren't a merger" {
+  outcome = after_two_purchases(["D1/2/99|NShrsOut|YOld|Q1", "D1/2/99|NShrsIn|YGift|Q20|T60"])
+  expect outcome.lots()
+    == ["Old 1996-01-02 99 990.00", "Old 1997-01-02 50 900.00", "Gift 1999-01-02 20 60.00"]
+  expect outcome.flags.size == 1
+}
+
+test "shares that could have become either of two aren't paired" {
+  outcome = after_two_purchases([
+    "D1/2/99|NShrsOut|YOld|Q150",
+    "D1/2/99|NShrsIn|YB|Q150",
+    "D1/2/99|NShrsIn|YC|Q150",
+  ])
+  expect outcome.changes.is_empty() and outcome.flags.size == 2
+}
