@@ -6,11 +6,21 @@ import ./flags { Flag }
 import ./ledger { Place }
 import ./numbers { SplitStyle }
 import ./qif { Record, Section }
+import ./renames { Listing, Renames }
 
 // What the user has said about the file.
-pub data Choices { order: dates.Order? = none, splits: SplitStyle? = none }
+pub data Choices {
+  order: dates.Order? = none,
+  splits: SplitStyle? = none,
+  renames: List<Text> = [],
+}
 
-pub data History { entries: List<Entry>, dates: Settled, flags: List<Flag> }
+pub data History {
+  entries: List<Entry>,
+  dates: Settled,
+  listings: List<Listing>,
+  flags: List<Flag>,
+}
 
 pub data NoInvestments {}
 
@@ -82,6 +92,10 @@ fn entries_of(section: Section, dialect: Dialect, edit flags: List<Flag>) -> Lis
   found
 }
 
+fn listing_of(record: Record) -> Listing? {
+  Listing { line: record.line, name: try record.get('N'), symbol: try record.get('S') }
+}
+
 fn has_investments(section: Section) -> Bool {
   section.records.any(record => {
     looks_like_trade(record)
@@ -109,14 +123,20 @@ pub fn read(input: [u8], choices: Choices) -> History {
   dialect = Dialect { order: settled.order, splits: choices.splits else :quicken }
   for section in sections { all.append(entries_of(section, dialect, edit flags)) }
 
+  renamed = Renames.read(choices.renames, all.map(entry => entry.place.security))
   var accounts = Spellings {}, securities = Spellings {}
   for edit entry in all {
     entry.place = Place {
       account: accounts.of(entry.place.account),
-      security: securities.of(entry.place.security),
+      security: securities.of(renamed.apply(entry.place.security)),
     }
   }
 
+  var listings = sections
+    .filter(section => section.kind is :securities)
+    .flat_map(section => section.records.filter_map(listing_of))
+  for edit listing in listings { listing.name = securities.of(renamed.apply(listing.name)) }
+
   all.sort_by_int(entry => entry.date.day_number())
-  History { entries: all, dates: settled, flags }
+  History { entries: all, dates: settled, listings, flags }
 }

@@ -5,6 +5,7 @@ import system
 import ./dates
 import ./history
 import ./numbers
+import ./renames
 import ./replay
 import ./report
 
@@ -14,17 +15,27 @@ data Options {
   file: cli.FileOrDash,
   dates: dates.Order?,          // the order of the dates, if the file doesn't settle it
   splits: numbers.SplitStyle?,  // whether a 2-for-1 split is Q20 (quicken) or Q2 (plain)
+  renames: List<Text>,          // treat the security OLD as an earlier name of NEW
 }
 
-Options is cli.Cli { file as "FILE", dates as "--dates", splits as "--splits" }
+Options is cli.Cli {
+  file as "FILE", dates as "--dates", splits as "--splits", renames as "--rename OLD=NEW"
+}
 
 data Printout { text: Text, is_flagged: Bool }
 
 fn make_printout(options: Options) -> Printout {
   input = io.reader_or_stdin(options.file.path()).read_all()
-  found = history.read(input, history.Choices { order: options.dates, splits: options.splits })
+  choices = history.Choices {
+    order: options.dates,
+    splits: options.splits,
+    renames: options.renames,
+  }
+
+  found = history.read(input, choices)
   var outcome = replay.run(found.entries)
   outcome.flags.extend(found.flags)
+  outcome.flags.append(renames.suggest(found.listings, found.entries, outcome.ledger))
   Printout { text: report.write(found.dates, outcome), is_flagged: not outcome.flags.is_empty() }
 }
 
@@ -43,6 +54,7 @@ fn main() -> u8 {
       io.Error(reason) => give_up("{reason}")
       history.NoInvestments(_) => give_up("the file has no QIF investment records")
       dates.Mixed(mixed) => give_up(mixed_message(mixed))
+      renames.BadRename(bad) => give_up("--rename: {bad.why}")
       replay.Overflow(at) => give_up("line {at.line} makes a total too large to count")
     }
   }

@@ -77,6 +77,24 @@ test "options say how dates and splits are written" with scenarios {
   })
 }
 
+test "a shared symbol suggests a renaming, and --rename follows it" with scenarios {
+  input = file([
+    "!Type:Security|NPhilip Morris|SMO",
+    "NAltria|SMO",
+    "!Type:Invst|D1/25/96|NBuy|YPhilip Morris|Q100|T900",
+    "D1/25' 5|NSell|YAltria|Q40",
+  ])
+  with_tool(() => {
+    apart = run_command("-", input)
+    expect apart.exit_code == 1 and apart.stdout.contains(`--rename "Philip Morris=Altria"`)
+    joined = run_command(`- --rename "Philip Morris=Altria"`, input)
+    expect joined.exit_code == 0
+    expect joined.stdout.contains("Altria    1996-01-25  bought      60  540.00")
+    expect run_command("- --rename Kraft=Altria", input)
+      == refusal(`--rename: the file has no shares of "Kraft"`)
+  })
+}
+
 test "a name can't send commands to the terminal" with scenarios {
   input = file(["!Account|N\u{1b}[2J", "!Type:Invst|D1/25/96|NBuy|Y\u{1b}[2J|Q5", "N\u{1b}"])
   with_tool(() => { expect not run_command("-", input).stdout.has('\u{1b}') })
