@@ -12,8 +12,8 @@ pub type Action = buy(Lot) | sell(Shares) | split(Ratio) | arrive(Lot) | leave(S
 
 pub data Entry { line: Int, date: Date, place: Place, action: Action }
 
-// How this file writes what QIF leaves open.
-pub data Dialect { order: dates.Order, splits: SplitStyle }
+// How this file writes what QIF leaves open. `splits` is none unless the user has said.
+pub data Dialect { order: dates.Order, splits: SplitStyle? }
 
 // Why a record has to be left out.
 pub data Unusable { why: Text }
@@ -95,9 +95,21 @@ fn outgoing_shares(record: Record) -> Shares {
   shares_of(number_in(record, 'Q', "number of shares").abs())
 }
 
-fn ratio_of(record: Record, style: SplitStyle) -> Ratio {
+fn ratio_of(record: Record, style: SplitStyle?, edit flags: List<Flag>) -> Ratio {
   text = required(record, 'Q', "ratio")
-  numbers.read_split(text, style) else fail unreadable("ratio", text)
+  ratio = numbers.read_split(text, style else :quicken) else fail unreadable("ratio", text)
+
+  // Q2 is a rare 1 for 5 from Quicken, but a common 2 for 1 from a program that writes it plainly.
+  if style is none
+      and ratio.after < ratio.before
+      and numbers.read_split(text, :plain) is some(plain)
+      and plain.after > plain.before {
+    message = "This split was read as {ratio.after} for {ratio.before}, as Quicken writes it. "
+      + "If it was {plain.after} for {plain.before}, add --splits plain. If not, add --splits quicken."
+    flags.push(Flag { line: record.line, message })
+  }
+
+  ratio
 }
 
 fn check_whole(record: Record) {
@@ -130,7 +142,7 @@ pub fn read(record: Record, account: Str, dialect: Dialect, edit flags: List<Fla
     :arrive => :arrive(lot_of(record, date, :added, edit flags))
     :sell => :sell(outgoing_shares(record))
     :leave => :leave(outgoing_shares(record))
-    :split => :split(ratio_of(record, dialect.splits))
+    :split => :split(ratio_of(record, dialect.splits, edit flags))
     :return_capital => {
       fail Unusable {
         why: "it's a return of capital, which may put the tax basis below what was paid",

@@ -1,7 +1,7 @@
 // Reads one record, whose lines are written with | between them.
 fn read_one(lines: Str, edit flags: List<Flag>) -> Entry? {
   sections = qif.read(lines.replace("|", "\n"))
-  read(sections[0].records[0], "IRA", Dialect { order: :mdy, splits: :quicken }, edit flags)
+  read(sections[0].records[0], "IRA", Dialect { order: :mdy, splits: none }, edit flags)
 }
 
 fn action(fields: Str) -> Action? {
@@ -39,6 +39,14 @@ test "a purchase whose cost can't be told is kept and flagged" {
   entry = read_one("D1/2/96|NBuy|YAcme|Q5|{each("O10", "T12,50", "Ix")}|^", edit flags)
   expect entry?.action is some(:buy(lot)) and lot.shares == 5 and not lot.purchase.is_cost_known
   expect flags.size == 1
+}
+
+test "a split that could go either way is flagged" {
+  var flags = List<Flag>()
+  entry = read_one("D1/2/96|NStkSplit|YAcme|Q2|^", edit flags)
+  expect entry?.action == :split(Ratio { after: 1, before: 5 })
+  expect flags is [flag] and flag.message.contains("If it was 2 for 1, add --splits plain.")
+  expect action("NStkSplit|{each("Q1", "Q1:5", "Q0.5")}") is some(:split(_))
 }
 
 test "a record that can't be followed says why" {

@@ -120,7 +120,7 @@ pub fn read(input: [u8], choices: Choices) -> History {
     flags.push(Flag { line: none, message })
   }
 
-  dialect = Dialect { order: settled.order, splits: choices.splits else :quicken }
+  dialect = Dialect { order: settled.order, splits: choices.splits }
   for section in sections { all.append(entries_of(section, dialect, edit flags)) }
 
   renamed = Renames.read(choices.renames, all.map(entry => entry.place.security))
