@@ -1,0 +1,182 @@
+// Checks whole files against a slow model, which keeps every single share in a list.
+import ./history
+import ./replay
+import ./report
+import ./samples { file }
+
+type Fund = a | b | c
+type Count = Int where 1 <= it <= 12
+type Eighths = Int where 1 <= it <= 400
+
+type Step =
+  | buy(Fund, Count, Eighths)
+  | reinvest(Fund, Count, Eighths)
+  | sell(Fund, Count)
+  | double(Fund)
+  | rename(Fund, Fund)
+
+type Steps = List<Step> where it.size <= 12
+
+// A purchase is known by the number of the step that made it.
+type Model {
+  shares: Map<Fund, List<Int>> = Map(),
+  costs: Map<Int, Int> = Map(),
+  paid: Int = 0,
+  short_sales: Int = 0,
+}
+
+fn Model.held(self, fund: Fund) -> List<Int> { @shares.get(fund) else [] }
+
+fn Model.buy(edit self, purchase: Int, fund: Fund, count: Int, eighths: Int) {
+  cents = (count * eighths * 100 + 4) / 8
+  @costs[purchase] = cents
+  @paid += cents
+  @shares[fund] = @held(fund) + List.filled(count, purchase)
+}
+
+fn Model.sell(edit self, fund: Fund, count: Int) {
+  held = @held(fund)
+  if count > held.size { @short_sales += 1 }
+  gone = held.first_items(count)
+  for purchase in Set.of(gone) {
+    had = held.count(share => share == purchase)
+    sold = gone.count(share => share == purchase)
+    @costs[purchase] -= (2 * @costs[purchase] * sold + had) / (2 * had)
+  }
+
+  @shares[fund] = held[gone.size..]
+}
+
+// Takes the step, and returns the records that say so, without their dates.
+fn Model.follow(edit self, number: Int, step: Step) -> List<Text> {
+  match step {
+    :buy(fund, count, eighths) | :reinvest(fund, count, eighths) => {
+      @buy(number, fund, count, eighths)
+      action = if step is :buy(_, _, _) { "Buy" } else { "ReinvDiv" }
+      ["N{action}|Y{fund.name}|Q{count}|I{eighths / 8} {eighths % 8}/8"]
+    }
+    :sell(fund, count) => {
+      @sell(fund, count)
+      ["NSell|Y{fund.name}|Q{count}|I99"]
+    }
+    :double(fund) => {
+      if @held(fund).is_empty() { return [] }
+      @shares[fund] = (@held(fund) + @held(fund)).sorted()
+      ["NStkSplit|Y{fund.name}|Q20"]
+    }
+    :rename(from, to) => {
+      moved = @held(from)
+      if moved.is_empty() { return [] }
+      @shares[from] = []
+      @shares[to] = (@held(to) + moved).sorted()
+      ["NShrsOut|Y{from.name}|Q{moved.size}", "NShrsIn|Y{to.name}|Q{moved.size}"]
+    }
+  }
+}
+
+// Each step has a year of its own, and they cross into this century.
+fn year_of(number: Int) -> Int { 1994 + number }
+
+fn date_field(year: Int, day: Int, is_day_first: Bool) -> Text {
+  short = (year % 100).zero_pad(2)
+  if is_day_first { "D{day}/3/{short}" } else { "D3/{day}/{short}" }
+}
+
+fn Model.rows(self) -> List<Text> {
+  var rows = List<Text>()
+  for fund in Fund.all {
+    for shares in @held(fund).chunks_by(share => share) {
+      cost = printed(@costs[shares[0]])
+      rows.push("{fund.name} {year_of(shares[0])}-03-04 {shares.size.with_commas()} {cost}")
+    }
+  }
+
+  rows
+}
+
+fn printed(cents: Int) -> Text { "{(cents / 100).with_commas()}.{(cents % 100).zero_pad(2)}" }
+
+fn printout(input: [u8]) -> Text {
+  found = history.read(input, history.Choices {})
+  var outcome = replay.run(found.entries)
+  outcome.flags.extend(found.flags)
+  report.write(found.dates, outcome)
+}
+
+test "the printed table matches the model" (steps: Steps, is_day_first: Bool, is_reversed: Bool) {
+  var model = Model {}, records = List<Text>()
+  for number, step in steps {
+    date = date_field(year_of(number), 4, is_day_first)
+    for record in model.follow(number, step) { records.push("{date}|{record}") }
+  }
+
+  // Only this date shows the order.
+  records.push("{date_field(2026, 25, is_day_first)}|NDiv|T1")
+  if is_reversed { records.reverse() }
+  text = printout(file(records.map(record => record[..])))
+
+  var rows = List<Text>(), totals = List<Text>()
+  for line in text.lines() {
+    match line.words().list() {
+      [fund, date, "bought" | "reinvested", shares, cost, _] =>
+        rows.push("{fund} {date} {shares} {cost}")
+      ["Cost", .., amount] => totals.push(amount)
+      else => {}
+    }
+  }
+
+  expect rows == model.rows()
+  remaining = model.costs.values().sum()
+  expect totals == [printed(model.paid - remaining), printed(remaining), printed(model.paid)]
+  expect text.count("No purchase was invented") == model.short_sales
+  expect text.contains("FLAGGED") == (model.short_sales > 0)
+}
+
+// The rest of the tests are of input that no model covers, and only look for a panic.
+fn survives(input: [u8]) {
+  _ = printout(input) catch _ { return }
+}
+
+table Verb | text: Str {
+  buy      | "Buy"
+  sell     | "Sell"
+  split    | "StkSplit"
+  arrive   | "ShrsIn"
+  leave    | "ShrsOut"
+}
+
+table Amount  | text: Str {
+  zero        | "0"
+  tiny        | "0.000000001"
+  third       | "3.333"
+  fraction    | "12 3/7"
+  hundred     | "100"
+  most_shares | "9223372036.854775807"
+  most_money  | "92233720368547758.07"
+}
+
+test "extreme amounts on one day don't crash it" (rows: List<(Verb, Fund, Amount, Amount, Bool)>) {
+  records = rows.map(((verb, fund, quantity, total, is_later)) => {
+    "D1/{if is_later { 26 } else { 25 }}/96|N{verb.text}|Y{fund.name}|Q{quantity.text}|T{total.text}"
+  })
+
+  survives(file(records.map(record => record[..])))
+}
+
+test "a damaged file doesn't crash it" (damage: List<(u16, u8?)>) {
+  var input = file([
+    "!Account|NIRA",
+    "!Type:Invst|D1/25/96|NBuy|YA|Q1,000|I12 3/8|O3.50",
+    "D1/ 2' 3|NStkSplit|YA|Q13.333",
+    "D2 Mar 04|NShrsOut|YA|Q5",
+    "D2004-03-02|NShrsIn|YB|Q5|T9",
+    `!Type:Prices|"A",1/2,"1/2/96"`,
+  ]).into_bytes()
+  for (position, new_byte) in damage {
+    if input.is_empty() { break }
+    at = Int(position) % input.size
+    if new_byte is some(byte) { input[at] = byte } else { _ = input.remove(at) }
+  }
+
+  survives(input)
+}
