@@ -37,6 +37,18 @@ fn Outcome.dispose(edit self, entry: Entry, wanted: Shares, verb: Str) {
   if missing > 0 { @flag(entry, shortage(verb, wanted, missing)) }
 }
 
+// Shares that leave for nowhere may be a gift or a fee, so they're listed and not flagged.
+fn Outcome.remove(edit self, entry: Entry, wanted: Shares) {
+  gone = min(wanted, @ledger.shares_at(entry.place))
+  @dispose(entry, wanted, "removed")
+  if gone > 0 {
+    @changes.push(Change {
+      date: entry.date,
+      description: "{shares_text(gone)} {entry.place.label()} removed",
+    })
+  }
+}
+
 fn Outcome.add(edit self, entry: Entry, lot: Lot) {
   @ledger.buy(entry.place, lot)
   cost = if lot.purchase.is_cost_known {
@@ -47,7 +59,8 @@ fn Outcome.add(edit self, entry: Entry, lot: Lot) {
 
   @flag(
     entry,
-    "{shares_text(lot.shares)} added with no purchase, so shown with this date and {cost}.",
+    "{shares_text(lot.shares)} added with no purchase, so shown with this date and {cost}. "
+      + "If they came from another name or account, give both records the same date.",
   )
 }
 
@@ -70,7 +83,7 @@ fn Outcome.apply(edit self, entry: Entry) {
     :buy(lot) => @ledger.buy(entry.place, lot)
     :arrive(lot) => @add(entry, lot)
     :sell(shares) => @dispose(entry, shares, "sold")
-    :leave(shares) => @dispose(entry, shares, "removed")
+    :leave(shares) => @remove(entry, shares)
     :split(ratio) => @split(entry, ratio)
   }
 }

@@ -73,7 +73,7 @@ test "each account has its own shares" {
 test "a split of nothing, and shares from nowhere, are flagged" {
   expect replayed(["D1/2/96|NStkSplit|YA|Q20", "D1/2/97|NShrsIn|YA|Q10"]).messages() == [
     "1996-01-02, A: a split, but the history shows no shares to split.",
-    "1997-01-02, A: 10 added with no purchase, so shown with this date and an unknown cost.",
+    "1997-01-02, A: 10 added with no purchase, so shown with this date and an unknown cost. If they came from another name or account, give both records the same date.",
   ]
 }
 
@@ -146,5 +146,6 @@ test "shares that could have become either of two aren't paired" {
     "D1/2/99|NShrsIn|YB|Q150",
     "D1/2/99|NShrsIn|YC|Q150",
   ])
-  expect outcome.changes.is_empty() and outcome.flags.size == 2
+  expect outcome.changes.map(change => change.description) == ["150 Old removed"]
+  expect outcome.flags.size == 2
 }
