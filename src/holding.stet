@@ -89,6 +89,9 @@ pub fn Holding.take_oldest(edit self, wanted: Shares) -> Holding {
     lot.purchase == (old @lots)[old @lots.size - @lots.size + i].purchase
   }
 
+  // Only the oldest lot that stays may have changed.
+  claim every i in 1..@lots.size { @lots[i] == (old @lots)[old @lots.size - @lots.size + i] }
+
   var whole_lots = 0, left: Shares = wanted
   while whole_lots < @lots.size and @lots[whole_lots].shares <= left {
     invariant left.units == wanted.units - shares_in(@lots[..whole_lots])

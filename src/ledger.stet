@@ -23,6 +23,10 @@ pub fn Ledger.shares_at(self, place: Place) -> Shares {
   if @holdings.get(place) is some(held) { held.shares } else { 0 }
 }
 
+spec fn Ledger.lots_at(self, place: Place) -> [Lot] {
+  if @holdings.get(place) is some(held) { held.lots } else { [] }
+}
+
 // Adds up the lots themselves, so that the report's totals are a real check.
 pub fn Ledger.remaining(self) -> Money {
   claim @sold + result == @paid
@@ -53,6 +57,15 @@ pub fn Ledger.sell(edit self, place: Place, wanted: Shares) -> Shares {
   claim result == max(wanted - (old self).shares_at(place), 0)
   claim @shares_at(place) == max((old self).shares_at(place) - wanted, 0)
   claim @paid == old @paid and @sold >= old @sold
+
+  // What stays is the newest purchases. Only the oldest of them may have lost shares or cost.
+  spec had = (old self).lots_at(place)
+  claim @lots_at(place).size <= had.size
+  claim every i, lot in @lots_at(place) {
+    lot.purchase == had[had.size - @lots_at(place).size + i].purchase
+      and (i == 0 or lot == had[had.size - @lots_at(place).size + i])
+  }
+
   claim every other: Place {
     other == place or @holdings.get(other) == (old @holdings).get(other)
   }
@@ -64,6 +77,19 @@ pub fn Ledger.sell(edit self, place: Place, wanted: Shares) -> Shares {
 }
 
 pub fn Ledger.split(edit self, place: Place, ratio: Ratio) {
+  // The shares are multiplied by the ratio, to within half a millionth of a share.
+  claim if succeeds {
+    (@shares_at(place).units * ratio.before - (old self).shares_at(place).units * ratio.after).abs()
+      <= 500 * ratio.before
+  }
+
+  // Every purchase keeps its date and its cost.
+  spec had = (old self).lots_at(place)
+  claim @lots_at(place).size == had.size
+  claim every i, lot in @lots_at(place) {
+    lot.purchase == had[i].purchase and lot.cost == had[i].cost
+  }
+
   claim @paid == old @paid and @sold == old @sold
   claim every other: Place {
     other == place or @holdings.get(other) == (old @holdings).get(other)
@@ -87,6 +113,14 @@ pub fn Ledger.move(edit self, move: Move) -> Moved {
   }
 
   claim @paid == old @paid and @sold == old @sold
+
+  // No purchase is invented or given another date on the way.
+  claim every lot in @lots_at(move.to) {
+    any earlier in (old self).lots_at(move.from) + (old self).lots_at(move.to) {
+      earlier.purchase == lot.purchase
+    }
+  }
+
   claim if fails { identical(self, old self) }
   claim every other: Place {
     other == move.from or other == move.to or @holdings.get(other) == (old @holdings).get(other)
