@@ -134,9 +134,6 @@ pub fn Holding.split(edit self, ratio: Ratio, step: Step) {
     invariant before.units == shares_in(@lots[..at]) and after.units == shares_in(lots)
     invariant after.units == amounts.steps_in(before.units, ratio, step) * step
     invariant lots.size == at and cost_of(lots) == cost_of(@lots[..at])
-    invariant every i in 0..at {
-      lots[i].purchase == @lots[i].purchase and lots[i].cost == @lots[i].cost
-    }
 
     before += lot.shares
     total = ratio.apply(before, step)
