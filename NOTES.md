@@ -14,3 +14,28 @@
 5. Shares that are renamed, or moved to another account, keep their dates and their cost.
 6. All of a file's dates are read in one order, and I'm told if that order is a guess.
 7. No record that could change my shares is left out without my being told.
+
+## Other rules
+Dates
+- Every transaction's date is evidence of the order, in any account, and so is every price's. If month first and day first both fit, the one that alone puts the records in sequence is used. Otherwise month first is the guess.
+- Year first with a short year is only used if it reads more dates than the other orders. A date that begins with a full year, or names its month, is the same in any order.
+- A short year is from 1950 to 2049, or from 2000 on if it follows an apostrophe. Today's date plays no part.
+- A day's records keep the file's order, which is reversed for a list that runs newest first. But a sale waits for that day's purchases and incoming transfers, unless a split comes between.
+
+Cost and shares
+- A cost is the record's total (T, or else U). With no total it's shares times price plus commission, rounded half up. With neither it's shown as unknown, flagged and left out of the totals. Zero counts as missing.
+- A minus sign on money, or on shares that go out, is ignored. A purchase of a negative number is flagged and left out.
+- A comma only marks thousands, so `12,50` is unreadable. Shares are kept to nine places.
+- A split rounds to six places, unless the holding already has more. A ratio that was cut short, such as `Q13.333`, is taken as the simple one (4 for 3), and `Q3:2` and `Q3/2` are 3 for 2.
+- Each account has its own purchases, and a split applies only in the account that records it. Names that differ only in case are the same.
+- A sale of too many sells all that's held, however small the excess. The rest is never taken from a later purchase.
+
+Renamings and transfers
+- A day's ShrsOut and ShrsIn records are added up for each security and account. They're paired if they're the same number of one security, or else the same number in one account, or else the only two left in one account. If the numbers differ, the whole holding has to leave. Nothing is paired if a third matches as well, or across days.
+- Paired shares keep the cost that the history gives. If the ShrsIn gives another, that's flagged.
+- An unpaired ShrsOut counts as sold, and is listed. An unpaired ShrsIn is shown as "added", with its own date and cost, and is flagged.
+- `--rename` joins two names for the whole history. It's refused if the file has no shares of the old name.
+
+Damaged files
+- A record with no closing caret, a repeated field, an unknown action, or an unreadable date or number of shares is flagged and left out. So is a trade outside an investment section.
+- A line that isn't UTF-8 is read as Windows-1252.
