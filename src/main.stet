@@ -5,9 +5,9 @@ import system
 import ./dates
 import ./history
 import ./numbers
+import ./printout { Printout }
 import ./renames
 import ./replay
-import ./report
 
 // Lists the shares that a QIF history still holds, with when each was bought and what it cost.
 // Exits with 1 if anything is flagged, and with 2 if no table can be made.
@@ -22,8 +22,6 @@ Options is cli.Cli {
   file as "FILE", dates as "--dates", splits as "--splits", renames as "--rename OLD=NEW"
 }
 
-data Printout { text: Text, is_flagged: Bool }
-
 fn make_printout(options: Options) -> Printout {
   input = io.reader_or_stdin(options.file.path()).read_all()
   choices = history.Choices {
@@ -32,11 +30,7 @@ fn make_printout(options: Options) -> Printout {
     renames: options.renames,
   }
 
-  found = history.read(input, choices)
-  var outcome = replay.run(found.entries)
-  outcome.flags.extend(found.flags)
-  outcome.flags.append(renames.suggest(found.listings, found.entries, outcome.ledger))
-  Printout { text: report.write(found.dates, outcome), is_flagged: not outcome.flags.is_empty() }
+  printout.make(input, choices)
 }
 
 fn mixed_message(mixed: dates.Mixed) -> Text {
@@ -49,7 +43,7 @@ fn give_up(message: Str) -> u8 { io.report(2, "qiflots: {system.unquoted_line(me
 
 fn main() -> u8 {
   options = cli.read<Options>("qiflots") catch e { return cli.report(e) }
-  printout = make_printout(options) catch e {
+  made = make_printout(options) catch e {
     return match e {
       io.Error(reason) => give_up("{reason}")
       history.NoInvestments(_) => give_up("the file has no QIF investment records")
@@ -59,9 +53,7 @@ fn main() -> u8 {
     }
   }
 
-  io.with_stdout(add => add(printout.text)) catch e {
-    return give_up("the output is incomplete: {e}")
-  }
+  io.with_stdout(add => add(made.text)) catch e { return give_up("the output is incomplete: {e}") }
 
-  if printout.is_flagged { 1 } else { 0 }
+  if made.is_flagged { 1 } else { 0 }
 }

@@ -1,7 +1,6 @@
 // Checks whole files against a slow model, which keeps every single share in a list.
-import ./history
-import ./replay
-import ./report
+import ./history { Choices }
+import ./printout
 import ./samples { file }
 
 type Fund = a | b | c
@@ -96,13 +95,6 @@ fn Model.rows(self) -> List<Text> {
 
 fn printed(cents: Int) -> Text { "{(cents / 100).with_commas()}.{(cents % 100).zero_pad(2)}" }
 
-fn printout(input: [u8]) -> Text {
-  found = history.read(input, history.Choices {})
-  var outcome = replay.run(found.entries)
-  outcome.flags.extend(found.flags)
-  report.write(found.dates, outcome)
-}
-
 test "the printed table matches the model" (steps: Steps, is_day_first: Bool, is_reversed: Bool) {
   var model = Model {}, records = List<Text>()
   for number, step in steps {
@@ -113,7 +105,8 @@ test "the printed table matches the model" (steps: Steps, is_day_first: Bool, is
   // Only this date shows the order.
   records.push("{date_field(2026, 25, is_day_first)}|NDiv|T1")
   if is_reversed { records.reverse() }
-  text = printout(file(records.map(record => record[..])))
+  made = printout.make(file(records.map(record => record[..])), Choices {})
+  text = made.text
 
   var rows = List<Text>(), totals = List<Text>()
   for line in text.lines() {
@@ -130,11 +123,12 @@ test "the printed table matches the model" (steps: Steps, is_day_first: Bool, is
   expect totals == [printed(model.paid - remaining), printed(remaining), printed(model.paid)]
   expect text.count("No purchase was invented") == model.short_sales
   expect text.contains("FLAGGED") == (model.short_sales > 0)
+  expect made.is_flagged == (model.short_sales > 0)
 }
 
 // The rest of the tests are of input that no model covers, and only look for a panic.
 fn survives(input: [u8]) {
-  _ = printout(input) catch _ { return }
+  _ = printout.make(input, Choices {}) catch _ { return }
 }
 
 table Verb | text: Str {
