@@ -32,10 +32,16 @@ pub fn Holding.cost(self) -> Money {
   @lots.sum(lot => lot.cost)
 }
 
-// Puts the lot after all those that were bought on its day or earlier.
+// A new lot goes after all those that were bought on its day or earlier.
+pub spec fn with_lot(lots: [Lot], lot: Lot) -> [Lot] {
+  at = lots.count(other => other.purchase.date <= lot.purchase.date)
+  lots[..at] + [lot] + lots[at..]
+}
+
 pub fn Holding.add(edit self, lot: Lot) {
   claim fails == (old @shares.units + lot.shares.units > Int.max_value())
   claim if fails { self == old self }
+  claim if succeeds { @lots == with_lot(old @lots, lot) }
   claim if succeeds { is_permutation(@lots, old @lots + [lot]) }
   claim if succeeds { cost_of(@lots) == cost_of(old @lots) + lot.cost.units }
 

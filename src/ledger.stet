@@ -1,6 +1,6 @@
 // Every holding, with the totals of what was paid and what was sold.
 import ./amounts { Money, Ratio, Shares, TooLarge }
-import ./holding { Holding, Lot, cost_of }
+import ./holding { Holding, Lot, cost_of, with_lot }
 
 // Where shares are held. An account's name is empty if the file doesn't give one.
 pub data Place { account: Text, security: Text }
@@ -23,7 +23,7 @@ pub fn Ledger.shares_at(self, place: Place) -> Shares {
   if @holdings.get(place) is some(held) { held.shares } else { 0 }
 }
 
-spec fn Ledger.lots_at(self, place: Place) -> [Lot] {
+pub spec fn Ledger.lots_at(self, place: Place) -> [Lot] {
   if @holdings.get(place) is some(held) { held.lots } else { [] }
 }
 
@@ -42,6 +42,10 @@ pub fn Ledger.buy(edit self, place: Place, lot: Lot) {
   claim if succeeds {
     @shares_at(place) == (old self).shares_at(place) + lot.shares
   }
+
+  // The lot is held as it was bought, and the earlier ones are as they were.
+  claim @lots_at(place)
+    == if succeeds { with_lot((old self).lots_at(place), lot) } else { (old self).lots_at(place) }
 
   claim every other: Place {
     other == place or @holdings.get(other) == (old @holdings).get(other)

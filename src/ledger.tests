@@ -9,6 +9,14 @@ fn with_two_purchases() -> Ledger {
   ledger
 }
 
+test "of two purchases on one day, the first is sold first" {
+  var ledger = Ledger()
+  ledger.buy(place("A"), lot(1995, 10, 100))
+  ledger.buy(place("A"), lot(1995, 10, 300))
+  expect ledger.sell(place("A"), 10) == 0
+  expect ledger.holdings[place("A")].lots == [lot(1995, 10, 300)]
+}
+
 test "a sale after a split takes its part of the cost" {
   var ledger = with_two_purchases()
   ledger.split(place("A"), Ratio { after: 2, before: 1 })
