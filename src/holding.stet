@@ -63,6 +63,31 @@ pub fn Holding.add_all(edit self, lots: [Lot]) {
   }
 }
 
+// True if `part` is the lot itself, or some of its shares with their part of its cost, to the
+// nearest cent.
+pub spec fn is_part_of(part: Lot, lot: Lot) -> Bool {
+  error = part.cost.units * lot.shares.units - lot.cost.units * part.shares.units
+  part == lot
+    or (part.purchase == lot.purchase
+      and 0 < part.shares < lot.shares
+      and 2 * error.abs() <= lot.shares.units)
+}
+
+// True if `some_lots` are the oldest of the lots, of which only the last may be a part.
+pub spec fn are_oldest(some_lots: [Lot], lots: [Lot]) -> Bool {
+  some_lots.size <= lots.size and every i, lot in some_lots {
+    if i + 1 == some_lots.size { is_part_of(lot, lots[i]) } else { lot == lots[i] }
+  }
+}
+
+// True if `some_lots` are the newest of the lots, of which only the first may be a part.
+pub spec fn are_newest(some_lots: [Lot], lots: [Lot]) -> Bool {
+  gone = lots.size - some_lots.size
+  gone >= 0 and every i, lot in some_lots {
+    if i == 0 { is_part_of(lot, lots[gone]) } else { lot == lots[gone + i] }
+  }
+}
+
 // Takes `wanted` shares out of a larger lot, with their part of its cost to the nearest cent.
 fn Lot.take_part(edit self, wanted: Shares) -> Lot {
   require wanted < @shares
@@ -71,6 +96,7 @@ fn Lot.take_part(edit self, wanted: Shares) -> Lot {
   claim result.purchase == old @purchase and @purchase == old @purchase
   claim 2 * (result.cost.units * old @shares.units - old @cost.units * wanted.units).abs()
     <= old @shares.units
+  claim if wanted > 0 { is_part_of(result, old self) and is_part_of(self, old self) }
 
   cost = @cost.mul_div(wanted.units, @shares.units, :half_up) else never
   @shares -= wanted
@@ -88,15 +114,8 @@ pub fn Holding.take_oldest(edit self, wanted: Shares) -> Holding {
     every kept in @lots { gone.purchase.date <= kept.purchase.date }
   }
 
-  // No purchase is invented, on either side.
-  claim result.lots.size <= old @lots.size and @lots.size <= old @lots.size
-  claim every i, lot in result.lots { lot.purchase == (old @lots)[i].purchase }
-  claim every i, lot in @lots {
-    lot.purchase == (old @lots)[old @lots.size - @lots.size + i].purchase
-  }
-
-  // Only the oldest lot that stays may have changed.
-  claim every i in 1..@lots.size { @lots[i] == (old @lots)[old @lots.size - @lots.size + i] }
+  // No purchase is invented on either side, and a part of one has its part of the cost.
+  claim are_oldest(result.lots, old @lots) and are_newest(@lots, old @lots)
 
   var whole_lots = 0, left: Shares = wanted
   while whole_lots < @lots.size and @lots[whole_lots].shares <= left {

@@ -1,6 +1,6 @@
 // Every holding, with the totals of what was paid and what was sold.
 import ./amounts { Money, Ratio, Shares, TooLarge }
-import ./holding { Holding, Lot, cost_of, with_lot }
+import ./holding { Holding, Lot, are_newest, cost_of, with_lot }
 
 // Where shares are held. An account's name is empty if the file doesn't give one.
 pub data Place { account: Text, security: Text }
@@ -62,13 +62,11 @@ pub fn Ledger.sell(edit self, place: Place, wanted: Shares) -> Shares {
   claim @shares_at(place) == max((old self).shares_at(place) - wanted, 0)
   claim @paid == old @paid and @sold >= old @sold
 
-  // What stays is the newest purchases. Only the oldest of them may have lost shares or cost.
+  // What stays is the newest purchases. The oldest of them may be a part, with its part of the
+  // cost.
   spec had = (old self).lots_at(place)
-  claim @lots_at(place).size <= had.size
-  claim every i, lot in @lots_at(place) {
-    lot.purchase == had[had.size - @lots_at(place).size + i].purchase
-      and (i == 0 or lot == had[had.size - @lots_at(place).size + i])
-  }
+  claim are_newest(@lots_at(place), had)
+  claim @sold.units == old @sold.units + cost_of(had) - cost_of(@lots_at(place))
 
   claim every other: Place {
     other == place or @holdings.get(other) == (old @holdings).get(other)
