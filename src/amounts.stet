@@ -9,6 +9,9 @@ pub type Shares = Billionths where it >= 0
 // A total has outgrown its type, which for shares is about nine billion.
 pub data TooLarge {}
 
+// Nine billion shares, in billionths.
+pub const sure_to_fit = 9_000_000_000_000_000_000
+
 pub type Positive = Int where it > 0
 
 // A split gives `after` shares for every `before`.
@@ -30,6 +33,7 @@ pub spec fn steps_in(units: Int, ratio: Ratio, step: Step) -> Int {
 
 pub fn Ratio.apply(self, shares: Shares, step: Step) -> Shares {
   claim fails == (steps_in(shares.units, self, step) * step > Int.max_value())
+  claim if fails { shares.units * @after > sure_to_fit * @before }
   claim if succeeds { result.units == steps_in(shares.units, self, step) * step }
 
   // The result is within half a step of the exact answer.

@@ -138,9 +138,23 @@ pub fn Holding.step(self) -> Step {
   if @lots.all(lot => amounts.step_of(lot.shares) == 1000) { 1000 } else { 1 }
 }
 
+// True if each lot is the one that it was, at the same cost, with its shares multiplied by the
+// ratio. They may be rounded, but by less than a millionth of a share.
+pub spec fn are_scaled(lots: [Lot], had: [Lot], after: Int, before: Int) -> Bool {
+  lots.size == had.size and every i, lot in lots {
+    lot.purchase == had[i].purchase
+      and lot.cost == had[i].cost
+      and (lot.shares.units * before - had[i].shares.units * after).abs() < 1000 * before
+  }
+}
+
 // Multiplies the shares by the ratio. It rounds the running total and not each lot, so that the
 // errors of many small lots can't add up.
 pub fn Holding.split(edit self, ratio: Ratio, step: Step) {
+  claim if fails {
+    old @shares.units * ratio.after > amounts.sure_to_fit * ratio.before
+  }
+
   claim if fails { self == old self }
   claim if succeeds {
     @shares.units == amounts.steps_in(old @shares.units, ratio, step) * step
@@ -153,12 +167,14 @@ pub fn Holding.split(edit self, ratio: Ratio, step: Step) {
   }
 
   claim cost_of(@lots) == cost_of(old @lots)
+  claim if succeeds { are_scaled(@lots, old @lots, ratio.after, ratio.before) }
 
   var lots = List<Lot>(), before: Shares = 0, after: Shares = 0
   for at, lot in @lots {
     invariant before.units == shares_in(@lots[..at]) and after.units == shares_in(lots)
     invariant after.units == amounts.steps_in(before.units, ratio, step) * step
     invariant lots.size == at and cost_of(lots) == cost_of(@lots[..at])
+    invariant are_scaled(lots, @lots[..at], ratio.after, ratio.before)
 
     before += lot.shares
     total = ratio.apply(before, step)

@@ -1,6 +1,6 @@
 // Every holding, with the totals of what was paid and what was sold.
-import ./amounts { Money, Ratio, Shares, TooLarge }
-import ./holding { Holding, Lot, are_newest, cost_of, with_lot }
+import ./amounts { Money, Ratio, Shares, TooLarge, sure_to_fit }
+import ./holding { Holding, Lot, are_newest, are_scaled, cost_of, with_lot }
 
 // Where shares are held. An account's name is empty if the file doesn't give one.
 pub data Place { account: Text, security: Text }
@@ -90,6 +90,14 @@ pub fn Ledger.split(edit self, place: Place, ratio: Ratio) {
   claim @lots_at(place).size == had.size
   claim every i, lot in @lots_at(place) {
     lot.purchase == had[i].purchase and lot.cost == had[i].cost
+  }
+
+  // Each purchase gets its own new shares.
+  claim if succeeds { are_scaled(@lots_at(place), had, ratio.after, ratio.before) }
+
+  // It's only refused if it would make more than nine billion shares.
+  claim if fails {
+    (old self).shares_at(place).units * ratio.after > sure_to_fit * ratio.before
   }
 
   claim @paid == old @paid and @sold == old @sold
