@@ -52,12 +52,14 @@ pub fn Holding.add(edit self, lot: Lot) {
 }
 
 pub fn Holding.add_all(edit self, lots: [Lot]) {
+  claim if fails { old @shares.units + shares_in(lots) > Int.max_value() }
   claim if succeeds { is_permutation(@lots, old @lots + lots) }
   claim if succeeds { cost_of(@lots) == cost_of(old @lots) + cost_of(lots) }
 
   for at, lot in lots {
     invariant is_permutation(@lots, old @lots + lots[..at])
     invariant cost_of(@lots) == cost_of(old @lots) + cost_of(lots[..at])
+    invariant @shares.units == old @shares.units + shares_in(lots[..at])
 
     @add(lot)
   }
@@ -169,12 +171,18 @@ pub fn Holding.split(edit self, ratio: Ratio, step: Step) {
   claim cost_of(@lots) == cost_of(old @lots)
   claim if succeeds { are_scaled(@lots, old @lots, ratio.after, ratio.before) }
 
+  // Nothing is rounded if the ratio is one for one.
+  spec is_even = ratio.after == ratio.before
+    and every lot in old @lots { lot.shares.units % step == 0 }
+  claim if is_even { @lots == old @lots }
+
   var lots = List<Lot>(), before: Shares = 0, after: Shares = 0
   for at, lot in @lots {
     invariant before.units == shares_in(@lots[..at]) and after.units == shares_in(lots)
     invariant after.units == amounts.steps_in(before.units, ratio, step) * step
     invariant lots.size == at and cost_of(lots) == cost_of(@lots[..at])
     invariant are_scaled(lots, @lots[..at], ratio.after, ratio.before)
+    invariant if is_even { lots == @lots[..at] and before.units % step == 0 }
 
     before += lot.shares
     total = ratio.apply(before, step)

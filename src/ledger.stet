@@ -1,6 +1,6 @@
 // Every holding, with the totals of what was paid and what was sold.
 import ./amounts { Money, Ratio, Shares, TooLarge, sure_to_fit }
-import ./holding { Holding, Lot, are_newest, are_scaled, cost_of, with_lot }
+import ./holding { Holding, Lot, are_newest, are_oldest, are_scaled, cost_of, shares_in, with_lot }
 
 // Where shares are held. An account's name is empty if the file doesn't give one.
 pub data Place { account: Text, security: Text }
@@ -116,6 +116,31 @@ pub data Move { from: Place, to: Place, sent: Shares, received: Shares }
 // How many of the shares sent weren't there, and the cost of those that were.
 pub data Moved { missing: Shares, cost: Money }
 
+// The lots of a move: those that left, those that stayed behind, and those that arrived.
+spec data Route { left: [Lot], stayed: [Lot], arrived: [Lot] }
+
+// True if the oldest shares left, and each lot arrived with its own date and cost.
+spec fn Route.carries(self, move: Move, had: [Lot]) -> Bool {
+  are_oldest(@left, had)
+    and are_newest(@stayed, had)
+    and shares_in(@left) == min(move.sent.units, shares_in(had))
+    and shares_in(@left) + shares_in(@stayed) == shares_in(had)
+    and cost_of(@left) + cost_of(@stayed) == cost_of(had)
+    and are_scaled(@arrived, @left, move.received.units, move.sent.units)
+    and (move.sent != move.received or @arrived == @left)
+    and (shares_in(@left) < move.sent.units or shares_in(@arrived) == move.received.units)
+}
+
+// True if the arrivals joined what was in the new place, and the old one has only what stayed.
+spec fn Route.leads(self, move: Move, before: Ledger, after: Ledger) -> Bool {
+  if move.from == move.to {
+    is_permutation(after.lots_at(move.to), @stayed + @arrived)
+  } else {
+    after.lots_at(move.from) == @stayed
+      and is_permutation(after.lots_at(move.to), before.lots_at(move.to) + @arrived)
+  }
+}
+
 // Moves the oldest shares with their dates and costs. Nothing arrives in place of missing ones.
 pub fn Ledger.move(edit self, move: Move) -> Moved {
   claim if succeeds {
@@ -123,6 +148,19 @@ pub fn Ledger.move(edit self, move: Move) -> Moved {
   }
 
   claim @paid == old @paid and @sold == old @sold
+
+  claim if succeeds {
+    any route: Route {
+      route.carries(move, (old self).lots_at(move.from))
+        and route.leads(move, old self, self)
+        and result.cost.units == cost_of(route.arrived)
+    }
+  }
+
+  // It's only refused if more than nine billion shares would be in one place.
+  claim if fails {
+    (old self).shares_at(move.to).units + move.received.units > sure_to_fit
+  }
 
   // No purchase is invented or given another date on the way.
   claim every lot in @lots_at(move.to) {
@@ -137,11 +175,23 @@ pub fn Ledger.move(edit self, move: Move) -> Moved {
   }
 
   // This works on copies, so that a failure loses nothing.
-  var source = copy @holdings.get(move.from) else return Moved { missing: move.sent, cost: 0 }
+  var source = copy @holdings.get(move.from) else {
+    spec route = Route { left: [], stayed: [], arrived: [] }
+    prove route.carries(move, []) and route.leads(move, self, self)
+    return Moved { missing: move.sent, cost: 0 }
+  }
+
   var moved = source.take_oldest(move.sent)
+  spec left = moved.lots
   missing = move.sent - moved.shares
   ratio = Ratio { after: move.received.units, before: move.sent.units }
   moved.split(ratio, min(moved.step(), amounts.step_of(move.received)))
+  spec route = Route { left, stayed: source.lots, arrived: moved.lots }
+  prove move.sent != move.received or route.arrived == route.left
+  prove missing > 0 or moved.shares == move.received
+  prove moved.shares <= move.received
+  prove source.shares <= (old self).shares_at(move.from)
+  prove route.carries(move, (old self).lots_at(move.from))
   var target = if move.to == move.from {
     source
   } else {
@@ -151,5 +201,6 @@ pub fn Ledger.move(edit self, move: Move) -> Moved {
   target.add_all(moved.lots)
   @holdings[move.from] = source
   @holdings[move.to] = target
+  prove route.leads(move, old self, self)
   Moved { missing, cost: moved.cost() }
 }

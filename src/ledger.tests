@@ -55,3 +55,19 @@ test "shares can come back to the place they left" {
     == 0
   expect ledger.holdings[place("A")].lots == [lot(1995, 10, 1000), lot(1999, 5, 900)]
 }
+
+test "a part of a holding moves oldest first, with its part of the cost" {
+  var ledger = with_two_purchases()
+  expect ledger.move(Move { from: place("A"), to: place("B"), sent: 110, received: 110 })
+    == Moved { missing: 0, cost: 1180 }
+  expect ledger.holdings[place("A")].lots == [lot(1999, 40, 720)]
+  expect ledger.holdings[place("B")].lots == [lot(1995, 100, 1000), lot(1999, 10, 180)]
+}
+
+test "nothing comes of a move or a split in a place that never held shares" {
+  var ledger = with_two_purchases()
+  expect ledger.move(Move { from: place("B"), to: place("A"), sent: 5, received: 5 })
+    == Moved { missing: 5, cost: 0 }
+  ledger.split(place("B"), Ratio { after: 2, before: 1 })
+  expect ledger == with_two_purchases()
+}
