@@ -39,27 +39,47 @@ fn Side.key(self, likeness: Likeness) -> (Text, Shares?) {
   }
 }
 
+// A day's pairs, with the position of the one that leaves each place and of the one that arrives.
+pub data Pairing {
+  pairs: List<Pair> = [],
+  sources: Map<Place, Int> = Map(),
+  targets: Map<Place, Int> = Map(),
+}
+
+// The position of the pair that one of the day's entries is part of.
+pub fn Pairing.position_of(self, entry: Entry) -> Int? {
+  match entry.action {
+    :leave(_) => @sources.get(entry.place)
+    :arrive(_) => @targets.get(entry.place)
+    :buy(_) | :sell(_) | :split(_) => none
+  }
+}
+
+fn Pairing.add(edit self, from: Side, to: Side) {
+  move = Move { from: from.place, to: to.place, sent: from.shares, received: to.shares }
+  @sources[from.place] = @pairs.size
+  @targets[to.place] = @pairs.size
+  @pairs.push(Pair { move, departures: from.parts, arrivals: to.parts })
+}
+
 // Pairs the sides of one day. Two are only paired if no third has the same likeness.
-pub fn find(day: [Entry]) -> List<Pair> {
+pub fn find(day: [Entry]) -> Pairing {
   var departures = sides_of(day.filter(entry => entry.action is :leave(_)))
   var arrivals = sides_of(day.filter(entry => entry.action is :arrive(_)))
-  var pairs = List<Pair>(), sources = Set<Place>(), targets = Set<Place>()
+  var found = Pairing {}
   for likeness in Likeness.all {
     arrivals_by_key = arrivals.group_by(side => side.key(likeness))
     for key, alike in departures.group_by(side => side.key(likeness)) {
       [from] = alike else continue
       some([to]) = arrivals_by_key.get(key) else continue
-      move = Move { from: from.place, to: to.place, sent: from.shares, received: to.shares }
-      pairs.push(Pair { move, departures: from.parts, arrivals: to.parts })
-      _ = sources.add(from.place)
-      _ = targets.add(to.place)
+      found.add(from, to)
     }
 
-    departures.retain(side => not sources.has(side.place))
-    arrivals.retain(side => not targets.has(side.place))
+    departures.retain(side => not found.sources.has(side.place))
+    arrivals.retain(side => not found.targets.has(side.place))
   }
 
-  pairs
+  found
 }
 
 // Returns true if the arrivals give a cost, and it isn't this one.

@@ -116,6 +116,8 @@ fn Outcome.apply_pair(edit self, pair: Pair) {
   }
 }
 
+const out_of_turn = "this move can't be put in order with the day's splits and other moves, so the shares may be wrong. Give each of them its own date."
+
 pub fn run(all: [Entry]) -> Outcome {
   var outcome = Outcome { ledger: Ledger() }
   for event in schedule.of(all) {
@@ -123,6 +125,7 @@ pub fn run(all: [Entry]) -> Outcome {
       match event {
         :single(entry) => outcome.apply(entry)
         :pair(pair) => outcome.apply_pair(pair)
+        :out_of_turn(entry) => outcome.flag(entry, out_of_turn)
       }
     } catch _ {
       fail Overflow { line: event.entry().line }

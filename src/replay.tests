@@ -149,3 +149,62 @@ test "shares that could have become either of two aren't paired" {
   expect outcome.changes.map(change => change.description) == ["150 Old removed"]
   expect outcome.flags.size == 2
 }
+
+// Old becomes 50 New, beside 40 newer ones, and some New are transferred on the same day.
+fn merged_and_transferred(day: [Str]) -> Outcome {
+  opening: List<Str> = [
+    "!Account|NTo",
+    "!Type:Invst|D1/2/99|NShrsIn|YNew|Q30",
+    "!Account|NFrom",
+    "!Type:Invst|D1/2/96|NBuy|YOld|Q100|T1000",
+    "D1/2/97|NBuy|YNew|Q40|T700",
+  ]
+  replayed(opening + day)
+}
+
+const old_leaves = "D1/2/99|NShrsOut|YOld|Q100"
+const new_arrives = "D1/2/99|NShrsIn|YNew|Q50"
+const new_leaves = "D1/2/99|NShrsOut|YNew|Q30"
+
+test "two moves on one day happen in the order that they're written" {
+  merged_first = merged_and_transferred([old_leaves, new_arrives, new_leaves])
+  expect merged_first.lots() == [
+    "New in From 1996-01-02 20 400.00",
+    "New in From 1997-01-02 40 700.00",
+    "New in To 1996-01-02 30 600.00",
+  ]
+  merged_last = merged_and_transferred([new_leaves, old_leaves, new_arrives])
+  expect merged_last.lots() == [
+    "New in From 1996-01-02 50 1000.00",
+    "New in From 1997-01-02 10 175.00",
+    "New in To 1997-01-02 30 525.00",
+  ]
+  expect merged_first.flags.is_empty() and merged_last.flags.is_empty()
+}
+
+test "a split between two moves stays between them" {
+  outcome =
+    merged_and_transferred([old_leaves, new_arrives, "D1/2/99|NStkSplit|YNew|Q20", new_leaves])
+  expect outcome.lots() == [
+    "New in From 1996-01-02 70 700.00",
+    "New in From 1997-01-02 80 700.00",
+    "New in To 1996-01-02 30 300.00",
+  ]
+  expect outcome.flags.is_empty()
+}
+
+test "a move with a split between its parts is flagged" {
+  part = "D1/2/99|NShrsOut|YNew|Q15"
+  expect merged_and_transferred([part, "D1/2/99|NStkSplit|YNew|Q20", part]).messages()
+    == ["1999-01-02, New in From: {out_of_turn}"]
+}
+
+test "two moves that each come before the other are flagged" {
+  outcome = merged_and_transferred([
+    "D1/2/99|NShrsOut|YOld|Q10",
+    "D1/2/99|NShrsOut|YNew|Q7",
+    "D1/2/99|NShrsIn|YNew|Q10",
+    "D1/2/99|NShrsIn|YOld|Q7",
+  ])
+  expect outcome.messages().count(message => message.contains(out_of_turn)) == 1
+}

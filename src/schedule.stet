@@ -1,57 +1,103 @@
 // Decides the order of things within a day, since QIF has no times.
 import ./entries { Entry }
 import ./ledger { Place }
-import ./pairs { Pair }
+import ./pairs { Pair, Pairing }
 
-pub type Event = single(Entry) | pair(Pair)
+pub type Event =
+  | single(Entry)
+  | pair(Pair)
+  | out_of_turn(Entry)  // a warning that this part of a pair couldn't keep its place in the day
 
 // The entry whose line and date stand for the event.
 pub fn Event.entry(self) -> read Entry {
   match self {
-    :single(entry) => entry
+    :single(entry) | :out_of_turn(entry) => entry
     :pair(pair) => pair.departures[0]
   }
 }
 
-fn is_trade(entry: Entry) -> Bool { entry.action is not :split(_) }
+fn is_trade(event: Event) -> Bool { event is :single(entry) and entry.action is not :split(_) }
 fn is_outgoing(entry: Entry) -> Bool { entry.action is :sell(_) | :leave(_) }
 
 // Entries keep the file's order, except that a sale waits for the purchases beside it. The oldest
 // shares are sold first anyway, so that only matters to a sale that would otherwise be short, as
-// when a fund is closed on the day of its last dividend. Nothing is moved past a split.
-fn sales_last(singles: [Entry]) -> List<Event> {
-  singles.chunks_by(is_trade)
-    .flat_map(run => run.sorted_by(is_outgoing))
-    .map(entry => Event.single(entry))
+// when a fund is closed on the day of its last dividend. Nothing is moved past a split or a pair.
+fn sales_last(events: [Event]) -> List<Event> {
+  events.chunks_by(is_trade)
+    .flat_map(run => run.sorted_by(event => event is :single(entry) and is_outgoing(entry)))
+}
+
+// One pair has to come before another, because `entry`, a part of the later one, is written after a
+// part of the earlier one in the same place. That happens when shares are merged and then
+// transferred. A pair with a split between its own parts would have to come before itself.
+data Link { earlier: Int, later: Int, entry: Entry }
+
+fn links_of(day: [Entry], found: Pairing) -> List<Link> {
+  var links = List<Link>(), latest = Map<Place, Int>(), just_split = Set<Place>()
+  for entry in day {
+    if entry.action is :split(_) { _ = just_split.add(entry.place) }
+    later = found.position_of(entry) else continue
+    follows_split = just_split.swap_remove(entry.place)
+    if latest.get(entry.place) is some(earlier) and (earlier != later or follows_split) {
+      links.push(Link { earlier, later, entry })
+    }
+
+    latest[entry.place] = later
+  }
+
+  links
+}
+
+// Gives each pair a turn, from 1 up. Every link is kept, unless some of them go round in a circle.
+fn turns_of(pair_count: Size, links: [Link]) -> List<Int> {
+  var turns = List.filled(pair_count, 1)
+  for _ in links {
+    for link in links {
+      turns[link.later] = max(turns[link.later], turns[link.earlier] + 1)
+    }
+  }
+
+  turns
 }
 
 // The two halves of a pair may be far apart in the file, under different accounts. So every other
-// entry goes before the day's pairs or after them, by the half that's in its own place.
-fn order_day(day: [Entry]) -> List<Event> {
-  found = pairs.find(day)
-  paired_lines =
-    Set.of(found.flat_map(pair => pair.departures + pair.arrivals).map(part => part.line))
-
+// entry goes in the turn of the last half that's written before it in its own place, or in turn 0.
+fn singles_by_turn(day: [Entry], found: Pairing, turns: [Int]) -> List<(Int, Event)> {
   // A sale of the odd fraction that a merger leaves is often written before the merger. So it
   // waits, unless a split or a departure there makes its place in the day matter.
-  var awaited = Set.of(found.map(pair => pair.move.to))
+  var awaited = copy found.targets
   for entry in day {
     is_fixed = entry.action is :split(_) | :leave(_)
     if is_fixed { _ = awaited.swap_remove(entry.place) }
   }
 
-  var before = List<Entry>(), after = List<Entry>(), passed = Set<Place>()
+  var singles = List<(Int, Event)>(), passed = Map<Place, Int>()
   for entry in day {
-    if paired_lines.has(entry.line) {
-      _ = passed.add(entry.place)
-    } else if passed.has(entry.place) or (is_outgoing(entry) and awaited.has(entry.place)) {
-      after.push(entry)
+    if found.position_of(entry) is some(position) {
+      passed[entry.place] = position
     } else {
-      before.push(entry)
+      follows = passed.get(entry.place)
+        else if is_outgoing(entry) { awaited.get(entry.place) } else { none }
+      singles.push((if follows is some(position) { turns[position] } else { 0 }, :single(entry)))
     }
   }
 
-  sales_last(before) + found.map(pair => Event.pair(pair)) + sales_last(after)
+  singles
+}
+
+fn order_day(day: [Entry]) -> List<Event> {
+  found = pairs.find(day)
+  links = links_of(day, found)
+  turns = turns_of(found.pairs.size, links)
+
+  // The sort is stable, so each turn begins with its pairs.
+  var timed = List<(Int, Event)>()
+  for position, pair in found.pairs { timed.push((turns[position], :pair(pair))) }
+  timed.append(singles_by_turn(day, found, turns))
+  timed.sort_by_int(((turn, _)) => turn)
+
+  broken = links.filter(link => turns[link.earlier] >= turns[link.later])
+  sales_last(timed.map(((_, event)) => event)) + broken.map(link => Event.out_of_turn(link.entry))
 }
 
 // The entries have to be sorted by date.
