@@ -1,6 +1,7 @@
 // Values that the tests of several modules use.
 import time
 import ./amounts { Money, Shares }
+import ./dates { Order }
 import ./holding { Lot, Purchase }
 
 pub fn lot(year: Int, shares: Shares, cost: Money) -> Lot {
@@ -21,4 +22,14 @@ pub fn file(records: [Str]) -> Text {
   }
 
   text
+}
+
+// Writes a date with a two-digit year.
+pub fn date_text(date: time.Date, order: Order) -> Text {
+  year = (date.year % 100).zero_pad(2)
+  match order {
+    :mdy => "{date.month}/{date.day}/{year}"
+    :dmy => "{date.day}/{date.month}/{year}"
+    :ymd => "{year}/{date.month}/{date.day}"
+  }
 }

@@ -1,0 +1,270 @@
+// Checks busy files against a model that keeps a plain list of lots. They have two accounts,
+// fractions of shares, transfers, mergers, reverse splits, and many records on one day.
+import time { Date }
+import ./dates { Order }
+import ./history { Choices }
+import ./printout
+import ./samples { date_text, file }
+
+type Account = ira | joint
+type Fund = a | b | c
+data Spot { account: Account, fund: Fund }
+
+type Count = Int where 1 <= it <= 60
+type Price = Int where 1 <= it <= 9999
+type Gap = Int where 1 <= it <= 300
+
+// Chooses among the spots that hold shares, so that few steps are wasted.
+type Pick = Int where 0 <= it <= 5
+
+table Portion | eighths: Int {
+  little      | 1
+  half        | 4
+  most        | 7
+  whole       | 8
+  too_many    | 9
+}
+
+table Factor     | written: Str | after: Int | before: Int {
+  double         | "20"         | 2          | 1
+  three_for_two  | "15"         | 3          | 2
+  four_for_three | "13.333"     | 4          | 3
+  one_for_three  | "1:3"        | 1          | 3
+  one_for_ten    | "1"          | 1          | 10
+}
+
+type Step =
+  | buy(Spot, Count, Price)
+  | close(Pick, Count, Price)  // a sale of everything, written before the day's dividend
+  | sell(Pick, Portion)
+  | split(Pick, Factor)
+  | transfer(Pick, Portion)
+  | rename(Pick, Fund)
+  | merge(Pick, Fund, Factor)
+  | wait(Gap)
+
+type Steps = List<Step> where it.size <= 24
+
+data Parcel { date: Date, how: Text, millionths: Int, cents: Int }
+data Written { account: Account, date: Date, fields: Text }
+data Moved { from: Spot, to: Spot, sent: Int, received: Int }
+
+type Model {
+  today: Date,
+  parcels: Map<Spot, List<Parcel>> = Map(),
+  paid: Int = 0,
+  sold: Int = 0,
+  shortages: Int = 0,
+  records: List<Written> = [],
+  moved_today: List<Moved> = [],
+  sold_today: Set<Spot> = Set(),
+}
+
+fn all_spots() -> List<Spot> {
+  Account.all.flat_map(account => Fund.all.map(fund => Spot { account, fund }))
+}
+
+fn total(parcels: [Parcel]) -> Int { parcels.sum(parcel => parcel.millionths) }
+fn money(cents: Int) -> Text { "{(cents / 100).with_commas()}.{(cents % 100).zero_pad(2)}" }
+
+fn quantity(millionths: Int) -> Text {
+  whole = (millionths / 1_000_000).with_commas()
+  var places = (millionths % 1_000_000).zero_pad(6)
+  while places.ends_with("0") { _ = places.pop() }
+  if places.is_empty() { whole } else { "{whole}.{places}" }
+}
+
+// Returns none if any lot would have to be rounded, which the proofs cover.
+fn scaled(parcels: [Parcel], factor: Factor) -> List<Parcel>? {
+  if parcels.any(parcel => parcel.millionths * factor.after % factor.before != 0) { return none }
+  parcels.map(parcel => Parcel {
+    ..parcel,
+    millionths: parcel.millionths * factor.after / factor.before,
+  })
+}
+
+fn Model.held(self, spot: Spot) -> List<Parcel> { @parcels.get(spot) else [] }
+
+fn Model.portion(self, spot: Spot, portion: Portion) -> Int {
+  (total(@held(spot)) * portion.eighths).ceil_div(8)
+}
+
+fn Model.write(edit self, spot: Spot, action: Str, rest: Str) {
+  fields = "N{action}|Y{spot.fund.name}|{rest}"
+  @records.push(Written { account: spot.account, date: @today, fields })
+}
+
+fn Model.wait(edit self, days: Int) {
+  @today = @today.plus_days(days) else panic("that's within a few decades")
+  @moved_today = []
+  @sold_today = Set()
+}
+
+// Shares are bought in lots of 0.375, at a price in cents for each lot.
+fn Model.buy(edit self, spot: Spot, count: Int, price: Int, is_reinvested: Bool) {
+  how = if is_reinvested { "reinvested" } else { "bought" }
+  parcel = Parcel { date: @today, how, millionths: count * 375_000, cents: count * price }
+  @parcels[spot] = @held(spot) + [parcel]
+  @paid += parcel.cents
+  action = if is_reinvested { "ReinvDiv" } else { "Buy" }
+  @write(spot, action, "Q{quantity(parcel.millionths)}|T{money(parcel.cents)}")
+}
+
+fn Model.take_out(edit self, spot: Spot, wanted: Int) -> List<Parcel> {
+  var taken = List<Parcel>(), kept = List<Parcel>(), left = wanted
+  for parcel in @held(spot) {
+    gone = min(left, parcel.millionths)
+    cents = (2 * parcel.cents * gone + parcel.millionths) / (2 * parcel.millionths)
+    if gone > 0 { taken.push(Parcel { ..parcel, millionths: gone, cents }) }
+    if gone < parcel.millionths {
+      kept.push(Parcel {
+        ..parcel,
+        millionths: parcel.millionths - gone,
+        cents: parcel.cents - cents,
+      })
+    }
+
+    left -= gone
+  }
+
+  @parcels[spot] = kept
+  if left > 0 { @shortages += 1 }
+  taken
+}
+
+fn Model.sell(edit self, spot: Spot, wanted: Int) {
+  @sold += @take_out(spot, wanted).sum(parcel => parcel.cents)
+  _ = @sold_today.add(spot)
+  @write(spot, "Sell", "Q{quantity(wanted)}")
+}
+
+fn Moved.is_merger(self) -> Bool { @sent != @received }
+
+// NOTES.md says which records can't be told apart, if they're on one day.
+fn Moved.resembles(self, other: Moved) -> Bool {
+  @from == other.from
+    or @to == other.to
+    or [@sent, @received].any(number => number == other.sent or number == other.received)
+    or (@is_merger() and other.is_merger() and @from.account == other.from.account)
+}
+
+// The shares leave in one record, and arrive in a record for each lot if none is missing.
+fn Model.move(edit self, moved: Moved, factor: Factor?) {
+  is_unclear = @moved_today.any(other => moved.resembles(other)) or @sold_today.has(moved.to)
+  if is_unclear { @wait(1) }
+  @moved_today.push(moved)
+
+  taken = @take_out(moved.from, moved.sent)
+  arrived = if factor is some(by) { scaled(taken, by) else panic("that was tried") } else { taken }
+  @parcels[moved.to] = (@held(moved.to) + arrived).sorted_by(parcel => parcel.date)
+  @write(moved.from, "ShrsOut", "Q{quantity(moved.sent)}")
+  if total(arrived) < moved.received {
+    @write(moved.to, "ShrsIn", "Q{quantity(moved.received)}")
+  } else {
+    for parcel in arrived {
+      @write(moved.to, "ShrsIn", "Q{quantity(parcel.millionths)}|T{money(parcel.cents)}")
+    }
+  }
+}
+
+fn Model.pick(self, pick: Pick) -> Spot? {
+  spots = all_spots().filter(spot => not @held(spot).is_empty())
+  if spots.is_empty() { none } else { spots[pick % spots.size] }
+}
+
+fn Model.follow(edit self, step: Step) {
+  match step {
+    :buy(spot, count, price) => @buy(spot, count, price, false)
+    :wait(days) => @wait(days)
+    :close(pick, count, price) => if @pick(pick) is some(spot) {
+      @buy(spot, count, price, true)
+      @sell(spot, total(@held(spot)))
+      @records.swap(@records.size - 1, @records.size - 2)
+    }
+    :sell(pick, portion) => if @pick(pick) is some(spot) {
+      @sell(spot, @portion(spot, portion))
+      if portion is :too_many { @wait(1) }  // Or a later purchase would cover it.
+    }
+    :split(pick, factor) => if @pick(pick) is some(spot)
+        and scaled(@held(spot), factor) is some(new) {
+      @parcels[spot] = new
+      @write(spot, "StkSplit", "Q{factor.written}")
+    }
+    :transfer(pick, portion) => if @pick(pick) is some(from) {
+      to = Spot { ..from, account: if from.account is :ira { :joint } else { :ira } }
+      sent = @portion(from, portion)
+      @move(Moved { from, to, sent, received: sent }, none)
+    }
+    :rename(pick, fund) => if @pick(pick) is some(from) {
+      sent = total(@held(from))
+      @move(Moved { from, to: Spot { ..from, fund }, sent, received: sent }, none)
+    }
+    :merge(pick, fund, factor) => if @pick(pick) is some(from)
+        and scaled(@held(from), factor) is some(new) {
+      to = Spot { ..from, fund }
+      @move(Moved { from, to, sent: total(@held(from)), received: total(new) }, factor)
+    }
+  }
+}
+
+// Each account's records are written together, as Quicken exports them.
+fn Model.qif(self, order: Order, is_newest_first: Bool) -> Text {
+  var lines = List<Text>()
+  for account in Account.all {
+    var records = @records.filter(record => record.account == account)
+
+    // One day alone can't show which way a list runs.
+    if is_newest_first and records.any(record => record.date != records[0].date) {
+      records.reverse()
+    }
+
+    lines.append(["!Account|N{account.name}", "!Type:Invst"])
+    for record in records {
+      lines.push("D{date_text(record.date, order)}|{record.fields}")
+    }
+  }
+
+  file(lines.map(line => line[..]))
+}
+
+fn Model.rows(self) -> List<Text> {
+  all_spots().flat_map(spot => @held(spot).map(parcel => {
+    "{spot.account.name} {spot.fund.name} {parcel.date} {parcel.how} {quantity(parcel.millionths)} {money(parcel.cents)}"
+  }))
+}
+
+fn Model.expect_printed(self, made: printout.Printout) {
+  var account = "", rows = List<Text>(), totals = List<Text>()
+  for line in made.text.lines() {
+    match line.words().list() {
+      ["Still", "held", "in", name] => account = name
+      [fund, date, how, shares, cost, _] if how is "bought" | "reinvested" | "added" =>
+        rows.push("{account} {fund} {date} {how} {shares} {cost}")
+      ["Cost", .., amount] => totals.push(amount)
+      else => {}
+    }
+  }
+
+  expect rows == @rows()
+  expect totals == [money(@sold), money(@paid - @sold), money(@paid)]
+  expect made.text.count("No purchase was invented") == @shortages
+  expect made.text.count("\nLine ") == @shortages
+  expect made.is_flagged == (@shortages > 0)
+}
+
+// Every spot begins with a lot of its own date, so that it matters which shares go where.
+fn model_after(steps: [Step], first_year: Int) -> Model {
+  var model = Model { today: Date.of(first_year, 1, 2) else panic("that's a date") }
+  for index, spot in all_spots() {
+    model.buy(spot, 24 + 9 * index, 1001 + 100 * index, false)
+    model.wait(1)
+  }
+
+  for step in steps { model.follow(step) }
+  model
+}
+
+test "a busy file's table matches the model" (steps: Steps, order: Order, is_newest_first: Bool) {
+  model = model_after(steps, 1998)
+  model.expect_printed(printout.make(model.qif(order, is_newest_first), Choices { order }))
+}
