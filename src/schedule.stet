@@ -16,6 +16,22 @@ pub fn Event.entry(self) -> read Entry {
   }
 }
 
+// The entries that are followed when the event is.
+pub spec fn Event.parts(self) -> [Entry] {
+  match self {
+    :single(entry) => [entry]
+    :pair(pair) => pair.departures + pair.arrivals
+    :out_of_turn(_) => []
+  }
+}
+
+// How many times following the events follows this entry.
+pub spec fn times_followed(events: [Event], entry: Entry) -> Int {
+  events.sum(event => event.parts().count_of(entry))
+}
+
+spec fn events_of(timed: [(Int, Event)]) -> [Event] { timed.map(((_, event)) => event) }
+
 fn is_trade(event: Event) -> Bool { event is :single(entry) and entry.action is not :split(_) }
 fn is_outgoing(entry: Entry) -> Bool { entry.action is :sell(_) | :leave(_) }
 
@@ -23,8 +39,17 @@ fn is_outgoing(entry: Entry) -> Bool { entry.action is :sell(_) | :leave(_) }
 // shares are sold first anyway, so that only matters to a sale that would otherwise be short, as
 // when a fund is closed on the day of its last dividend. Nothing is moved past a split or a pair.
 fn sales_last(events: [Event]) -> List<Event> {
-  events.chunks_by(is_trade)
-    .flat_map(run => run.sorted_by(event => event is :single(entry) and is_outgoing(entry)))
+  claim is_permutation(result, events)
+
+  var ordered = List<Event>()
+  runs = events.chunks_by(is_trade)
+  for at, run in runs {
+    invariant is_permutation(ordered, runs[..at].flat_map(done => done))
+
+    ordered.append(run.sorted_by(event => event is :single(entry) and is_outgoing(entry)))
+  }
+
+  ordered
 }
 
 // One pair has to come before another, because `entry`, a part of the later one, is written after a
@@ -63,6 +88,11 @@ fn turns_of(pair_count: Size, links: [Link]) -> List<Int> {
 // The two halves of a pair may be far apart in the file, under different accounts. So every other
 // entry goes in the turn of the last half that's written before it in its own place, or in turn 0.
 fn singles_by_turn(day: [Entry], found: Pairing, turns: [Int]) -> List<(Int, Event)> {
+  claim every entry: Entry {
+    times_followed(events_of(result), entry)
+      == if found.position_of(entry) is none { day.count_of(entry) } else { 0 }
+  }
+
   // A sale of the odd fraction that a merger leaves is often written before the merger. So it
   // waits, unless a split or a departure there makes its place in the day matter.
   var awaited = copy found.targets
@@ -86,19 +116,57 @@ fn singles_by_turn(day: [Entry], found: Pairing, turns: [Int]) -> List<(Int, Eve
 }
 
 fn order_day(day: [Entry]) -> List<Event> {
+  claim every entry: Entry { times_followed(result, entry) == day.count_of(entry) }
+
   found = pairs.find(day)
   links = links_of(day, found)
   turns = turns_of(found.pairs.size, links)
 
   // The sort is stable, so each turn begins with its pairs.
   var timed = List<(Int, Event)>()
-  for position, pair in found.pairs { timed.push((turns[position], :pair(pair))) }
-  timed.append(singles_by_turn(day, found, turns))
-  timed.sort_by_int(((turn, _)) => turn)
+  for position, pair in found.pairs {
+    invariant every entry: Entry {
+      times_followed(events_of(timed), entry)
+        == pairs.parts_of(found.pairs[..position]).count_of(entry)
+    }
 
-  broken = links.filter(link => turns[link.earlier] >= turns[link.later])
-  sales_last(timed.map(((_, event)) => event)) + broken.map(link => Event.out_of_turn(link.entry))
+    timed.push((turns[position], :pair(pair)))
+  }
+
+  timed.append(singles_by_turn(day, found, turns))
+  spec unsorted = events_of(timed)
+  prove every entry: Entry { times_followed(unsorted, entry) == day.count_of(entry) }
+  timed.sort_by_int(((turn, _)) => turn)
+  var events = sales_last(timed.map(((_, event)) => event))
+  prove is_permutation(events_of(timed), unsorted)
+  prove is_permutation(events, unsorted)
+  prove every entry: Entry { times_followed(events, entry) == day.count_of(entry) } by {
+    permutation_sum(events, unsorted, event => event.parts().count_of(entry))
+  }
+
+  for link in links {
+    invariant every entry: Entry { times_followed(events, entry) == day.count_of(entry) }
+
+    if turns[link.earlier] >= turns[link.later] { events.push(:out_of_turn(link.entry)) }
+  }
+
+  events
 }
 
 // The entries have to be sorted by date.
-pub fn of(all: [Entry]) -> List<Event> { all.chunks_by(entry => entry.date).flat_map(order_day) }
+pub fn of(all: [Entry]) -> List<Event> {
+  // Every entry is followed exactly once, alone or in a pair, and nothing else is.
+  claim every entry: Entry { times_followed(result, entry) == all.count_of(entry) }
+
+  var events = List<Event>()
+  days = all.chunks_by(entry => entry.date)
+  for at, day in days {
+    invariant every entry: Entry {
+      times_followed(events, entry) == days[..at].flat_map(done => done).count_of(entry)
+    }
+
+    events.append(order_day(day))
+  }
+
+  events
+}
