@@ -141,6 +141,15 @@ spec fn Route.leads(self, move: Move, before: Ledger, after: Ledger) -> Bool {
   }
 }
 
+// True if the move turns one ledger into the other, and the shares that it moves have this cost.
+pub spec fn Move.is_made(self, before: Ledger, after: Ledger, cost: Money) -> Bool {
+  any route: Route {
+    route.carries(self, before.lots_at(@from))
+      and route.leads(self, before, after)
+      and cost_of(route.arrived) == cost.units
+  }
+}
+
 // Moves the oldest shares with their dates and costs. Nothing arrives in place of missing ones.
 pub fn Ledger.move(edit self, move: Move) -> Moved {
   claim if succeeds {
@@ -149,13 +158,7 @@ pub fn Ledger.move(edit self, move: Move) -> Moved {
 
   claim @paid == old @paid and @sold == old @sold
 
-  claim if succeeds {
-    any route: Route {
-      route.carries(move, (old self).lots_at(move.from))
-        and route.leads(move, old self, self)
-        and result.cost.units == cost_of(route.arrived)
-    }
-  }
+  claim if succeeds { move.is_made(old self, self, result.cost) }
 
   // It's only refused if more than nine billion shares would be in one place.
   claim if fails {

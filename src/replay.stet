@@ -1,9 +1,9 @@
 // Follows a history through the ledger, and notes what a reader should know about it.
 import time { Date }
-import ./amounts { Ratio, Shares, money_text, shares_text }
+import ./amounts { Money, Ratio, Shares, money_text, shares_text }
 import ./entries { Entry }
 import ./flags { Flag }
-import ./holding { Lot }
+import ./holding { Lot, are_newest, are_scaled, shares_in, with_lot }
 import ./ledger { Ledger, Place }
 import ./pairs { Pair }
 import ./schedule
@@ -16,7 +16,12 @@ pub data Outcome { ledger: Ledger, changes: List<Change> = [], flags: List<Flag>
 // The record at this line made a total too large to count.
 pub data Overflow { line: Int }
 
+// The lines that have been flagged, in the order that they were.
+spec fn Outcome.flagged(self) -> [Int?] { @flags.map(flag => flag.line) }
+
 fn Outcome.flag(edit self, entry: Entry, message: Str) {
+  claim @flagged() == (old self).flagged() + [entry.line]
+
   @flags.push(Flag { line: entry.line, message: "{entry.date}, {entry.place.label()}: {message}" })
 }
 
@@ -78,7 +83,43 @@ fn Outcome.split(edit self, entry: Entry, ratio: Ratio) {
   @changes.push(Change { date: entry.date, description })
 }
 
+// True if the lots that were in a place have become these, by the action.
+spec fn is_done(action: entries.Action, had: [Lot], lots: [Lot]) -> Bool {
+  match action {
+    :buy(lot) | :arrive(lot) => lots == with_lot(had, lot)
+    :sell(wanted) | :leave(wanted) =>
+      are_newest(lots, had) and shares_in(lots) == max(shares_in(had) - wanted.units, 0)
+    :split(ratio) => if shares_in(had) == 0 {
+      lots == had
+    } else {
+      are_scaled(lots, had, ratio.after, ratio.before)
+    }
+  }
+}
+
+spec fn needs_flag(action: entries.Action, held: Shares) -> Bool {
+  match action {
+    :buy(_) => false
+    :arrive(_) => true
+    :sell(wanted) | :leave(wanted) => wanted > held
+    :split(_) => held == 0
+  }
+}
+
 fn Outcome.apply(edit self, entry: Entry) {
+  claim if succeeds {
+    is_done(entry.action, (old @ledger).lots_at(entry.place), @ledger.lots_at(entry.place))
+  }
+
+  claim every other: Place {
+    other == entry.place or @ledger.holdings.get(other) == (old @ledger).holdings.get(other)
+  }
+
+  spec is_doubtful = needs_flag(entry.action, (old @ledger).shares_at(entry.place))
+  claim if succeeds {
+    @flagged() == (old self).flagged() + if is_doubtful { [entry.line] } else { [] }
+  }
+
   match entry.action {
     :buy(lot) => @ledger.buy(entry.place, lot)
     :arrive(lot) => @add(entry, lot)
@@ -94,13 +135,33 @@ fn is_believable(move: ledger.Move, held: Shares) -> Bool {
   held > 0 and (move.sent == move.received or move.sent >= held)
 }
 
-fn Outcome.apply_pair(edit self, pair: Pair) {
-  move = pair.move
-  if not is_believable(move, @ledger.shares_at(move.from)) {
-    for entry in pair.departures + pair.arrivals { @apply(entry) }
-    return
+// Follows a pair's records one by one, so that its shares count as sold and as added.
+fn Outcome.apply_apart(edit self, pair: Pair) {
+  claim if succeeds { (old self).flagged().is_prefix_of(@flagged()) }
+  claim if succeeds {
+    every arrival in pair.arrivals { @flagged().has(arrival.line) }
   }
 
+  for entry in pair.departures { @apply(entry) }
+  for entry in pair.arrivals { @apply(entry) }
+}
+
+fn Outcome.apply_move(edit self, pair: Pair) {
+  claim @ledger.paid == old @ledger.paid and @ledger.sold == old @ledger.sold
+
+  // It's made, and it's flagged exactly when it's of too many shares or the file disputes its cost.
+  spec is_short = pair.move.sent > (old @ledger).shares_at(pair.move.from)
+  claim if succeeds {
+    any cost: Money {
+      pair.move.is_made(old @ledger, @ledger, cost)
+        and @flagged()
+          == (old self).flagged()
+            + (if is_short { [pair.departures[0].line] } else { [] })
+            + (if pair.disputes(cost) { [pair.arrivals[0].line] } else { [] })
+    }
+  }
+
+  move = pair.move
   entry = pair.departures[0]
   moved = @ledger.move(move)
   description = "{shares_text(move.sent)} {move.from.label()} became "
@@ -113,6 +174,20 @@ fn Outcome.apply_pair(edit self, pair: Pair) {
       "these shares keep the cost of {money_text(moved.cost)} that they had as "
         + "{move.from.label()}, though the file gives another here.",
     )
+  }
+}
+
+fn Outcome.apply_pair(edit self, pair: Pair) {
+  // Shares only lose their dates and costs if that's flagged, and a move of too many always is.
+  claim if succeeds and @flags.size == old @flags.size {
+    pair.move.sent <= (old @ledger).shares_at(pair.move.from)
+      and any cost: Money { pair.move.is_made(old @ledger, @ledger, cost) }
+  }
+
+  if is_believable(pair.move, @ledger.shares_at(pair.move.from)) {
+    @apply_move(pair)
+  } else {
+    @apply_apart(pair)
   }
 }
 
