@@ -3,7 +3,7 @@ import time { Date }
 import ./amounts { Money, Ratio, Shares, money_text, shares_text }
 import ./entries { Entry }
 import ./flags { Flag }
-import ./holding { Lot, are_newest, are_scaled, shares_in, with_lot }
+import ./holding { Lot, Purchase, are_newest, are_scaled, shares_in, with_lot }
 import ./ledger { Ledger, Place }
 import ./pairs { Pair }
 import ./schedule
@@ -11,7 +11,48 @@ import ./schedule
 // Something other than a trade that changed a holding. The report lists these to be checked.
 pub data Change { date: Date, description: Text }
 
-pub data Outcome { ledger: Ledger, changes: List<Change> = [], flags: List<Flag> = [] }
+pub data Outcome {
+  ledger: Ledger,
+  changes: List<Change> = [],
+  flags: List<Flag> = [],
+  followed: ProofOnly<List<Entry>> = proof_only([]),  // the entries that the ledger has been given
+}
+
+spec fn is_written_in(entry: Entry, purchase: Purchase) -> Bool {
+  entry.action is :buy(lot) | :arrive(lot) and lot.purchase == purchase
+}
+
+// True if every lot that's held comes from one of these entries, and has the date that it gave.
+spec fn has_only_purchases_of(ledger: Ledger, all: [Entry]) -> Bool {
+  every place: Place {
+    every lot in ledger.lots_at(place) {
+      any entry in all { is_written_in(entry, lot.purchase) }
+    }
+  }
+}
+
+spec fn cost_bought(all: [Entry]) -> Int {
+  all.sum(entry => if entry.action is :buy(lot) { lot.cost.units } else { 0 })
+}
+
+spec fn cost_arrived(all: [Entry]) -> Int {
+  all.sum(entry => if entry.action is :arrive(lot) { lot.cost.units } else { 0 })
+}
+
+// True if no purchase is invented, and the cost paid is what the purchases cost. Only shares that
+// arrive from nowhere can add to it, and they're flagged.
+spec fn Outcome.rests_on(self, all: [Entry]) -> Bool {
+  added = @ledger.paid.units - cost_bought(all)
+  has_only_purchases_of(@ledger, all)
+    and 0 <= added <= cost_arrived(all)
+    and (added == 0 or @flags.size > 0)
+}
+
+// True if these entries are all that has been followed since `before`, and nothing was invented.
+spec fn Outcome.has_followed(self, before: Outcome, parts: [Entry]) -> Bool {
+  @followed == before.followed + parts
+    and (not before.rests_on(before.followed) or @rests_on(@followed))
+}
 
 // The record at this line made a total too large to count.
 pub data Overflow { line: Int }
@@ -120,6 +161,9 @@ fn Outcome.apply(edit self, entry: Entry) {
     @flagged() == (old self).flagged() + if is_doubtful { [entry.line] } else { [] }
   }
 
+  claim if succeeds { @has_followed(old self, [entry]) }
+
+  @followed = proof_only(@followed + [entry])
   match entry.action {
     :buy(lot) => @ledger.buy(entry.place, lot)
     :arrive(lot) => @add(entry, lot)
@@ -142,8 +186,19 @@ fn Outcome.apply_apart(edit self, pair: Pair) {
     every arrival in pair.arrivals { @flagged().has(arrival.line) }
   }
 
-  for entry in pair.departures { @apply(entry) }
-  for entry in pair.arrivals { @apply(entry) }
+  claim if succeeds { @has_followed(old self, pair.departures + pair.arrivals) }
+
+  for at, entry in pair.departures {
+    invariant @has_followed(old self, pair.departures[..at])
+
+    @apply(entry)
+  }
+
+  for at, entry in pair.arrivals {
+    invariant @has_followed(old self, pair.departures + pair.arrivals[..at])
+
+    @apply(entry)
+  }
 }
 
 fn Outcome.apply_move(edit self, pair: Pair) {
@@ -161,6 +216,9 @@ fn Outcome.apply_move(edit self, pair: Pair) {
     }
   }
 
+  claim if succeeds { @has_followed(old self, pair.departures + pair.arrivals) }
+
+  @followed = proof_only(@followed + pair.departures + pair.arrivals)
   move = pair.move
   entry = pair.departures[0]
   moved = @ledger.move(move)
@@ -184,6 +242,8 @@ fn Outcome.apply_pair(edit self, pair: Pair) {
       and any cost: Money { pair.move.is_made(old @ledger, @ledger, cost) }
   }
 
+  claim if succeeds { @has_followed(old self, pair.departures + pair.arrivals) }
+
   if is_believable(pair.move, @ledger.shares_at(pair.move.from)) {
     @apply_move(pair)
   } else {
@@ -193,19 +253,35 @@ fn Outcome.apply_pair(edit self, pair: Pair) {
 
 const out_of_turn = "this move can't be put in order with the day's splits and other moves, so the shares may be wrong. Give each of them its own date."
 
+fn Outcome.follow(edit self, event: schedule.Event) {
+  claim if succeeds { @has_followed(old self, event.parts()) }
+
+  // No flag is ever taken back.
+  claim if succeeds { (old self).flagged().is_prefix_of(@flagged()) }
+
+  match event {
+    :single(entry) => @apply(entry)
+    :pair(pair) => @apply_pair(pair)
+    :out_of_turn(entry) => @flag(entry, out_of_turn)
+  }
+}
+
 pub fn run(all: [Entry]) -> Outcome {
+  // Every entry is followed exactly once.
+  claim if succeeds { is_permutation(result.followed, all) }
+  claim if succeeds { result.rests_on(all) }
+
   var outcome = Outcome { ledger: Ledger() }
-  for event in schedule.of(all) {
-    {
-      match event {
-        :single(entry) => outcome.apply(entry)
-        :pair(pair) => outcome.apply_pair(pair)
-        :out_of_turn(entry) => outcome.flag(entry, out_of_turn)
-      }
-    } catch _ {
-      fail Overflow { line: event.entry().line }
+  events = schedule.of(all)
+  for at, event in events {
+    invariant outcome.rests_on(outcome.followed)
+    invariant every entry: Entry {
+      outcome.followed.count_of(entry) == schedule.times_followed(events[..at], entry)
     }
+
+    outcome.follow(event) catch _ { fail Overflow { line: event.entry().line } }
   }
 
+  prove is_permutation(outcome.followed, all)
   outcome
 }
