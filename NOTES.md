@@ -2,7 +2,7 @@
 
 ## Open questions about the spec
 - **How is a renaming written?** QIF has no record for one. We take a ShrsOut and a ShrsIn on the same day as one, and let the user name others with `--rename`. A shared ticker symbol is only flagged, since symbols get reused.
-- **What if the whole file doesn't settle the date order?** If several orders fit, we use the likeliest and flag it. If the file mixes orders, we refuse it until `--dates` chooses one.
+- **What if the whole file doesn't settle the date order?** If several orders fit, we use the likeliest and flag it. If the file mixes month first and day first, we refuse it until `--dates` chooses one. If it mixes year first with either, we use the order that reads most dates and flag it, since one date such as 31/02/05 may be a slip.
 - **Does a return of capital lower a cost?** We say no, since cost sold plus cost remaining has to equal cost paid. It's flagged, because a tax basis would be lower.
 - **Is a split's quantity the ratio, or ten times the ratio?** We follow Quicken, where `Q20` is 2 for 1. `--splits plain` reads `Q2` as 2 for 1.
 
@@ -18,7 +18,7 @@
 ## Other rules
 Dates
 - Every transaction's date is evidence of the order, in any account, and so is every price's. If month first and day first both fit, the one that alone puts the records in sequence is used. Otherwise month first is the guess.
-- Year first with a short year is only used if it reads more dates than the other orders. A date that begins with a full year, or names its month, is the same in any order.
+- Year first with a short year is only used if it reads more dates than the other orders. If it reads as many, puts them in sequence and gives other days, the order that's used is flagged as a guess. A date that begins with a full year, or names its month, is the same in any order.
 - A short year is from 1950 to 2049, or from 2000 on if it follows an apostrophe. Today's date plays no part.
 - A day's records keep the file's order, which is reversed for a list that runs newest first. But a sale waits for that day's purchases, unless a split or a move comes between. It also waits for an incoming move, unless shares there are split or leave that day.
 - A day's moves happen in the order that each security's records give. If no order fits them all, or a split comes between the records of one move, that's flagged.

@@ -264,7 +264,22 @@ fn model_after(steps: [Step], first_year: Int) -> Model {
   model
 }
 
-test "a busy file's table matches the model" (steps: Steps, order: Order, is_newest_first: Bool) {
-  model = model_after(steps, 1998)
-  model.expect_printed(printout.make(model.qif(order, is_newest_first), Choices { order }))
+type FirstYear = Int where 1950 <= it <= 2025
+
+test "a busy file's table matches the model, unless its dates are flagged as a guess" (
+  steps: Steps,
+  first_year: FirstYear,
+  order: Order,
+  is_newest_first: Bool,
+) {
+  model = model_after(steps, first_year)
+  input = model.qif(order, is_newest_first)
+  model.expect_printed(printout.make(input, Choices { order }))
+
+  unaided = printout.make(input, Choices {})
+  if unaided.text.contains("The file doesn't settle the order of its dates.") {
+    expect unaided.is_flagged
+  } else {
+    model.expect_printed(unaided)
+  }
 }

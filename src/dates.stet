@@ -109,23 +109,33 @@ fn settle_month_and_day(runs: [List<Written>], all: [Written]) -> Settled {
   }
 }
 
+// `lead` is how many more dates it reads. A single such date may be a slip, such as 31/02/05.
+fn settle_year_first(all: [Written], lead: Int) -> Settled {
+  witness = all.first_where(date => date.fits(:ymd) and not date.fits(:mdy) and not date.fits(:dmy))
+  Settled {
+    order: :ymd,
+    reason: if lead > 1 and witness is some(date) { :shown_by(date) } else { :guess },
+  }
+}
+
+// True if some date can only be read in another order.
+fn is_contradicted(all: [Written], order: Order) -> Bool {
+  all.any(date => not date.fits(order) and (date.fits(:mdy) or date.fits(:dmy) or date.fits(:ymd)))
+}
+
 // Year first is rare, and nearly any day-first date of this century can be read that way. So it's
 // only used if it reads more dates than either of the other orders.
 pub fn settle(runs: [List<Written>]) -> Settled {
   all = runs.flat_map(run => run)
   year_last = max(all.count(date => date.fits(:mdy)), all.count(date => date.fits(:dmy)))
   lead = all.count(date => date.fits(:ymd)) - year_last
-  if lead > 0 {
-    // A single such date may be a slip, such as 31/02/05.
-    witness =
-      all.first_where(date => date.fits(:ymd) and not date.fits(:mdy) and not date.fits(:dmy))
-    return Settled {
-      order: :ymd,
-      reason: if lead > 1 and witness is some(date) { :shown_by(date) } else { :guess },
-    }
+  settled = if lead > 0 { settle_year_first(all, lead) } else { settle_month_and_day(runs, all) }
+  is_rivaled = lead == 0
+    and is_in_sequence(runs, :ymd)
+    and all.any(date => read(date.text, :ymd) != read(date.text, settled.order))
+  if is_rivaled or (year_last < all.size and is_contradicted(all, settled.order)) {
+    return Settled { ..settled, reason: :guess }
   }
 
-  settled = settle_month_and_day(runs, all)
-  is_rivaled = lead == 0 and is_in_sequence(runs, :ymd) and not is_in_sequence(runs, settled.order)
-  if is_rivaled { Settled { ..settled, reason: :guess } } else { settled }
+  settled
 }

@@ -1,3 +1,5 @@
+import ./samples { date_text }
+
 fn iso(text: Str, order: Order = :mdy) -> Text? { "{try read(text, order)}" }
 
 expect iso("1/ 2/96") == "1996-01-02"
@@ -48,4 +50,46 @@ test "no guess is needed if the order makes no difference" {
 
 test "a file that mixes orders is refused" {
   expect settled(["1/25/96", "25/1/97"]) fails Mixed { .. }
+}
+
+test "dates that would be in sequence with the year first too are a guess" {
+  expect settled(["15/03/14", "16/04/20"]) == Settled { order: :dmy, reason: :guess }
+  expect settled(["1/1/05", "2/2/06"]) == Settled { order: :mdy, reason: :guess }
+  expect settled(["15/03/14", "28/04/14", "2/05/14"])
+    is Settled { order: :dmy, reason: :shown_by(_) }
+}
+
+test "a file that has the year first in some dates and last in others is a guess" {
+  expect settled(["96/01/25", "01/02/03", "4/25/04", "4/26/04"])
+    == Settled { order: :mdy, reason: :guess }
+  expect settled(["96/01/25", "97/01/25", "98/01/25", "4/25/04"])
+    == Settled { order: :ymd, reason: :guess }
+}
+
+type FirstYear = Int where 1950 <= it <= 2040
+type Gap = Int where 0 <= it <= 400
+type Gaps = List<Gap> where 1 <= it.size <= 8
+
+test "dates in sequence are read as they were meant, or are called a guess" (
+  first_year: FirstYear,
+  gaps: Gaps,
+  order: Order,
+  is_reversed: Bool,
+) {
+  var days = List<Date>(), day = Date.of(first_year, 1, 1) else panic("that's a date")
+  for gap in gaps {
+    day = day.plus_days(gap) else panic("that's before 2050")
+    days.push(day)
+  }
+
+  if is_reversed { days.reverse() }
+  texts = days.map(meant => date_text(meant, order))
+  found = settled(texts.map(text => text[..]))
+  for index, text in texts {
+    expect read(text, order) == days[index]
+    expect found.reason is :guess or read(text, found.order) == days[index]
+  }
+
+  run = texts.map(text => Written { line: 1, text })
+  expect is_newest_first(run, order) == (days[0] > days[days.size - 1])
 }

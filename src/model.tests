@@ -102,8 +102,8 @@ test "the printed table matches the model" (steps: Steps, is_day_first: Bool, is
     for record in model.follow(number, step) { records.push("{date}|{record}") }
   }
 
-  // Only this date shows the order.
-  records.push("{date_field(2026, 25, is_day_first)}|NDiv|T1")
+  // Only this date shows the order. Its year can't be a day, so it rules out year first too.
+  records.push("{date_field(2036, 25, is_day_first)}|NDiv|T1")
   if is_reversed { records.reverse() }
   made = printout.make(file(records.map(record => record[..])), Choices {})
   text = made.text
