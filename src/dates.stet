@@ -90,6 +90,13 @@ pub fn is_newest_first(run: [Written], order: Order) -> Bool {
 }
 
 fn settle_month_and_day(runs: [List<Written>], all: [Written]) -> Settled {
+  spec needs_month_first = all.any(date => date.fits(:mdy) and not date.fits(:dmy))
+  spec needs_day_first = all.any(date => date.fits(:dmy) and not date.fits(:mdy))
+  claim fails == (needs_month_first and needs_day_first)
+  claim if succeeds { result.order is not :ymd }
+  claim if succeeds and needs_month_first { result.order is :mdy and result.reason is :shown_by(_) }
+  claim if succeeds and needs_day_first { result.order is :dmy and result.reason is :shown_by(_) }
+
   only_mdy = all.first_where(date => date.fits(:mdy) and not date.fits(:dmy))
   only_dmy = all.first_where(date => date.fits(:dmy) and not date.fits(:mdy))
   if only_mdy is some(month_first) {
@@ -123,12 +130,54 @@ fn is_contradicted(all: [Written], order: Order) -> Bool {
   all.any(date => not date.fits(order) and (date.fits(:mdy) or date.fits(:dmy) or date.fits(:ymd)))
 }
 
+// True if the order reads every date, and has each list of records running one way through time.
+spec fn could_be_meant(runs: [List<Written>], order: Order) -> Bool {
+  is_in_sequence(runs, order) and every date in runs.flat_map(run => run) { date.fits(order) }
+}
+
 // Year first is rare, and nearly any day-first date of this century can be read that way. So it's
 // only used if it reads more dates than either of the other orders.
 pub fn settle(runs: [List<Written>]) -> Settled {
+  spec written = runs.flat_map(run => run)
+
+  // However the dates were meant, they're read that way or the order is called a guess.
+  claim every meant: Order {
+    if could_be_meant(runs, meant) {
+      succeeds
+        and (result.reason is :guess
+          or every date in written { read(date.text, result.order) == read(date.text, meant) })
+    }
+  }
+
+  // It's a guess if it can't read a date that another order can.
+  claim if succeeds and result.reason is not :guess {
+    every date in written {
+      every other: Order { not date.fits(other) or date.fits(result.order) }
+    }
+  }
+
+  // If month first or day first is the only order that reads every date, that's no guess.
+  claim every only: Order {
+    if only is not :ymd
+        and every order: Order { written.all(date => date.fits(order)) == (order == only) } {
+      succeeds and result.order == only and result.reason is :shown_by(_)
+    }
+  }
+
+  // A file is only refused if it has one date that needs the month first, and one that needs the
+  // day.
+  claim if fails {
+    written.any(date => date.fits(:mdy) and not date.fits(:dmy))
+      and written.any(date => date.fits(:dmy) and not date.fits(:mdy))
+  }
+
   all = runs.flat_map(run => run)
   year_last = max(all.count(date => date.fits(:mdy)), all.count(date => date.fits(:dmy)))
   lead = all.count(date => date.fits(:ymd)) - year_last
+  proof count_range(all, date => not date.fits(:mdy))
+  prove (all.count(date => date.fits(:mdy)) == all.size) == all.all(date => date.fits(:mdy))
+  prove (all.count(date => date.fits(:dmy)) == all.size) == all.all(date => date.fits(:dmy))
+  prove (all.count(date => date.fits(:ymd)) == all.size) == all.all(date => date.fits(:ymd))
   settled = if lead > 0 { settle_year_first(all, lead) } else { settle_month_and_day(runs, all) }
   is_rivaled = lead == 0
     and is_in_sequence(runs, :ymd)
