@@ -5,6 +5,7 @@
 - **What if the whole file doesn't settle the date order?** If several orders fit, we use the likeliest and flag it. If the file mixes month first and day first, we refuse it until `--dates` chooses one. If it mixes year first with either, we use the order that reads most dates and flag it, since one date such as 31/02/05 may be a slip.
 - **Does a return of capital lower a cost?** We say no, since cost sold plus cost remaining has to equal cost paid. It's flagged, because a tax basis would be lower.
 - **Is a split's quantity the ratio, or ten times the ratio?** We follow Quicken, where `Q20` is 2 for 1. `--splits plain` reads `Q2` as 2 for 1.
+- **Can a cash record, such as Div or XIn, change shares?** We say no, even if it gives a number of shares, and pass over it with no flag. An export that writes a stock dividend that way would come out short.
 
 ## Rules that must always hold
 1. A split changes how many shares I have, and never what they cost or when I bought them.
@@ -38,5 +39,6 @@ Renamings and transfers
 - `--rename` joins two names for the whole history. It's refused if the file has no shares of the old name.
 
 Damaged files
-- A record with no closing caret, a repeated field, an unknown action, or an unreadable date or number of shares is flagged and left out. So is a trade outside an investment section.
+- A record with no closing caret, a repeated field, a number after a small q, an unknown action, or an unreadable date or number of shares is flagged and left out. So is one with no action, unless it has a date and neither a security nor shares.
+- A record outside an investment section is flagged as a trade if it has two of these: a trade's action, a security and a number of shares. A memorized one, with a K line, isn't.
 - A line that isn't UTF-8 is read as Windows-1252.

@@ -35,6 +35,11 @@ table verb_of(name: Str) -> Verb {
   else                    => :unknown
 }
 
+// True if the record's action is one that changes shares or their cost.
+pub fn names_trade(record: Record) -> Bool {
+  record.get('N') is some(name) and verb_of(name.lower_ascii()) is not :cash_only | :unknown
+}
+
 fn required(record: Record, letter: u8, what: Str) -> Str {
   record.get(letter) else fail Unusable { why: "it has no {what}" }
 }
@@ -122,12 +127,25 @@ fn check_whole(record: Record) {
       fail Unusable { why: "it has more than one {Char(letter)} line, so a ^ may be missing" }
     }
   }
+
+  // Other lines in lower case are passed over, since they may be the rest of a memo.
+  if record.fields.any(field => field.letter == 'q' and numbers.read(field.value) is not none) {
+    fail Unusable { why: "it has a number of shares after a small q" }
+  }
+}
+
+// A record with no action may have lost it, unless it has a date and no sign of any shares.
+fn is_plain_cash(record: Record) -> Bool {
+  record.get('D') is not none
+    and record.get('N') is none
+    and record.get('Y') is none
+    and record.get('Q') is none
 }
 
 // Returns none for a record that leaves the shares as they are.
 pub fn read(record: Record, account: Str, dialect: Dialect, edit flags: List<Flag>) -> Entry? {
   check_whole(record)
-  if record.get('N') is none and record.get('Q') is none { return none }
+  if is_plain_cash(record) { return none }
   name = required(record, 'N', "action")
   verb = verb_of(name.lower_ascii())
   if verb is :cash_only { return none }

@@ -30,13 +30,35 @@ expect action("NShrsIn|Q5")
   is some(:arrive(Lot { purchase: Purchase { is_cost_known: false, .. }, .. }))
 
 expect action(each("NSell|Q5", "NSELLX|Q-5")) == :sell(5)
+expect action("NShrsOut|Q5|MThe|quarterly fee") == :leave(5)
 expect action("NShrsOut|Q5") == :leave(5)
 expect action("NStkSplit|Q15") == :split(Ratio { after: 3, before: 2 })
-expect action(each("NDiv|T5", "NXIn|T5", "T5")) is none
+
+test "every action that Quicken has for cash leaves the shares alone" {
+  names = "Div DivX IntInc IntIncX MargInt MargIntX CGLong CGLongX CGMid CGMidX CGShort CGShortX "
+    + "MiscInc MiscIncX MiscExp MiscExpX Reminder Reprice Cash XIn XOut ContribX WithdrwX"
+  for name in names.words() { expect action("N{name}|T5") is none }
+
+  var flags = List<Flag>()
+  expect read_one("D1/2/96|T5|^", edit flags) is none
+}
+
+test "every other action is followed or refused" {
+  for name in "Buy BuyX ReinvDiv ReinvInt ReinvLg ReinvMd ReinvSh".words() {
+    expect action("N{name}|Q5|T9") is some(:buy(lot)) and lot.shares == 5 and lot.cost == 9
+  }
+
+  for name in "RtrnCap RtrnCapX ShtSell CvrShrt Grant Vest Exercise ExercisX Expire".words() {
+    expect action("N{name}|Q5|T9") fails Unusable { .. }
+  }
+}
 
 test "a purchase whose cost can't be told is kept and flagged" {
   var flags = List<Flag>()
-  entry = read_one("D1/2/96|NBuy|YAcme|Q5|{each("O10", "T12,50", "Ix")}|^", edit flags)
+  entry = read_one(
+    "D1/2/96|NBuy|YAcme|Q5|{each("O10", "T12,50", "Ix", "T99999999999999999")}|^",
+    edit flags,
+  )
   expect entry?.action is some(:buy(lot)) and lot.shares == 5 and not lot.purchase.is_cost_known
   expect flags.size == 1
 }
@@ -54,6 +76,9 @@ test "a record that can't be followed says why" {
     ("D1/2/96|NBuy|YAcme|Q10", "it doesn't end in ^, so it may be cut short"),
     ("D1/2/96|NDiv|D1/3/96|NBuy|^", "it has more than one D line, so a ^ may be missing"),
     ("D1/2/96|YAcme|Q10|^", "it has no action"),
+    ("D1/2/96|YAcme|T5|^", "it has no action"),
+    ("d1/2/96|nSell|yAcme|^", "it has no action"),
+    ("D1/2/96|NDiv|d1/3/96|nBuy|yAcme|q10|^", "it has a number of shares after a small q"),
     ("D1/2/96|NBuy|Q10|^", "it has no security"),
     ("NBuy|YAcme|Q10|^", "it has no date"),
     ("D2/30/96|NBuy|YAcme|Q10|^", `its date, "2/30/96", can't be read as month/day/year`),

@@ -67,9 +67,11 @@ fn left_out(record: Record, why: Str) -> Flag {
   Flag { line: record.line, message: "{subject} was left out: {why}." }
 }
 
-// A memorized transaction, which has a K line, is only a template.
+// One sign isn't enough, since other lists use these letters too. A memorized transaction, which
+// has a K line, is only a template.
 fn looks_like_trade(record: Record) -> Bool {
-  record.get('Y') is not none and record.get('Q') is not none and record.get('K') is none
+  signs = [entries.names_trade(record), record.get('Y') is not none, record.get('Q') is not none]
+  signs.count(is_there => is_there) >= 2 and record.get('K') is none
 }
 
 fn entries_of(section: Section, dialect: Dialect, edit flags: List<Flag>) -> List<Entry> {

@@ -50,6 +50,17 @@ test "a record that's left out is flagged, even under the wrong header" {
   ]
 }
 
+test "a trade under the wrong header is flagged even if it lacks a field" {
+  trade = each("NSell|YA|T5", "NSell|Q1", "YA|Q1", "NRtrnCap|YA|T5")
+  expect history(["D1/25/96|NDiv", "!Type:Bank|D1/25/96|{trade}"]).flags
+    is [Flag { line: some(5), .. }]
+}
+
+test "the file's other lists aren't taken for trades" {
+  other = each("!Type:Cat|NSell|DSales", "!Account|NBuy|TInvst", "!Type:Bank|D1/25/96|N101|T5")
+  expect history(["D1/25/96|NDiv", other]).flags.is_empty()
+}
+
 test "a file with no investments is refused" {
   text = each("", "Dear Sir,\nthank you", "!Type:Bank\nD1/25/96\nN101\nT5\n^\n")
   expect read(text, Choices {}) fails NoInvestments {}

@@ -1,0 +1,86 @@
+table Verb | text: Str {
+  buy      | "Buy"
+  reinvest | "ReinvLg"
+  arrive   | "ShrsIn"
+}
+
+table Header | text: Str {
+  right      | "!Type:Invst"
+  misspelled | "!Type:Invts"
+  bank       | "!Type:Bank"
+  accounts   | "!Account"
+  prices     | "!Type:Prices"
+  memorized  | "!Type:Memorized"
+}
+
+// One of a record's date, action, security, shares, total and caret.
+type Position = Int where 0 <= it <= 5
+
+type Damage =
+  | intact
+  | lose(Position)
+  | blank(Position)
+  | repeat(Position)
+  | garble(Position)
+  | lower_case
+  | lose_action_and_shares
+
+data Trade { header: Header?, verb: Verb, damage: Damage }
+type Trades = List<Trade> where it.size <= 8
+
+fn lines_of(trade: Trade, shares: Int, is_under_right_header: Bool) -> List<Text> {
+  var lines: List<Text> = ["D1/25/96", "N{trade.verb.text}", "YAcme", "Q{shares}", "T5", "^"]
+  match trade.damage {
+    :intact => {}
+    :lose(at) => _ = lines.remove(at)
+    :blank(at) => lines[at].truncate(1)
+    :repeat(at) => lines.insert(at, copy lines[at])
+    :garble(at) => lines[at] = lines[at].first_bytes(1) + if at == 5 { "" } else { "?" }
+
+    // Under another header as well, these would leave no sign that it was a trade.
+    :lower_case => if is_under_right_header { lines = lines.map(line => line.lower_ascii()) }
+    :lose_action_and_shares => if is_under_right_header {
+      lines = [lines[0], lines[2], lines[4], "^"]
+    }
+  }
+
+  lines
+}
+
+test "each trade is in the table once or is flagged, however it's damaged" (trades: Trades) {
+  var lines: List<Text> = ["D1/25/96", "NDiv", "^"], header = Header.right
+
+  // The lines where each trade may be reported, which begin after the last caret or header.
+  var spans = List<(Int, Int)>()
+  for index, trade in trades {
+    if trade.header is some(new) {
+      header = new
+      lines.push(new.text)
+    }
+
+    start = lines.find_last_where(line => line == "^" or line.starts_with("!")) else 0
+    lines.append(lines_of(trade, 100 + index, header is :right))
+    spans.push((start + 2, lines.size))
+  }
+
+  made = make(lines.join("\n"), Choices {})
+  var held = List<Text>(), flagged = List<Int>()
+  for line in made.text.lines() {
+    match line.words().list() {
+      [_, "1996-01-25", _, shares, _, _] => held.push(shares)
+      ["Line", number, ..] => flagged.push(number.trim_suffix(":").to_int() else panic("a line"))
+      else => {}
+    }
+  }
+
+  for index, (first, last) in spans {
+    times = held.count(shares => shares == "{100 + index}")
+    expect times == 1 or (times == 0 and flagged.any(line => first <= line <= last))
+  }
+
+  expect held.size <= trades.size
+  expect made.is_flagged == not flagged.is_empty()
+  if trades.all(trade => trade.damage is :intact and trade.header is none | some(:right)) {
+    expect held.size == trades.size
+  }
+}
