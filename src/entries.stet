@@ -142,8 +142,35 @@ fn is_plain_cash(record: Record) -> Bool {
     and record.get('Q') is none
 }
 
+// True if the record is whole, and is only about cash.
+pub spec fn is_harmless(record: Record) -> Bool {
+  record.is_finished
+    and record.fields.count(field => field.letter == 'N') <= 1
+    and if record.get('N') is some(name) {
+      verb_of(name.lower_ascii()) is :cash_only
+    } else {
+      record.get('Y') is none and record.get('Q') is none
+    }
+}
+
+// True if the entry, and any lot that it brings, has the record's line and its date in this order.
+pub spec fn Entry.is_from(self, record: Record, order: dates.Order) -> Bool {
+  @line == record.line
+    and record.get('D') is some(written)
+    and dates.read(written, order) == @date
+    and if @action is :buy(lot) | :arrive(lot) {
+      lot.purchase.line == @line and lot.purchase.date == @date
+    } else {
+      true
+    }
+}
+
 // Returns none for a record that leaves the shares as they are.
 pub fn read(record: Record, account: Str, dialect: Dialect, edit flags: List<Flag>) -> Entry? {
+  claim if succeeds and result is none { is_harmless(record) }
+  claim if succeeds and result is some(entry) { entry.is_from(record, dialect.order) }
+  claim (old flags).is_prefix_of(flags)
+
   check_whole(record)
   if is_plain_cash(record) { return none }
   name = required(record, 'N', "action")

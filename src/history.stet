@@ -74,9 +74,36 @@ fn looks_like_trade(record: Record) -> Bool {
   signs.count(is_there => is_there) >= 2 and record.get('K') is none
 }
 
+// True if each of the records that could change shares has an entry or a flag at its line.
+spec fn accounts_for(kind: qif.Kind, records: [Record], found: [Entry], flags: [Flag]) -> Bool {
+  every record in records {
+    (if kind is :investments { entries.is_harmless(record) } else { not looks_like_trade(record) })
+      or found.any(entry => entry.line == record.line)
+      or flags.any(flag => flag.line == record.line)
+  }
+}
+
+// True if each entry is from one of the records, and no record gave more than one.
+spec fn come_from(found: [Entry], records: [Record], order: dates.Order) -> Bool {
+  (every entry in found {
+    any record in records { entry.is_from(record, order) }
+  })
+    and every line: Int {
+      found.count(entry => entry.line == line) <= records.count(record => record.line == line)
+    }
+}
+
 fn entries_of(section: Section, dialect: Dialect, edit flags: List<Flag>) -> List<Entry> {
+  claim accounts_for(section.kind, section.records, result, flags)
+  claim come_from(result, section.records, dialect.order)
+  claim (old flags).is_prefix_of(flags)
+
   var found = List<Entry>()
-  for record in section.records {
+  for at, record in section.records {
+    invariant accounts_for(section.kind, section.records[..at], found, flags)
+    invariant come_from(found, section.records[..at], dialect.order)
+    invariant (old flags).is_prefix_of(flags)
+
     if section.kind is :investments {
       entry = entries.read(record, section.account, dialect, edit flags) catch e {
         flags.push(left_out(record, e.why))
@@ -107,7 +134,45 @@ fn has_investments(section: Section) -> Bool {
   })
 }
 
+spec fn records_in(sections: [Section]) -> [Record] {
+  sections.flat_map(section => section.records)
+}
+
+// True if nothing that could change shares is left out without a flag, nothing is read twice, and
+// every date is read in the one order.
+spec fn is_reading_of(
+  sections: [Section],
+  order: dates.Order,
+  found: [Entry],
+  flags: [Flag],
+) -> Bool {
+  come_from(found, records_in(sections), order)
+    and every section in sections { accounts_for(section.kind, section.records, found, flags) }
+}
+
 pub fn read(input: [u8], choices: Choices) -> History {
+  claim if succeeds {
+    is_reading_of(qif.read(input), result.dates.order, result.entries, result.flags)
+  }
+
+  // The order is the user's or the whole file's, and a guess is flagged.
+  claim if succeeds {
+    if choices.order is some(order) {
+      result.dates.order == order
+    } else {
+      result.dates == dates.settle(date_runs(qif.read(input)))
+    }
+  }
+
+  claim if succeeds and result.dates.reason is :guess {
+    result.flags.any(flag => flag.line is none)
+  }
+
+  // The entries are oldest first.
+  claim if succeeds {
+    result.entries.map(entry => entry.date.day_number()).is_sorted()
+  }
+
   sections = qif.read(input)
   if not sections.any(has_investments) { fail NoInvestments {} }
   settled = if choices.order is some(order) {
@@ -123,16 +188,27 @@ pub fn read(input: [u8], choices: Choices) -> History {
   }
 
   dialect = Dialect { order: settled.order, splits: choices.splits }
-  for section in sections { all.append(entries_of(section, dialect, edit flags)) }
+  for at, section in sections {
+    invariant is_reading_of(sections[..at], settled.order, all, flags)
+    invariant settled.reason is not :guess or flags.any(flag => flag.line is none)
+
+    all.append(entries_of(section, dialect, edit flags))
+  }
 
   renamed = Renames.read(choices.renames, all.map(entry => entry.place.security))
   var accounts = Spellings {}, securities = Spellings {}
+  spec as_read = all
   for edit entry in all {
     entry.place = Place {
       account: accounts.of(entry.place.account),
       security: securities.of(renamed.apply(entry.place.security)),
     }
   }
+
+  prove all.size == as_read.size
+    and every i, entry in all { entry == Entry { ..as_read[i], place: entry.place } }
+  prove all.map(entry => entry.line) == as_read.map(entry => entry.line)
+  prove is_reading_of(sections, settled.order, all, flags)
 
   var listings = sections
     .filter(section => section.kind is :securities)

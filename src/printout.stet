@@ -7,6 +7,22 @@ import ./report
 pub data Printout { text: Text, is_flagged: Bool }
 
 pub fn make(input: [u8], choices: Choices) -> Printout {
+  // No flag is lost on its way to the report or the exit code.
+  claim if succeeds {
+    any history.read returned found {
+      any replay.run(all) returned replayed {
+        any report.write(settled, shown) returned text {
+          all == found.entries
+            and settled == found.dates
+            and text == result.text
+            and identical(shown.ledger, replayed.ledger)
+            and (replayed.flags + found.flags).is_prefix_of(shown.flags)
+            and result.is_flagged == (shown.flags.size > 0)
+        }
+      }
+    }
+  }
+
   found = history.read(input, choices)
   var outcome = replay.run(found.entries)
   outcome.flags.extend(found.flags)
