@@ -69,6 +69,16 @@ test "flags end the report, and the exit code is 1" with scenarios {
   })
 }
 
+test "the report says when the sequence of the records settled the order" with scenarios {
+  input = file(["D5/1/96|NBuy|YA|Q5|T9", "D2/3/96|NDiv", "D7/6/96|NDiv"])
+  with_tool(() => {
+    result = run_command("-", input)
+    expect result.exit_code == 0 and result.stdout.contains("1996-01-05")
+    expect result.stdout.lines()[0]
+      == "Dates are read as day/month/year, because only that puts the records in sequence."
+  })
+}
+
 test "options say how dates and splits are written" with scenarios {
   input = file(["D1/2/96|NBuy|YA|Q5|T9", "D1/2/97|NStkSplit|YA|Q2"])
   with_tool(() => {

@@ -42,3 +42,46 @@ test "a line that isn't UTF-8 is Windows-1252" {
   expect decode([0x4c, 0x92, 0x4f, 0x72, 0xe9, 0x61, 0x6c]) == "L’Oréal"
   expect windows_letters.size == 32
 }
+
+table Line | text: Str       | field: Str? {
+  date     | "D1/2/96"       | "D1/2/96"
+  padded   | "  Y Acme\t"    | "YAcme"
+  letter   | "M"             | "M"
+  joined   | "^NBuy"         | "NBuy"
+  caret    | "^"             | none
+  blank    | " "             | none
+  header   | "!Type:Invst"   | none
+  option   | "!Option:Other" | none
+}
+
+table Ending | text: Str {
+  unix       | "\n"
+  dos        | "\r\n"
+  mac        | "\r"
+}
+
+test "every field is in one record, which only a caret or a header ends" (
+  lines: List<(Line, Ending)>,
+) {
+  var input = "", expected = List<(List<Text>, Bool)>(), fields = List<Text>()
+  for index, (line, ending) in lines {
+    input.add("{line.text}{ending.text}")
+    if line is :caret | :joined | :header and not fields.is_empty() {
+      expected.push((replace(edit fields, []), line is not :header))
+    }
+
+    if line.field is some(field) { fields.push("{index + 1} {field}") }
+  }
+
+  if not fields.is_empty() { expected.push((fields, false)) }
+  records = read(input).flat_map(section => section.records)
+  found = records.map(record => {
+    (
+      record.fields.map(field => "{field.line} {Char(field.letter)}{field.value}"),
+      record.is_finished,
+    )
+  })
+
+  expect found == expected
+  expect records.all(record => record.line == record.fields[0].line)
+}
