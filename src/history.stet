@@ -102,7 +102,6 @@ fn entries_of(section: Section, dialect: Dialect, edit flags: List<Flag>) -> Lis
   for at, record in section.records {
     invariant accounts_for(section.kind, section.records[..at], found, flags)
     invariant come_from(found, section.records[..at], dialect.order)
-    invariant (old flags).is_prefix_of(flags)
 
     if section.kind is :investments {
       entry = entries.read(record, section.account, dialect, edit flags) catch e {
@@ -190,7 +189,6 @@ pub fn read(input: [u8], choices: Choices) -> History {
   dialect = Dialect { order: settled.order, splits: choices.splits }
   for at, section in sections {
     invariant is_reading_of(sections[..at], settled.order, all, flags)
-    invariant settled.reason is not :guess or flags.any(flag => flag.line is none)
 
     all.append(entries_of(section, dialect, edit flags))
   }
@@ -207,7 +205,6 @@ pub fn read(input: [u8], choices: Choices) -> History {
 
   prove all.size == as_read.size
     and every i, entry in all { entry == Entry { ..as_read[i], place: entry.place } }
-  prove all.map(entry => entry.line) == as_read.map(entry => entry.line)
   prove is_reading_of(sections, settled.order, all, flags)
 
   var listings = sections

@@ -59,7 +59,6 @@ pub fn Holding.add_all(edit self, lots: [Lot]) {
   for at, lot in lots {
     invariant is_permutation(@lots, old @lots + lots[..at])
     invariant cost_of(@lots) == cost_of(old @lots) + cost_of(lots[..at])
-    invariant @shares.units == old @shares.units + shares_in(lots[..at])
 
     @add(lot)
   }

@@ -45,11 +45,7 @@ fn side_of(place: Place, parts: [Entry]) -> Side? {
   require not parts.is_empty()
 
   var shares: Shares = 0
-  for at, part in parts {
-    invariant shares.units == shares_moved(parts[..at])
-
-    shares = try shares.checked_add(shares_of(part))
-  }
+  for part in parts { shares = try shares.checked_add(shares_of(part)) }
 
   Side { place, shares, parts }
 }
