@@ -174,7 +174,6 @@ pub fn settle(runs: [List<Written>]) -> Settled {
   all = runs.flat_map(run => run)
   year_last = max(all.count(date => date.fits(:mdy)), all.count(date => date.fits(:dmy)))
   lead = all.count(date => date.fits(:ymd)) - year_last
-  proof count_range(all, date => not date.fits(:mdy))
   prove (all.count(date => date.fits(:mdy)) == all.size) == all.all(date => date.fits(:mdy))
   prove (all.count(date => date.fits(:dmy)) == all.size) == all.all(date => date.fits(:dmy))
   prove (all.count(date => date.fits(:ymd)) == all.size) == all.all(date => date.fits(:ymd))
@@ -182,6 +181,8 @@ pub fn settle(runs: [List<Written>]) -> Settled {
   is_rivaled = lead == 0
     and is_in_sequence(runs, :ymd)
     and all.any(date => read(date.text, :ymd) != read(date.text, settled.order))
+
+  // If one order reads every date, there's no need to read them all again.
   if is_rivaled or (year_last < all.size and is_contradicted(all, settled.order)) {
     return Settled { ..settled, reason: :guess }
   }
