@@ -42,21 +42,47 @@ returns of capital, short sales and options, and doesn't divide a cost for a spi
 shown is what was paid and may not be the tax basis. NOTES.md has the finer rules.
 
 ## What's proved
-These hold of the ledger, for any sequence of purchases, sales, splits and moves:
+Of each purchase, sale, split and move:
 - Cost sold plus cost remaining equals cost paid, to the cent.
-- A split leaves every purchase's date and cost alone. It multiplies the holding's shares by the
-  ratio, to within half a millionth of a share.
+- A purchase is held with its own date, shares and cost, after those of its day or earlier, which
+  stay as they were.
+- A split leaves every purchase's date and cost alone. It multiplies each purchase's shares by the
+  ratio, to within a millionth of a share, and the holding's total to within half of that.
 - A sale takes the oldest shares first, and part of a purchase takes its part of the cost, to the
-  nearest cent.
-- A sale is flagged exactly when it's of more shares than are held. It adds no purchase and no cost.
-- A renaming or a transfer changes neither the cost sold nor the cost remaining, and every lot that
-  arrives is an earlier purchase with its own date.
+  nearest cent. It's flagged exactly when it's of more shares than are held.
+- In a renaming, a merger or a transfer, the oldest shares leave, and each lot arrives with its own
+  date and cost. The number that arrives is the file's, shared among the lots as in a split. If
+  there are too few to move, or they can't be carried over, that's flagged.
+- Shares that arrive from nowhere are flagged, and so is a split of no shares.
+- None of these changes any other holding.
+
+Of a whole file, once it has been cut into records:
+- Each record in an investment section is followed or flagged, unless it's only about cash. One in
+  any other section is flagged if it looks like a trade. None is followed twice, however a day's
+  records are paired and ordered.
+- No purchase is invented: every lot that's held has the line and the date of a record that brought
+  shares in. The cost paid is what the purchases cost, and only flagged arrivals can add to it.
+- Every record's date is read in the one order. Suppose that some order reads all the dates, and has
+  each list running one way through time. Then, unless you give `--dates`, the dates are read as
+  that order reads them, or the order is flagged as a guess. If month first or day first is the only
+  order that reads them all, it's used, and isn't called a guess.
+- Every flag from reading and following the records is handed to the report.
 
 ## What's only tested
-Reading the file, its numbers and its dates; settling the date order; finding renamings; ordering a
-day's records; the other flags; how many shares each lot has after a split or a move, and its cost
-after a move; and printing. Generated files are compared with a model that keeps every single share,
-damaged files are tried for crashes, and a script runs 200,000 records. The test files were all
-written for this project, and none is a real export.
+- Cutting the file into records, and reading a number, a cost, a ratio, a name or a single date.
+- Which actions are purchases, sales or only cash, what looks like a trade, which dates are evidence
+  of the order, and whether a list runs one way through time.
+- Which records are paired as a move, and the order in which the records are followed. That includes
+  the order of two lots with one date after a move.
+- The other flags, `--rename`, the printing, and the exit code.
+- That a sound file gets a table at all. The proofs about a whole file are about the runs that make one.
 
-Totals are checked as it runs, and it stops at about nine billion shares in one holding.
+Generated files are compared with two models. One keeps every single share. The other has two
+accounts, fractions of shares, transfers, mergers, reverse splits and busy days, in each date order.
+Damaged trades have to be in the table once or be flagged, damaged files are tried for crashes, and
+a script runs 200,000 records. The test files were all written for this project, and none is a real
+export.
+
+## What's checked as it runs
+Totals are checked for overflow, and it stops at about nine billion shares in one holding. Indexes
+and the rest of the arithmetic are checked too, and it isn't proved that it never crashes.
