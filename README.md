@@ -66,7 +66,7 @@ Of a whole file, once it has been cut into records:
   each list running one way through time. Then, unless you give `--dates`, the dates are read as
   that order reads them, or the order is flagged as a guess. If month first or day first is the only
   order that reads them all, it's used, and isn't called a guess.
-- Every flag from reading and following the records is handed to the report.
+- All of these flags are handed to the report.
 
 ## What's only tested
 - Cutting the file into records, and reading a number, a cost, a ratio, a name or a single date.

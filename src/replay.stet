@@ -271,10 +271,14 @@ pub fn run(all: [Entry]) -> Outcome {
   claim if succeeds { is_permutation(result.followed, all) }
   claim if succeeds { result.rests_on(all) }
 
+  // Every flag that's raised on the way is still there at the end.
+  claim if succeeds { result.flags.size == Outcome.flag.calls.size }
+
   var outcome = Outcome { ledger: Ledger() }
   events = schedule.of(all)
   for at, event in events {
     invariant outcome.rests_on(outcome.followed)
+    invariant outcome.flags.size == Outcome.flag.calls.size
     invariant every entry: Entry {
       outcome.followed.count_of(entry) == schedule.times_followed(events[..at], entry)
     }
