@@ -208,3 +208,12 @@ test "two moves that each come before the other are flagged" {
   ])
   expect outcome.messages().count(message => message.contains(out_of_turn)) == 1
 }
+
+test "a purchase in '96 is older than one in '03" {
+  outcome = replayed([
+    "D1/25'96|NBuy|YA|Q100|T1000",
+    "D1/25'03|NBuy|YA|Q100|T5000",
+    "D1/25'05|NSell|YA|Q100",
+  ])
+  expect outcome.lots() == ["A 2003-01-25 100 5000.00"]
+}
