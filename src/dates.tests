@@ -14,11 +14,14 @@ expect iso("2/29/00") == "2000-02-29"
 expect iso(each("1996-12-25", "25-Dec-96", "December 25, 1996"), each(Order.all)) == "1996-12-25"
 expect iso(each("", "2/29/97", "1/2", "1/2/103", "1/2/3/4", "x/2/96", "1/2/0096")) is none
 
-test "every day from 1950 to 2049 reads back from a two-digit year" {
+test "every day from 1950 to 2049 reads back from a two-digit year, whatever comes before it" {
   order = each(Order.all)
+  mark = if order is :ymd { "/" } else { each("/", "-", ".", "'", " '", "/'") }
   first = Date.of(1950, 1, 1) else panic("that's a date")
   for day in first.through(Date.of(2049, 12, 31) else panic("that's a date")) {
-    expect read(date_text(day, order), order) == day
+    text = date_text(day, order)
+    (start, some(end)) = text.cut_last('/') else panic("a date has slashes")
+    expect read("{start}{mark}{end}", order) == day
   }
 }
 
