@@ -24,12 +24,12 @@ fn small_number(word: Str) -> Int? {
   if word.size > 2 { none } else { word.parse_digits(10) }
 }
 
-// Quicken puts an apostrophe before the years from 2000 on. Other programs don't, so a year below
-// 50 is one of those too. The clock has no say, so that a file always gives the same table.
-fn read_year(word: Str, has_apostrophe: Bool) -> Int? {
+// Quicken puts an apostrophe before the years from 2000 on, but people write '96 too, so only the
+// digits give the century. The clock has no say, so that a file always gives the same table.
+fn read_year(word: Str) -> Int? {
   if word.size == 4 and not word.starts_with("0") { return word.parse_digits(10) }
   short = try small_number(word)
-  if has_apostrophe or short < 50 { 2000 + short } else { 1900 + short }
+  if short < 50 { 2000 + short } else { 1900 + short }
 }
 
 // A date that begins with a full year, or names its month, is the same in every order.
@@ -37,7 +37,6 @@ pub fn read(text: Str, order: Order) -> Date? {
   [first, second, third] =
     text.split_in(separators).filter(word => not word.is_empty()) else return none
 
-  has_apostrophe = text.has('\'')
   own_order: Order = if first.size == 4 {
     :ymd
   } else if month_named(first) is not none {
@@ -48,7 +47,7 @@ pub fn read(text: Str, order: Order) -> Date? {
     order
   }
 
-  if own_order is :ymd and has_apostrophe { return none }
+  if own_order is :ymd and text.has('\'') { return none }
   (year, month, day) = match own_order {
     :mdy => (third, first, second)
     :dmy => (third, second, first)
@@ -56,7 +55,7 @@ pub fn read(text: Str, order: Order) -> Date? {
   }
 
   month_number = try (small_number(month) else month_named(month))
-  Date.of(try read_year(year, has_apostrophe), month_number, try small_number(day))
+  Date.of(try read_year(year), month_number, try small_number(day))
 }
 
 // A date as the file has it.

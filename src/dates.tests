@@ -7,7 +7,7 @@ expect iso("1/ 2/96", :dmy) == "1996-02-01"
 expect iso("96.01.02", :ymd) == "1996-01-02"
 expect iso("1/ 2' 3") == "2003-01-02"
 expect iso("12/25'2004") == "2004-12-25"
-expect iso("1/2'55") == "2055-01-02"
+expect iso("1/2'55") == "1955-01-02"
 expect iso("1/2/49") == "2049-01-02"
 expect iso("1/2/50") == "1950-01-02"
 expect iso("2/29/00") == "2000-02-29"
