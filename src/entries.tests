@@ -92,3 +92,9 @@ test "a record that can't be followed says why" {
   var flags = List<Flag>()
   expect read_one(lines, edit flags) fails Unusable { why }
 }
+
+test "a 10-for-1 split that's written plainly isn't taken for no split in silence" {
+  var flags = List<Flag>()
+  _ = read_one("D1/2/96|NStkSplit|YAcme|Q10|^", edit flags)
+  expect flags is [flag] and flag.message.contains("If it was 10 for 1, add --splits plain.")
+}
