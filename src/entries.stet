@@ -101,6 +101,15 @@ fn outgoing_shares(record: Record) -> Shares {
 }
 
 fn ratio_of(record: Record, style: SplitStyle?, edit flags: List<Flag>) -> Ratio {
+  // If a split would add shares as it's plainly written, it adds some or the user is asked.
+  claim if succeeds
+      and style is none
+      and record.get('Q') is some(written)
+      and numbers.read_split(written, :plain) is some(meant)
+      and meant.after > meant.before {
+    result.after > result.before or flags.any(flag => flag.line == record.line)
+  }
+
   text = required(record, 'Q', "ratio")
   ratio = numbers.read_split(text, style else :quicken) else fail unreadable("ratio", text)
 
