@@ -114,8 +114,9 @@ fn ratio_of(record: Record, style: SplitStyle?, edit flags: List<Flag>) -> Ratio
   ratio = numbers.read_split(text, style else :quicken) else fail unreadable("ratio", text)
 
   // Q2 is a rare 1 for 5 from Quicken, but a common 2 for 1 from a program that writes it plainly.
+  // Q10 is no split at all, or 10 for 1.
   if style is none
-      and ratio.after < ratio.before
+      and ratio.after <= ratio.before
       and numbers.read_split(text, :plain) is some(plain)
       and plain.after > plain.before {
     message = "This split was read as {ratio.after} for {ratio.before}, as Quicken writes it. "
