@@ -98,3 +98,12 @@ test "a 10-for-1 split that's written plainly isn't taken for no split in silenc
   _ = read_one("D1/2/96|NStkSplit|YAcme|Q10|^", edit flags)
   expect flags is [flag] and flag.message.contains("If it was 10 for 1, add --splits plain.")
 }
+
+test "a cash record that gives a number of shares is refused, unless that's zero" {
+  name = each("Div", "XIn", "MiscExp")
+  expect action("N{name}|{each("Q5", "Q-0.25", "Qfive")}|T50") fails Unusable {
+    why: "its action is only about cash, but it gives a number of shares",
+  }
+
+  expect action("N{name}|{each("Q", "Q0", "Q0.000")}|T50") is none
+}
