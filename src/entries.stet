@@ -152,10 +152,11 @@ fn is_plain_cash(record: Record) -> Bool {
     and record.get('Q') is none
 }
 
-// True if the record is whole, and is only about cash.
+// True if the record is whole, is only about cash, and gives no number of shares but zero.
 pub spec fn is_harmless(record: Record) -> Bool {
   record.is_finished
     and record.fields.count(field => field.letter == 'N') <= 1
+    and (if record.get('Q') is some(text) { numbers.read(text)?.is_zero() == true } else { true })
     and if record.get('N') is some(name) {
       verb_of(name.lower_ascii()) is :cash_only
     } else {
