@@ -5,7 +5,7 @@
 - **What if the whole file doesn't settle the date order?** If several orders fit, we use the likeliest and flag it. If the file mixes month first and day first, we refuse it until `--dates` chooses one. If it mixes year first with either, we use the order that reads most dates and flag it, since one date such as 31/02/05 may be a slip.
 - **Does a return of capital lower a cost?** We say no, since cost sold plus cost remaining has to equal cost paid. It's flagged, because a tax basis would be lower.
 - **Is a split's quantity the ratio, or ten times the ratio?** We follow Quicken, where `Q20` is 2 for 1. `--splits plain` reads `Q2` as 2 for 1.
-- **Can a cash record, such as Div or XIn, change shares?** We say no, even if it gives a number of shares, and pass over it with no flag. An export that writes a stock dividend that way would come out short.
+- **Can a cash record, such as Div or XIn, change shares?** We don't follow it, but flag it if it gives a number of shares other than zero. An export that repeats the shares held in every dividend would get a flag for each.
 
 ## Rules that must always hold
 1. A split changes how many shares I have, and never what they cost or when I bought them.

@@ -152,6 +152,13 @@ fn is_plain_cash(record: Record) -> Bool {
     and record.get('Q') is none
 }
 
+// Some programs write Q0 in every record.
+fn gives_shares(record: Record) -> Bool {
+  text = record.get('Q') else return false
+  quantity = numbers.read(text) else return true
+  not quantity.is_zero()
+}
+
 // True if the record is whole, is only about cash, and gives no number of shares but zero.
 pub spec fn is_harmless(record: Record) -> Bool {
   record.is_finished
@@ -186,7 +193,13 @@ pub fn read(record: Record, account: Str, dialect: Dialect, edit flags: List<Fla
   if is_plain_cash(record) { return none }
   name = required(record, 'N', "action")
   verb = verb_of(name.lower_ascii())
-  if verb is :cash_only { return none }
+  if verb is :cash_only {
+    if gives_shares(record) {
+      fail Unusable { why: "its action is only about cash, but it gives a number of shares" }
+    }
+
+    return none
+  }
 
   security = required(record, 'Y', "security")
   written = required(record, 'D', "date")
