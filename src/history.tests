@@ -65,3 +65,9 @@ test "a file with no investments is refused" {
   text = each("", "Dear Sir,\nthank you", "!Type:Bank\nD1/25/96\nN101\nT5\n^\n")
   expect read(text, Choices {}) fails NoInvestments {}
 }
+
+test "a file that's cut short outside its investments is flagged" {
+  rest = each("!Type:Bank\nD1/25/97\nT-4", "!Account\nNRoth I", "!Type:Security\nNAcme\n")
+  input = file(["D1/25/96|NBuy|YA|Q1|T1"]) + rest
+  expect read(input, Choices {}).flags is [Flag { line: some(8), .. }]
+}
