@@ -74,10 +74,16 @@ fn looks_like_trade(record: Record) -> Bool {
   signs.count(is_there => is_there) >= 2 and record.get('K') is none
 }
 
-// True if each of the records that could change shares has an entry or a flag at its line.
+// True if each record that could change shares, or is cut short, has an entry or a flag at its
+// line.
 spec fn accounts_for(kind: qif.Kind, records: [Record], found: [Entry], flags: [Flag]) -> Bool {
   every record in records {
-    (if kind is :investments { entries.is_harmless(record) } else { not looks_like_trade(record) })
+    (record.is_finished
+        and if kind is :investments {
+          entries.is_harmless(record)
+        } else {
+          not looks_like_trade(record)
+        })
       or found.any(entry => entry.line == record.line)
       or flags.any(flag => flag.line == record.line)
   }
