@@ -40,5 +40,6 @@ Renamings and transfers
 
 Damaged files
 - A record with no closing caret, a repeated field, a number after a small q, an unknown action, or an unreadable date or number of shares is flagged and left out. So is one with no action, unless it has a date and neither a security nor shares.
+- A missing caret is flagged in any section, since later accounts may be lost. A file that's cut between two records looks whole.
 - A record outside an investment section is flagged as a trade if it has two of these: a trade's action, a security and a number of shares. A memorized one, with a K line, isn't.
 - A line that isn't UTF-8 is read as Windows-1252.

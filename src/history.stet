@@ -118,6 +118,9 @@ fn entries_of(section: Section, dialect: Dialect, edit flags: List<Flag>) -> Lis
       if entry is some(usable) { found.push(usable) }
     } else if looks_like_trade(record) {
       flags.push(left_out(record, "it isn't under a !Type:Invst header"))
+    } else if not record.is_finished {
+      message = "This record doesn't end in ^, so the file may be cut short, with trades missing."
+      flags.push(Flag { line: record.line, message })
     }
   }
 
