@@ -217,3 +217,14 @@ test "a purchase in '96 is older than one in '03" {
   ])
   expect outcome.lots() == ["A 2003-01-25 100 5000.00"]
 }
+
+test "a sale waits for the day's dividend, past another security's split" {
+  outcome = replayed([
+    "D1/2/96|NBuy|YA|Q100|T1000",
+    "D1/2/96|NBuy|YB|Q1|T9",
+    "D1/2/97|NSell|YA|Q105",
+    "D1/2/97|NStkSplit|YB|Q20",
+    "D1/2/97|NReinvDiv|YA|Q5|T50",
+  ])
+  expect outcome.lots() == ["B 1996-01-02 2 9.00"] and outcome.flags.is_empty()
+}
