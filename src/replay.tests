@@ -228,3 +228,29 @@ test "a sale waits for the day's dividend, past another security's split" {
   ])
   expect outcome.lots() == ["B 1996-01-02 2 9.00"] and outcome.flags.is_empty()
 }
+
+table Trade | fields: Str {
+  buy       | "NBuy|Q3|T10"
+  sell      | "NSell|Q2"
+  remove    | "NShrsOut|Q1"
+  split     | "NStkSplit|Q15"
+}
+
+fn Outcome.about_acme(self) -> List<Text> {
+  changes = @changes.map(change => change.description)
+  (@lots() + changes + @messages()).filter(text => text.contains("Acme"))
+}
+
+test "what happens to a security doesn't depend on the day's trades in another" (
+  day: List<(Trade, Bool)>,
+) {
+  var alone: List<Text> = ["D1/2/96|NBuy|YAcme|Q1|T7"], mixed = copy alone
+  for (trade, is_acme) in day {
+    record = "D1/2/97|{trade.fields}|Y{if is_acme { "Acme" } else { "Other" }}"
+    mixed.push(record)
+    if is_acme { alone.push(record) }
+  }
+
+  expect replayed(mixed.map(record => record[..])).about_acme()
+    == replayed(alone.map(record => record[..])).about_acme()
+}
