@@ -233,7 +233,7 @@ table Trade | fields: Str {
   buy       | "NBuy|Q3|T10"
   sell      | "NSell|Q2"
   remove    | "NShrsOut|Q1"
-  split     | "NStkSplit|Q15"
+  split     | "NStkSplit|Q2:3"
 }
 
 fn Outcome.about_acme(self) -> List<Text> {

@@ -30,27 +30,24 @@ pub spec fn times_followed(events: [Event], entry: Entry) -> Int {
   events.sum(event => event.parts().count_of(entry))
 }
 
-spec fn events_of(timed: [(Int, Event)]) -> [Event] { timed.map(((_, event)) => event) }
+// When an event happens in its day: in which turn, after how many splits of its own shares, and at
+// which stage. Events in the same slot keep the file's order.
+data Slot { turn: Int, splits: Int, stage: Stage }
 
-fn is_trade(event: Event) -> Bool { event is :single(entry) and entry.action is not :split(_) }
-fn is_outgoing(entry: Entry) -> Bool { entry.action is :sell(_) | :leave(_) }
+// A sale waits for the purchases beside it. The oldest shares are sold first anyway, so that only
+// matters to a sale that would otherwise be short, as when a fund is closed on the day of its last
+// dividend.
+type Stage = move | incoming | outgoing | split
 
-// Entries keep the file's order, except that a sale waits for the purchases beside it. The oldest
-// shares are sold first anyway, so that only matters to a sale that would otherwise be short, as
-// when a fund is closed on the day of its last dividend. Nothing is moved past a split or a pair.
-fn sales_last(events: [Event]) -> List<Event> {
-  claim is_permutation(result, events)
-
-  var ordered = List<Event>()
-  runs = events.chunks_by(is_trade)
-  for at, run in runs {
-    invariant is_permutation(ordered, runs[..at].flat_map(done => done))
-
-    ordered.append(run.sorted_by(event => event is :single(entry) and is_outgoing(entry)))
+fn stage_of(entry: Entry) -> Stage {
+  match entry.action {
+    :buy(_) | :arrive(_) => :incoming
+    :sell(_) | :leave(_) => :outgoing
+    :split(_) => :split
   }
-
-  ordered
 }
+
+spec fn events_of(timed: [(Slot, Event)]) -> [Event] { timed.map(((_, event)) => event) }
 
 // One pair has to come before another, because `entry`, a part of the later one, is written after a
 // part of the earlier one in the same place. That happens when shares are merged and then
@@ -87,7 +84,7 @@ fn turns_of(pair_count: Size, links: [Link]) -> List<Int> {
 
 // The two halves of a pair may be far apart in the file, under different accounts. So every other
 // entry goes in the turn of the last half that's written before it in its own place, or in turn 0.
-fn singles_by_turn(day: [Entry], found: Pairing, turns: [Int]) -> List<(Int, Event)> {
+fn singles_by_turn(day: [Entry], found: Pairing, turns: [Int]) -> List<(Slot, Event)> {
   claim every entry: Entry {
     times_followed(events_of(result), entry)
       == if found.position_of(entry) is none { day.count_of(entry) } else { 0 }
@@ -101,14 +98,17 @@ fn singles_by_turn(day: [Entry], found: Pairing, turns: [Int]) -> List<(Int, Eve
     if is_fixed { _ = awaited.swap_remove(entry.place) }
   }
 
-  var singles = List<(Int, Event)>(), passed = Map<Place, Int>()
+  var singles = List<(Slot, Event)>(), passed = Map<Place, Int>(), splits = Map<Place, Int>()
   for entry in day {
     if found.position_of(entry) is some(position) {
       passed[entry.place] = position
     } else {
+      stage = stage_of(entry)
       follows = passed.get(entry.place)
-        else if is_outgoing(entry) { awaited.get(entry.place) } else { none }
-      singles.push((if follows is some(position) { turns[position] } else { 0 }, :single(entry)))
+        else if stage is :outgoing { awaited.get(entry.place) } else { none }
+      turn = if follows is some(position) { turns[position] } else { 0 }
+      singles.push((Slot { turn, splits: splits.get(entry.place) else 0, stage }, :single(entry)))
+      if stage is :split { splits.increment(entry.place) }
     }
   }
 
@@ -122,22 +122,21 @@ fn order_day(day: [Entry]) -> List<Event> {
   links = links_of(day, found)
   turns = turns_of(found.pairs.size, links)
 
-  // The sort is stable, so each turn begins with its pairs.
-  var timed = List<(Int, Event)>()
+  var timed = List<(Slot, Event)>()
   for position, pair in found.pairs {
     invariant every entry: Entry {
       times_followed(events_of(timed), entry)
         == pairs.parts_of(found.pairs[..position]).count_of(entry)
     }
 
-    timed.push((turns[position], :pair(pair)))
+    timed.push((Slot { turn: turns[position], splits: 0, stage: :move }, :pair(pair)))
   }
 
   timed.append(singles_by_turn(day, found, turns))
   spec unsorted = events_of(timed)
   prove every entry: Entry { times_followed(unsorted, entry) == day.count_of(entry) }
-  timed.sort_by_int(((turn, _)) => turn)
-  var events = sales_last(timed.map(((_, event)) => event))
+  timed.sort_by(((slot, _)) => (slot.turn, slot.splits, Int(slot.stage)))
+  var events = timed.map(((_, event)) => event)
   prove is_permutation(events_of(timed), unsorted)
   prove is_permutation(events, unsorted)
   prove every entry: Entry { times_followed(events, entry) == day.count_of(entry) } by {
