@@ -254,3 +254,14 @@ test "what happens to a security doesn't depend on the day's trades in another" 
   expect replayed(mixed.map(record => record[..])).about_acme()
     == replayed(alone.map(record => record[..])).about_acme()
 }
+
+test "a list that runs newest first still does if one record is out of place" {
+  outcome = replayed([
+    "D1/2/99|NDiv|T1",
+    "D1/4/99|NDiv|T1",
+    "D1/2/98|NBuy|YA|Q10|T50",
+    "D1/2/98|NStkSplit|YA|Q20",
+    "D1/2/96|NBuy|YA|Q100|T1000",
+  ])
+  expect outcome.lots() == ["A 1996-01-02 200 1000.00", "A 1998-01-02 10 50.00"]
+}
