@@ -283,3 +283,19 @@ test "a busy file's table matches the model, unless its dates are flagged as a g
     model.expect_printed(unaided)
   }
 }
+
+type Offset = Int where -400 <= it <= 400
+
+test "a cash record that's out of place changes nothing" (
+  steps: Steps,
+  is_newest_first: Bool,
+  account: Account,
+  position: u8,
+  offset: Offset,
+) {
+  var model = model_after(steps, 1996)
+  at = Int(position) % model.records.size
+  date = model.records[at].date.plus_days(offset) else panic("that's within a few decades")
+  model.records.insert(at, Written { account, date, fields: "NDiv|Ya|T1" })
+  model.expect_printed(printout.make(model.qif(:mdy, is_newest_first), Choices { order: :mdy }))
+}
