@@ -83,9 +83,24 @@ fn is_in_sequence(runs: [List<Written>], order: Order) -> Bool {
   })
 }
 
-pub fn is_newest_first(run: [Written], order: Order) -> Bool {
+// How often a run goes on to a later day, and how often to an earlier one.
+data Steps { forward: Size, back: Size }
+
+fn steps_of(run: [Written], order: Order) -> Steps {
   days = run.filter_map(date => read(date.text, order))
-  days.reversed().is_sorted() and not days.is_sorted()
+  var forward = 0, back = 0
+  for at in 1..days.size {
+    if days[at - 1] < days[at] { forward += 1 }
+    if days[at - 1] > days[at] { back += 1 }
+  }
+
+  Steps { forward, back }
+}
+
+// A few records may be out of place, so this goes by the way that most of the steps do.
+pub fn is_newest_first(run: [Written], order: Order) -> Bool {
+  steps = steps_of(run, order)
+  steps.back > steps.forward
 }
 
 fn settle_month_and_day(runs: [List<Written>], all: [Written]) -> Settled {
