@@ -104,3 +104,8 @@ test "dates in sequence are read as they were meant, or are called a guess" (
   run = texts.map(text => Written { line: 1, text })
   expect is_newest_first(run, order) == (days[0] > days[days.size - 1])
 }
+
+test "one date that's out of place doesn't hide that the year may be first" {
+  texts: List<Str> = ["15/03/14", "16/04/20", "16/04/02", "17/01/28", "18/05/09", "19/05/19"]
+  expect settled(texts).reason is :guess
+}
