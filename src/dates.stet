@@ -97,6 +97,14 @@ fn steps_of(run: [Written], order: Order) -> Steps {
   Steps { forward, back }
 }
 
+// How many steps go against the way that their run mostly does.
+fn strays(runs: [List<Written>], order: Order) -> Size {
+  runs.sum(run => {
+    steps = steps_of(run, order)
+    min(steps.forward, steps.back)
+  })
+}
+
 // A few records may be out of place, so this goes by the way that most of the steps do.
 pub fn is_newest_first(run: [Written], order: Order) -> Bool {
   steps = steps_of(run, order)
@@ -144,9 +152,15 @@ fn is_contradicted(all: [Written], order: Order) -> Bool {
   all.any(date => not date.fits(order) and (date.fits(:mdy) or date.fits(:dmy) or date.fits(:ymd)))
 }
 
-// True if the order reads every date, and has each list of records running one way through time.
+spec fn reads_all(runs: [List<Written>], order: Order) -> Bool {
+  every date in runs.flat_map(run => run) { date.fits(order) }
+}
+
+// True if the order reads every date, and no other that does has the records nearer to a sequence.
 spec fn could_be_meant(runs: [List<Written>], order: Order) -> Bool {
-  is_in_sequence(runs, order) and every date in runs.flat_map(run => run) { date.fits(order) }
+  reads_all(runs, order) and every other: Order {
+    if reads_all(runs, other) { strays(runs, order) <= strays(runs, other) }
+  }
 }
 
 // Year first is rare, and nearly any day-first date of this century can be read that way. So it's
