@@ -75,15 +75,8 @@ pub data Settled { order: Order, reason: Reason }
 // The file has a date that can only be month first, and one that can only be day first.
 pub data Mixed { month_first: Written, day_first: Written }
 
-// A run is the dates of one list of records, which is usually oldest first or newest first.
-fn is_in_sequence(runs: [List<Written>], order: Order) -> Bool {
-  runs.all(run => {
-    days = run.filter_map(date => read(date.text, order))
-    days.is_sorted() or days.reversed().is_sorted()
-  })
-}
-
-// How often a run goes on to a later day, and how often to an earlier one.
+// A run is the dates of one list of records, which is usually oldest first or newest first. This is
+// how often it goes on to a later day, and how often to an earlier one.
 data Steps { forward: Size, back: Size }
 
 fn steps_of(run: [Written], order: Order) -> Steps {
@@ -131,7 +124,7 @@ fn settle_month_and_day(runs: [List<Written>], all: [Written]) -> Settled {
     return Settled { order: :mdy, reason: :no_difference }
   }
 
-  match (is_in_sequence(runs, :mdy), is_in_sequence(runs, :dmy)) {
+  match (strays(runs, :mdy) == 0, strays(runs, :dmy) == 0) {
     (true, false) => Settled { order: :mdy, reason: :sequence }
     (false, true) => Settled { order: :dmy, reason: :sequence }
     else => Settled { order: :mdy, reason: :guess }
@@ -207,7 +200,7 @@ pub fn settle(runs: [List<Written>]) -> Settled {
   prove (all.count(date => date.fits(:ymd)) == all.size) == all.all(date => date.fits(:ymd))
   settled = if lead > 0 { settle_year_first(all, lead) } else { settle_month_and_day(runs, all) }
   is_rivaled = lead == 0
-    and is_in_sequence(runs, :ymd)
+    and strays(runs, :ymd) <= strays(runs, settled.order)
     and all.any(date => read(date.text, :ymd) != read(date.text, settled.order))
 
   // If one order reads every date, there's no need to read them all again.
