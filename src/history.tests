@@ -71,3 +71,14 @@ test "a file that's cut short outside its investments is flagged" {
   input = file(["D1/25/96|NBuy|YA|Q1|T1"]) + rest
   expect read(input, Choices {}).flags is [Flag { line: some(8), .. }]
 }
+
+test "records that two joined exports both have are flagged" {
+  export: List<Str> = ["!Type:Invst|D1/25/96|NBuy|YA|Q100|T900", "D1/25/97|NStkSplit|YA|Q20"]
+  expect history(export + export).flags.map(flag => flag.line else 0) == [14, 20]
+}
+
+test "a split that's recorded under both of a security's names is flagged" {
+  input = file(["D1/25/97|NStkSplit|YOld|Q20", "D1/25/97|NStkSplit|YNew|Q20"])
+  expect read(input, Choices {}).flags.is_empty()
+  expect read(input, Choices { renames: ["Old=New"] }).flags is [Flag { line: some(6), .. }]
+}
