@@ -55,9 +55,11 @@ type Model {
   paid: Int = 0,
   sold: Int = 0,
   shortages: Int = 0,
+  repeated_splits: Int = 0,
   records: List<Written> = [],
   moved_today: List<Moved> = [],
   sold_today: Set<Spot> = Set(),
+  split_today: Set<(Spot, Factor)> = Set(),
 }
 
 fn all_spots() -> List<Spot> {
@@ -98,6 +100,7 @@ fn Model.wait(edit self, days: Int) {
   @today = @today.plus_days(days) else panic("that's within a few decades")
   @moved_today = []
   @sold_today = Set()
+  @split_today = Set()
 }
 
 // Shares are bought in lots of 0.375, at a price in cents for each lot.
@@ -188,6 +191,7 @@ fn Model.follow(edit self, step: Step) {
     :split(pick, factor) => if @pick(pick) is some(spot)
         and scaled(@held(spot), factor) is some(new) {
       @parcels[spot] = new
+      if not @split_today.add((spot, factor)) { @repeated_splits += 1 }
       @write(spot, "StkSplit", "Q{factor.written}")
     }
     :transfer(pick, portion) => if @pick(pick) is some(from) {
@@ -248,8 +252,9 @@ fn Model.expect_printed(self, made: printout.Printout) {
   expect rows == @rows()
   expect totals == [money(@sold), money(@paid - @sold), money(@paid)]
   expect made.text.count("No purchase was invented") == @shortages
-  expect made.text.count("\nLine ") == @shortages
-  expect made.is_flagged == (@shortages > 0)
+  expect made.text.count("repeats line") == @repeated_splits
+  expect made.text.count("\nLine ") == @shortages + @repeated_splits
+  expect made.is_flagged == (@shortages + @repeated_splits > 0)
 }
 
 // Every spot begins with a lot of its own date, so that it matters which shares go where.
@@ -298,4 +303,24 @@ test "a cash record that's out of place changes nothing" (
   date = model.records[at].date.plus_days(offset) else panic("that's within a few decades")
   model.records.insert(at, Written { account, date, fields: "NDiv|Ya|T1" })
   model.expect_printed(printout.make(model.qif(:mdy, is_newest_first), Choices { order: :mdy }))
+}
+
+test "where two exports overlap, each record that both have is flagged, and no other" (
+  steps: Steps,
+  ending: u8,
+  beginning: u8,
+) {
+  model = model_after(steps, 1996)
+  days = Set.of(model.records.map(record => record.date)).keys()
+  last = Int(ending) % days.size
+  first = Int(beginning) % (last + 2)
+  earlier = model.records.filter(record => days[..=last].has(record.date))
+  later = model.records.filter(record => days[first..].has(record.date))
+  input = Model { ..model, records: earlier }.qif(:mdy, false)
+    + Model { ..model, records: later }.qif(:mdy, false)
+
+  in_both = earlier.size + later.size - model.records.size
+  choices = Choices { order: :mdy }
+  expect history.read(input, choices).flags.size == in_both + model.repeated_splits
+  if in_both == 0 { model.expect_printed(printout.make(input, choices)) }
 }
