@@ -6,6 +6,7 @@
 - **Does a return of capital lower a cost?** We say no, since cost sold plus cost remaining has to equal cost paid. It's flagged, because a tax basis would be lower.
 - **Is a split's quantity the ratio, or ten times the ratio?** We follow Quicken, where `Q20` is 2 for 1. `--splits plain` reads `Q2` as 2 for 1.
 - **Can a cash record, such as Div or XIn, change shares?** We don't follow it, but flag it if it gives a number of shares other than zero. An export that repeats the shares held in every dividend would get a flag for each.
+- **Should a record that seems to be there twice be left out?** We follow both and flag the later, since two like trades can be real. Exports that overlap then get a flag for each record that they share, and the table is wrong until one copy is deleted.
 
 ## Rules that must always hold
 1. A split changes how many shares I have, and never what they cost or when I bought them.
@@ -40,6 +41,7 @@ Renamings and transfers
 
 Damaged files
 - A record with no closing caret, a repeated field, a number after a small q, an unknown action, or an unreadable date or number of shares is flagged and left out. So is one with no action, unless it has a date and neither a security nor shares.
+- A trade is flagged as a repeat if one with the same day, account, security, action and amounts is under an earlier header, or has other days' trades between them. A split is flagged wherever its twin is, even under the other name of a `--rename`.
 - A missing caret is flagged in any section, since later accounts may be lost. A file that's cut between two records looks whole.
 - A record outside an investment section is flagged as a trade if it has two of these: a trade's action, a security and a number of shares. A memorized one, with a K line, isn't.
 - A line that isn't UTF-8 is read as Windows-1252.

@@ -7,6 +7,7 @@ import ./ledger { Place }
 import ./numbers { SplitStyle }
 import ./qif { Record, Section }
 import ./renames { Listing, Renames }
+import ./repeats
 
 // What the user has said about the file.
 pub data Choices {
@@ -212,6 +213,7 @@ pub fn read(input: [u8], choices: Choices) -> History {
     }
   }
 
+  flags.append(repeats.find(all, sections.map(section => section.records[0].line)))
   prove all.size == as_read.size
     and every i, entry in all { entry == Entry { ..as_read[i], place: entry.place } }
   prove is_reading_of(sections, settled.order, all, flags)

@@ -82,3 +82,11 @@ test "a split that's recorded under both of a security's names is flagged" {
   expect read(input, Choices {}).flags.is_empty()
   expect read(input, Choices { renames: ["Old=New"] }).flags is [Flag { line: some(6), .. }]
 }
+
+test "like trades are only flagged if they stand apart" {
+  trade = "D1/25/96|{each("NBuy|T9", "NSell", "NShrsIn", "NShrsOut")}|YA|Q1"
+  expect history([trade, "D1/25/96|NSell|YB|Q1", trade]).flags.is_empty()
+  expect history([trade, "!Account|NIRA", "!Type:Invst", trade]).flags.is_empty()
+  expect history([trade, "D1/26/96|NSell|YB|Q1", trade]).flags.size == 1
+  expect history([trade, "!Type:Invst", trade]).flags.size == 1
+}

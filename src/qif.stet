@@ -7,7 +7,8 @@ pub data Record { line: Int, fields: List<Field>, is_finished: Bool }
 
 pub type Kind = investments | banking | accounts | securities | prices | other
 
-// The records under one header. `account` is the last one that the file named before it.
+// The records under one header, of which `read` gives at least one. `account` is the last one that
+// the file named before it.
 pub data Section { kind: Kind, account: Text, records: List<Record> = [] }
 
 pub fn Record.field(self, letter: u8) -> read Field? {
