@@ -1,3 +1,5 @@
+import ./samples { file }
+
 table Verb | text: Str {
   buy      | "Buy"
   reinvest | "ReinvLg"
@@ -83,4 +85,17 @@ test "each trade is in the table once or is flagged, however it's damaged" (trad
   if trades.all(trade => trade.damage is :intact and trade.header is none | some(:right)) {
     expect held.size == trades.size
   }
+}
+
+test "an unknown cost is still called unknown once it's moved or sold" {
+  input = file([
+    "D1/25/96|NShrsIn|YOld|Q100",
+    "D1/25/97|NShrsOut|YOld|Q100",
+    "D1/25/97|NShrsIn|YNew|Q100|T500",
+    "D1/25/98|NSell|YNew|Q100",
+  ])
+  text = make(input, Choices {}).text
+  expect text.contains("100 Old became 100 New, at the same unknown cost\n")
+  expect text.contains("these shares keep the unknown cost that they had as Old")
+  expect text.contains("These totals leave out the costs that are unknown.")
 }
