@@ -99,3 +99,38 @@ test "an unknown cost is still called unknown once it's moved or sold" {
   expect text.contains("these shares keep the unknown cost that they had as Old")
   expect text.contains("These totals leave out the costs that are unknown.")
 }
+
+table Step | records: Str {
+  buy      | "NBuy|YOld|Q3|T70"
+  sell_old | "NSell|YOld|Q4"
+  sell_new | "NSell|YNew|Q4"
+  rename   | "NShrsOut|YOld|Q5;NShrsIn|YNew|Q5"
+  dispute  | "NShrsOut|YNew|Q2;NShrsIn|YOld|Q2|T0.07"
+}
+
+type Steps = List<Step> where it.size <= 12
+
+// The printout's lines, without their padding, if the second purchase has this total.
+fn lines_printed(total: Int, steps: [Step]) -> List<Text> {
+  var records: List<Text> = ["D1/25/90|NBuy|YOld|Q4|T30", "D1/25/91|NBuy|YOld|Q6|T{total}"]
+  for index, step in steps {
+    for fields in step.records.split(';') { records.push("D1/25/{2001 + index}|{fields}") }
+  }
+
+  text = make(file(records.map(record => record[..])), Choices {}).text
+  text.lines().map(line => line.words().list().join(" "))
+}
+
+test "nothing that depends on an unknown cost is printed as if it were known" (steps: Steps) {
+  known = lines_printed(6000, steps)
+  unknown = lines_printed(0, steps)
+  for line in unknown {
+    is_summary = line.starts_with("Cost ") or line.starts_with("FLAGGED")
+    expect is_summary or line.contains("unknown") or known.has(line)
+  }
+
+  expect unknown.has("These totals leave out the costs that are unknown.")
+  expect not known.any(
+    line => line.contains("These totals leave out") or line.contains("same unknown")
+  )
+}
