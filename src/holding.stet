@@ -32,6 +32,8 @@ pub fn Holding.cost(self) -> Money {
   @lots.sum(lot => lot.cost)
 }
 
+pub fn Holding.is_cost_known(self) -> Bool { @lots.all(lot => lot.purchase.is_cost_known) }
+
 // A new lot goes after all those that were bought on its day or earlier.
 pub spec fn with_lot(lots: [Lot], lot: Lot) -> [Lot] {
   at = lots.count(other => other.purchase.date <= lot.purchase.date)

@@ -13,6 +13,7 @@ pub type Ledger {
   pub readonly holdings: Map<Place, Holding> = Map(),
   pub readonly paid: Money = 0,
   pub readonly sold: Money = 0,  // the cost of the shares that are gone, not what they fetched
+  pub readonly has_unknown_cost: Bool = false,  // of any purchase, even one that's been sold
 }
   // Cost sold plus cost remaining equals cost paid.
   claim @sold.units + @holdings.values().sum(held => cost_of(held.lots)) == @paid.units
@@ -54,6 +55,7 @@ pub fn Ledger.buy(edit self, place: Place, lot: Lot) {
   paid = @paid.checked_add(lot.cost) else fail TooLarge {}
   @holdings.get_or_insert(place, Holding()).add(lot)
   @paid = paid
+  if not lot.purchase.is_cost_known { @has_unknown_cost = true }
 }
 
 // Sells the oldest shares, and returns how many of those wanted weren't there.
@@ -114,7 +116,7 @@ pub data Move { from: Place, to: Place, sent: Shares, received: Shares }
   where sent > 0, received > 0
 
 // How many of the shares sent weren't there, and the cost of those that were.
-pub data Moved { missing: Shares, cost: Money }
+pub data Moved { missing: Shares, cost: Money, is_cost_known: Bool = true }
 
 // The lots of a move: those that left, those that stayed behind, and those that arrived.
 spec data Route { left: [Lot], stayed: [Lot], arrived: [Lot] }
@@ -205,5 +207,5 @@ pub fn Ledger.move(edit self, move: Move) -> Moved {
   @holdings[move.from] = source
   @holdings[move.to] = target
   prove route.leads(move, old self, self)
-  Moved { missing, cost: moved.cost() }
+  Moved { missing, cost: moved.cost(), is_cost_known: moved.is_cost_known() }
 }

@@ -129,8 +129,9 @@ test "nothing that depends on an unknown cost is printed as if it were known" (s
     expect is_summary or line.contains("unknown") or known.has(line)
   }
 
-  expect unknown.has("These totals leave out the costs that are unknown.")
-  expect not known.any(
-    line => line.contains("These totals leave out") or line.contains("same unknown")
-  )
+  // A renaming of shares that aren't there adds some at an unknown cost, too.
+  note = "These totals leave out the costs that are unknown."
+  expect unknown.has(note)
+  expect known.has(note) == known.any(line => line.contains("this date and an unknown cost"))
+  expect known.has(note) or not known.any(line => line.contains("unknown"))
 }

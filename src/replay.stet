@@ -222,14 +222,15 @@ fn Outcome.apply_move(edit self, pair: Pair) {
   move = pair.move
   entry = pair.departures[0]
   moved = @ledger.move(move)
+  its_cost = if moved.is_cost_known { "cost of {money_text(moved.cost)}" } else { "unknown cost" }
   description = "{shares_text(move.sent)} {move.from.label()} became "
-    + "{shares_text(move.received)} {move.to.label()}, at the same cost of {money_text(moved.cost)}"
+    + "{shares_text(move.received)} {move.to.label()}, at the same {its_cost}"
   @changes.push(Change { date: entry.date, description })
   if moved.missing > 0 { @flag(entry, shortage("moved", move.sent, moved.missing)) }
   if pair.disputes(moved.cost) {
     @flag(
       pair.arrivals[0],
-      "these shares keep the cost of {money_text(moved.cost)} that they had as "
+      "these shares keep the {its_cost} that they had as "
         + "{move.from.label()}, though the file gives another here.",
     )
   }

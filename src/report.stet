@@ -28,8 +28,6 @@ fn shares_cell(shares: Shares, widest_fraction: Int) -> Text {
   text + " ".repeat(widest_fraction - fraction_size(text))
 }
 
-fn has_unknown_cost(held: Holding) -> Bool { held.lots.any(lot => not lot.purchase.is_cost_known) }
-
 fn holding_rows(security: Str, held: Holding, widest_fraction: Int) -> List<List<Text>> {
   var rows = List<List<Text>>()
   for lot in held.lots {
@@ -40,7 +38,7 @@ fn holding_rows(security: Str, held: Holding, widest_fraction: Int) -> List<List
   }
 
   if held.lots.size > 1 {
-    cost = if has_unknown_cost(held) { "unknown" } else { money_text(held.cost()) }
+    cost = if held.is_cost_known() { money_text(held.cost()) } else { "unknown" }
     rows.push([security, "total", "", shares_cell(held.shares, widest_fraction), cost])
   }
 
@@ -85,8 +83,7 @@ fn totals(ledger: Ledger) -> Text {
     ["Cost paid", money_text(ledger.paid)],
   ]
   text = unicode.format_table(rows, [:left, :right])
-  is_partial = ledger.holdings.any((_, held) => has_unknown_cost(held))
-  if is_partial {
+  if ledger.has_unknown_cost {
     text + "These totals leave out the costs that are unknown.\n"
   } else {
     text
