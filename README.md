@@ -49,36 +49,41 @@ Of each purchase, sale, split and move:
 - A split leaves every purchase's date and cost alone. It multiplies each purchase's shares by the
   ratio, to within a millionth of a share, and the holding's total to within half of that.
 - A sale takes the oldest shares first, and part of a purchase takes its part of the cost, to the
-  nearest cent. It's flagged exactly when it's of more shares than are held.
+  nearest cent. It's flagged as short exactly when it's of more shares than are held.
 - In a renaming, a merger or a transfer, the oldest shares leave, and each lot arrives with its own
   date and cost. The number that arrives is the file's, shared among the lots as in a split. If
   there are too few to move, or they can't be carried over, that's flagged.
 - Shares that arrive from nowhere are flagged, and so is a split of no shares.
+- Unless you give `--splits`, a split that would add shares if it's read plainly, such as `Q2` or
+  `Q10`, does add some or is flagged. It may still be read in the wrong style: `Q20` is 2 for 1.
 - None of these changes any other holding.
 
 Of a whole file, once it has been cut into records:
-- Each record in an investment section is followed or flagged, unless it's only about cash. One in
-  any other section is flagged if it looks like a trade. None is followed twice, however a day's
-  records are paired and ordered.
+- Each record in an investment section is followed or flagged, unless it's only about cash and gives
+  no shares. One in any other section is flagged if it looks like a trade or has no closing caret.
+  None is followed twice, however a day's records are paired and ordered.
 - No purchase is invented: every lot that's held has the line and the date of a record that brought
   shares in. The cost paid is what the purchases cost, and only flagged arrivals can add to it.
-- Every record's date is read in the one order. Suppose that some order reads all the dates, and has
-  each list running one way through time. Then, unless you give `--dates`, the dates are read as
-  that order reads them, or the order is flagged as a guess. If month first or day first is the only
+- Every record's date is read in the one order. Of the orders that can read all the dates, take any
+  that has the fewest records out of sequence. Unless you give `--dates`, the dates are read as that
+  order reads them, or the order is flagged as a guess. If month first or day first is the only
   order that reads them all, it's used, and isn't called a guess.
 - All of these flags are handed to the report.
 
 ## What's only tested
 - Cutting the file into records, and reading a number, a cost, a ratio, a name or a single date.
+  Which account a record is in.
 - Which actions are purchases, sales or only cash, what looks like a trade, which dates are evidence
-  of the order, and whether a list runs one way through time.
+  of the order, which way a list runs, and how many of its records are out of sequence.
 - Which records are paired as a move, and the order in which the records are followed. That includes
   the order of two lots with one date after a move.
-- The other flags, `--rename`, the printing, and the exit code.
+- The other flags, including the one for an event that's in the file twice. `--rename`, the printing,
+  and the exit code.
 - That a sound file gets a table at all. The proofs about a whole file are about the runs that make one.
 
 Generated files are compared with two models. One keeps every single share. The other has two
-accounts, fractions of shares, transfers, mergers, reverse splits and busy days, in each date order.
+accounts, fractions of shares, transfers, mergers, reverse splits and busy days, in each date order. Its
+files are also tried with a record out of place, and as two exports that overlap.
 Damaged trades have to be in the table once or be flagged, damaged files are tried for crashes, and
 a script runs 200,000 records. The test files were all written for this project, and none is a real
 export.
