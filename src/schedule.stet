@@ -99,7 +99,12 @@ fn singles_by_turn(day: [Entry], found: Pairing, turns: [Int]) -> List<(Slot, Ev
   }
 
   var singles = List<(Slot, Event)>(), passed = Map<Place, Int>(), splits = Map<Place, Int>()
-  for entry in day {
+  for at, entry in day {
+    invariant every other: Entry {
+      times_followed(events_of(singles), other)
+        == if found.position_of(other) is none { day[..at].count_of(other) } else { 0 }
+    }
+
     if found.position_of(entry) is some(position) {
       passed[entry.place] = position
     } else {
