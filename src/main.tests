@@ -122,3 +122,116 @@ test "no table is made from a file that can't be understood" with scenarios {
       == refusal("line 7 makes a total too large to count")
   })
 }
+
+test "a split that only one account records is flagged in the other" with scenarios {
+  input = file([
+    "!Account|NIRA|TInvst",
+    "!Type:Invst|D1/25/96|NBuy|YAcme|Q100|T4000.00",
+    "D6/16/98|NStkSplit|YAcme|Q20",
+    "!Account|NJoint|TInvst",
+    "!Type:Invst|D3/14/96|NBuy|YAcme|Q100|T4200.00",
+    "D9/20/01|NSell|YAcme|Q100|T3000.00",
+  ])
+  expected = """
+    Dates are read as month/day/year, because line 6 has 1/25/96.
+
+    Still held in IRA
+    Security  Date        How     Shares      Cost  Line
+    Acme      1996-01-25  bought     200  4,000.00     6
+
+    Splits, renamings and transfers
+    1998-06-16  Acme in IRA split 2 for 1: 100 became 200
+
+    Cost sold or removed  4,200.00
+    Cost remaining        4,000.00
+    Cost paid             8,200.00
+
+    FLAGGED: 1 thing to check
+    Line 12: 1998-06-16, Acme in Joint: 100 held, but only another account records this split. If it applies here too, add a record of it.
+
+    """
+  with_tool(() => {
+    expect run_command("-", input) == CommandResult { exit_code: 1, stdout: expected }
+  })
+}
+
+test "a split isn't missed by an account that records it 31 days later, or held none"
+    with scenarios {
+  input = file([
+    "!Account|NIRA|TInvst",
+    "!Type:Invst|D1/25/96|NBuy|YAcme|Q100|T4000.00",
+    "D6/16/98|NStkSplit|YAcme|Q20",
+    "!Account|NJoint|TInvst",
+    "!Type:Invst|D3/14/96|NBuy|YAcme|Q50|T2100.00",
+    "D7/17/98|NStkSplit|YAcme|Q20",
+    "!Account|NTrust|TInvst",
+    "!Type:Invst|D3/14/96|NBuy|YAcme|Q10|T420.00",
+    "D6/15/98|NSell|YAcme|Q10|T600.00",
+    "D7/17/98|NBuy|YAcme|Q30|T900.00",
+  ])
+  expected = """
+    Dates are read as month/day/year, because line 6 has 1/25/96.
+
+    Still held in IRA
+    Security  Date        How     Shares      Cost  Line
+    Acme      1996-01-25  bought     200  4,000.00     6
+
+    Still held in Joint
+    Security  Date        How     Shares      Cost  Line
+    Acme      1996-03-14  bought     100  2,100.00    22
+
+    Still held in Trust
+    Security  Date        How     Shares    Cost  Line
+    Acme      1998-07-17  bought      30  900.00    50
+
+    Splits, renamings and transfers
+    1998-06-16  Acme in IRA split 2 for 1: 100 became 200
+    1998-07-17  Acme in Joint split 2 for 1: 50 became 100
+
+    Cost sold or removed    420.00
+    Cost remaining        7,000.00
+    Cost paid             7,420.00
+
+    """
+  with_tool(() => {
+    expect run_command("-", input) == CommandResult { stdout: expected }
+  })
+}
+
+test "splits that are 32 days apart are each flagged in the other account" with scenarios {
+  input = file([
+    "!Account|NIRA|TInvst",
+    "!Type:Invst|D1/25/96|NBuy|YAcme|Q100|T4000.00",
+    "D6/16/98|NStkSplit|YAcme|Q20",
+    "!Account|NJoint|TInvst",
+    "!Type:Invst|D3/14/96|NBuy|YAcme|Q50|T2100.00",
+    "D7/18/98|NStkSplit|YAcme|Q20",
+  ])
+  expected = """
+    Dates are read as month/day/year, because line 6 has 1/25/96.
+
+    Still held in IRA
+    Security  Date        How     Shares      Cost  Line
+    Acme      1996-01-25  bought     200  4,000.00     6
+
+    Still held in Joint
+    Security  Date        How     Shares      Cost  Line
+    Acme      1996-03-14  bought     100  2,100.00    22
+
+    Splits, renamings and transfers
+    1998-06-16  Acme in IRA split 2 for 1: 100 became 200
+    1998-07-18  Acme in Joint split 2 for 1: 50 became 100
+
+    Cost sold or removed      0.00
+    Cost remaining        6,100.00
+    Cost paid             6,100.00
+
+    FLAGGED: 2 things to check
+    Line 12: 1998-06-16, Acme in Joint: 50 held, but only another account records this split. If it applies here too, add a record of it.
+    Line 28: 1998-07-18, Acme in IRA: 200 held, but only another account records this split. If it applies here too, add a record of it.
+
+    """
+  with_tool(() => {
+    expect run_command("-", input) == CommandResult { exit_code: 1, stdout: expected }
+  })
+}
