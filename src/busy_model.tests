@@ -47,16 +47,21 @@ type Steps = List<Step> where it.size <= 24
 
 data Parcel { date: Date, how: Text, millionths: Int, cents: Int }
 data Written { account: Account, date: Date, fields: Text }
+
+// A split, with the same fund's shares in the other account as its day began.
+data Split { spot: Spot, date: Date, held_elsewhere: Int }
 data Moved { from: Spot, to: Spot, sent: Int, received: Int }
 
 type Model {
   today: Date,
   parcels: Map<Spot, List<Parcel>> = Map(),
+  opening: Map<Spot, List<Parcel>> = Map(),
   paid: Int = 0,
   sold: Int = 0,
   shortages: Int = 0,
   repeated_splits: Int = 0,
   records: List<Written> = [],
+  splits: List<Split> = [],
   moved_today: List<Moved> = [],
   sold_today: Set<Spot> = Set(),
   split_today: Set<(Spot, Factor)> = Set(),
@@ -64,6 +69,10 @@ type Model {
 
 fn all_spots() -> List<Spot> {
   Account.all.flat_map(account => Fund.all.map(fund => Spot { account, fund }))
+}
+
+fn Spot.in_other_account(self) -> Spot {
+  Spot { ..self, account: if @account is :ira { :joint } else { :ira } }
 }
 
 fn total(parcels: [Parcel]) -> Int { parcels.sum(parcel => parcel.millionths) }
@@ -98,6 +107,7 @@ fn Model.write(edit self, spot: Spot, action: Str, rest: Str) {
 
 fn Model.wait(edit self, days: Int) {
   @today = @today.plus_days(days) else panic("that's within a few decades")
+  @opening = @parcels
   @moved_today = []
   @sold_today = Set()
   @split_today = Set()
@@ -192,10 +202,12 @@ fn Model.follow(edit self, step: Step) {
         and scaled(@held(spot), factor) is some(new) {
       @parcels[spot] = new
       if not @split_today.add((spot, factor)) { @repeated_splits += 1 }
+      held_elsewhere = total(@opening.get(spot.in_other_account()) else [])
+      @splits.push(Split { spot, date: @today, held_elsewhere })
       @write(spot, "StkSplit", "Q{factor.written}")
     }
     :transfer(pick, portion) => if @pick(pick) is some(from) {
-      to = Spot { ..from, account: if from.account is :ira { :joint } else { :ira } }
+      to = from.in_other_account()
       sent = @portion(from, portion)
       @move(Moved { from, to, sent, received: sent }, none)
     }
@@ -237,6 +249,15 @@ fn Model.rows(self) -> List<Text> {
   }))
 }
 
+fn Model.missed_splits(self) -> Int {
+  @splits.count(split => {
+    split.held_elsewhere > 0 and not @splits.any(other => {
+      other.spot == split.spot.in_other_account()
+        and -31 <= other.date.day_number() - split.date.day_number() <= 31
+    })
+  })
+}
+
 fn Model.expect_printed(self, made: printout.Printout) {
   var account = "", rows = List<Text>(), totals = List<Text>()
   for line in made.text.lines() {
@@ -253,8 +274,10 @@ fn Model.expect_printed(self, made: printout.Printout) {
   expect totals == [money(@sold), money(@paid - @sold), money(@paid)]
   expect made.text.count("No purchase was invented") == @shortages
   expect made.text.count("repeats line") == @repeated_splits
-  expect made.text.count("\nLine ") == @shortages + @repeated_splits
-  expect made.is_flagged == (@shortages + @repeated_splits > 0)
+  expect made.text.count("only another account records this split") == @missed_splits()
+  flags = @shortages + @repeated_splits + @missed_splits()
+  expect made.text.count("\nLine ") == flags
+  expect made.is_flagged == (flags > 0)
 }
 
 // Every spot begins with a lot of its own date, so that it matters which shares go where.
