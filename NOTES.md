@@ -7,7 +7,6 @@
 - **Is a split's quantity the ratio, or ten times the ratio?** We follow Quicken, where `Q20` is 2 for 1. `--splits plain` reads `Q2` as 2 for 1. `Q2` to `Q10` are flagged as unclear, but a plain `Q0.5` or `Q20` is read as 1 for 20 or 2 for 1, with no flag.
 - **Can a cash record, such as Div or XIn, change shares?** We don't follow it, but flag it if it gives a number of shares other than zero. An export that repeats the shares held in every dividend would get a flag for each.
 - **Should a record that seems to be there twice be left out?** We follow both and flag the later, since two like trades can be real. Exports that overlap then get a flag for each record that they share, and the table is wrong until one copy is deleted.
-- **Should a split in one account be flagged in another that holds the security and doesn't record it?** We say no, since that account's split may have another date. If it was never entered, its shares come out unsplit.
 - **Is a sale of a negative number a sale, or the undoing of one?** We say a sale, since some programs write them all that way. So `Q30` and then `Q-30` sells 60, with no flag.
 - **Should a merger be flagged, since it's only inferred?** We list it and don't flag it. But a whole holding that's given away, on the day that another security arrives with no cost, is taken for one. And two mergers on one day are crossed if one takes out as many shares as the other brings in.
 - **How many records does it take to settle the date order by sequence?** We say any number. So a file of a few records that's out of sequence, with no day above 12, can be read the wrong way with no flag.
@@ -21,6 +20,7 @@
 5. Shares that are renamed, or moved to another account, keep their dates and their cost.
 6. All of a file's dates are read in one order, and I'm told if that order is a guess.
 7. No record that could change my shares is left out without my being told.
+8. A split in one account never changes another account's shares, and I'm told when an account that held them has missed it.
 
 ## Other rules
 Dates
@@ -36,6 +36,7 @@ Cost and shares
 - A comma only marks thousands, so `12,50` is unreadable, and `3,125` is never three and an eighth. Shares are kept to nine places.
 - A split rounds to six places, unless the holding already has more. A ratio that was cut short, such as `Q13.333`, is taken as the simple one (4 for 3), and `Q3:2` and `Q3/2` are 3 for 2. One of only two digits, such as `Q0.67`, means just what it says.
 - Each account has its own purchases, and a split applies only in the account that records it. Names that differ only in case are the same.
+- An account has missed a split if it held the security as the split's day began, and has no split of it that's followed within 31 days before or after, inclusive. It's flagged at the split's line and date, with its shares as that day began. Several accounts go in the tables' order.
 - A sale of too many sells all that's held, however small the excess. The rest is never taken from a later purchase.
 
 Renamings and transfers

@@ -1,4 +1,5 @@
 // Every holding, with the totals of what was paid and what was sold.
+import unicode
 import ./amounts { Money, Ratio, Shares, TooLarge, sure_to_fit }
 import ./holding { Holding, Lot, are_newest, are_oldest, are_scaled, cost_of, shares_in, with_lot }
 
@@ -7,6 +8,11 @@ pub data Place { account: Text, security: Text }
 
 pub fn Place.label(self) -> Text {
   if @account.is_empty() { @security } else { "{@security} in {@account}" }
+}
+
+// The tables list places in the order of this key.
+pub fn Place.table_order(self) -> (Text, Text) {
+  (unicode.name_key(@account), unicode.name_key(@security))
 }
 
 pub type Ledger {

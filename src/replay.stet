@@ -7,6 +7,7 @@ import ./holding { Lot, Purchase, are_newest, are_scaled, shares_in, with_lot }
 import ./ledger { Ledger, Place }
 import ./pairs { Pair }
 import ./schedule
+import ./splits { Miss, Splits }
 
 // Something other than a trade that changed a holding. The report lists these to be checked.
 pub data Change { date: Date, description: Text }
@@ -276,6 +277,8 @@ pub fn run(all: [Entry]) -> Outcome {
   claim if succeeds { result.flags.size == Outcome.flag.calls.size }
 
   var outcome = Outcome { ledger: Ledger() }
+  var today: Date? = none, misses = List<Miss>()
+  recorded = Splits(all)
   events = schedule.of(all)
   for at, event in events {
     invariant outcome.rests_on(outcome.followed)
@@ -284,7 +287,21 @@ pub fn run(all: [Entry]) -> Outcome {
       outcome.followed.count_of(entry) == schedule.times_followed(events[..at], entry)
     }
 
+    date = event.entry().date
+    if today != date { misses.append(recorded.missed_on(date, outcome.ledger)) }
+    today = date
     outcome.follow(event) catch _ { fail Overflow { line: event.entry().line } }
+  }
+
+  for miss in misses {
+    invariant outcome.rests_on(outcome.followed)
+    invariant outcome.flags.size == Outcome.flag.calls.size
+
+    outcome.flag(
+      Entry { ..miss.split, place: miss.place },
+      "{shares_text(miss.held)} held, but only another account records this split. "
+        + "If it applies here too, add a record of it.",
+    )
   }
 
   prove is_permutation(outcome.followed, all)

@@ -121,7 +121,11 @@ test "a transfer comes between the day's records of both accounts" {
     "D1/2/99|NShrsOut|YA|Q11",
   ])
   expect outcome.lots() == ["A in To 1996-01-02 20 50.00", "A in To 1999-01-02 2 7.00"]
-  expect outcome.flags.is_empty()
+
+  // A split is judged by what was held as its day began, even if those shares then leave.
+  expect outcome.messages() == [
+    "1999-01-02, A in From: 10 held, but only another account records this split. If it applies here too, add a record of it.",
+  ]
 }
 
 test "a renaming of too many shares, or at another cost, is flagged" {

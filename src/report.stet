@@ -65,7 +65,7 @@ fn account_table(ledger: Ledger, places: [Place]) -> Text {
 fn holdings(ledger: Ledger) -> Text {
   places = ledger.holdings.keys()
     .filter(place => not ledger.holdings[place].lots.is_empty())
-    .sorted_by(place => (unicode.name_key(place.account), unicode.name_key(place.security)))
+    .sorted_by(place => place.table_order())
   if places.is_empty() { return "No shares are still held.\n" }
   tables = places.chunks_by(place => place.account).map(group => {
     account = group[0].account
