@@ -235,3 +235,48 @@ test "splits that are 32 days apart are each flagged in the other account" with 
     expect run_command("-", input) == CommandResult { exit_code: 1, stdout: expected }
   })
 }
+
+test "a sale with the rarer sign under its header is flagged" with scenarios {
+  input = file([
+    "!Account|NIRA|TInvst",
+    "!Type:Invst|D1/25/96|NBuy|YAcme|Q100|T4000.00",
+    "D6/16/98|NSell|YAcme|Q30|T1500.00",
+    "D6/17/98|NSell|YAcme|Q-30|T-1500.00",
+    "!Account|NJoint|TInvst",
+    "!Type:Invst|D1/25/96|NBuy|YBell|Q100|T1000.00",
+    "D6/16/98|NSell|YBell|Q-10|T150.00",
+    "D6/17/98|NSellX|YBell|Q10|T150.00",
+    "D6/18/98|NSell|YBell|Q-5|T75.00",
+    "!Account|NTrust|TInvst",
+    "!Type:Invst|D1/25/96|NBuy|YZed|Q100|T2000.00",
+    "D6/16/98|NSell|YZed|Q-10|T250.00",
+    "D6/17/98|NSell|YZed|Q-20|T500.00",
+  ])
+  expected = """
+    Dates are read as month/day/year, because line 6 has 1/25/96.
+
+    Still held in IRA
+    Security  Date        How     Shares      Cost  Line
+    Acme      1996-01-25  bought      40  1,600.00     6
+
+    Still held in Joint
+    Security  Date        How     Shares    Cost  Line
+    Bell      1996-01-25  bought      75  750.00    29
+
+    Still held in Trust
+    Security  Date        How     Shares      Cost  Line
+    Zed       1996-01-25  bought      70  1,400.00    58
+
+    Cost sold or removed  3,250.00
+    Cost remaining        3,750.00
+    Cost paid             7,000.00
+
+    FLAGGED: 2 things to check
+    Line 18: 1998-06-17, Acme in IRA: 30 sold, though other sales here have the opposite sign. If this undoes a sale, delete both.
+    Line 41: 1998-06-17, Bell in Joint: 10 sold, though other sales here have the opposite sign. If this undoes a sale, delete both.
+
+    """
+  with_tool(() => {
+    expect run_command("-", input) == CommandResult { exit_code: 1, stdout: expected }
+  })
+}
