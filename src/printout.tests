@@ -135,3 +135,55 @@ test "nothing that depends on an unknown cost is printed as if it were known" (s
   expect known.has(note) == known.any(line => line.contains("this date and an unknown cost"))
   expect known.has(note) or not known.any(line => line.contains("unknown"))
 }
+
+// Only the first two are sales that are followed.
+table Outgoing | fields: Str {
+  sell         | "NSell|YAcme"
+  sell_x       | "NSellX|YBELL"
+  remove       | "NShrsOut|YAcme"
+  left_out     | "NSell|M"
+}
+
+data Signed { kind: Outgoing, is_negative: Bool }
+type Lists = List<List<Signed>> where it.size <= 3
+
+fn Signed.is_sale(self) -> Bool { @kind is :sell | :sell_x }
+
+// Each list has a header of its own. Every record has another number of shares, so none repeats.
+fn with_signs(lists: [List<Signed>]) -> (Printout, List<Text>) {
+  var records: List<Text> = ["D1/25/96|NBuy|YAcme|Q99999|T700", "D1/25/96|NBuy|YBell|Q99999|T900"]
+  var expected = List<Text>(), line = 13, shares = 0
+  for list in lists {
+    records.push("!Type:Invst")
+    line += 1
+    for record in list {
+      shares += 1
+      sign = if record.is_negative { "-" } else { "" }
+      records.push("D1/25/97|{record.kind.fields}|Q{sign}{shares}")
+      alike = list.count(other => other.is_sale() and other.is_negative == record.is_negative)
+      unlike = list.count(other => other.is_sale()) - alike
+      if record.is_sale() and (alike < unlike or (alike == unlike and record.is_negative)) {
+        name = if record.kind is :sell { "Acme" } else { "Bell" }
+        expected.push(
+          "Line {line}: 1997-01-25, {name}: {shares} sold, though other sales here have the opposite sign. If this undoes a sale, delete both."
+        )
+      }
+
+      line += 5
+    }
+  }
+
+  (make(file(records.map(record => record[..])), Choices {}), expected)
+}
+
+fn Printout.before_flags(self) -> Str { @text.cut_text("\nFLAGGED").0 }
+
+test "each header's sales of the rarer sign are flagged, and signs change no table" (lists: Lists) {
+  (made, expected) = with_signs(lists)
+  flagged = made.text.lines().filter(line => line.contains("opposite sign"))
+  expect flagged.join("\n") == expected.join("\n")
+
+  (plain, _) =
+    with_signs(lists.map(list => list.map(record => Signed { ..record, is_negative: false })))
+  expect made.before_flags() == plain.before_flags()
+}
