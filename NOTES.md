@@ -7,7 +7,6 @@
 - **Is a split's quantity the ratio, or ten times the ratio?** We follow Quicken, where `Q20` is 2 for 1. `--splits plain` reads `Q2` as 2 for 1. `Q2` to `Q10` are flagged as unclear, but a plain `Q0.5` or `Q20` is read as 1 for 20 or 2 for 1, with no flag.
 - **Can a cash record, such as Div or XIn, change shares?** We don't follow it, but flag it if it gives a number of shares other than zero. An export that repeats the shares held in every dividend would get a flag for each.
 - **Should a record that seems to be there twice be left out?** We follow both and flag the later, since two like trades can be real. Exports that overlap then get a flag for each record that they share, and the table is wrong until one copy is deleted.
-- **Is a sale of a negative number a sale, or the undoing of one?** We say a sale, since some programs write them all that way. So `Q30` and then `Q-30` sells 60, with no flag.
 - **Should a merger be flagged, since it's only inferred?** We list it and don't flag it. But a whole holding that's given away, on the day that another security arrives with no cost, is taken for one. And two mergers on one day are crossed if one takes out as many shares as the other brings in.
 - **How many records does it take to settle the date order by sequence?** We say any number. So a file of a few records that's out of sequence, with no day above 12, can be read the wrong way with no flag.
 - **Should a tiny excess be forgiven?** We say no. 100 shares that split 4 for 3 and then 3 for 1 are 399.999999, so a sale of 400 is flagged. A lot that a reverse split rounds to no shares stays in the table with its cost.
@@ -33,6 +32,7 @@ Dates
 Cost and shares
 - A cost is the record's total (T, or else U). With no total it's shares times price plus commission, rounded half up. With neither it's shown as unknown, flagged and left out of the totals, which say so even after it's sold. Zero counts as missing.
 - A minus sign on money, or on shares that go out, is ignored. A purchase of a negative number is flagged and left out.
+- If the Sell and SellX records that are followed under one header have both signs, whatever their securities, each with the rarer sign is flagged, or each negative one on a tie. All of them still count as sales.
 - A comma only marks thousands, so `12,50` is unreadable, and `3,125` is never three and an eighth. Shares are kept to nine places.
 - A split rounds to six places, unless the holding already has more. A ratio that was cut short, such as `Q13.333`, is taken as the simple one (4 for 3), and `Q3:2` and `Q3/2` are 3 for 2. One of only two digits, such as `Q0.67`, means just what it says.
 - Each account has its own purchases, and a split applies only in the account that records it. Names that differ only in case are the same.

@@ -10,7 +10,17 @@ import ./qif { Record }
 
 pub type Action = buy(Lot) | sell(Shares) | split(Ratio) | arrive(Lot) | leave(Shares)
 
-pub data Entry { line: Int, date: Date, place: Place, action: Action }
+pub data Entry {
+  line: Int,
+  date: Date,
+  place: Place,
+  action: Action,
+  is_negative: Bool,  // whether the record's quantity has a minus sign, which the action leaves out
+}
+
+pub fn Entry.flag(self, message: Str) -> Flag {
+  Flag { line: @line, message: "{@date}, {@place.label()}: {message}" }
+}
 
 // How this file writes what QIF leaves open. `splits` is none unless the user has said.
 pub data Dialect { order: dates.Order, splits: SplitStyle? }
@@ -221,5 +231,6 @@ pub fn read(record: Record, account: Str, dialect: Dialect, edit flags: List<Fla
     :cash_only => never
   }
 
-  Entry { line: record.line, date, place: Place { account, security }, action }
+  is_negative = record.get('Q') is some(quantity) and quantity.starts_with("-")
+  Entry { line: record.line, date, place: Place { account, security }, action, is_negative }
 }

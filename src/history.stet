@@ -8,6 +8,7 @@ import ./numbers { SplitStyle }
 import ./qif { Record, Section }
 import ./renames { Listing, Renames }
 import ./repeats
+import ./signs
 
 // What the user has said about the file.
 pub data Choices {
@@ -213,7 +214,8 @@ pub fn read(input: [u8], choices: Choices) -> History {
     }
   }
 
-  flags.append(repeats.find(all, sections.map(section => section.records[0].line)))
+  section_lines = sections.map(section => section.records[0].line)
+  flags.append(repeats.find(all, section_lines) + signs.find(all, section_lines))
   prove all.size == as_read.size
     and every i, entry in all { entry == Entry { ..as_read[i], place: entry.place } }
   prove is_reading_of(sections, settled.order, all, flags)

@@ -38,9 +38,9 @@ pub fn find(all: [Entry], section_lines: [Int]) -> List<Flag> {
       here = Sighting { batch, line: entry.line }
       first = seen.get_or_insert(event_of(entry), here)
       if first.batch != batch or (first != here and entry.action is :split(_)) {
-        message = "{entry.date}, {entry.place.label()}: this repeats line {first.line}, and both were followed. "
+        message = "this repeats line {first.line}, and both were followed. "
           + "If it only happened once, delete one of them."
-        found.push(Flag { line: entry.line, message })
+        found.push(entry.flag(message))
       }
     }
   }

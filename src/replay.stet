@@ -64,7 +64,7 @@ spec fn Outcome.flagged(self) -> [Int?] { @flags.map(flag => flag.line) }
 fn Outcome.flag(edit self, entry: Entry, message: Str) {
   claim @flagged() == (old self).flagged() + [entry.line]
 
-  @flags.push(Flag { line: entry.line, message: "{entry.date}, {entry.place.label()}: {message}" })
+  @flags.push(entry.flag(message))
 }
 
 fn shortage(verb: Str, wanted: Shares, missing: Shares) -> Text {
