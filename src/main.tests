@@ -280,3 +280,39 @@ test "a sale with the rarer sign under its header is flagged" with scenarios {
     expect run_command("-", input) == CommandResult { exit_code: 1, stdout: expected }
   })
 }
+
+test "a merger that gives no cost is flagged as a guess" with scenarios {
+  input = file([
+    "!Account|NIRA|TInvst",
+    "!Type:Invst|D1/25/96|NBuy|YAcme|Q100|T4000.00",
+    "D2/26/96|NBuy|YZed|Q50|T900.00",
+    "D12/28/05|NShrsOut|YAcme|Q100",
+    "D12/28/05|NShrsIn|YBell|Q37",
+    "D3/15/07|NShrsOut|YZed|Q50",
+    "D3/15/07|NShrsIn|YNew Zed|Q80|T900.00",
+  ])
+  expected = """
+    Dates are read as month/day/year, because line 6 has 1/25/96.
+
+    Still held in IRA
+    Security  Date        How     Shares      Cost  Line
+    Bell      1996-01-25  bought      37  4,000.00     6
+
+    New Zed   1996-02-26  bought      80    900.00    12
+
+    Splits, renamings and transfers
+    2005-12-28  100 Acme in IRA became 37 Bell in IRA, at the same cost of 4,000.00
+    2007-03-15  50 Zed in IRA became 80 New Zed in IRA, at the same cost of 900.00
+
+    Cost sold or removed      0.00
+    Cost remaining        4,900.00
+    Cost paid             4,900.00
+
+    FLAGGED: 1 thing to check
+    Line 23: 2005-12-28, Bell in IRA: taken for a merger from Acme, which is a guess. If that's wrong, give unrelated records different dates.
+
+    """
+  with_tool(() => {
+    expect run_command("-", input) == CommandResult { exit_code: 1, stdout: expected }
+  })
+}
