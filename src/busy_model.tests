@@ -33,14 +33,17 @@ table Factor     | written: Str | after: Int | before: Int {
   one_for_ten    | "1"          | 1          | 10
 }
 
+// Whether a move's ShrsIn records give the cost of their shares.
+type Costs = given | omitted
+
 type Step =
   | buy(Spot, Count, Price)
   | close(Pick, Count, Price)  // a sale of everything, written before the day's dividend
   | sell(Pick, Portion)
   | split(Pick, Factor)
-  | transfer(Pick, Portion)
-  | rename(Pick, Fund)
-  | merge(Pick, Fund, Factor)
+  | transfer(Pick, Portion, Costs)
+  | rename(Pick, Fund, Costs)
+  | merge(Pick, Fund, Factor, Costs)
   | wait(Gap)
 
 type Steps = List<Step> where it.size <= 24
@@ -60,6 +63,7 @@ type Model {
   sold: Int = 0,
   shortages: Int = 0,
   repeated_splits: Int = 0,
+  guessed_mergers: Int = 0,
   records: List<Written> = [],
   splits: List<Split> = [],
   moved_today: List<Moved> = [],
@@ -162,7 +166,7 @@ fn Moved.resembles(self, other: Moved) -> Bool {
 }
 
 // The shares leave in one record, and arrive in a record for each lot if none is missing.
-fn Model.move(edit self, moved: Moved, factor: Factor?) {
+fn Model.move(edit self, moved: Moved, factor: Factor?, costs: Costs) {
   is_unclear = @moved_today.any(other => moved.resembles(other)) or @sold_today.has(moved.to)
   if is_unclear { @wait(1) }
   @moved_today.push(moved)
@@ -175,8 +179,14 @@ fn Model.move(edit self, moved: Moved, factor: Factor?) {
     @write(moved.to, "ShrsIn", "Q{quantity(moved.received)}")
   } else {
     for parcel in arrived {
-      @write(moved.to, "ShrsIn", "Q{quantity(parcel.millionths)}|T{money(parcel.cents)}")
+      cost = if costs is :given { "|T{money(parcel.cents)}" } else { "" }
+      @write(moved.to, "ShrsIn", "Q{quantity(parcel.millionths)}{cost}")
     }
+  }
+
+  has_no_cost = costs is :omitted or arrived.all(parcel => parcel.cents == 0)
+  if moved.is_merger() and moved.from.fund != moved.to.fund and has_no_cost {
+    @guessed_mergers += 1
   }
 }
 
@@ -206,19 +216,19 @@ fn Model.follow(edit self, step: Step) {
       @splits.push(Split { spot, date: @today, held_elsewhere })
       @write(spot, "StkSplit", "Q{factor.written}")
     }
-    :transfer(pick, portion) => if @pick(pick) is some(from) {
+    :transfer(pick, portion, costs) => if @pick(pick) is some(from) {
       to = from.in_other_account()
       sent = @portion(from, portion)
-      @move(Moved { from, to, sent, received: sent }, none)
+      @move(Moved { from, to, sent, received: sent }, none, costs)
     }
-    :rename(pick, fund) => if @pick(pick) is some(from) {
+    :rename(pick, fund, costs) => if @pick(pick) is some(from) {
       sent = total(@held(from))
-      @move(Moved { from, to: Spot { ..from, fund }, sent, received: sent }, none)
+      @move(Moved { from, to: Spot { ..from, fund }, sent, received: sent }, none, costs)
     }
-    :merge(pick, fund, factor) => if @pick(pick) is some(from)
+    :merge(pick, fund, factor, costs) => if @pick(pick) is some(from)
         and scaled(@held(from), factor) is some(new) {
       to = Spot { ..from, fund }
-      @move(Moved { from, to, sent: total(@held(from)), received: total(new) }, factor)
+      @move(Moved { from, to, sent: total(@held(from)), received: total(new) }, factor, costs)
     }
   }
 }
@@ -275,7 +285,8 @@ fn Model.expect_printed(self, made: printout.Printout) {
   expect made.text.count("No purchase was invented") == @shortages
   expect made.text.count("repeats line") == @repeated_splits
   expect made.text.count("only another account records this split") == @missed_splits()
-  flags = @shortages + @repeated_splits + @missed_splits()
+  expect made.text.count("taken for a merger") == @guessed_mergers
+  flags = @shortages + @repeated_splits + @missed_splits() + @guessed_mergers
   expect made.text.count("\nLine ") == flags
   expect made.is_flagged == (flags > 0)
 }

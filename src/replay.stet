@@ -244,6 +244,16 @@ fn Outcome.apply_pair(edit self, pair: Pair) {
       and any cost: Money { pair.move.is_made(old @ledger, @ledger, cost) }
   }
 
+  // Shares only take over others' dates and costs in silence if the file ties them together, by the
+  // security, the number or the cost.
+  claim if succeeds and @flags.size == old @flags.size {
+    pair.move.from.security == pair.move.to.security
+      or pair.move.sent == pair.move.received
+      or (cost_arrived(pair.arrivals) > 0 and any cost: Money {
+        pair.move.is_made(old @ledger, @ledger, cost) and cost.units == cost_arrived(pair.arrivals)
+      })
+  }
+
   claim if succeeds { @has_followed(old self, pair.departures + pair.arrivals) }
 
   if is_believable(pair.move, @ledger.shares_at(pair.move.from)) {
