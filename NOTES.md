@@ -7,7 +7,6 @@
 - **Is a split's quantity the ratio, or ten times the ratio?** We follow Quicken, where `Q20` is 2 for 1. `--splits plain` reads `Q2` as 2 for 1. `Q2` to `Q10` are flagged as unclear, but a plain `Q0.5` or `Q20` is read as 1 for 20 or 2 for 1, with no flag.
 - **Can a cash record, such as Div or XIn, change shares?** We don't follow it, but flag it if it gives a number of shares other than zero. An export that repeats the shares held in every dividend would get a flag for each.
 - **Should a record that seems to be there twice be left out?** We follow both and flag the later, since two like trades can be real. Exports that overlap then get a flag for each record that they share, and the table is wrong until one copy is deleted.
-- **Should a merger be flagged, since it's only inferred?** We list it and don't flag it. But a whole holding that's given away, on the day that another security arrives with no cost, is taken for one. And two mergers on one day are crossed if one takes out as many shares as the other brings in.
 - **How many records does it take to settle the date order by sequence?** We say any number. So a file of a few records that's out of sequence, with no day above 12, can be read the wrong way with no flag.
 - **Should a tiny excess be forgiven?** We say no. 100 shares that split 4 for 3 and then 3 for 1 are 399.999999, so a sale of 400 is flagged. A lot that a reverse split rounds to no shares stays in the table with its cost.
 
@@ -42,6 +41,7 @@ Cost and shares
 Renamings and transfers
 - A day's ShrsOut and ShrsIn records are added up for each security and account. They're paired if they're the same number of one security, or else the same number in one account, or else the only two left in one account. If the numbers differ, the whole holding has to leave. Nothing is paired if a third matches as well, or across days.
 - Paired shares keep the cost that the history gives. If the ShrsIn gives another, that's flagged.
+- If shares are carried over, both the security and the number change, and no ShrsIn of the pair gives a cost, the merger is flagged as a guess at the first ShrsIn in the day's order. Two names that `--rename` joins are one security.
 - An unpaired ShrsOut counts as sold, and is listed. An unpaired ShrsIn is shown as "added", with its own date and cost, and is flagged.
 - `--rename` joins two names for the whole history. It's refused if the file has no shares of the old name.
 

@@ -174,12 +174,23 @@ pub fn find(day: [Entry]) -> Pairing {
   found
 }
 
-// Returns true if the arrivals give a cost, and it isn't this one.
-pub fn Pair.disputes(self, cost: Money) -> Bool {
+// The cost that the arrivals give, in cents. It's zero if they give none.
+fn Pair.stated_cents(self) -> i128 {
   var stated: i128 = 0
   for arrival in @arrivals {
     if arrival.action is :arrive(lot) { stated += lot.cost.units }
   }
 
+  stated
+}
+
+// Returns true if the arrivals give a cost, and it isn't this one.
+pub fn Pair.disputes(self, cost: Money) -> Bool {
+  stated = @stated_cents()
   stated != 0 and stated != cost.units
+}
+
+// Returns true if only their day and their account tie the shares that arrive to those that left.
+pub fn Pair.is_guess(self) -> Bool {
+  @move.from.security != @move.to.security and @move.sent != @move.received and @stated_cents() == 0
 }

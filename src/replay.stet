@@ -183,6 +183,7 @@ fn is_believable(move: ledger.Move, held: Shares) -> Bool {
 // Follows a pair's records one by one, so that its shares count as sold and as added.
 fn Outcome.apply_apart(edit self, pair: Pair) {
   claim if succeeds { (old self).flagged().is_prefix_of(@flagged()) }
+  claim if succeeds { @flags.size > old @flags.size }
   claim if succeeds {
     every arrival in pair.arrivals { @flagged().has(arrival.line) }
   }
@@ -205,7 +206,8 @@ fn Outcome.apply_apart(edit self, pair: Pair) {
 fn Outcome.apply_move(edit self, pair: Pair) {
   claim @ledger.paid == old @ledger.paid and @ledger.sold == old @ledger.sold
 
-  // It's made, and it's flagged exactly when it's of too many shares or the file disputes its cost.
+  // It's made, and it's flagged exactly when it's of too many shares, the file disputes its cost,
+  // or it's a guess.
   spec is_short = pair.move.sent > (old @ledger).shares_at(pair.move.from)
   claim if succeeds {
     any cost: Money {
@@ -214,6 +216,7 @@ fn Outcome.apply_move(edit self, pair: Pair) {
           == (old self).flagged()
             + (if is_short { [pair.departures[0].line] } else { [] })
             + (if pair.disputes(cost) { [pair.arrivals[0].line] } else { [] })
+            + (if pair.is_guess() { [pair.arrivals[0].line] } else { [] })
     }
   }
 
@@ -223,6 +226,7 @@ fn Outcome.apply_move(edit self, pair: Pair) {
   move = pair.move
   entry = pair.departures[0]
   moved = @ledger.move(move)
+  prove @has_followed(old self, pair.departures + pair.arrivals)
   its_cost = if moved.is_cost_known { "cost of {money_text(moved.cost)}" } else { "unknown cost" }
   description = "{shares_text(move.sent)} {move.from.label()} became "
     + "{shares_text(move.received)} {move.to.label()}, at the same {its_cost}"
@@ -233,6 +237,14 @@ fn Outcome.apply_move(edit self, pair: Pair) {
       pair.arrivals[0],
       "these shares keep the {its_cost} that they had as "
         + "{move.from.label()}, though the file gives another here.",
+    )
+  }
+
+  if pair.is_guess() {
+    @flag(
+      pair.arrivals[0],
+      "taken for a merger from {move.from.security}, which is a guess. "
+        + "If that's wrong, give unrelated records different dates.",
     )
   }
 }

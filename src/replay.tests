@@ -137,6 +137,21 @@ test "a renaming of too many shares, or at another cost, is flagged" {
   ]
 }
 
+test "a merger is only a guess if none of its arrivals gives a cost" {
+  day: List<Str> = ["D1/2/99|NShrsOut|YOld|Q150", "D1/2/99|NShrsIn|YNew|Q25"]
+  guessed = after_two_purchases(day + ["D1/2/99|NShrsIn|YNew|Q50|{each("M", "T0", "T12,50")}"])
+  expect guessed.flags is [Flag { line: some(18), message }] and message.contains("a guess")
+
+  costed = after_two_purchases(day + ["D1/2/99|NShrsIn|YNew|Q50|{each("T1900", "U1900", "I38")}"])
+  expect costed.flags.is_empty() and costed.lots() == guessed.lots()
+}
+
+test "two names that are joined aren't a merger" {
+  input = file(["D1/2/96|NBuy|YOld|Q9|T9", "D1/2/99|NShrsOut|YOld|Q9", "D1/2/99|NShrsIn|YNew|Q4"])
+  outcome = run(history.read(input, history.Choices { order: :mdy, renames: ["Old=New"] }).entries)
+  expect outcome.lots() == ["New 1996-01-02 4 9.00"] and outcome.flags.is_empty()
+}
+
 test "a fee and a gift on one day aren't a merger" {
   outcome = after_two_purchases(["D1/2/99|NShrsOut|YOld|Q1", "D1/2/99|NShrsIn|YGift|Q20|T60"])
   expect outcome.lots()
@@ -169,6 +184,7 @@ fn merged_and_transferred(day: [Str]) -> Outcome {
 const old_leaves = "D1/2/99|NShrsOut|YOld|Q100"
 const new_arrives = "D1/2/99|NShrsIn|YNew|Q50"
 const new_leaves = "D1/2/99|NShrsOut|YNew|Q30"
+const guess = "1999-01-02, New in From: taken for a merger from Old, which is a guess. If that's wrong, give unrelated records different dates."
 
 test "two moves on one day happen in the order that they're written" {
   merged_first = merged_and_transferred([old_leaves, new_arrives, new_leaves])
@@ -183,7 +199,7 @@ test "two moves on one day happen in the order that they're written" {
     "New in From 1997-01-02 10 175.00",
     "New in To 1997-01-02 30 525.00",
   ]
-  expect merged_first.flags.is_empty() and merged_last.flags.is_empty()
+  expect merged_first.messages() == [guess] and merged_last.messages() == [guess]
 }
 
 test "a split between two moves stays between them" {
@@ -194,7 +210,7 @@ test "a split between two moves stays between them" {
     "New in From 1997-01-02 80 700.00",
     "New in To 1996-01-02 30 300.00",
   ]
-  expect outcome.flags.is_empty()
+  expect outcome.messages() == [guess]
 }
 
 test "a move with a split between its parts is flagged" {
