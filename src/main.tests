@@ -316,3 +316,39 @@ test "a merger that gives no cost is flagged as a guess" with scenarios {
     expect run_command("-", input) == CommandResult { exit_code: 1, stdout: expected }
   })
 }
+
+test "shares that two accounts swap keep their own dates and costs" with scenarios {
+  input = file([
+    "!Account|NIRA|TInvst",
+    "!Type:Invst|D1/25/96|NBuy|YAcme|Q100|T4000.00",
+    "D12/28/05|NShrsOut|YAcme|Q100",
+    "D12/28/05|NShrsIn|YBell|Q100",
+    "!Account|NJoint|TInvst",
+    "!Type:Invst|D3/14/97|NBuy|YBell|Q100|T900.00",
+    "D12/28/05|NShrsOut|YBell|Q100",
+    "D12/28/05|NShrsIn|YAcme|Q100",
+  ])
+  expected = """
+    Dates are read as month/day/year, because line 6 has 1/25/96.
+
+    Still held in IRA
+    Security  Date        How     Shares    Cost  Line
+    Bell      1997-03-14  bought     100  900.00    27
+
+    Still held in Joint
+    Security  Date        How     Shares      Cost  Line
+    Acme      1996-01-25  bought     100  4,000.00     6
+
+    Splits, renamings and transfers
+    2005-12-28  100 Acme in IRA became 100 Acme in Joint, at the same cost of 4,000.00
+    2005-12-28  100 Bell in Joint became 100 Bell in IRA, at the same cost of 900.00
+
+    Cost sold or removed      0.00
+    Cost remaining        4,900.00
+    Cost paid             4,900.00
+
+    """
+  with_tool(() => {
+    expect run_command("-", input) == CommandResult { stdout: expected }
+  })
+}

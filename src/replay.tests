@@ -285,3 +285,30 @@ test "a list that runs newest first still does if one record is out of place" {
   ])
   expect outcome.lots() == ["A 1996-01-02 200 1000.00", "A 1998-01-02 10 50.00"]
 }
+
+type Account = ira | joint | trust
+
+// With so few accounts and numbers, one transfer's departure often looks like another's arrival.
+data Transfer { from: Account, to: Account, is_small: Bool }
+type Transfers = List<Transfer> where it.size <= 5
+
+test "each security that's transferred keeps its date and cost, whatever else moves that day" (
+  transfers: Transfers,
+) {
+  var records: List<Text> = ["D1/2/90|NDiv"], expected = List<Text>()
+  for index, transfer in transfers {
+    shares = if transfer.is_small { 50 } else { 100 }
+    fields = "YFund {index}|Q{shares}"
+    records.append([
+      "!Account|N{transfer.from.name}",
+      "!Type:Invst|D1/2/9{index}|NBuy|{fields}|T70{index}",
+      "D1/2/99|NShrsOut|{fields}",
+      "!Account|N{transfer.to.name}",
+      "!Type:Invst|D1/2/99|NShrsIn|{fields}",
+    ])
+    expected.push("Fund {index} in {transfer.to.name} 199{index}-01-02 {shares} 70{index}.00")
+  }
+
+  outcome = replayed(records.map(record => record[..]))
+  expect outcome.lots().sorted() == expected and outcome.flags.is_empty()
+}
