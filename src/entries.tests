@@ -107,3 +107,12 @@ test "a cash record that gives a number of shares is refused, unless that's zero
 
   expect action("N{name}|{each("Q", "Q0", "Q0.000")}|T50") is none
 }
+
+test "a minus sign on any amount of money is ignored" {
+  name = each("Buy", "ReinvDiv", "ShrsIn")
+  sign = each("", "-")
+  others = "I{each("", "-")}12 3/8|O{each("", "-")}39.00"
+  (total, paid) = each(("M", 1276_50), ("T{sign}1,300", 1300_00), ("U{sign}1,400", 1400_00))
+  expect action("N{name}|Q100|{others}|{total}") is some(:buy(lot) | :arrive(lot))
+    and lot.cost.units == paid
+}

@@ -352,3 +352,22 @@ test "shares that two accounts swap keep their own dates and costs" with scenari
     expect run_command("-", input) == CommandResult { stdout: expected }
   })
 }
+
+test "a minus sign on a commission is ignored" with scenarios {
+  input = file(["!Type:Invst|D1/25/96|NBuy|YAcme|Q100|I12 3/8|O-39.00"])
+  expected = """
+    Dates are read as month/day/year, because line 2 has 1/25/96.
+
+    Still held
+    Security  Date        How     Shares      Cost  Line
+    Acme      1996-01-25  bought     100  1,276.50     2
+
+    Cost sold or removed      0.00
+    Cost remaining        1,276.50
+    Cost paid             1,276.50
+
+    """
+  with_tool(() => {
+    expect run_command("-", input) == CommandResult { stdout: expected }
+  })
+}
