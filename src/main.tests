@@ -371,3 +371,30 @@ test "a minus sign on a commission is ignored" with scenarios {
     expect run_command("-", input) == CommandResult { stdout: expected }
   })
 }
+
+test "accounts whose names differ only in case are one account" with scenarios {
+  input = file([
+    "!Account|NIRA|TInvst",
+    "!Type:Invst|D1/25/96|NBuy|YAcme|Q100|T4000.00",
+    "!Account|NIra|TInvst",
+    "!Type:Invst|D3/14/97|NBuy|YAcme|Q50|T2500.00",
+    "D6/16/98|NSell|YAcme|Q40|T2400.00",
+  ])
+  expected = """
+    Dates are read as month/day/year, because line 6 has 1/25/96.
+
+    Still held in IRA
+    Security  Date        How     Shares      Cost  Line
+    Acme      1996-01-25  bought      60  2,400.00     6
+    Acme      1997-03-14  bought      50  2,500.00    17
+    Acme      total                  110  4,900.00
+
+    Cost sold or removed  1,600.00
+    Cost remaining        4,900.00
+    Cost paid             6,500.00
+
+    """
+  with_tool(() => {
+    expect run_command("-", input) == CommandResult { stdout: expected }
+  })
+}

@@ -1,3 +1,4 @@
+import unicode
 import ./samples { file }
 
 table Verb | text: Str {
@@ -186,4 +187,52 @@ test "each header's sales of the rarer sign are flagged, and signs change no tab
   (plain, _) =
     with_signs(lists.map(list => list.map(record => Signed { ..record, is_negative: false })))
   expect made.before_flags() == plain.before_flags()
+}
+
+type Case = as_is | lower | upper
+
+fn Case.of(self, name: Str) -> Text {
+  match self {
+    :as_is => name
+    :lower => unicode.lower(name)
+    :upper => unicode.upper(name)
+  }
+}
+
+table Action | fields: Str {
+  buy        | "NBuy|Q7|T90"
+  sell       | "NSell|Q2"
+  split      | "NStkSplit|Q20"
+}
+
+data Row { action: Action, is_ira: Bool, is_old: Bool, account: Case, security: Case }
+type Rows = List<Row> where it.size <= 8
+
+// The printout in lower case, for records that each have a header of their own.
+fn lower_printout(rows: [Row], listed: Case, renamed: Case?) -> Text {
+  var records: List<Text> = [
+    "!Type:Security|N{listed.of("Old Café")}|SX",
+    "N{listed.of("New")}|SX",
+    "!Account|NIra",
+    "!Type:Invst|D1/25/96|NBuy|YOld Café|Q9|T70",
+  ]
+  for index, row in rows {
+    account = row.account.of(if row.is_ira { "Ira" } else { "Zoë" })
+    security = row.security.of(if row.is_old { "Old Café" } else { "New" })
+    records.push("!Account|N{account}")
+    records.push("!Type:Invst|D1/25/{2001 + index}|{row.action.fields}|Y{security}")
+  }
+
+  renames: List<Text> = if renamed is some(case) { [case.of("Old Café=New")] } else { [] }
+  unicode.lower(make(file(records.map(record => record[..])), Choices { renames }).text)
+}
+
+test "the case of a name changes nothing but how it's spelled" (
+  rows: Rows,
+  listed: Case,
+  renamed: Case?,
+) {
+  uniform = rows.map(row => Row { ..row, account: :as_is, security: :as_is })
+  expect lower_printout(rows, listed, renamed)
+    == lower_printout(uniform, :as_is, renamed.map(_ => Case.as_is))
 }
