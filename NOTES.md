@@ -1,14 +1,8 @@
 # Notes
 
 ## Open questions about the spec
-- **How is a renaming written?** QIF has no record for one. We take a ShrsOut and a ShrsIn on the same day as one, and let the user name others with `--rename`. A shared ticker symbol is only flagged, since symbols get reused.
-- **What if the whole file doesn't settle the date order?** If several orders fit, we use the likeliest and flag it. If the file mixes month first and day first, we refuse it until `--dates` chooses one. If it mixes year first with either, we use the order that reads most dates and flag it, since one date such as 31/02/05 may be a slip.
-- **Does a return of capital lower a cost?** We say no, since cost sold plus cost remaining has to equal cost paid. It's flagged, because a tax basis would be lower.
-- **Is a split's quantity the ratio, or ten times the ratio?** We follow Quicken, where `Q20` is 2 for 1. `--splits plain` reads `Q2` as 2 for 1. `Q2` to `Q10` are flagged as unclear, but a plain `Q0.5` or `Q20` is read as 1 for 20 or 2 for 1, with no flag.
-- **Can a cash record, such as Div or XIn, change shares?** We don't follow it, but flag it if it gives a number of shares other than zero. An export that repeats the shares held in every dividend would get a flag for each.
-- **Should a record that seems to be there twice be left out?** We follow both and flag the later, since two like trades can be real. Exports that overlap then get a flag for each record that they share, and the table is wrong until one copy is deleted.
-- **How many records does it take to settle the date order by sequence?** We say any number. So a file of a few records that's out of sequence, with no day above 12, can be read the wrong way with no flag.
-- **Should a tiny excess be forgiven?** We say no. 100 shares that split 4 for 3 and then 3 for 1 are 399.999999, so a sale of 400 is flagged. A lot that a reverse split rounds to no shares stays in the table with its cost.
+- **Should an account's split have to match the other's?** We say that any split of the security within 31 days will do, as the ticket words it. So an account that records only one of two splits in a month, or another ratio, isn't told.
+- **Has an account missed a split if its shares leave earlier on that day?** We say yes, since it held them as the day began. So shares that are transferred, and then split in their new account on the same day, are flagged in the old one though the table is right.
 
 ## Rules that must always hold
 1. A split changes how many shares I have, and never what they cost or when I bought them.
@@ -19,10 +13,12 @@
 6. All of a file's dates are read in one order, and I'm told if that order is a guess.
 7. No record that could change my shares is left out without my being told.
 8. A split in one account never changes another account's shares, and I'm told when an account that held them has missed it.
+9. The flags for a missed split, a sale's sign and a guessed merger change no lot, date, cost or total.
 
 ## Other rules
 Dates
-- Every transaction's date is evidence of the order, in any account, and so is every price's. If month first and day first both fit, the one that alone puts the records in sequence is used. Otherwise month first is the guess.
+- If several orders fit, the likeliest is used and flagged as a guess. A file that mixes month first and day first is refused until `--dates` chooses one. If it mixes year first with either, the order that reads most dates is used and flagged.
+- Every transaction's date is evidence of the order, in any account, and so is every price's. If month first and day first both fit, the one that alone puts the records in sequence is used, however few they are. Otherwise month first is the guess.
 - Year first with a short year is only used if it reads more dates than the other orders. If it reads as many, puts them at least as near to a sequence and gives other days, the order that's used is flagged as a guess. A date that begins with a full year, or names its month, is the same in any order.
 - A short year is from 1950 to 2049, with or without an apostrophe. Today's date plays no part.
 - A day's records keep the file's order, which is reversed for a list that runs newest first: one that steps to an earlier day more often than to a later one. But a sale waits for that day's purchases, unless a split or a move of the same holding comes between. It also waits for an incoming move, unless shares there are split or leave that day.
@@ -30,15 +26,19 @@ Dates
 
 Cost and shares
 - A cost is the record's total (T, or else U). With no total it's shares times price plus commission, rounded half up. With neither it's shown as unknown, flagged and left out of the totals, which say so even after it's sold. Zero counts as missing.
+- A return of capital doesn't lower a cost. It's flagged and left out.
+- A cash record, such as Div or XIn, never changes shares. It's flagged if it gives a number of them other than zero.
 - A minus sign on money, or on shares that go out, is ignored. A purchase of a negative number is flagged and left out.
 - If the Sell and SellX records that are followed under one header have both signs, whatever their securities, each with the rarer sign is flagged, or each negative one on a tie. All of them still count as sales.
 - A comma only marks thousands, so `12,50` is unreadable, and `3,125` is never three and an eighth. Shares are kept to nine places.
-- A split rounds to six places, unless the holding already has more. A ratio that was cut short, such as `Q13.333`, is taken as the simple one (4 for 3), and `Q3:2` and `Q3/2` are 3 for 2. One of only two digits, such as `Q0.67`, means just what it says.
+- A split's quantity is ten times its ratio, as in Quicken, so `Q20` is 2 for 1. `--splits plain` reads `Q2` that way. Without `--splits`, `Q2` to `Q10` are flagged as unclear.
+- A split rounds to six places, unless the holding already has more. A lot that's rounded to no shares stays in the table with its cost. A ratio that was cut short, such as `Q13.333`, is taken as the simple one (4 for 3), and `Q3:2` and `Q3/2` are 3 for 2. One of only two digits, such as `Q0.67`, means just what it says.
 - Each account has its own purchases, and a split applies only in the account that records it. Names that differ only in case are the same.
-- An account has missed a split if it held the security as the split's day began, and has no split of it that's followed within 31 days before or after, inclusive. It's flagged at the split's line and date, with its shares as that day began. Several accounts go in the tables' order.
-- A sale of too many sells all that's held, however small the excess. The rest is never taken from a later purchase.
+- An account has missed a split if it held the security as the split's day began, and has no split of it that's followed within 31 days before or after, inclusive. It's flagged at the split's line and date, with its shares as that day began. Several accounts go in the tables' order, after any flag that the split found no shares.
+- A sale of too many sells all that's held and is flagged, however small the excess, even if rounding caused it. The rest is never taken from a later purchase.
 
 Renamings and transfers
+- A renaming is a ShrsOut and a ShrsIn on the same day, or is given by `--rename`. A shared ticker symbol is only flagged.
 - A day's ShrsOut and ShrsIn records are added up for each security and account. They're paired if they're the same number of one security, or else the same number in one account, or else the only two left in one account. If the numbers differ, the whole holding has to leave. Nothing is paired if a third matches as well, or across days.
 - Paired shares keep the cost that the history gives. If the ShrsIn gives another, that's flagged.
 - If shares are carried over, both the security and the number change, and no ShrsIn of the pair gives a cost, the merger is flagged as a guess at the first ShrsIn in the day's order. Two names that `--rename` joins are one security.
@@ -47,7 +47,7 @@ Renamings and transfers
 
 Damaged files
 - A record with no closing caret, a repeated field, a number after a small q, an unknown action, or an unreadable date or number of shares is flagged and left out. So is one with no action, unless it has a date and neither a security nor shares.
-- A trade is flagged as a repeat if one with the same day, account, security, action and amounts is under an earlier header, or has other days' trades between them. A split is flagged wherever its twin is, even under the other name of a `--rename`.
+- A trade is flagged as a repeat if one with the same day, account, security, action and amounts is under an earlier header, or has other days' trades between them. A split is flagged wherever its twin is, even under the other name of a `--rename`. Both copies are followed, and the later is flagged.
 - A missing caret is flagged in any section, since later accounts may be lost. A file that's cut between two records looks whole.
 - A record outside an investment section is flagged as a trade if it has two of these: a trade's action, a security and a number of shares. A memorized one, with a K line, isn't.
 - A line that isn't UTF-8 is read as Windows-1252.

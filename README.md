@@ -41,6 +41,16 @@ It follows Buy, Sell, the Reinv actions, StkSplit, ShrsIn and ShrsOut. It flags 
 returns of capital, short sales and options, and doesn't divide a cost for a spin-off, so the cost
 shown is what was paid and may not be the tax basis. NOTES.md has the finer rules.
 
+## What can go wrong with no flag
+- A split that's written plainly as `Q0.5` or `Q20` is read in Quicken's way, as 1 for 20 or 2 for 1.
+  Give `--splits plain`.
+- A file of a few records that are out of sequence, with no day above 12, can be read in the wrong
+  date order. Give `--dates`.
+- Unrelated shares of equal number that leave and arrive on one day are taken for a renaming or a
+  transfer, and the new ones get the old ones' dates and cost. Give the records different dates.
+- A split that no account records can't be seen, so the shares come out unsplit. Nor can one that an
+  account misses within 31 days of another that it records.
+
 ## What's proved
 Of each purchase, sale, split and move:
 - Cost sold plus cost remaining equals cost paid, to the cent.
@@ -53,6 +63,8 @@ Of each purchase, sale, split and move:
 - In a renaming, a merger or a transfer, the oldest shares leave, and each lot arrives with its own
   date and cost. The number that arrives is the file's, shared among the lots as in a split. If
   there are too few to move, or they can't be carried over, that's flagged.
+- Shares are only carried over with no flag if the security or the number stays the same, or the
+  file gives the very cost that they had.
 - Shares that arrive from nowhere are flagged, and so is a split of no shares.
 - Unless you give `--splits`, a split that would add shares if it's read plainly, such as `Q2` or
   `Q10`, does add some or is flagged. It may still be read in the wrong style: `Q20` is 2 for 1.
@@ -70,7 +82,14 @@ Of a whole file, once it has been cut into records:
   order that reads them all, it's used, and isn't called a guess.
 - All of these flags are handed to the report.
 
+Of two searches for mistakes:
+- Given what was held as a split's day began, the accounts that are found to have missed it are
+  just those that held the security and have no split of it within 31 days.
+- Given one header's sales, if two have opposite signs, at least one of them is flagged.
+
 ## What's only tested
+- That those two searches are given the right holdings and sales, and that what they find is printed.
+  Which sign is the rarer.
 - Cutting the file into records, and reading a number, a cost, a ratio, a name or a single date.
   Which account a record is in.
 - Which actions are purchases, sales or only cash, what looks like a trade, which dates are evidence
@@ -81,11 +100,13 @@ Of a whole file, once it has been cut into records:
   and the exit code.
 - That a sound file gets a table at all. The proofs about a whole file are about the runs that make one.
 
-Generated files are compared with two models. One keeps every single share. The other has two
-accounts, fractions of shares, transfers, mergers, reverse splits and busy days, in each date order. Its
-files are also tried with a record out of place, and as two exports that overlap.
+Generated files are compared with three models. One keeps every single share, and one has splits that
+some of three accounts miss. The third has two accounts, fractions of shares, transfers, mergers,
+reverse splits and busy days, in each date order. Its files are also tried with a record out of place,
+and as two exports that overlap. Other generated files vary the signs of sales, the case of names and
+a day's transfers.
 Damaged trades have to be in the table once or be flagged, damaged files are tried for crashes, and
-a script runs 200,000 records. The test files were all written for this project, and none is a real
+two scripts run about 200,000 records. The test files were all written for this project, and none is a real
 export.
 
 ## What's checked as it runs
