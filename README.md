@@ -83,8 +83,8 @@ Of a whole file, once it has been cut into records:
 - All of these flags are handed to the report.
 
 Of two searches for mistakes:
-- Given what was held as a split's day began, the accounts that are found to have missed it are
-  just those that held the security and have no split of it within 31 days.
+- Given what was held as a split's day began, an account with records of the security is found to
+  have missed the split exactly when it held some, and has no split of it within 31 days.
 - Given one header's sales, if two have opposite signs, at least one of them is flagged.
 
 ## What's only tested

@@ -19,3 +19,19 @@ code=0
 test "$code" = 1
 grep -q '^FLAGGED: 5,000 things to check$' out
 test "$(grep -c '0 in Joint: 10 held, but only another account records this split' out)" = 5000
+
+# One fund splits 100,000 times in two accounts, and another once in each of 20,000. The time
+# mustn't grow with the square of either number.
+awk 'BEGIN {
+  for (account = 0; account < 20000; account++) {
+    printf "!Account\nNAccount %d\n^\n!Type:Invst\n", account
+    print "D1/25/1900\nNBuy\nYB\nQ1\nT1\n^\nD1/26/1900\nNStkSplit\nYB\nQ20\n^"
+    if (account > 1) continue
+    print "D1/27/1900\nNBuy\nYA\nQ1\nT1\n^"
+    for (day = 0; day < 100000; day++) {
+      printf "D%d/%d/%d\nNStkSplit\nYA\nQ1:1\n^\n", int(day / 28) % 12 + 1, day % 28 + 1, 1901 + int(day / 336)
+    }
+  }
+}' > shared.qif
+
+timeout 30 "$PROGRAM" shared.qif > out
