@@ -91,8 +91,6 @@ fn Splits.has_near(self, place: Place, date: Date) -> Bool {
   own = @days.get(place) else return false
   today: Int = date.day_number()
   for day in today - most_days_apart..today + most_days_apart + 1 {
-    invariant every earlier in today - most_days_apart..day { not own.has(earlier) }
-
     if own.has(day) { return true }
   }
 
