@@ -1,8 +1,8 @@
 # Notes
 
 ## Open questions about the spec
-- **Should an account's split have to match the other's?** We say that any split of the security within 31 days will do, as the ticket words it. So an account that records only one of two splits in a month, or another ratio, isn't told.
-- **Has an account missed a split if its shares leave earlier on that day?** We say yes, since it held them as the day began. So shares that are transferred, and then split in their new account on the same day, are flagged in the old one though the table is right.
+- **Should a purchase that reinvests its own security's return still match another's?** We say yes, as the ticket words it. So if two funds in one account return the same amount on one day, and each buys more of itself with a Buy, they're taken for two spin-offs, each of the other, with no flag.
+- **Is "exactly 1.00 a share" told by the cost or by the price line?** We say the cost, which has to equal the number of shares. So a purchase with `I1.00` can still match if a commission or a fraction of a cent makes them differ.
 
 ## Rules that must always hold
 1. A split changes how many shares I have, and never what they cost or when I bought them.
@@ -14,6 +14,8 @@
 7. No record that could change my shares is left out without my being told.
 8. A split in one account never changes another account's shares, and I'm told when an account that held them has missed it.
 9. The flags for a missed split, a sale's sign and a guessed merger change no lot, date, cost or total.
+10. A spin-off only divides cost. Each old lot and its new lot together cost what the old one did, to the cent, and have its date.
+11. A return of capital never changes my shares or their dates, raises a cost, or takes one below zero.
 
 ## Other rules
 Dates
@@ -26,7 +28,6 @@ Dates
 
 Cost and shares
 - A cost is the record's total (T, or else U). With no total it's shares times price plus commission, rounded half up. With neither it's shown as unknown, flagged and left out of the totals, which say so even after it's sold. Zero counts as missing.
-- A return of capital doesn't lower a cost. It's flagged and left out.
 - A cash record, such as Div or XIn, never changes shares. It's flagged if it gives a number of them other than zero.
 - A minus sign on money, or on shares that go out, is ignored. A purchase of a negative number is flagged and left out.
 - If the Sell and SellX records that are followed under one header have both signs, whatever their securities, each with the rarer sign is flagged, or each negative one on a tie. All of them still count as sales.
@@ -35,6 +36,8 @@ Cost and shares
 - A split rounds to six places, unless the holding already has more. A lot that's rounded to no shares stays in the table with its cost. A ratio that was cut short, such as `Q13.333`, is taken as the simple one (4 for 3), and `Q3:2` and `Q3/2` are 3 for 2. One of only two digits, such as `Q0.67`, means just what it says.
 - Each account has its own purchases, and a split applies only in the account that records it. Names that differ only in case are the same.
 - An account has missed a split if it held the security as the split's day began, and has no split of it that's followed within 31 days before or after, inclusive. It's flagged at the split's line and date, with its shares as that day began. Several accounts go in the tables' order, after any flag that the split found no shares.
+- Any split of the security within those 31 days counts as the account's own, whatever its ratio. So an account that records only one of two splits in a month isn't told.
+- An account has missed a split even if its shares leave earlier on that day. So shares that are transferred, and then split in their new account on the same day, are flagged in the old one.
 - A sale of too many sells all that's held and is flagged, however small the excess, even if rounding caused it. The rest is never taken from a later purchase.
 
 Renamings and transfers
@@ -43,7 +46,17 @@ Renamings and transfers
 - Paired shares keep the cost that the history gives. If the ShrsIn gives another, that's flagged.
 - If shares are carried over, both the security and the number change, and no ShrsIn of the pair gives a cost, the merger is flagged as a guess at the first ShrsIn in the day's order. Two names that `--rename` joins are one security.
 - An unpaired ShrsOut counts as sold, and is listed. An unpaired ShrsIn is shown as "added", with its own date and cost, and is flagged.
-- `--rename` joins two names for the whole history. It's refused if the file has no shares of the old name.
+- `--rename` joins two names for the whole history. It's refused if no record that's followed has the old name.
+
+Returns of capital and spin-offs
+- The amount of a RtrnCap or RtrnCapX is T, or else U, whatever its sign. It's flagged and left out if that's missing, unreadable or 0.00 to the nearest cent, or if it gives shares, as a cash record would be. Repeats are flagged as trades are.
+- A return is divided among its holding's lots by their shares, with the running total rounded half up to the cent, oldest first. Each part lowers its lot's cost as far as 0.00, and what's over never passes to another lot. Its sum is flagged, or the whole amount if no shares are held.
+- A lot of unknown cost stays unknown, and its part of a return is neither counted nor flagged.
+- What a return takes off counts in "Cost sold or removed". If there's any, a line directly under the three totals says how much.
+- A return matches a Buy or BuyX of another security, in its account and on its day, whose cost is its amount. A purchase at exactly 1.00 a share never matches. Two names that `--rename` joins are one security. Two records that match only each other are one spin-off, which changes none of the three totals.
+- In a spin-off, each lot of the parent gives a new lot with its date and line, shown as "spun off". The new shares are divided by the lots' shares, as in a merger, and the amount by their costs, rounded as a return is. A new lot goes after any that are already held with its date.
+- If either record has a second match, or the parent has no shares, a lot of unknown cost, or less cost than the amount, they're followed separately, and the purchase keeps its own place in the day. Each such return is flagged, before any flag for what's over.
+- Returns and spin-offs come before their day's other records, in the day's order of the returns. So shares that are bought or moved in that day take no part, but those from an earlier spin-off that day do. They apply only in their own account, and each is listed with the splits.
 
 Damaged files
 - A record with no closing caret, a repeated field, a number after a small q, an unknown action, or an unreadable date or number of shares is flagged and left out. So is one with no action, unless it has a date and neither a security nor shares.
