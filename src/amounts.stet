@@ -51,6 +51,43 @@ expect Ratio { after: 2, before: 3 }.apply(100, step_of(100)) == 66.666667
 expect Ratio { after: 2, before: 3 }.apply(0.0000001, step_of(0.0000001)) == 0.000000067
 expect Ratio { after: 10, before: 1 }.apply(1_000_000_000, 1) fails TooLarge {}
 
+// The whole number that's nearest to `part / whole` of the cents. A half goes up.
+pub spec fn cents_in(cents: Int, part: Int, whole: Int) -> Int {
+  if whole > 0 { (2 * cents * part + whole) / (2 * whole) } else { 0 }
+}
+
+// What the weight at this position adds to the rounded running total.
+pub spec fn part_at(cents: Int, weights: [Int], at: Int) -> Int {
+  if at < 0 or at >= weights.size { return 0 }
+  cents_in(cents, weights[..at + 1].sum(), weights.sum())
+    - cents_in(cents, weights[..at].sum(), weights.sum())
+}
+
+// Divides an amount in proportion to the weights. It rounds the running total and not each part, so
+// that no cent is lost.
+pub fn divide(amount: Money, weights: [Int]) -> List<Money> {
+  proved require weights.sum() > 0 and every weight in weights { weight >= 0 }
+  claim result.size == weights.size and result.sum(part => part.units) == amount.units
+  claim every i, part in result { part.units == part_at(amount.units, weights, i) }
+
+  whole = weights.sum()
+  var parts = List<Money>(), weighed = 0, given: Money = 0
+  for weight in weights {
+    weighed += weight
+    due = amount.mul_div(weighed, whole, :half_up) else panic("a part is no more than the whole")
+    parts.push(due - given)
+    given = due
+  }
+
+  parts
+}
+
+expect divide(100, [1, 1, 1]) == [33.33, 33.34, 33.33]
+expect divide(0.01, [0, 1, 1]) == [0, 0.01, 0]
+
+expect divide(90_000_000_000, [sure_to_fit / 3, sure_to_fit / 3])
+  == [45_000_000_000, 45_000_000_000]
+
 pub fn shares_text(shares: Shares) -> Text { shares.text().without_trailing_zeros().with_commas() }
 pub fn money_text(money: Money) -> Text { money.text().with_commas() }
 

@@ -193,3 +193,51 @@ pub fn Holding.split(edit self, ratio: Ratio, step: Step) {
 
   self = Holding { lots, shares: after }
 }
+
+// How much of a return of capital came off the cost, and how much found no cost to lower.
+pub data Returned { lowered: Money, over: Money }
+
+// One lot's part of a return of capital, in cents.
+spec fn part_returned(amount: Money, lots: [Lot], at: Int) -> Int {
+  amounts.part_at(amount.units, lots.map(lot => lot.shares.units), at)
+}
+
+// True if each lot has its own shares and date, and has lost its part of the amount, as far as
+// zero.
+pub spec fn are_lowered(lots: [Lot], had: [Lot], amount: Money) -> Bool {
+  lots.size == had.size and every i, lot in lots {
+    lot.purchase == had[i].purchase
+      and lot.shares == had[i].shares
+      and lot.cost.units
+        == if lot.purchase.is_cost_known {
+          max(had[i].cost.units - part_returned(amount, had, i), 0)
+        } else {
+          had[i].cost.units
+        }
+  }
+}
+
+// Divides the amount among the lots by their shares. What one lot can't take goes to no other.
+pub fn Holding.return_capital(edit self, amount: Money) -> Returned {
+  claim are_lowered(@lots, old @lots, amount) and @shares == old @shares
+  claim cost_of(@lots) + result.lowered.units == cost_of(old @lots)
+
+  // No cost is raised, and no cent goes missing unless it's for a lot whose cost is unknown.
+  claim every i, lot in @lots { 0 <= lot.cost <= (old @lots)[i].cost }
+  claim result.lowered + result.over <= amount
+  claim if @shares == 0 or @is_cost_known() { result.lowered + result.over == amount }
+
+  if @shares == 0 { return Returned { lowered: 0, over: amount } }
+  parts = amounts.divide(amount, @lots.map(lot => lot.shares.units))
+  var lowered: Money = 0, over: Money = 0
+  for at, part in parts {
+    edit lot = @lots[at]
+    if not lot.purchase.is_cost_known { continue }
+    taken = min(part, lot.cost)
+    lot.cost -= taken
+    lowered += taken
+    over += part - taken
+  }
+
+  Returned { lowered, over }
+}

@@ -1,4 +1,4 @@
-import ./samples { lot }
+import ./samples { lot, lot_of_unknown_cost }
 
 fn holding_of(lots: [Lot]) -> Holding {
   var holding = Holding()
@@ -48,4 +48,25 @@ test "a split keeps all nine places of a finely counted holding" {
   var holding = holding_of([lot(1995, 0.123456789, 1)])
   holding.split(Ratio { after: 2, before: 1 }, holding.step())
   expect holding.shares == 0.246913578
+}
+
+test "a return of capital is divided by shares, and not by cost" {
+  var holding = holding_of([lot(1990, 100, 1000), lot(1993, 100, 2000), lot(1995, 100, 3000)])
+  expect holding.return_capital(100) == Returned { lowered: 100, over: 0 }
+  expect holding.lots == [lot(1990, 100, 966.67), lot(1993, 100, 1966.66), lot(1995, 100, 2966.67)]
+}
+
+test "what's over passes to no other lot, and an unknown cost's part isn't counted" {
+  unknown = lot_of_unknown_cost(1995, 100)
+  var holding = holding_of([lot(1990, 100, 100), lot(1993, 100, 2000), unknown])
+  expect holding.return_capital(900) == Returned { lowered: 400, over: 200 }
+  expect holding.lots == [lot(1990, 100, 0), lot(1993, 100, 1700), unknown]
+}
+
+test "a lot that was rounded to no shares gets no part of a return" {
+  var holding = holding_of([lot(1990, 0, 70)])
+  expect holding.return_capital(5) == Returned { lowered: 0, over: 5 }
+  holding.add(lot(1993, 1, 30))
+  expect holding.return_capital(5) == Returned { lowered: 5, over: 0 }
+  expect holding.lots == [lot(1990, 0, 70), lot(1993, 1, 25)]
 }

@@ -1,7 +1,10 @@
 // Every holding, with the totals of what was paid and what was sold.
 import unicode
 import ./amounts { Money, Ratio, Shares, TooLarge, sure_to_fit }
-import ./holding { Holding, Lot, are_newest, are_oldest, are_scaled, cost_of, shares_in, with_lot }
+import ./holding {
+  Holding, Lot, Returned, are_lowered, are_newest, are_oldest, are_scaled, cost_of, shares_in,
+  with_lot,
+}
 
 // Where shares are held. An account's name is empty if the file doesn't give one.
 pub data Place { account: Text, security: Text }
@@ -19,6 +22,7 @@ pub type Ledger {
   pub readonly holdings: Map<Place, Holding> = Map(),
   pub readonly paid: Money = 0,
   pub readonly sold: Money = 0,  // the cost of the shares that are gone, not what they fetched
+  pub readonly returned: Money = 0,  // the part of `sold` that returns of capital took off
   pub readonly has_unknown_cost: Bool = false,  // of any purchase, even one that's been sold
 }
   // Cost sold plus cost remaining equals cost paid.
@@ -115,6 +119,24 @@ pub fn Ledger.split(edit self, place: Place, ratio: Ratio) {
 
   edit held = @holdings.get(place) else return
   held.split(ratio, held.step())
+}
+
+// Lowers the cost of one holding. What's taken off counts as sold.
+pub fn Ledger.return_capital(edit self, place: Place, amount: Money) -> Returned {
+  spec had = (old self).lots_at(place)
+  claim are_lowered(@lots_at(place), had, amount)
+  claim result.lowered.units == cost_of(had) - cost_of(@lots_at(place))
+  claim @paid == old @paid
+  claim @sold == old @sold + result.lowered and @returned == old @returned + result.lowered
+  claim every other: Place {
+    other == place or @holdings.get(other) == (old @holdings).get(other)
+  }
+
+  edit held = @holdings.get(place) else return Returned { lowered: 0, over: amount }
+  returned = held.return_capital(amount)
+  @sold += returned.lowered
+  @returned += returned.lowered
+  returned
 }
 
 // Shares that leave one place and arrive in another, perhaps as a different number of shares.

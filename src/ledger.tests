@@ -71,3 +71,11 @@ test "nothing comes of a move or a split in a place that never held shares" {
   ledger.split(place("B"), Ratio { after: 2, before: 1 })
   expect ledger == with_two_purchases()
 }
+
+test "what a return of capital takes off counts as sold" {
+  var ledger = with_two_purchases()
+  expect ledger.return_capital(place("A"), 1800) == Returned { lowered: 1600, over: 200 }
+  expect ledger.return_capital(place("B"), 45) == Returned { lowered: 0, over: 45 }
+  expect ledger.sell(place("A"), 125) == 0
+  expect (ledger.paid, ledger.sold, ledger.returned, ledger.remaining()) == (1900, 1750, 1600, 150)
+}

@@ -13,6 +13,11 @@ pub fn lot(year: Int, shares: Shares, cost: Money) -> Lot {
   }
 }
 
+pub fn lot_of_unknown_cost(year: Int, shares: Shares) -> Lot {
+  known = lot(year, shares, 0)
+  Lot { ..known, purchase: Purchase { ..known.purchase, is_cost_known: false } }
+}
+
 // Makes a file from records whose fields are written with | between them. A header has no caret.
 pub fn file(records: [Str]) -> Text {
   var text = ""
