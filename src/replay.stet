@@ -290,6 +290,30 @@ fn Outcome.follow(edit self, event: schedule.Event) {
   }
 }
 
+fn Outcome.follow_day(edit self, day: [Entry]) {
+  claim if succeeds {
+    every entry: Entry {
+      @followed.count_of(entry) == (old @followed).count_of(entry) + day.count_of(entry)
+    }
+  }
+
+  claim if succeeds and (old self).rests_on(old @followed) { @rests_on(@followed) }
+  claim if succeeds { @flags.size == old @flags.size + Outcome.flag.calls.size }
+
+  events = schedule.order_day(day)
+  for at, event in events {
+    invariant if (old self).rests_on(old @followed) { @rests_on(@followed) }
+    invariant @flags.size == old @flags.size + Outcome.flag.calls.size
+    invariant every entry: Entry {
+      @followed.count_of(entry)
+        == (old @followed).count_of(entry) + schedule.times_followed(events[..at], entry)
+    }
+
+    @follow(event) catch _ { fail Overflow { line: event.entry().line } }
+  }
+}
+
+// The entries have to be sorted by date.
 pub fn run(all: [Entry]) -> Outcome {
   // Every entry is followed exactly once.
   claim if succeeds { is_permutation(result.followed, all) }
@@ -299,20 +323,18 @@ pub fn run(all: [Entry]) -> Outcome {
   claim if succeeds { result.flags.size == Outcome.flag.calls.size }
 
   var outcome = Outcome { ledger: Ledger() }
-  var today: Date? = none, misses = List<Miss>()
+  var misses = List<Miss>()
   recorded = Splits(all)
-  events = schedule.of(all)
-  for at, event in events {
+  days = all.chunks_by(entry => entry.date)
+  for at, day in days {
     invariant outcome.rests_on(outcome.followed)
     invariant outcome.flags.size == Outcome.flag.calls.size
     invariant every entry: Entry {
-      outcome.followed.count_of(entry) == schedule.times_followed(events[..at], entry)
+      outcome.followed.count_of(entry) == days[..at].flat_map(done => done).count_of(entry)
     }
 
-    date = event.entry().date
-    if today != date { misses.append(recorded.missed_on(date, outcome.ledger)) }
-    today = date
-    outcome.follow(event) catch _ { fail Overflow { line: event.entry().line } }
+    misses.append(recorded.missed_on(day[0].date, outcome.ledger))
+    outcome.follow_day(day)
   }
 
   for miss in misses {

@@ -120,7 +120,8 @@ fn singles_by_turn(day: [Entry], found: Pairing, turns: [Int]) -> List<(Slot, Ev
   singles
 }
 
-fn order_day(day: [Entry]) -> List<Event> {
+pub fn order_day(day: [Entry]) -> List<Event> {
+  // Every entry is followed exactly once, alone or in a pair, and nothing else is.
   claim every entry: Entry { times_followed(result, entry) == day.count_of(entry) }
 
   found = pairs.find(day)
@@ -152,24 +153,6 @@ fn order_day(day: [Entry]) -> List<Event> {
     invariant every entry: Entry { times_followed(events, entry) == day.count_of(entry) }
 
     if turns[link.earlier] >= turns[link.later] { events.push(:out_of_turn(link.entry)) }
-  }
-
-  events
-}
-
-// The entries have to be sorted by date.
-pub fn of(all: [Entry]) -> List<Event> {
-  // Every entry is followed exactly once, alone or in a pair, and nothing else is.
-  claim every entry: Entry { times_followed(result, entry) == all.count_of(entry) }
-
-  var events = List<Event>()
-  days = all.chunks_by(entry => entry.date)
-  for at, day in days {
-    invariant every entry: Entry {
-      times_followed(events, entry) == days[..at].flat_map(done => done).count_of(entry)
-    }
-
-    events.append(order_day(day))
   }
 
   events
