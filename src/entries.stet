@@ -8,7 +8,13 @@ import ./ledger { Place }
 import ./numbers { Number, SplitStyle }
 import ./qif { Record }
 
-pub type Action = buy(Lot) | sell(Shares) | split(Ratio) | arrive(Lot) | leave(Shares)
+pub type Action =
+  | buy(Lot)
+  | sell(Shares)
+  | split(Ratio)
+  | arrive(Lot)
+  | leave(Shares)
+  | return_capital(Money)
 
 pub data Entry {
   line: Int,
@@ -71,11 +77,22 @@ fn shares_of(quantity: Number) -> Shares {
   shares
 }
 
+// Some programs write money that goes out as negative.
+fn total_of(record: Record) -> Number {
+  total = number_in(record, 'T', "total").abs()
+  if total.is_zero() { number_in(record, 'U', "total").abs() } else { total }
+}
+
+fn amount_returned(record: Record) -> Money {
+  amount = total_of(record).to_money() else fail Unusable { why: "its total is too large" }
+  if amount == 0 { fail Unusable { why: "it has no total" } }
+  amount
+}
+
 // The total is what she really paid, and includes the commission. The price is often rounded, so
-// it's only used where there's no total. Some programs write money that goes out as negative.
+// it's only used where there's no total.
 fn cost_of(record: Record, quantity: Number) -> Money {
-  var cost = number_in(record, 'T', "total").abs()
-  if cost.is_zero() { cost = number_in(record, 'U', "total").abs() }
+  var cost = total_of(record)
   if cost.is_zero() {
     price = number_in(record, 'I', "price").abs()
     if price.is_zero() { fail Unusable { why: "it has no total and no price" } }
@@ -193,7 +210,7 @@ pub spec fn Entry.is_from(self, record: Record, order: dates.Order) -> Bool {
     }
 }
 
-// Returns none for a record that leaves the shares as they are.
+// Returns none for a record that leaves the shares and their cost as they are.
 pub fn read(record: Record, account: Str, dialect: Dialect, edit flags: List<Flag>) -> Entry? {
   claim if succeeds and result is none { is_harmless(record) }
   claim if succeeds and result is some(entry) { entry.is_from(record, dialect.order) }
@@ -203,14 +220,11 @@ pub fn read(record: Record, account: Str, dialect: Dialect, edit flags: List<Fla
   if is_plain_cash(record) { return none }
   name = required(record, 'N', "action")
   verb = verb_of(name.lower_ascii())
-  if verb is :cash_only {
-    if gives_shares(record) {
-      fail Unusable { why: "its action is only about cash, but it gives a number of shares" }
-    }
-
-    return none
+  if verb is :cash_only | :return_capital and gives_shares(record) {
+    fail Unusable { why: "its action is only about cash, but it gives a number of shares" }
   }
 
+  if verb is :cash_only { return none }
   security = required(record, 'Y', "security")
   written = required(record, 'D', "date")
   date = dates.read(written, dialect.order)
@@ -222,11 +236,7 @@ pub fn read(record: Record, account: Str, dialect: Dialect, edit flags: List<Fla
     :sell => :sell(outgoing_shares(record))
     :leave => :leave(outgoing_shares(record))
     :split => :split(ratio_of(record, dialect.splits, edit flags))
-    :return_capital => {
-      fail Unusable {
-        why: "it's a return of capital, which may put the tax basis below what was paid",
-      }
-    }
+    :return_capital => :return_capital(amount_returned(record))
     :unknown => fail Unusable { why: "this program doesn't follow the action \"{name}\"" }
     :cash_only => never
   }

@@ -116,3 +116,22 @@ test "a minus sign on any amount of money is ignored" {
   expect action("N{name}|Q100|{others}|{total}") is some(:buy(lot) | :arrive(lot))
     and lot.cost.units == paid
 }
+
+test "a return of capital's amount is T, or else U, whatever its sign" {
+  name = each("RtrnCap", "RTRNCAPX")
+  total = each("T45", "T-45.00", "U-45", "T45|U9", "T0|U45", "T44.995", "T45|Q0|I3|O2")
+  expect action("N{name}|{total}") == :return_capital(45)
+}
+
+test "a return of capital that can't be followed says why" {
+  (fields, why) = each(
+    ("I5|O2", "it has no total"),
+    ("T0.00|U0", "it has no total"),
+    ("T0.004", "it has no total"),
+    ("T12,50|U12.50", `its total, "12,50", can't be read`),
+    ("T99999999999999999", "its total is too large"),
+    ("Q5|T45", "its action is only about cash, but it gives a number of shares"),
+    ("Qfive", "its action is only about cash, but it gives a number of shares"),
+  )
+  expect action("N{each("RtrnCap", "RtrnCapX")}|{fields}") fails Unusable { why }
+}

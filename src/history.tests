@@ -84,7 +84,7 @@ test "a split that's recorded under both of a security's names is flagged" {
 }
 
 test "like trades are only flagged if they stand apart" {
-  trade = "D1/25/96|{each("NBuy|T9", "NSell", "NShrsIn", "NShrsOut")}|YA|Q1"
+  trade = "D1/25/96|{each("NBuy|T9|Q1", "NSell|Q1", "NShrsIn|Q1", "NShrsOut|Q1", "NRtrnCap|T9")}|YA"
   expect history([trade, "D1/25/96|NSell|YB|Q1", trade]).flags.is_empty()
   expect history([trade, "!Account|NIRA", "!Type:Invst", trade]).flags.is_empty()
   expect history([trade, "D1/26/96|NSell|YB|Q1", trade]).flags.size == 1

@@ -217,10 +217,26 @@ pub spec fn are_lowered(lots: [Lot], had: [Lot], amount: Money) -> Bool {
   }
 }
 
+// How much of the amount finds no cost to lower. A lot of unknown cost has no part in that.
+pub spec fn cents_over(amount: Money, lots: [Lot]) -> Int {
+  if shares_in(lots) == 0 { return amount.units }
+  range_list(0, lots.size).sum(i => over_at(amount, lots, i))
+}
+
+spec fn over_at(amount: Money, lots: [Lot], at: Int) -> Int {
+  lot = lots.get(at) else return 0
+  if lot.purchase.is_cost_known {
+    max(part_returned(amount, lots, at) - lot.cost.units, 0)
+  } else {
+    0
+  }
+}
+
 // Divides the amount among the lots by their shares. What one lot can't take goes to no other.
 pub fn Holding.return_capital(edit self, amount: Money) -> Returned {
   claim are_lowered(@lots, old @lots, amount) and @shares == old @shares
   claim cost_of(@lots) + result.lowered.units == cost_of(old @lots)
+  claim result.over.units == cents_over(amount, old @lots)
 
   // No cost is raised, and no cent goes missing unless it's for a lot whose cost is unknown.
   claim every i, lot in @lots { 0 <= lot.cost <= (old @lots)[i].cost }

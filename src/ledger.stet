@@ -126,6 +126,7 @@ pub fn Ledger.return_capital(edit self, place: Place, amount: Money) -> Returned
   spec had = (old self).lots_at(place)
   claim are_lowered(@lots_at(place), had, amount)
   claim result.lowered.units == cost_of(had) - cost_of(@lots_at(place))
+  claim result.over.units == holding.cents_over(amount, had)
   claim @paid == old @paid
   claim @sold == old @sold + result.lowered and @returned == old @returned + result.lowered
   claim every other: Place {

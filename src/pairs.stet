@@ -9,7 +9,7 @@ spec fn shares_moved(parts: [Entry]) -> Int {
   parts.sum(part => match part.action {
     :leave(shares) => shares.units
     :arrive(lot) => lot.shares.units
-    :buy(_) | :sell(_) | :split(_) => 0
+    :buy(_) | :sell(_) | :split(_) | :return_capital(_) => 0
   })
 }
 
@@ -36,7 +36,8 @@ fn shares_of(entry: Entry) -> Shares {
   match entry.action {
     :leave(shares) => shares
     :arrive(lot) => lot.shares
-    :buy(_) | :sell(_) | :split(_) => panic("only departures and arrivals are paired")
+    :buy(_) | :sell(_) | :split(_) | :return_capital(_) =>
+      panic("only departures and arrivals are paired")
   }
 }
 
@@ -87,7 +88,7 @@ pub fn Pairing.position_of(self, entry: Entry) -> Int? {
   match entry.action {
     :leave(_) => @sources.get(entry.place)
     :arrive(_) => @targets.get(entry.place)
-    :buy(_) | :sell(_) | :split(_) => none
+    :buy(_) | :sell(_) | :split(_) | :return_capital(_) => none
   }
 }
 

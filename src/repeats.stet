@@ -16,7 +16,7 @@ fn event_of(entry: Entry) -> Event {
   action: Action = match entry.action {
     :buy(lot) => :buy(without_line(lot))
     :arrive(lot) => :arrive(without_line(lot))
-    :sell(_) | :leave(_) | :split(_) => entry.action
+    :sell(_) | :leave(_) | :split(_) | :return_capital(_) => entry.action
   }
 
   Event { date: entry.date, place: entry.place, action }

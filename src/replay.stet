@@ -3,7 +3,7 @@ import time { Date }
 import ./amounts { Money, Ratio, Shares, money_text, shares_text }
 import ./entries { Entry }
 import ./flags { Flag }
-import ./holding { Lot, Purchase, are_newest, are_scaled, shares_in, with_lot }
+import ./holding { Lot, Purchase, are_lowered, are_newest, are_scaled, shares_in, with_lot }
 import ./ledger { Ledger, Place }
 import ./pairs { Pair }
 import ./schedule
@@ -125,6 +125,20 @@ fn Outcome.split(edit self, entry: Entry, ratio: Ratio) {
   @changes.push(Change { date: entry.date, description })
 }
 
+fn Outcome.return_capital(edit self, entry: Entry, amount: Money) {
+  returned = @ledger.return_capital(entry.place, amount)
+  description = "{entry.place.label()} returned {money_text(amount)} of capital, "
+    + "which lowered its cost by {money_text(returned.lowered)}"
+  @changes.push(Change { date: entry.date, description })
+  if returned.over > 0 {
+    @flag(
+      entry,
+      "{money_text(amount)} returned, but {money_text(returned.over)} of it found no cost to lower. "
+        + "That may be a taxable gain, or a purchase may be missing.",
+    )
+  }
+}
+
 // True if the lots that were in a place have become these, by the action.
 spec fn is_done(action: entries.Action, had: [Lot], lots: [Lot]) -> Bool {
   match action {
@@ -136,15 +150,17 @@ spec fn is_done(action: entries.Action, had: [Lot], lots: [Lot]) -> Bool {
     } else {
       are_scaled(lots, had, ratio.after, ratio.before)
     }
+    :return_capital(amount) => are_lowered(lots, had, amount)
   }
 }
 
-spec fn needs_flag(action: entries.Action, held: Shares) -> Bool {
+spec fn needs_flag(action: entries.Action, had: [Lot]) -> Bool {
   match action {
     :buy(_) => false
     :arrive(_) => true
-    :sell(wanted) | :leave(wanted) => wanted > held
-    :split(_) => held == 0
+    :sell(wanted) | :leave(wanted) => wanted.units > shares_in(had)
+    :split(_) => shares_in(had) == 0
+    :return_capital(amount) => holding.cents_over(amount, had) > 0
   }
 }
 
@@ -157,7 +173,7 @@ fn Outcome.apply(edit self, entry: Entry) {
     other == entry.place or @ledger.holdings.get(other) == (old @ledger).holdings.get(other)
   }
 
-  spec is_doubtful = needs_flag(entry.action, (old @ledger).shares_at(entry.place))
+  spec is_doubtful = needs_flag(entry.action, (old @ledger).lots_at(entry.place))
   claim if succeeds {
     @flagged() == (old self).flagged() + if is_doubtful { [entry.line] } else { [] }
   }
@@ -171,6 +187,7 @@ fn Outcome.apply(edit self, entry: Entry) {
     :sell(shares) => @dispose(entry, shares, "sold")
     :leave(shares) => @remove(entry, shares)
     :split(ratio) => @split(entry, ratio)
+    :return_capital(amount) => @return_capital(entry, amount)
   }
 }
 
@@ -290,6 +307,17 @@ fn Outcome.follow(edit self, event: schedule.Event) {
   }
 }
 
+// Follows a day's returns of capital, and returns its other entries.
+fn Outcome.follow_returns(edit self, day: [Entry]) -> List<Entry> {
+  for entry in day {
+    if entry.action is :return_capital(_) {
+      @apply(entry) catch _ { fail Overflow { line: entry.line } }
+    }
+  }
+
+  day.filter(entry => entry.action is not :return_capital(_))
+}
+
 fn Outcome.follow_day(edit self, day: [Entry]) {
   claim if succeeds {
     every entry: Entry {
@@ -300,7 +328,7 @@ fn Outcome.follow_day(edit self, day: [Entry]) {
   claim if succeeds and (old self).rests_on(old @followed) { @rests_on(@followed) }
   claim if succeeds { @flags.size == old @flags.size + Outcome.flag.calls.size }
 
-  events = schedule.order_day(day)
+  events = schedule.order_day(@follow_returns(day))
   for at, event in events {
     invariant if (old self).rests_on(old @followed) { @rests_on(@followed) }
     invariant @flags.size == old @flags.size + Outcome.flag.calls.size

@@ -82,12 +82,18 @@ fn totals(ledger: Ledger) -> Text {
     ["Cost remaining", money_text(ledger.remaining())],
     ["Cost paid", money_text(ledger.paid)],
   ]
-  text = unicode.format_table(rows, [:left, :right])
-  if ledger.has_unknown_cost {
-    text + "These totals leave out the costs that are unknown.\n"
-  } else {
-    text
+  var text = unicode.format_table(rows, [:left, :right])
+  if ledger.returned > 0 {
+    text.add(
+      "The cost sold or removed includes {money_text(ledger.returned)} of capital returned.\n"
+    )
   }
+
+  if ledger.has_unknown_cost {
+    text.add("These totals leave out the costs that are unknown.\n")
+  }
+
+  text
 }
 
 // Names come from the file, so they mustn't be able to send commands to the terminal.

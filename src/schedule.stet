@@ -44,6 +44,7 @@ fn stage_of(entry: Entry) -> Stage {
     :buy(_) | :arrive(_) => :incoming
     :sell(_) | :leave(_) => :outgoing
     :split(_) => :split
+    :return_capital(_) => panic("a day's returns of capital are followed before it's put in order")
   }
 }
 
