@@ -70,6 +70,11 @@ pub fn divide(amount: Money, weights: [Int]) -> List<Money> {
   claim result.size == weights.size and result.sum(part => part.units) == amount.units
   claim every i, part in result { part.units == part_at(amount.units, weights, i) }
 
+  // If the weights are costs that cover the amount, each covers its part.
+  claim if amount.units <= weights.sum() {
+    every i, part in result { part.units <= weights[i] }
+  }
+
   whole = weights.sum()
   var parts = List<Money>(), weighed = 0, given: Money = 0
   for weight in weights {

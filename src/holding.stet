@@ -6,9 +6,10 @@ pub table Origin | label: Str {
   bought         | "bought"
   reinvested     | "reinvested"
   added          | "added"
+  spun_off       | "spun off"
 }
 
-// The record that a lot came from. Nothing that happens later changes it.
+// The record that a lot came from, or that its parent did. Nothing that happens later changes it.
 pub data Purchase { line: Int, date: time.Date, origin: Origin, is_cost_known: Bool }
 
 // What's left of a purchase.
@@ -256,4 +257,56 @@ pub fn Holding.return_capital(edit self, amount: Money) -> Returned {
   }
 
   Returned { lowered, over }
+}
+
+// True if there are shares to spin off from, and they're known to have cost at least the amount.
+pub fn Holding.can_spin_off(self, amount: Money) -> Bool {
+  @shares > 0 and @is_cost_known() and @cost() >= amount
+}
+
+// True if each old lot and its new lot have its date and line, and together cost what it did.
+pub spec fn are_divided(had: [Lot], kept: [Lot], spun: [Lot]) -> Bool {
+  kept.size == had.size and spun.size == had.size and every i, lot in had {
+    kept[i].purchase == lot.purchase
+      and kept[i].shares == lot.shares
+      and spun[i].purchase == Purchase { ..lot.purchase, origin: :spun_off }
+      and kept[i].cost.units + spun[i].cost.units == lot.cost.units
+  }
+}
+
+// True if the new lots have the shares, divided by the old lots' shares to within a millionth of
+// one, and the amount, divided by their costs.
+pub spec fn are_spun_off(spun: [Lot], had: [Lot], shares: Shares, amount: Money) -> Bool {
+  spun.size == had.size
+    and shares_in(spun) == shares.units
+    and cost_of(spun) == amount.units
+    and every i, lot in spun {
+      lot.cost.units == amounts.part_at(amount.units, had.map(parent => parent.cost.units), i)
+        and (lot.shares.units * shares_in(had) - had[i].shares.units * shares.units).abs()
+          < 1000 * shares_in(had)
+    }
+}
+
+// Moves the amount out of the lots' costs, into a new lot for each of them.
+pub fn Holding.spin_off(edit self, shares: Shares, amount: Money) -> Holding {
+  require shares > 0 and amount > 0 and @can_spin_off(amount)
+  claim if succeeds { are_divided(old @lots, @lots, result.lots) }
+  claim if succeeds { are_spun_off(result.lots, old @lots, shares, amount) }
+  claim if succeeds { cost_of(@lots) + amount.units == cost_of(old @lots) }
+
+  var scaled = copy self
+  scaled.split(
+    Ratio { after: shares.units, before: @shares.units },
+    min(@step(), amounts.step_of(shares)),
+  )
+  parts = amounts.divide(amount, @lots.map(lot => lot.cost.units))
+  var spun = List<Lot>()
+  for at, cost in parts {
+    edit lot = @lots[at]
+    lot.cost -= cost
+    purchase = Purchase { ..lot.purchase, origin: :spun_off }
+    spun.push(Lot { purchase, shares: scaled.lots[at].shares, cost })
+  }
+
+  Holding { lots: spun, shares }
 }

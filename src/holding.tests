@@ -1,4 +1,4 @@
-import ./samples { lot, lot_of_unknown_cost }
+import ./samples { lot, lot_of_unknown_cost, spun_off_lot }
 
 fn holding_of(lots: [Lot]) -> Holding {
   var holding = Holding()
@@ -69,4 +69,28 @@ test "a lot that was rounded to no shares gets no part of a return" {
   holding.add(lot(1993, 1, 30))
   expect holding.return_capital(5) == Returned { lowered: 5, over: 0 }
   expect holding.lots == [lot(1990, 0, 70), lot(1993, 1, 25)]
+}
+
+test "a spin-off divides its shares by shares, and its cost by costs" {
+  var holding = holding_of([lot(1990, 100, 4000), lot(1993, 50, 2900)])
+  expect holding.spin_off(48.6126, 1931.31).lots
+    == [spun_off_lot(1990, 32.4084, 1119.60), spun_off_lot(1993, 16.2042, 811.71)]
+  expect holding.lots == [lot(1990, 100, 2880.40), lot(1993, 50, 2088.29)]
+}
+
+test "a spin-off may take all the cost, even from a lot with no shares" {
+  var holding = holding_of([lot(1990, 0, 70), lot(1993, 1, 0), lot(1995, 2, 0.01)])
+  expect holding.spin_off(0.0000001, 70.01).lots == [
+    spun_off_lot(1990, 0, 70),
+    spun_off_lot(1993, 0.000000033, 0),
+    spun_off_lot(1995, 0.000000067, 0.01),
+  ]
+  expect holding.lots == [lot(1990, 0, 0), lot(1993, 1, 0), lot(1995, 2, 0)]
+}
+
+test "a spin-off needs shares, and a known cost that covers it" {
+  expect holding_of([lot(1990, 1, 70)]).can_spin_off(70)
+  expect not holding_of([lot(1990, 1, 70)]).can_spin_off(70.01)
+  expect not holding_of([lot(1990, 0, 70)]).can_spin_off(5)
+  expect not holding_of([lot(1990, 1, 70), lot_of_unknown_cost(1993, 1)]).can_spin_off(5)
 }

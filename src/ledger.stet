@@ -2,8 +2,8 @@
 import unicode
 import ./amounts { Money, Ratio, Shares, TooLarge, sure_to_fit }
 import ./holding {
-  Holding, Lot, Returned, are_lowered, are_newest, are_oldest, are_scaled, cost_of, shares_in,
-  with_lot,
+  Holding, Lot, Returned, are_divided, are_lowered, are_spun_off, are_newest, are_oldest,
+  are_scaled, cost_of, shares_in, with_lot,
 }
 
 // Where shares are held. An account's name is empty if the file doesn't give one.
@@ -138,6 +138,49 @@ pub fn Ledger.return_capital(edit self, place: Place, amount: Money) -> Returned
   @sold += returned.lowered
   @returned += returned.lowered
   returned
+}
+
+// New shares that come to the holders of another security, with this much of its cost.
+pub data SpinOff { parent: Place, child: Place, shares: Shares, cost: Money }
+  where parent != child, shares > 0, cost > 0
+
+// True if the parent's lots were divided, and their new lots joined what was in the new place.
+pub spec fn SpinOff.is_made(self, before: Ledger, after: Ledger) -> Bool {
+  had = before.lots_at(@parent)
+  any spun: [Lot] {
+    are_divided(had, after.lots_at(@parent), spun)
+      and are_spun_off(spun, had, @shares, @cost)
+      and is_permutation(after.lots_at(@child), before.lots_at(@child) + spun)
+  }
+}
+
+pub fn Ledger.can_spin_off(self, spin_off: SpinOff) -> Bool {
+  @holdings.get(spin_off.parent) is some(held) and held.can_spin_off(spin_off.cost)
+}
+
+pub fn Ledger.spin_off(edit self, spin_off: SpinOff) {
+  require @can_spin_off(spin_off)
+  claim if succeeds { spin_off.is_made(old self, self) }
+  claim @paid == old @paid and @sold == old @sold and @returned == old @returned
+
+  // It's only refused if more than nine billion shares would be in one place.
+  claim if fails {
+    (old self).shares_at(spin_off.child).units + spin_off.shares.units > sure_to_fit
+  }
+
+  claim every other: Place {
+    other == spin_off.parent
+      or other == spin_off.child
+      or @holdings.get(other) == (old @holdings).get(other)
+  }
+
+  // This works on copies, so that a failure loses nothing.
+  var parent = copy @holdings[spin_off.parent]
+  var child = copy @holdings.get(spin_off.child) else Holding()
+  spun = parent.spin_off(spin_off.shares, spin_off.cost)
+  child.add_all(spun.lots)
+  @holdings[spin_off.parent] = parent
+  @holdings[spin_off.child] = child
 }
 
 // Shares that leave one place and arrive in another, perhaps as a different number of shares.

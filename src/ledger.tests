@@ -1,4 +1,4 @@
-import ./samples { lot }
+import ./samples { lot, spun_off_lot }
 
 fn place(security: Str) -> Place { Place { account: "", security } }
 
@@ -78,4 +78,15 @@ test "what a return of capital takes off counts as sold" {
   expect ledger.return_capital(place("B"), 45) == Returned { lowered: 0, over: 45 }
   expect ledger.sell(place("A"), 125) == 0
   expect (ledger.paid, ledger.sold, ledger.returned, ledger.remaining()) == (1900, 1750, 1600, 150)
+}
+
+test "spun-off lots take their places by date, and change no total" {
+  var ledger = with_two_purchases()
+  ledger.buy(place("B"), lot(1995, 1, 30))
+  ledger.buy(place("B"), lot(2001, 1, 70))
+  ledger.spin_off(SpinOff { parent: place("A"), child: place("B"), shares: 15, cost: 190 })
+  expect ledger.holdings[place("A")].lots == [lot(1995, 100, 900), lot(1999, 50, 810)]
+  expect ledger.holdings[place("B")].lots
+    == [lot(1995, 1, 30), spun_off_lot(1995, 10, 100), spun_off_lot(1999, 5, 90), lot(2001, 1, 70)]
+  expect (ledger.paid, ledger.sold, ledger.returned, ledger.remaining()) == (2000, 0, 0, 2000)
 }

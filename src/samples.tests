@@ -18,6 +18,11 @@ pub fn lot_of_unknown_cost(year: Int, shares: Shares) -> Lot {
   Lot { ..known, purchase: Purchase { ..known.purchase, is_cost_known: false } }
 }
 
+pub fn spun_off_lot(year: Int, shares: Shares, cost: Money) -> Lot {
+  bought = lot(year, shares, cost)
+  Lot { ..bought, purchase: Purchase { ..bought.purchase, origin: :spun_off } }
+}
+
 // Makes a file from records whose fields are written with | between them. A header has no caret.
 pub fn file(records: [Str]) -> Text {
   var text = ""
