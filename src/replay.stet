@@ -4,9 +4,10 @@ import ./amounts { Money, Ratio, Shares, money_text, shares_text }
 import ./entries { Entry }
 import ./flags { Flag }
 import ./holding { Lot, Purchase, are_lowered, are_newest, are_scaled, shares_in, with_lot }
-import ./ledger { Ledger, Place }
+import ./ledger { Ledger, Place, SpinOff }
 import ./pairs { Pair }
 import ./schedule
+import ./spin_offs { Candidates, Match }
 import ./splits { Miss, Splits }
 
 // Something other than a trade that changed a holding. The report lists these to be checked.
@@ -307,15 +308,50 @@ fn Outcome.follow(edit self, event: schedule.Event) {
   }
 }
 
-// Follows a day's returns of capital, and returns its other entries.
-fn Outcome.follow_returns(edit self, day: [Entry]) -> List<Entry> {
-  for entry in day {
-    if entry.action is :return_capital(_) {
-      @apply(entry) catch _ { fail Overflow { line: entry.line } }
+fn Outcome.spin_off(edit self, date: Date, spin_off: SpinOff) {
+  @ledger.spin_off(spin_off)
+  description = "{spin_off.parent.label()} spun off {shares_text(spin_off.shares)} "
+    + "{spin_off.child.security}, with {money_text(spin_off.cost)} of its cost"
+  @changes.push(Change { date, description })
+}
+
+const maybe_spin_off = "this may be a spin-off, but it was followed as a return of capital and a purchase. Check the cost held, and give unrelated records different dates."
+
+// Follows a return of capital. If it's a spin-off, this returns the position of its purchase.
+fn Outcome.follow_return(edit self, entry: Entry, found: Match, day: [Entry]) -> Size? {
+  if found is :only(at) {
+    spin_off = spin_offs.of(entry, day[at])
+    if @ledger.can_spin_off(spin_off) {
+      @spin_off(entry.date, spin_off)
+      return at
     }
   }
 
-  day.filter(entry => entry.action is not :return_capital(_))
+  if found is not :nothing { @flag(entry, maybe_spin_off) }
+  @apply(entry)
+  none
+}
+
+// Follows a day's returns of capital and spin-offs, and returns the entries that are left.
+fn Outcome.follow_returns(edit self, day: [Entry]) -> List<Entry> {
+  candidates = Candidates(day)
+  var is_followed = List.filled(day.size, false)
+  for at, entry in day {
+    if entry.action is not :return_capital(_) { continue }
+    purchase = @follow_return(entry, candidates.match_of(entry, day), day) catch _ {
+      fail Overflow { line: entry.line }
+    }
+
+    is_followed[at] = true
+    if purchase is some(position) { is_followed[position] = true }
+  }
+
+  var left = List<Entry>()
+  for at, entry in day {
+    if not is_followed[at] { left.push(entry) }
+  }
+
+  left
 }
 
 fn Outcome.follow_day(edit self, day: [Entry]) {
