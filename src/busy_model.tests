@@ -1,10 +1,11 @@
 // Checks busy files against a model that keeps a plain list of lots. They have two accounts,
-// fractions of shares, transfers, mergers, reverse splits, and many records on one day.
+// fractions of shares, transfers, mergers, reverse splits, returns of capital, spin-offs, and many
+// records on one day.
 import time { Date }
 import ./dates { Order }
 import ./history { Choices }
 import ./printout
-import ./samples { date_text, file }
+import ./samples { date_text, file, parts_of }
 
 type Account = ira | joint
 type Fund = a | b | c
@@ -36,6 +37,9 @@ table Factor     | written: Str | after: Int | before: Int {
 // Whether a move's ShrsIn records give the cost of their shares.
 type Costs = given | omitted
 
+// Where in its day a return of capital or a spin-off is written. It happens first either way.
+type Timing = first | last
+
 type Step =
   | buy(Spot, Count, Price)
   | close(Pick, Count, Price)  // a sale of everything, written before the day's dividend
@@ -44,6 +48,8 @@ type Step =
   | transfer(Pick, Portion, Costs)
   | rename(Pick, Fund, Costs)
   | merge(Pick, Fund, Factor, Costs)
+  | return_capital(Pick, Portion, Timing)  // of this much of the holding's cost
+  | spin_off(Pick, Fund, Factor, Portion, Timing)
   | wait(Gap)
 
 type Steps = List<Step> where it.size <= 24
@@ -61,10 +67,14 @@ type Model {
   opening: Map<Spot, List<Parcel>> = Map(),
   paid: Int = 0,
   sold: Int = 0,
+  returned: Int = 0,
   shortages: Int = 0,
+  excess_returns: Int = 0,
   repeated_splits: Int = 0,
   guessed_mergers: Int = 0,
   records: List<Written> = [],
+  late_records: List<Written> = [],  // to be written as the day ends
+  returned_today: Int? = none,
   splits: List<Split> = [],
   moved_today: List<Moved> = [],
   sold_today: Set<Spot> = Set(),
@@ -111,6 +121,8 @@ fn Model.write(edit self, spot: Spot, action: Str, rest: Str) {
 
 fn Model.wait(edit self, days: Int) {
   @today = @today.plus_days(days) else panic("that's within a few decades")
+  @records.append(replace(edit @late_records, []))
+  @returned_today = none
   @opening = @parcels
   @moved_today = []
   @sold_today = Set()
@@ -119,6 +131,7 @@ fn Model.wait(edit self, days: Int) {
 
 // Shares are bought in lots of 0.375, at a price in cents for each lot.
 fn Model.buy(edit self, spot: Spot, count: Int, price: Int, is_reinvested: Bool) {
+  if @returned_today == count * price { @wait(1) }  // Or it could match. Another model tries that.
   how = if is_reinvested { "reinvested" } else { "bought" }
   parcel = Parcel { date: @today, how, millionths: count * 375_000, cents: count * price }
   @parcels[spot] = @held(spot) + [parcel]
@@ -190,6 +203,49 @@ fn Model.move(edit self, moved: Moved, factor: Factor?, costs: Costs) {
   }
 }
 
+fn Model.cost_portion(self, spot: Spot, portion: Portion) -> Int {
+  max((@held(spot).sum(parcel => parcel.cents) * portion.eighths).ceil_div(8), 1)
+}
+
+// A return begins a day of its own, so that the steps after it are that day's other records.
+fn Model.write_return(edit self, spot: Spot, cents: Int, timing: Timing) {
+  @wait(1)
+  @returned_today = cents
+  @write(spot, "RtrnCap", "T{money(cents)}")
+  if timing is :last { @late_records = @records.split_off(@records.size - 1) }
+}
+
+fn Model.return_capital(edit self, spot: Spot, cents: Int, timing: Timing) {
+  @write_return(spot, cents, timing)
+  parts = parts_of(cents, @held(spot).map(parcel => parcel.millionths))
+  var is_over = false
+  for at, part in parts {
+    edit parcel = @parcels[spot][at]
+    lowered = min(part, parcel.cents)
+    parcel.cents -= lowered
+    @sold += lowered
+    @returned += lowered
+    if lowered < part { is_over = true }
+  }
+
+  if is_over { @excess_returns += 1 }
+}
+
+// `new` has the parent's parcels, with the new fund's shares.
+fn Model.spin_off(edit self, from: Spot, to: Spot, new: [Parcel], cents: Int, timing: Timing) {
+  @write_return(from, cents, timing)
+  @write(to, "Buy", "Q{quantity(total(new))}|T{money(cents)}")
+  if timing is :last { @late_records.append(@records.split_off(@records.size - 1)) }
+
+  var held = @held(to)
+  for at, part in parts_of(cents, @held(from).map(parcel => parcel.cents)) {
+    @parcels[from][at].cents -= part
+    held.push(Parcel { ..new[at], how: "spun off", cents: part })
+  }
+
+  @parcels[to] = held.sorted_by(parcel => parcel.date)
+}
+
 fn Model.pick(self, pick: Pick) -> Spot? {
   spots = all_spots().filter(spot => not @held(spot).is_empty())
   if spots.is_empty() { none } else { spots[pick % spots.size] }
@@ -229,6 +285,18 @@ fn Model.follow(edit self, step: Step) {
         and scaled(@held(from), factor) is some(new) {
       to = Spot { ..from, fund }
       @move(Moved { from, to, sent: total(@held(from)), received: total(new) }, factor, costs)
+    }
+    :return_capital(pick, portion, timing) => if @pick(pick) is some(spot) {
+      @return_capital(spot, @cost_portion(spot, portion), timing)
+    }
+    :spin_off(pick, fund, factor, portion, timing) => if @pick(pick) is some(from)
+        and fund != from.fund
+        and scaled(@held(from), factor) is some(new) {
+      cents = @cost_portion(from, portion)
+      is_sweep = cents * 10_000 == total(new)
+      if cents <= new.sum(parcel => parcel.cents) and not is_sweep {
+        @spin_off(from, Spot { ..from, fund }, new, cents, timing)
+      }
     }
   }
 }
@@ -275,18 +343,23 @@ fn Model.expect_printed(self, made: printout.Printout) {
       ["Still", "held", "in", name] => account = name
       [fund, date, how, shares, cost, _] if how is "bought" | "reinvested" | "added" =>
         rows.push("{account} {fund} {date} {how} {shares} {cost}")
-      ["Cost", .., amount] => totals.push(amount)
+      [fund, date, "spun", "off", shares, cost, _] =>
+        rows.push("{account} {fund} {date} spun off {shares} {cost}")
+      ["Cost", .., amount] | [.., "includes", amount, "of", "capital", "returned."] =>
+        totals.push(amount)
       else => {}
     }
   }
 
   expect rows == @rows()
-  expect totals == [money(@sold), money(@paid - @sold), money(@paid)]
+  returned: List<Text> = if @returned > 0 { [money(@returned)] } else { [] }
+  expect totals == [money(@sold), money(@paid - @sold), money(@paid)] + returned
+  expect made.text.count("found no cost to lower") == @excess_returns
   expect made.text.count("No purchase was invented") == @shortages
   expect made.text.count("repeats line") == @repeated_splits
   expect made.text.count("only another account records this split") == @missed_splits()
   expect made.text.count("taken for a merger") == @guessed_mergers
-  flags = @shortages + @repeated_splits + @missed_splits() + @guessed_mergers
+  flags = @shortages + @excess_returns + @repeated_splits + @missed_splits() + @guessed_mergers
   expect made.text.count("\nLine ") == flags
   expect made.is_flagged == (flags > 0)
 }
@@ -300,6 +373,7 @@ fn model_after(steps: [Step], first_year: Int) -> Model {
   }
 
   for step in steps { model.follow(step) }
+  model.wait(1)
   model
 }
 

@@ -43,3 +43,13 @@ pub fn date_text(date: time.Date, order: Order) -> Text {
     :ymd => "{year}/{date.month}/{date.day}"
   }
 }
+
+// The models' own way to divide a whole number by weights, rounding the running total half up.
+pub fn parts_of(number: Int, weights: [Int]) -> List<Int> {
+  whole = i128(weights.sum())
+  running = List.filled_by(weights.size + 1, count => {
+    Int((2 * i128(number) * weights[..count].sum() + whole) / (2 * whole))
+  })
+
+  List.filled_by(weights.size, at => running[at + 1] - running[at])
+}
