@@ -1,0 +1,44 @@
+#!/bin/sh
+# Runs 20 funds that reinvest 336 times a year for 30 years, and return capital every quarter. At the
+# end, each spins off a trust twice, so that the second's lots go between the first's.
+set -eu
+
+awk 'BEGIN {
+  print "!Type:Invst"
+  for (year = 1996; year < 2026; year++) for (month = 1; month <= 12; month++) {
+    for (day = 1; day <= 28; day++) for (fund = 1; fund <= 20; fund++) {
+      date = sprintf("D%d/%d/%d", month, day, year)
+      printf "%s\nNReinvDiv\nYFund %d\nQ4\nT41\n^\n", date, fund
+      if (day == 28 && month % 3 == 0) printf "%s\nNRtrnCap\nYFund %d\nT100.01\n^\n", date, fund
+    }
+  }
+  for (day = 1; day <= 2; day++) for (fund = 1; fund <= 20; fund++) {
+    printf "D1/%d/2026\nNRtrnCap\nYFund %d\nT%d\n^\n", day, fund, 1000 * fund
+    printf "D1/%d/2026\nNBuy\nYTrust %d\nQ777\nT%d\n^\n", day, fund, 1000 * fund
+  }
+}' > returns.qif
+
+timeout 30 "$PROGRAM" returns.qif > out
+grep -q '^Cost paid  *8,265,600.00$' out
+grep -q '^The cost sold or removed includes 240,024.00 of capital returned.$' out
+grep -q '^Trust 20  *total  *1,554  *40,000.00$' out
+test "$(grep -c '^Trust .* spun off ' out)" = 403200
+
+# On one day, 40,000 funds each spin off another, and 40,000 more returns and purchases all have one
+# amount. The time mustn't grow with the square of either number.
+awk 'BEGIN {
+  print "!Type:Invst"
+  for (fund = 1; fund <= 40000; fund++) printf "D1/25/96\nNBuy\nYFund %d\nQ10\nT99999\n^\n", fund
+  for (fund = 1; fund <= 40000; fund++) {
+    printf "D1/25/97\nNRtrnCap\nYFund %d\nT%d.50\n^\n", fund, fund
+    printf "D1/25/97\nNBuy\nYTrust %d\nQ3\nT%d.50\n^\n", fund, fund
+    printf "D1/25/97\nNRtrnCap\nYFund %d\nT7\n^\nD1/25/97\nNBuy\nYOther %d\nQ3\nT7\n^\n", fund, fund
+  }
+}' > crowded.qif
+
+code=0
+timeout 30 "$PROGRAM" crowded.qif > out || code=$?
+test "$code" = 1
+test "$(grep -c '^Trust [0-9]*  *1996-01-25  *spun off ' out)" = 40000
+grep -q '^FLAGGED: 40,000 things to check$' out
+test "$(grep -c 'this may be a spin-off' out)" = 40000
