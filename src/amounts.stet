@@ -63,6 +63,11 @@ pub spec fn part_at(cents: Int, weights: [Int], at: Int) -> Int {
     - cents_in(cents, weights[..at].sum(), weights.sum())
 }
 
+proof fn grows_slowly(cents: Int, before: Int, weight: Int, whole: Int) {
+  require 0 <= cents <= whole and before >= 0 and weight >= 0
+  claim cents_in(cents, before + weight, whole) <= cents_in(cents, before, whole) + weight
+}
+
 // Divides an amount in proportion to the weights. It rounds the running total and not each part, so
 // that no cent is lost.
 pub fn divide(amount: Money, weights: [Int]) -> List<Money> {
@@ -77,9 +82,23 @@ pub fn divide(amount: Money, weights: [Int]) -> List<Money> {
 
   whole = weights.sum()
   var parts = List<Money>(), weighed = 0, given: Money = 0
-  for weight in weights {
+  for at, weight in weights {
+    invariant weighed == weights[..at].sum()
+      and given.units == cents_in(amount.units, weighed, whole)
+    invariant parts.size == at and parts.sum(part => part.units) == given.units
+    invariant every i, part in parts { part.units == part_at(amount.units, weights, i) }
+    invariant if amount.units <= whole {
+      every i, part in parts { part.units <= weights[i] }
+    }
+
     weighed += weight
     due = amount.mul_div(weighed, whole, :half_up) else panic("a part is no more than the whole")
+    prove due.units == cents_in(amount.units, weighed, whole)
+    prove due.units - given.units == part_at(amount.units, weights, at)
+    prove if amount.units <= whole { due.units - given.units <= weight } by {
+      grows_slowly(amount.units, weighed - weight, weight, whole)
+    }
+
     parts.push(due - given)
     given = due
   }

@@ -203,19 +203,18 @@ spec fn part_returned(amount: Money, lots: [Lot], at: Int) -> Int {
   amounts.part_at(amount.units, lots.map(lot => lot.shares.units), at)
 }
 
-// True if each lot has its own shares and date, and has lost its part of the amount, as far as
-// zero.
+// True if the lot has the shares and the date of the one that was at this position, and has lost
+// its part of the amount, as far as zero.
+spec fn is_lowered(lot: Lot, had: [Lot], at: Int, amount: Money) -> Bool {
+  was = had.get(at) else return false
+  part = if was.purchase.is_cost_known { part_returned(amount, had, at) } else { 0 }
+  lot.purchase == was.purchase
+    and lot.shares == was.shares
+    and lot.cost.units == max(was.cost.units - part, 0)
+}
+
 pub spec fn are_lowered(lots: [Lot], had: [Lot], amount: Money) -> Bool {
-  lots.size == had.size and every i, lot in lots {
-    lot.purchase == had[i].purchase
-      and lot.shares == had[i].shares
-      and lot.cost.units
-        == if lot.purchase.is_cost_known {
-          max(had[i].cost.units - part_returned(amount, had, i), 0)
-        } else {
-          had[i].cost.units
-        }
-  }
+  lots.size == had.size and every i, lot in lots { is_lowered(lot, had, i, amount) }
 }
 
 // How much of the amount finds no cost to lower. A lot of unknown cost has no part in that.
@@ -248,6 +247,18 @@ pub fn Holding.return_capital(edit self, amount: Money) -> Returned {
   parts = amounts.divide(amount, @lots.map(lot => lot.shares.units))
   var lowered: Money = 0, over: Money = 0
   for at, part in parts {
+    invariant @lots.size == parts.size and shares_in(@lots) == @shares.units
+    invariant every i, lot in @lots {
+      if i < at { is_lowered(lot, old @lots, i, amount) } else { lot == (old @lots)[i] }
+    }
+
+    invariant cost_of(@lots) + lowered.units == cost_of(old @lots)
+    invariant over.units == range_list(0, at).sum(i => over_at(amount, old @lots, i))
+    invariant lowered.units + over.units <= parts[..at].sum(done => done.units)
+    invariant if (old self).is_cost_known() {
+      lowered.units + over.units == parts[..at].sum(done => done.units)
+    }
+
     edit lot = @lots[at]
     if not lot.purchase.is_cost_known { continue }
     taken = min(part, lot.cost)
@@ -289,7 +300,8 @@ pub spec fn are_spun_off(spun: [Lot], had: [Lot], shares: Shares, amount: Money)
 
 // Moves the amount out of the lots' costs, into a new lot for each of them.
 pub fn Holding.spin_off(edit self, shares: Shares, amount: Money) -> Holding {
-  require shares > 0 and amount > 0 and @can_spin_off(amount)
+  proved require shares > 0 and amount > 0 and @can_spin_off(amount)
+  claim if fails { shares.units > amounts.sure_to_fit }
   claim if succeeds { are_divided(old @lots, @lots, result.lots) }
   claim if succeeds { are_spun_off(result.lots, old @lots, shares, amount) }
   claim if succeeds { cost_of(@lots) + amount.units == cost_of(old @lots) }
@@ -302,6 +314,24 @@ pub fn Holding.spin_off(edit self, shares: Shares, amount: Money) -> Holding {
   parts = amounts.divide(amount, @lots.map(lot => lot.cost.units))
   var spun = List<Lot>()
   for at, cost in parts {
+    invariant @lots.size == parts.size and shares_in(@lots) == @shares.units and spun.size == at
+    invariant every i, lot in @lots {
+      was = (old @lots)[i]
+      lot.purchase == was.purchase
+        and lot.shares == was.shares
+        and lot.cost.units == was.cost.units - if i < at { parts[i].units } else { 0 }
+    }
+
+    invariant every i, lot in spun {
+      lot.purchase == Purchase { ..(old @lots)[i].purchase, origin: :spun_off }
+        and lot.shares == scaled.lots[i].shares
+        and lot.cost == parts[i]
+    }
+
+    invariant shares_in(spun) == shares_in(scaled.lots[..at])
+    invariant cost_of(spun) == parts[..at].sum(part => part.units)
+    invariant cost_of(@lots) + cost_of(spun) == cost_of(old @lots)
+
     edit lot = @lots[at]
     lot.cost -= cost
     purchase = Purchase { ..lot.purchase, origin: :spun_off }

@@ -155,11 +155,17 @@ pub spec fn SpinOff.is_made(self, before: Ledger, after: Ledger) -> Bool {
 }
 
 pub fn Ledger.can_spin_off(self, spin_off: SpinOff) -> Bool {
+  spec had = @lots_at(spin_off.parent)
+  claim result
+    == (shares_in(had) > 0
+      and cost_of(had) >= spin_off.cost.units
+      and every lot in had { lot.purchase.is_cost_known })
+
   @holdings.get(spin_off.parent) is some(held) and held.can_spin_off(spin_off.cost)
 }
 
 pub fn Ledger.spin_off(edit self, spin_off: SpinOff) {
-  require @can_spin_off(spin_off)
+  proved require @can_spin_off(spin_off)
   claim if succeeds { spin_off.is_made(old self, self) }
   claim @paid == old @paid and @sold == old @sold and @returned == old @returned
 

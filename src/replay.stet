@@ -18,10 +18,20 @@ pub data Outcome {
   changes: List<Change> = [],
   flags: List<Flag> = [],
   followed: ProofOnly<List<Entry>> = proof_only([]),  // the entries that the ledger has been given
+  spun_off: ProofOnly<List<(Entry, Entry)>> = proof_only([]),  // and the two of each spin-off
 }
 
+// How many times the entry has been followed, as itself or as half of a spin-off.
+spec fn Outcome.times_followed(self, entry: Entry) -> Int {
+  @followed.count_of(entry)
+    + @spun_off.count(halves => halves.0 == entry)
+    + @spun_off.count(halves => halves.1 == entry)
+}
+
+// A lot that's spun off has its parent's purchase.
 spec fn is_written_in(entry: Entry, purchase: Purchase) -> Bool {
-  entry.action is :buy(lot) | :arrive(lot) and lot.purchase == purchase
+  entry.action is :buy(lot) | :arrive(lot)
+    and (purchase == lot.purchase or purchase == Purchase { ..lot.purchase, origin: :spun_off })
 }
 
 // True if every lot that's held comes from one of these entries, and has the date that it gave.
@@ -53,6 +63,7 @@ spec fn Outcome.rests_on(self, all: [Entry]) -> Bool {
 // True if these entries are all that has been followed since `before`, and nothing was invented.
 spec fn Outcome.has_followed(self, before: Outcome, parts: [Entry]) -> Bool {
   @followed == before.followed + parts
+    and @spun_off == before.spun_off
     and (not before.rests_on(before.followed) or @rests_on(@followed))
 }
 
@@ -308,7 +319,19 @@ fn Outcome.follow(edit self, event: schedule.Event) {
   }
 }
 
+// True if nothing has been invented since `before`, and each spin-off since then is of a match.
+spec fn Outcome.builds_on(self, before: Outcome) -> Bool {
+  (not before.rests_on(before.followed) or @rests_on(@followed)) and every halves in @spun_off {
+    before.spun_off.has(halves) or spin_offs.matches(halves.0, halves.1)
+  }
+}
+
 fn Outcome.spin_off(edit self, date: Date, spin_off: SpinOff) {
+  proved require @ledger.can_spin_off(spin_off)
+  claim if succeeds {
+    spin_off.is_made(old @ledger, @ledger) and @has_followed(old self, [])
+  }
+
   @ledger.spin_off(spin_off)
   description = "{spin_off.parent.label()} spun off {shares_text(spin_off.shares)} "
     + "{spin_off.child.security}, with {money_text(spin_off.cost)} of its cost"
@@ -317,13 +340,53 @@ fn Outcome.spin_off(edit self, date: Date, spin_off: SpinOff) {
 
 const maybe_spin_off = "this may be a spin-off, but it was followed as a return of capital and a purchase. Check the cost held, and give unrelated records different dates."
 
-// Follows a return of capital. If it's a spin-off, this returns the position of its purchase.
-fn Outcome.follow_return(edit self, entry: Entry, found: Match, day: [Entry]) -> Size? {
-  if found is :only(at) {
-    spin_off = spin_offs.of(entry, day[at])
+// Follows the return of capital at a position in the day. If it's a spin-off, this returns the
+// position of its purchase.
+fn Outcome.follow_return(edit self, candidates: Candidates, at: Size) -> Size? {
+  proved require at < candidates.day.size and candidates.day[at].action is :return_capital(_)
+  spec today = candidates.day
+
+  // It's a spin-off exactly when two records match only each other, and the parent can bear it.
+  claim if succeeds {
+    every purchase: Size {
+      (result == purchase)
+        == (spin_offs.match_alone(today, at, purchase)
+          and (old @ledger).can_spin_off(spin_offs.of(today[at], today[purchase])))
+    }
+  }
+
+  claim if succeeds and result is some(purchase) {
+    spin_offs.of(today[at], today[purchase]).is_made(old @ledger, @ledger)
+      and @followed == old @followed
+      and @spun_off == old @spun_off + [(today[at], today[purchase])]
+  }
+
+  claim if succeeds and result is none {
+    is_done(
+      today[at].action,
+      (old @ledger).lots_at(today[at].place),
+      @ledger.lots_at(today[at].place),
+    ) and @has_followed(old self, [today[at]])
+  }
+
+  // A return that has a match is never followed apart from it in silence.
+  claim if succeeds
+      and result is none
+      and any other in today { spin_offs.matches(today[at], other) } {
+    @flagged().has(today[at].line)
+  }
+
+  claim if succeeds { @builds_on(old self) }
+
+  entry = candidates.day[at]
+  found = candidates.match_of(at)
+  if found is :only(position) {
+    purchase = candidates.day[position]
+    spin_off = spin_offs.of(entry, purchase)
     if @ledger.can_spin_off(spin_off) {
       @spin_off(entry.date, spin_off)
-      return at
+      @spun_off = proof_only(@spun_off + [(entry, purchase)])
+      return position
     }
   }
 
@@ -332,45 +395,76 @@ fn Outcome.follow_return(edit self, entry: Entry, found: Match, day: [Entry]) ->
   none
 }
 
-// Follows a day's returns of capital and spin-offs, and returns the entries that are left.
-fn Outcome.follow_returns(edit self, day: [Entry]) -> List<Entry> {
-  candidates = Candidates(day)
-  var is_followed = List.filled(day.size, false)
-  for at, entry in day {
-    if entry.action is not :return_capital(_) { continue }
-    purchase = @follow_return(entry, candidates.match_of(entry, day), day) catch _ {
-      fail Overflow { line: entry.line }
+fn without_gaps(take slots: List<Entry?>) -> List<Entry> {
+  claim every entry: Entry { result.count_of(entry) == slots.count_of(some(entry)) }
+
+  var filled = List<Entry>()
+  for at, slot in take slots {
+    invariant every entry: Entry {
+      filled.count_of(entry) == (old slots)[..at].count_of(some(entry))
     }
 
-    is_followed[at] = true
-    if purchase is some(position) { is_followed[position] = true }
+    if take slot is some(entry) { filled.push(entry) }
   }
 
-  var left = List<Entry>()
+  filled
+}
+
+// Follows a day's returns of capital and spin-offs, and returns the entries that are left.
+fn Outcome.follow_returns(edit self, day: [Entry]) -> List<Entry> {
+  claim if succeeds {
+    every entry: Entry {
+      @times_followed(entry) + result.count_of(entry)
+        == (old self).times_followed(entry) + day.count_of(entry)
+    }
+  }
+
+  claim if succeeds { @builds_on(old self) }
+  claim if succeeds { @flags.size == old @flags.size + Outcome.flag.calls.size }
+
+  candidates = Candidates(day)
+  var waiting: List<Entry?> = day.map(entry => some(entry))
   for at, entry in day {
-    if not is_followed[at] { left.push(entry) }
+    invariant @builds_on(old self)
+    invariant @flags.size == old @flags.size + Outcome.flag.calls.size
+    invariant waiting.size == day.size and every i, slot in waiting {
+      slot == day[i]
+        or (slot is none and any done in 0..at {
+          (i == done and day[i].action is :return_capital(_)) or spin_offs.match_alone(day, done, i)
+        })
+    }
+
+    invariant every other: Entry {
+      @times_followed(other) + waiting.count_of(some(other))
+        == (old self).times_followed(other) + day.count_of(other)
+    }
+
+    if entry.action is not :return_capital(_) { continue }
+    purchase = @follow_return(candidates, at) catch _ { fail Overflow { line: entry.line } }
+    waiting[at] = none
+    if purchase is some(position) { waiting[position] = none }
   }
 
-  left
+  without_gaps(waiting)
 }
 
 fn Outcome.follow_day(edit self, day: [Entry]) {
   claim if succeeds {
     every entry: Entry {
-      @followed.count_of(entry) == (old @followed).count_of(entry) + day.count_of(entry)
+      @times_followed(entry) == (old self).times_followed(entry) + day.count_of(entry)
     }
   }
 
-  claim if succeeds and (old self).rests_on(old @followed) { @rests_on(@followed) }
+  claim if succeeds { @builds_on(old self) }
   claim if succeeds { @flags.size == old @flags.size + Outcome.flag.calls.size }
 
   events = schedule.order_day(@follow_returns(day))
   for at, event in events {
-    invariant if (old self).rests_on(old @followed) { @rests_on(@followed) }
+    invariant @builds_on(old self)
     invariant @flags.size == old @flags.size + Outcome.flag.calls.size
     invariant every entry: Entry {
-      @followed.count_of(entry)
-        == (old @followed).count_of(entry) + schedule.times_followed(events[..at], entry)
+      @times_followed(entry) + schedule.times_followed(events[at..], entry)
+        == (old self).times_followed(entry) + day.count_of(entry)
     }
 
     @follow(event) catch _ { fail Overflow { line: event.entry().line } }
@@ -379,9 +473,15 @@ fn Outcome.follow_day(edit self, day: [Entry]) {
 
 // The entries have to be sorted by date.
 pub fn run(all: [Entry]) -> Outcome {
-  // Every entry is followed exactly once.
-  claim if succeeds { is_permutation(result.followed, all) }
-  claim if succeeds { result.rests_on(all) }
+  // Every entry is followed exactly once. Only a purchase that matches a return isn't paid for.
+  claim if succeeds {
+    every entry: Entry { result.times_followed(entry) == all.count_of(entry) }
+  }
+
+  claim if succeeds { result.rests_on(result.followed) }
+  claim if succeeds {
+    every halves in result.spun_off { spin_offs.matches(halves.0, halves.1) }
+  }
 
   // Every flag that's raised on the way is still there at the end.
   claim if succeeds { result.flags.size == Outcome.flag.calls.size }
@@ -392,9 +492,10 @@ pub fn run(all: [Entry]) -> Outcome {
   days = all.chunks_by(entry => entry.date)
   for at, day in days {
     invariant outcome.rests_on(outcome.followed)
+    invariant every halves in outcome.spun_off { spin_offs.matches(halves.0, halves.1) }
     invariant outcome.flags.size == Outcome.flag.calls.size
     invariant every entry: Entry {
-      outcome.followed.count_of(entry) == days[..at].flat_map(done => done).count_of(entry)
+      outcome.times_followed(entry) == days[..at].flat_map(done => done).count_of(entry)
     }
 
     misses.append(recorded.missed_on(day[0].date, outcome.ledger))
@@ -403,6 +504,7 @@ pub fn run(all: [Entry]) -> Outcome {
 
   for miss in misses {
     invariant outcome.rests_on(outcome.followed)
+    invariant every halves in outcome.spun_off { spin_offs.matches(halves.0, halves.1) }
     invariant outcome.flags.size == Outcome.flag.calls.size
 
     outcome.flag(
@@ -412,6 +514,5 @@ pub fn run(all: [Entry]) -> Outcome {
     )
   }
 
-  prove is_permutation(outcome.followed, all)
   outcome
 }
