@@ -59,12 +59,15 @@ pub fn Holding.add_all(edit self, lots: [Lot]) {
   claim if succeeds { is_permutation(@lots, old @lots + lots) }
   claim if succeeds { cost_of(@lots) == cost_of(old @lots) + cost_of(lots) }
 
-  for at, lot in lots {
-    invariant is_permutation(@lots, old @lots + lots[..at])
-    invariant cost_of(@lots) == cost_of(old @lots) + cost_of(lots[..at])
-
-    @add(lot)
+  var shares = @shares
+  for lot in lots {
+    shares = shares.checked_add(lot.shares) else fail TooLarge {}
   }
+
+  // The sort is stable, so a new lot goes after those of its day that were already here.
+  @shares = shares
+  @lots.extend(lots)
+  @lots.sort_by(lot => lot.purchase.date)
 }
 
 // True if `part` is the lot itself, or some of its shares with their part of its cost, to the

@@ -42,3 +42,17 @@ test "$code" = 1
 test "$(grep -c '^Trust [0-9]*  *1996-01-25  *spun off ' out)" = 40000
 grep -q '^FLAGGED: 40,000 things to check$' out
 test "$(grep -c 'this may be a spin-off' out)" = 40000
+
+# One fund of 3,600 lots spins off the same trust every quarter. The time mustn't grow with the
+# square of the trust's lots.
+awk 'BEGIN {
+  print "!Type:Invst"
+  for (year = 1996; year < 2026; year++) for (month = 1; month <= 12; month++) {
+    date = sprintf("D%d/28/%d", month, year)
+    for (lot = 1; lot <= 10; lot++) printf "%s\nNReinvDiv\nYFund\nQ4\nT410\n^\n", date
+    if (month % 3 == 0) printf "%s\nNRtrnCap\nYFund\nT100\n^\n%s\nNBuy\nYTrust\nQ3\nT100\n^\n", date, date
+  }
+}' > quarterly.qif
+
+timeout 5 "$PROGRAM" quarterly.qif > out
+grep -q '^Trust  *total  *360  *12,000.00$' out
