@@ -1,7 +1,8 @@
 # qiflots
 
 Reads a QIF file of investment records, follows each purchase through splits, reinvested dividends,
-renamings and sales, oldest first, and prints what's still held, when it was bought and what it cost.
+returns of capital, spin-offs, renamings and sales, oldest first, and prints what's still held, when
+it was bought and what it cost.
 
 Build it with `stet build`, which writes tmp/main. Then:
 
@@ -37,9 +38,14 @@ Build it with `stet build`, which writes tmp/main. Then:
 
 It exits with 0 if nothing is flagged, 1 if there's a table with flags, and 2 if there's no table.
 
-It follows Buy, Sell, the Reinv actions, StkSplit, ShrsIn and ShrsOut. It flags and leaves out
-returns of capital, short sales and options, and doesn't divide a cost for a spin-off, so the cost
-shown is what was paid and may not be the tax basis. NOTES.md has the finer rules.
+It follows Buy, Sell, the Reinv actions, StkSplit, ShrsIn, ShrsOut and RtrnCap. It flags and leaves
+out short sales and options. The cost shown may not be the tax basis. NOTES.md has the finer rules.
+
+A return of capital lowers the cost of its holding's lots, by their shares, and what's taken off counts
+in "Cost sold or removed". If a Buy of another security has the same amount, account and day, and
+neither has a second match, the two are a spin-off. Each of the parent's lots then gives part of its
+cost to a new lot, which is shown as "spun off" with the parent lot's date and line. A purchase at
+exactly 1.00 a share is taken for cash swept into a money fund, and never for a spin-off.
 
 ## What can go wrong with no flag
 - A split that's written plainly as `Q0.5` or `Q20` is read in Quicken's way, as 1 for 20 or 2 for 1.
@@ -50,6 +56,12 @@ shown is what was paid and may not be the tax basis. NOTES.md has the finer rule
   transfer, and the new ones get the old ones' dates and cost. Give the records different dates.
 - A split that no account records can't be seen, so the shares come out unsplit. Nor can one that an
   account misses within 31 days of another that it records.
+- An unrelated purchase that matches a return of capital is taken for a spin-off, and gets the
+  parent's dates. Give the records different dates.
+- A spin-off that's written another way isn't recognized. If its purchase has no return, or one with
+  another day, account or amount, the new shares are shown as bought on that day. Write it as a
+  RtrnCap and a Buy of the same amount.
+- A return or a spin-off that one account records isn't looked for in the others.
 
 ## What's proved
 Of each purchase, sale, split and move:
@@ -70,12 +82,25 @@ Of each purchase, sale, split and move:
   `Q10`, does add some or is flagged. It may still be read in the wrong style: `Q20` is 2 for 1.
 - None of these changes any other holding.
 
+Of each return of capital and spin-off:
+- Cost sold plus cost remaining still equals cost paid, and no other holding changes.
+- A return changes no shares or dates, raises no cost, and takes none below zero. Each lot of known
+  cost loses its part by shares, as far as 0.00, and what's taken off counts as sold. The return is
+  flagged if any of those parts is more than its lot's cost, or no shares are held.
+- In a spin-off, each old lot and its new lot have the old one's date and line, and together cost
+  what it did. The new lots have just the purchase's shares, divided by the old lots' shares to within
+  a millionth of a share, and just the amount, divided by their costs. No total changes.
+- Given a day's records, a return is followed as a spin-off exactly when it and a purchase match only
+  each other, and the parent has shares, no lot of unknown cost, and at least that much cost.
+  Any other return that has a match is flagged.
+
 Of a whole file, once it has been cut into records:
 - Each record in an investment section is followed or flagged, unless it's only about cash and gives
   no shares. One in any other section is flagged if it looks like a trade or has no closing caret.
   None is followed twice, however a day's records are paired and ordered.
 - No purchase is invented: every lot that's held has the line and the date of a record that brought
-  shares in. The cost paid is what the purchases cost, and only flagged arrivals can add to it.
+  shares in. The cost paid is what the purchases cost, apart from those that are half of a spin-off,
+  and only flagged arrivals can add to it.
 - Every record's date is read in the one order. Of the orders that can read all the dates, take any
   that has the fewest records out of sequence. Unless you give `--dates`, the dates are read as that
   order reads them, or the order is flagged as a guess. If month first or day first is the only
@@ -90,24 +115,26 @@ Of two searches for mistakes:
 ## What's only tested
 - That those two searches are given the right holdings and sales, and that what they find is printed.
   Which sign is the rarer.
-- Cutting the file into records, and reading a number, a cost, a ratio, a name or a single date.
-  Which account a record is in.
+- Cutting the file into records, and reading a number, a cost, a return's amount, a ratio, a name or a
+  single date. Which account a record is in.
 - Which actions are purchases, sales or only cash, what looks like a trade, which dates are evidence
   of the order, which way a list runs, and how many of its records are out of sequence.
 - Which records are paired as a move, and the order in which the records are followed. That includes
-  the order of two lots with one date after a move.
+  the order of two lots with one date after a move or a spin-off, and that returns and spin-offs come
+  first in their day.
 - The other flags, including the one for an event that's in the file twice. `--rename`, the printing,
   and the exit code.
 - That a sound file gets a table at all. The proofs about a whole file are about the runs that make one.
 
-Generated files are compared with three models. One keeps every single share, and one has splits that
-some of three accounts miss. The third has two accounts, fractions of shares, transfers, mergers,
-reverse splits and busy days, in each date order. Its files are also tried with a record out of place,
-and as two exports that overlap. Other generated files vary the signs of sales, the case of names and
-a day's transfers.
+Generated files are compared with four models. One keeps every single share, one has splits that some
+of three accounts miss, and one has a day that's crowded with returns and purchases of like amounts.
+The fourth has two accounts, fractions of shares, transfers, mergers, reverse splits, returns of
+capital, spin-offs and busy days, in each date order. Its files are also tried with a record out of
+place, and as two exports that overlap. Other generated files vary the signs of sales, the case of
+names and a day's transfers.
 Damaged trades have to be in the table once or be flagged, damaged files are tried for crashes, and
-two scripts run about 200,000 records. The test files were all written for this project, and none is a real
-export.
+three scripts run about 200,000 records. The test files were all written for this project, and none is
+a real export.
 
 ## What's checked as it runs
 Totals are checked for overflow, and it stops at about nine billion shares in one holding. Indexes
