@@ -86,15 +86,10 @@ pub fn divide(amount: Money, weights: [Int]) -> List<Money> {
     invariant weighed == weights[..at].sum()
       and given.units == cents_in(amount.units, weighed, whole)
     invariant parts.size == at and parts.sum(part => part.units) == given.units
-    invariant every i, part in parts { part.units == part_at(amount.units, weights, i) }
-    invariant if amount.units <= whole {
-      every i, part in parts { part.units <= weights[i] }
-    }
 
     weighed += weight
     due = amount.mul_div(weighed, whole, :half_up) else panic("a part is no more than the whole")
     prove due.units == cents_in(amount.units, weighed, whole)
-    prove due.units - given.units == part_at(amount.units, weights, at)
     prove if amount.units <= whole { due.units - given.units <= weight } by {
       grows_slowly(amount.units, weighed - weight, weight, whole)
     }

@@ -251,6 +251,8 @@ pub fn Holding.return_capital(edit self, amount: Money) -> Returned {
   var lowered: Money = 0, over: Money = 0
   for at, part in parts {
     invariant @lots.size == parts.size and shares_in(@lots) == @shares.units
+
+    // The lots before this one are done, and the rest are as they were.
     invariant every i, lot in @lots {
       if i < at { is_lowered(lot, old @lots, i, amount) } else { lot == (old @lots)[i] }
     }

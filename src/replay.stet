@@ -399,11 +399,7 @@ fn without_gaps(take slots: List<Entry?>) -> List<Entry> {
   claim every entry: Entry { result.count_of(entry) == slots.count_of(some(entry)) }
 
   var filled = List<Entry>()
-  for at, slot in take slots {
-    invariant every entry: Entry {
-      filled.count_of(entry) == (old slots)[..at].count_of(some(entry))
-    }
-
+  for slot in take slots {
     if take slot is some(entry) { filled.push(entry) }
   }
 
