@@ -1,12 +1,11 @@
 # Notes
 
 ## Open questions about the spec
-- **Should a purchase that reinvests its own security's return still match another's?** We say yes, as the ticket words it. So if two funds in one account return the same amount on one day, and each buys more of itself with a Buy, they're taken for two spin-offs, each of the other, with no flag.
-- **Is "exactly 1.00 a share" told by the cost or by the price line?** We say the cost, which has to equal the number of shares. So a purchase with `I1.00` can still match if a commission or a fraction of a cent makes them differ.
+- **With `--account`, where does the cost of shares that were transferred between accounts go?** The ticket's three totals leave it out, so they wouldn't add up, which rule 2 forbids. We say that it goes with the shares: "Cost paid" rises in the account that they reach and falls in the one that they leave, and a line under the totals says by how much. A transfer never counts as sold, so the accounts' totals add up to the whole file's.
 
 ## Rules that must always hold
 1. A split changes how many shares I have, and never what they cost or when I bought them.
-2. Cost sold plus cost remaining equals cost paid, to the cent.
+2. Cost sold plus cost remaining equals cost paid, to the cent, for the whole file and for one account.
 3. A sale takes my oldest shares first.
 4. If I sold more than the history shows, I'm told, and no purchase is invented.
 5. Shares that are renamed, or moved to another account, keep their dates and their cost.
@@ -16,6 +15,7 @@
 9. The flags for a missed split, a sale's sign and a guessed merger change no lot, date, cost or total.
 10. A spin-off only divides cost. Each old lot and its new lot together cost what the old one did, to the cent, and have its date.
 11. A return of capital never changes my shares or their dates, raises a cost, or takes one below zero.
+12. An account's table is the same with `--account` as without it.
 
 ## Other rules
 Dates
@@ -53,10 +53,17 @@ Returns of capital and spin-offs
 - A return is divided among its holding's lots by their shares, with the running total rounded half up to the cent, oldest first. Each part lowers its lot's cost as far as 0.00, and what's over never passes to another lot. Its sum is flagged, or the whole amount if no shares are held.
 - A lot of unknown cost stays unknown, and its part of a return is neither counted nor flagged.
 - What a return takes off counts in "Cost sold or removed". If there's any, a line directly under the three totals says how much.
-- A return matches a Buy or BuyX of another security, in its account and on its day, whose cost is its amount. A purchase at exactly 1.00 a share never matches. Two names that `--rename` joins are one security. Two records that match only each other are one spin-off, which changes none of the three totals.
+- A return matches a Buy or BuyX of another security, in its account and on its day, whose cost is its amount. A purchase at exactly 1.00 a share never matches. That's one whose cost equals its number of shares, whatever its price line says. Two names that `--rename` joins are one security. Two records that match only each other are one spin-off, which changes none of the three totals.
+- A Buy or BuyX of a return's own security, in its account and on its day, whose cost is its amount, reinvests that return, even at 1.00 a share. Neither record then matches anything, so they're a plain return and a plain purchase, with no flag for a possible spin-off. If several such returns or purchases are alike, that goes for all of them.
 - In a spin-off, each lot of the parent gives a new lot with its date and line, shown as "spun off". The new shares are divided by the lots' shares, as in a merger, and the amount by their costs, rounded as a return is. A new lot goes after any that are already held with its date.
 - If either record has a second match, or the parent has no shares, a lot of unknown cost, or less cost than the amount, they're followed separately, and the purchase keeps its own place in the day. Each such return is flagged, before any flag for what's over.
 - Returns and spin-offs come before their day's other records, in the day's order of the returns. So shares that are bought or moved in that day take no part, but those from an earlier spin-off that day do. They apply only in their own account, and each is listed with the splits.
+
+One account
+- `--account` takes a whole name, in any case, and the last one given counts. The report keeps the file's spelling. It's refused if no record that's followed is in that account. `--account ""` is the records that are under no account.
+- It prints that account's table, changes and totals. A transfer is listed in both of its accounts. The line about dates, the flags and the exit code are the whole file's.
+- "Cost paid" is what was bought, reinvested or added in the account, plus the cost that transfers brought in, less what they took out. If those two differ, a line under the totals gives the difference. "Cost sold or removed" is what its sales, removals and returns of capital took.
+- Its totals say that they leave out unknown costs if a lot of unknown cost was ever in it, even one that a transfer brought in or took out.
 
 Damaged files
 - A record with no closing caret, a repeated field, a number after a small q, an unknown action, or an unreadable date or number of shares is flagged and left out. So is one with no action, unless it has a date and neither a security nor shares.
