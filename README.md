@@ -45,7 +45,8 @@ A return of capital lowers the cost of its holding's lots, by their shares, and 
 in "Cost sold or removed". If a Buy of another security has the same amount, account and day, and
 neither has a second match, the two are a spin-off. Each of the parent's lots then gives part of its
 cost to a new lot, which is shown as "spun off" with the parent lot's date and line. A purchase at
-exactly 1.00 a share is taken for cash swept into a money fund, and never for a spin-off.
+exactly 1.00 a share is taken for cash swept into a money fund, and never for a spin-off. A Buy of
+the return's own security for that amount reinvests it, and then neither record matches anything.
 
 ## What can go wrong with no flag
 - A split that's written plainly as `Q0.5` or `Q20` is read in Quicken's way, as 1 for 20 or 2 for 1.

@@ -731,3 +731,79 @@ test "a spin-off comes before its day's split and merger" with scenarios {
     expect run_command("- --splits quicken", input) == CommandResult { stdout: expected }
   })
 }
+
+test "two funds that each reinvest a return aren't spin-offs of each other" with scenarios {
+  input = file([
+    "!Account|NIRA|TInvst",
+    "!Type:Invst|D1/25/90|NBuy|YPipeline|Q100|T1000.00",
+    "D3/14/95|NBuy|YRealty|Q100|T2000.00",
+    "D3/15/99|NRtrnCap|YPipeline|T45.00",
+    "D3/15/99|NBuy|YPipeline|Q3|T45.00",
+    "D3/15/99|NRtrnCapX|YRealty|T45.00",
+    "D3/15/99|NBuyX|YRealty|Q2|T45.00",
+  ])
+  expected = """
+    Dates are read as month/day/year, because line 6 has 1/25/90.
+
+    Still held in IRA
+    Security  Date        How     Shares      Cost  Line
+    Pipeline  1990-01-25  bought     100    955.00     6
+    Pipeline  1999-03-15  bought       3     45.00    23
+    Pipeline  total                  103  1,000.00
+
+    Realty    1995-03-14  bought     100  1,955.00    12
+    Realty    1999-03-15  bought       2     45.00    34
+    Realty    total                  102  2,000.00
+
+    Splits, renamings and transfers
+    1999-03-15  Pipeline in IRA returned 45.00 of capital, which lowered its cost by 45.00
+    1999-03-15  Realty in IRA returned 45.00 of capital, which lowered its cost by 45.00
+
+    Cost sold or removed     90.00
+    Cost remaining        3,000.00
+    Cost paid             3,090.00
+    The cost sold or removed includes 90.00 of capital returned.
+
+    """
+  with_tool(() => {
+    expect run_command("-", input) == CommandResult { stdout: expected }
+  })
+}
+
+test "a reinvested return is no second match for a spin-off beside it" with scenarios {
+  input = file([
+    "!Account|NIRA|TInvst",
+    "!Type:Invst|D1/25/90|NBuy|YAcme|Q100|T1000.00",
+    "D3/14/95|NBuy|YRealty|Q100|T2000.00",
+    "D3/15/99|NRtrnCap|YRealty|T45.00",
+    "D3/15/99|NBuy|YRealty|Q2|T45.00",
+    "D3/15/99|NRtrnCap|YAcme|T45.00",
+    "D3/15/99|NBuy|YBell|Q5|T45.00",
+  ])
+  expected = """
+    Dates are read as month/day/year, because line 6 has 1/25/90.
+
+    Still held in IRA
+    Security  Date        How       Shares      Cost  Line
+    Acme      1990-01-25  bought       100    955.00     6
+
+    Bell      1990-01-25  spun off       5     45.00     6
+
+    Realty    1995-03-14  bought       100  1,955.00    12
+    Realty    1999-03-15  bought         2     45.00    23
+    Realty    total                    102  2,000.00
+
+    Splits, renamings and transfers
+    1999-03-15  Realty in IRA returned 45.00 of capital, which lowered its cost by 45.00
+    1999-03-15  Acme in IRA spun off 5 Bell, with 45.00 of its cost
+
+    Cost sold or removed     45.00
+    Cost remaining        3,000.00
+    Cost paid             3,045.00
+    The cost sold or removed includes 45.00 of capital returned.
+
+    """
+  with_tool(() => {
+    expect run_command("-", input) == CommandResult { stdout: expected }
+  })
+}

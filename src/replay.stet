@@ -322,7 +322,7 @@ fn Outcome.follow(edit self, event: schedule.Event) {
 // True if nothing has been invented since `before`, and each spin-off since then is of a match.
 spec fn Outcome.builds_on(self, before: Outcome) -> Bool {
   (not before.rests_on(before.followed) or @rests_on(@followed)) and every halves in @spun_off {
-    before.spun_off.has(halves) or spin_offs.matches(halves.0, halves.1)
+    before.spun_off.has(halves) or spin_offs.could_match(halves.0, halves.1)
   }
 }
 
@@ -372,7 +372,7 @@ fn Outcome.follow_return(edit self, candidates: Candidates, at: Size) -> Size? {
   // A return that has a match is never followed apart from it in silence.
   claim if succeeds
       and result is none
-      and any other in today { spin_offs.matches(today[at], other) } {
+      and any other in today { spin_offs.matches(today, today[at], other) } {
     @flagged().has(today[at].line)
   }
 
@@ -476,7 +476,7 @@ pub fn run(all: [Entry]) -> Outcome {
 
   claim if succeeds { result.rests_on(result.followed) }
   claim if succeeds {
-    every halves in result.spun_off { spin_offs.matches(halves.0, halves.1) }
+    every halves in result.spun_off { spin_offs.could_match(halves.0, halves.1) }
   }
 
   // Every flag that's raised on the way is still there at the end.
@@ -488,7 +488,7 @@ pub fn run(all: [Entry]) -> Outcome {
   days = all.chunks_by(entry => entry.date)
   for at, day in days {
     invariant outcome.rests_on(outcome.followed)
-    invariant every halves in outcome.spun_off { spin_offs.matches(halves.0, halves.1) }
+    invariant every halves in outcome.spun_off { spin_offs.could_match(halves.0, halves.1) }
     invariant outcome.flags.size == Outcome.flag.calls.size
     invariant every entry: Entry {
       outcome.times_followed(entry) == days[..at].flat_map(done => done).count_of(entry)
@@ -500,7 +500,7 @@ pub fn run(all: [Entry]) -> Outcome {
 
   for miss in misses {
     invariant outcome.rests_on(outcome.followed)
-    invariant every halves in outcome.spun_off { spin_offs.matches(halves.0, halves.1) }
+    invariant every halves in outcome.spun_off { spin_offs.could_match(halves.0, halves.1) }
     invariant outcome.flags.size == Outcome.flag.calls.size
 
     outcome.flag(

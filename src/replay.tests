@@ -366,3 +366,35 @@ test "a spin-off of too many shares to count names its line" {
     "D1/2/99|NBuy|YNew|Q9000000000|T60",
   ]) fails Overflow { line: 19 }
 }
+
+test "a return that's reinvested matches nothing, even at 1.00 a share or with a twin" {
+  own = each("D1/2/99|NBuy|YOld|Q7|T60", "D1/2/99|NBuyX|Yold|Q60|I1")
+  twin = each("D1/2/99|NDiv", "D1/2/99|NRtrnCapX|YOld|T60", "D1/2/99|NBuy|YOld|Q8|T60")
+  outcome =
+    after_two_purchases([own, "D1/2/99|NRtrnCap|YOld|T60", twin, "D1/2/99|NBuy|YNew|Q7|T60"])
+  expect outcome.lots().last() == "New 1999-01-02 7 60.00"
+  expect outcome.flags.is_empty()
+}
+
+test "a ReinvDiv, or a Buy of another cost or day, doesn't reinvest a return" {
+  own = each(
+    "D1/2/99|NReinvDiv|YOld|Q7|T60",
+    "D1/2/99|NBuy|YOld|Q7|T60.01",
+    "D1/3/99|NBuy|YOld|Q7|T60",
+  )
+  outcome = after_two_purchases(["D1/2/99|NRtrnCap|YOld|T60", "D1/2/99|NBuy|YNew|Q7|T60", own])
+  expect outcome.descriptions() == ["Old spun off 7 New, with 60.00 of its cost"]
+}
+
+test "a purchase under another name of the same security reinvests its return" {
+  input = file([
+    "D1/2/96|NBuy|YOld|Q9|T90",
+    "D1/2/99|NRtrnCap|YOld|T8",
+    "D1/2/99|NBuy|YNew|Q4|T8",
+    "D1/2/99|NBuy|YBell|Q3|T8",
+  ])
+  outcome = run(history.read(input, history.Choices { order: :mdy, renames: ["Old=New"] }).entries)
+  expect outcome.lots()
+    == ["New 1996-01-02 9 82.00", "New 1999-01-02 4 8.00", "Bell 1999-01-02 3 8.00"]
+  expect outcome.flags.is_empty()
+}

@@ -45,8 +45,16 @@ fn Record.is_return(self) -> Bool { @kind is :returned | :returned_x }
 fn Spot.label(self) -> Text { "{@fund.name} in {@account.name}" }
 fn money(cents: Int) -> Text { "{cents / 100}.{(cents % 100).zero_pad(2)}" }
 
-fn matches(returned: Record, purchase: Record) -> Bool {
+fn reinvests(purchase: Record, returned: Record) -> Bool {
   returned.is_return()
+    and purchase.kind is :buy | :buy_x
+    and purchase.spot == returned.spot
+    and purchase.amount == returned.amount
+}
+
+fn matches(day: [Record], returned: Record, purchase: Record) -> Bool {
+  returned.is_return()
+    and not day.any(other => reinvests(other, returned) or reinvests(purchase, other))
     and purchase.kind is :buy | :buy_x
     and purchase.spot.account == returned.spot.account
     and purchase.spot.fund != returned.spot.fund
@@ -131,9 +139,9 @@ fn Model.follow(edit self, day: [Record], first: Int) {
   var spun = List<Record>()
   for at, record in day {
     if not record.is_return() { continue }
-    purchases = day.filter(other => matches(record, other))
+    purchases = day.filter(other => matches(day, record, other))
     if purchases is [purchase]
-        and day.count(other => matches(other, purchase)) == 1
+        and day.count(other => matches(day, other, purchase)) == 1
         and @spin_off(record.spot, purchase) {
       spun.push(purchase)
       continue

@@ -2,11 +2,10 @@
 // purchase of the new security for the same amount, in the same account and on the same day.
 import ./amounts { Money }
 import ./entries { Entry }
-import ./holding { Lot }
 import ./ledger { SpinOff }
 
-// True if a return and a purchase match, given that they're on one day.
-pub spec fn matches(returned: Entry, purchase: Entry) -> Bool {
+// True if a return and a purchase on one day match, unless either is part of a reinvestment.
+pub spec fn could_match(returned: Entry, purchase: Entry) -> Bool {
   returned.action is :return_capital(amount)
     and purchase.action is :buy(lot)
     and lot.purchase.origin is :bought
@@ -16,17 +15,40 @@ pub spec fn matches(returned: Entry, purchase: Entry) -> Bool {
     and purchase.place.security != returned.place.security
 }
 
+// True if a purchase buys more of a return's own security with it, given that they're on one day.
+spec fn reinvests(purchase: Entry, returned: Entry) -> Bool {
+  returned.action is :return_capital(amount)
+    and purchase.action is :buy(lot)
+    and lot.purchase.origin is :bought
+    and lot.cost == amount
+    and purchase.place == returned.place
+}
+
+spec fn is_in_reinvestment(day: [Entry], entry: Entry) -> Bool {
+  any other in day { reinvests(entry, other) or reinvests(other, entry) }
+}
+
+pub spec fn matches(day: [Entry], returned: Entry, purchase: Entry) -> Bool {
+  could_match(returned, purchase)
+    and not is_in_reinvestment(day, returned)
+    and not is_in_reinvestment(day, purchase)
+}
+
 // Cash that's swept into a money fund buys shares at exactly 1.00 each.
-fn is_sweep(lot: Lot) -> Bool { i128(lot.cost.units) * 10_000_000 == lot.shares.units }
+fn is_sweep(entry: Entry) -> Bool {
+  entry.action is :buy(lot) and i128(lot.cost.units) * 10_000_000 == lot.shares.units
+}
 
 // What a return or a purchase is looked up by.
 data Key { is_return: Bool, account: Text, amount: Money }
+
+fn Key.opposite(self) -> Key { Key { ..self, is_return: not @is_return } }
 
 fn key_of(entry: Entry) -> Key? {
   account = entry.place.account
   match entry.action {
     :return_capital(amount) => Key { is_return: true, account, amount }
-    :buy(lot) if lot.purchase.origin is :bought and not is_sweep(lot) => Key {
+    :buy(lot) if lot.purchase.origin is :bought => Key {
       is_return: false,
       account,
       amount: lot.cost,
@@ -38,106 +60,105 @@ fn key_of(entry: Entry) -> Key? {
 // The position in its day of the only record that matches one, if there's just one.
 pub type Match = nothing | only(Size) | several
 
-// The positions of a day's returns and purchases, by their key and then by their security. So a
-// search ends within three steps, however many records are alike.
-pub type Candidates { groups: Groups, pub readonly day: [Entry] }
-  claim are_groups_of(@groups, @day, @day.size)
+// True if each entry has its key, unless it's a sweep or part of a reinvestment.
+spec fn are_keys_of(keys: [Key?], day: [Entry]) -> Bool {
+  keys.size == day.size and every at, entry in day {
+    keys[at] == if is_sweep(entry) or is_in_reinvestment(day, entry) { none } else { key_of(entry) }
+  }
+}
 
-type Groups = Map<Key, Map<Text, List<Size>>>
+fn keys_of(day: [Entry]) -> List<Key?> {
+  claim are_keys_of(result, day)
 
-// True if the groups have just the first `count` of the day's entries, each in its own, once.
-spec fn are_groups_of(groups: Groups, day: [Entry], count: Int) -> Bool {
-  count <= day.size
+  written = Set.of(day.filter_map(entry => (try key_of(entry), entry.place.security)))
+  day.map(entry => {
+    key = try key_of(entry)
+    is_reinvestment = written.has((key.opposite(), entry.place.security))
+    if is_reinvestment or is_sweep(entry) { none } else { key }
+  })
+}
+
+// A day's returns and purchases that are free to match, with their positions by key. Two with
+// opposite keys are never of one security, since that would be a reinvestment.
+pub type Candidates { keys: List<Key?>, groups: Groups, pub readonly day: [Entry] }
+  claim are_keys_of(@keys, @day) and are_groups_of(@groups, @keys, @keys.size)
+
+type Groups = Map<Key, List<Size>>
+
+// True if the groups have just the positions of the first `count` keys, each in its own, once.
+spec fn are_groups_of(groups: Groups, keys: [Key?], count: Int) -> Bool {
+  count <= keys.size
     and (every at in 0..count {
-      if key_of(day[at]) is some(key) {
-        groups.get(key) is some(alike)
-          and alike.get(day[at].place.security) is some(positions)
-          and positions.has(at)
-      }
+      if keys[at] is some(key) { groups.get(key) is some(positions) and positions.has(at) }
     })
-    and every key, alike in groups {
-      every security, positions in alike {
-        positions.size > 0
-          and (positions.size == 1 or positions[0] != positions[1])
-          and every at in positions {
-            at < count and key_of(day[at]) == key and day[at].place.security == security
-          }
-      }
+    and every key, positions in groups {
+      positions.size > 0
+        and (positions.size == 1 or positions[0] != positions[1])
+        and every at in positions { at < count and keys[at] == key }
     }
 }
 
 pub fn Candidates.new(day: [Entry]) -> Candidates {
   claim result.day == day
 
+  keys = keys_of(day)
   var groups: Groups = Map()
-  for at, entry in day {
-    invariant are_groups_of(groups, day, at)
+  for at, key in keys {
+    invariant are_groups_of(groups, keys, at)
 
-    key = key_of(entry) else continue
-    groups.get_or_insert(key, Map()).get_or_insert(entry.place.security, []).push(at)
+    if key is some(free) { groups.get_or_insert(free, []).push(at) }
   }
 
-  Candidates { groups, day }
+  Candidates { keys, groups, day }
 }
 
-spec fn go_together(one: Entry, other: Entry) -> Bool { matches(one, other) or matches(other, one) }
+spec fn go_together(day: [Entry], one: Entry, other: Entry) -> Bool {
+  matches(day, one, other) or matches(day, other, one)
+}
 
-// Finds the purchases that a return matches, or the returns that a purchase does.
-fn Candidates.search(self, entry: Entry) -> Match {
+// Finds the purchases that the return at a position matches, or the returns that a purchase does.
+fn Candidates.search(self, position: Size) -> Match {
+  require position < @day.size
+  spec entry = @day[position]
   claim match result {
-    :nothing => every other in @day { not go_together(entry, other) }
+    :nothing => every other in @day { not go_together(@day, entry, other) }
     :only(at) => at < @day.size
-      and every i, other in @day { go_together(entry, other) == (i == at) }
+      and every i, other in @day { go_together(@day, entry, other) == (i == at) }
     :several => any i in 0..@day.size {
       any j in 0..@day.size {
-        i != j and go_together(entry, @day[i]) and go_together(entry, @day[j])
+        i != j and go_together(@day, entry, @day[i]) and go_together(@day, entry, @day[j])
       }
     }
   }
 
-  key = key_of(entry) else return :nothing
-  alike = @groups.get(Key { ..key, is_return: not key.is_return }) else return :nothing
-  var found: Size? = none
-  for security, positions in alike {
-    invariant if found is some(at) {
-      at < @day.size and go_together(entry, @day[at]) and not _rest.has(@day[at].place.security)
-    }
-
-    invariant every i, other in @day {
-      if go_together(entry, other) and not _rest.has(other.place.security) { found == i }
-    }
-
-    if security == entry.place.security { continue }
-    if found is not none or positions.size > 1 { return :several }
-    found = positions[0]
-  }
-
-  if found is some(at) { :only(at) } else { :nothing }
+  key = @keys[position] else return :nothing
+  positions = @groups.get(key.opposite()) else return :nothing
+  if positions is [at] { :only(at) } else { :several }
 }
 
 // True if the records at these positions match each other, and neither has a second match.
 pub spec fn match_alone(day: [Entry], returned: Int, purchase: Int) -> Bool {
   0 <= returned < day.size and 0 <= purchase < day.size and every i, other in day {
-    matches(day[returned], other) == (i == purchase)
-      and matches(other, day[purchase]) == (i == returned)
+    matches(day, day[returned], other) == (i == purchase)
+      and matches(day, other, day[purchase]) == (i == returned)
   }
 }
 
 // A return only has its purchase to itself if that matches no other return.
 pub fn Candidates.match_of(self, returned: Size) -> Match {
   require returned < @day.size and @day[returned].action is :return_capital(_)
-  claim (result is :nothing) == every other in @day { not matches(@day[returned], other) }
+  claim (result is :nothing) == every other in @day { not matches(@day, @day[returned], other) }
   claim every purchase: Size {
     (result == :only(purchase)) == match_alone(@day, returned, purchase)
   }
 
-  found = @search(@day[returned])
-  if found is :only(at) and @search(@day[at]) is :several { :several } else { found }
+  found = @search(returned)
+  if found is :only(at) and @search(at) is :several { :several } else { found }
 }
 
 // The spin-off that a return and its matching purchase would be.
 pub fn of(returned: Entry, purchase: Entry) -> SpinOff {
-  proved require matches(returned, purchase)
+  proved require could_match(returned, purchase)
   claim result.parent == returned.place and returned.action == :return_capital(result.cost)
   claim result.child == purchase.place
     and purchase.action is :buy(bought)

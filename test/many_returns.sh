@@ -56,3 +56,18 @@ awk 'BEGIN {
 
 timeout 5 "$PROGRAM" quarterly.qif > out
 grep -q '^Trust  *total  *360  *12,000.00$' out
+
+# On one day, 60,000 funds each return one amount and reinvest it, beside one real spin-off of that
+# amount. The time mustn't grow with the square of their number.
+awk 'BEGIN {
+  print "!Type:Invst"
+  for (fund = 0; fund <= 60000; fund++) printf "D1/25/96\nNBuy\nYFund %d\nQ10\nT100\n^\n", fund
+  for (fund = 0; fund <= 60000; fund++) {
+    printf "D1/25/97\nNRtrnCap\nYFund %d\nT7\n^\n", fund
+    printf "D1/25/97\nNBuy\nY%s %d\nQ3\nT7\n^\n", fund ? "Fund" : "Trust", fund
+  }
+}' > reinvested.qif
+
+timeout 30 "$PROGRAM" reinvested.qif > out
+test "$(grep -c ' spun off .* of its cost$' out)" = 1
+grep -q '^The cost sold or removed includes 420,000.00 of capital returned.$' out
