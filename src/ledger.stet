@@ -1,6 +1,6 @@
 // Every holding, with the totals of what was paid and what was sold.
 import unicode
-import ./amounts { Money, Ratio, Shares, TooLarge, sure_to_fit }
+import ./amounts { Cents, Money, Ratio, Shares, TooLarge, sure_to_fit }
 import ./holding {
   Holding, Lot, Returned, are_divided, are_lowered, are_spun_off, are_newest, are_oldest,
   are_scaled, cost_of, shares_in, with_lot,
@@ -18,8 +18,26 @@ pub fn Place.table_order(self) -> (Text, Text) {
   (unicode.name_key(@account), unicode.name_key(@security))
 }
 
+// One account's part of the ledger's totals. Shares that move to another take their cost paid
+// along.
+pub data Totals {
+  paid: Money = 0,
+  transferred: Cents = 0,  // the part of `paid` that transfers brought in, less what they took out
+  sold: Money = 0,
+  returned: Money = 0,
+  has_unknown_cost: Bool = false,  // of any lot that was ever in the account
+}
+
+// The cost is negative for shares that leave.
+fn Totals.transfer(edit self, cost: Cents, is_cost_known: Bool) {
+  @paid += cost
+  @transferred += cost
+  if not is_cost_known { @has_unknown_cost = true }
+}
+
 pub type Ledger {
   pub readonly holdings: Map<Place, Holding> = Map(),
+  accounts: Map<Text, Totals> = Map(),
   pub readonly paid: Money = 0,
   pub readonly sold: Money = 0,  // the cost of the shares that are gone, not what they fetched
   pub readonly returned: Money = 0,  // the part of `sold` that returns of capital took off
@@ -27,6 +45,18 @@ pub type Ledger {
 }
   // Cost sold plus cost remaining equals cost paid.
   claim @sold.units + @holdings.values().sum(held => cost_of(held.lots)) == @paid.units
+
+  // And so it does in each account.
+  claim every account: Text {
+    totals = @accounts.get(account) else Totals {}
+    totals.sold.units + cost_in(@holdings, account) == totals.paid.units
+  }
+
+spec fn cost_in(holdings: Map<Place, Holding>, account: Text) -> Int {
+  holdings.entry_list().sum(held => {
+    if held.key.account == account { cost_of(held.value.lots) } else { 0 }
+  })
+}
 
 pub fn Ledger.new() -> Ledger { Ledger {} }
 
@@ -43,6 +73,20 @@ pub fn Ledger.remaining(self) -> Money {
   claim @sold + result == @paid
 
   @holdings.values().sum(held => held.cost())
+}
+
+pub fn Ledger.totals_in(self, account: Text) -> Totals { @accounts.get(account) else Totals {} }
+
+pub fn Ledger.remaining_in(self, account: Text) -> Money {
+  claim result.units == cost_in(@holdings, account)
+  claim @totals_in(account).sold + result == @totals_in(account).paid
+
+  var remaining: Money = 0
+  for place, held in @holdings {
+    if place.account == account { remaining += held.cost() }
+  }
+
+  remaining
 }
 
 pub fn Ledger.buy(edit self, place: Place, lot: Lot) {
@@ -65,7 +109,12 @@ pub fn Ledger.buy(edit self, place: Place, lot: Lot) {
   paid = @paid.checked_add(lot.cost) else fail TooLarge {}
   @holdings.get_or_insert(place, Holding()).add(lot)
   @paid = paid
-  if not lot.purchase.is_cost_known { @has_unknown_cost = true }
+  edit totals = @accounts.get_or_insert(place.account, Totals {})
+  totals.paid += lot.cost
+  if not lot.purchase.is_cost_known {
+    @has_unknown_cost = true
+    totals.has_unknown_cost = true
+  }
 }
 
 // Sells the oldest shares, and returns how many of those wanted weren't there.
@@ -86,7 +135,9 @@ pub fn Ledger.sell(edit self, place: Place, wanted: Shares) -> Shares {
 
   edit held = @holdings.get(place) else return wanted
   taken = held.take_oldest(wanted)
-  @sold += taken.cost()
+  cost = taken.cost()
+  @sold += cost
+  @accounts.get_or_insert(place.account, Totals {}).sold += cost
   wanted - taken.shares
 }
 
@@ -137,12 +188,15 @@ pub fn Ledger.return_capital(edit self, place: Place, amount: Money) -> Returned
   returned = held.return_capital(amount)
   @sold += returned.lowered
   @returned += returned.lowered
+  edit totals = @accounts.get_or_insert(place.account, Totals {})
+  totals.sold += returned.lowered
+  totals.returned += returned.lowered
   returned
 }
 
 // New shares that come to the holders of another security, with this much of its cost.
 pub data SpinOff { parent: Place, child: Place, shares: Shares, cost: Money }
-  where parent != child, shares > 0, cost > 0
+  where parent != child, parent.account == child.account, shares > 0, cost > 0
 
 // True if the parent's lots were divided, and their new lots joined what was in the new place.
 pub spec fn SpinOff.is_made(self, before: Ledger, after: Ledger) -> Bool {
@@ -284,6 +338,10 @@ pub fn Ledger.move(edit self, move: Move) -> Moved {
   target.add_all(moved.lots)
   @holdings[move.from] = source
   @holdings[move.to] = target
+  cost = moved.cost()
+  is_cost_known = moved.is_cost_known()
+  @accounts.get_or_insert(move.from.account, Totals {}).transfer(-cost, is_cost_known)
+  @accounts.get_or_insert(move.to.account, Totals {}).transfer(cost, is_cost_known)
   prove route.leads(move, old self, self)
-  Moved { missing, cost: moved.cost(), is_cost_known: moved.is_cost_known() }
+  Moved { missing, cost, is_cost_known }
 }

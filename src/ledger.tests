@@ -1,4 +1,4 @@
-import ./samples { lot, spun_off_lot }
+import ./samples { lot, lot_of_unknown_cost, spun_off_lot }
 
 fn place(security: Str) -> Place { Place { account: "", security } }
 
@@ -89,4 +89,50 @@ test "spun-off lots take their places by date, and change no total" {
   expect ledger.holdings[place("B")].lots
     == [lot(1995, 1, 30), spun_off_lot(1995, 10, 100), spun_off_lot(1999, 5, 90), lot(2001, 1, 70)]
   expect (ledger.paid, ledger.sold, ledger.returned, ledger.remaining()) == (2000, 0, 0, 2000)
+}
+
+fn in_ira(security: Str) -> Place { Place { account: "IRA", security } }
+
+test "each account has its own totals" {
+  var ledger = with_two_purchases()
+  ledger.buy(in_ira("A"), lot(1996, 10, 500))
+  ledger.buy(in_ira("B"), lot_of_unknown_cost(1997, 10))
+  expect ledger.return_capital(in_ira("A"), 45).over == 0
+  expect ledger.sell(place("A"), 110) == 0
+  ledger.spin_off(SpinOff { parent: in_ira("A"), child: in_ira("C"), shares: 1, cost: 55 })
+  expect ledger.move(Move { from: in_ira("C"), to: in_ira("D"), sent: 1, received: 2 }).cost == 55
+  expect ledger.totals_in("") == Totals { paid: 1900, sold: 1180 }
+  expect ledger.totals_in("IRA")
+    == Totals { paid: 500, sold: 45, returned: 45, has_unknown_cost: true }
+  expect ledger.totals_in("Roth") == Totals {}
+  expect ["", "IRA", "Roth"].map(account => ledger.remaining_in(account)) == [720, 455, 0]
+}
+
+test "a transfer takes its cost paid to the other account, and brings it back" {
+  var ledger = with_two_purchases()
+  _ = ledger.move(Move { from: place("A"), to: in_ira("A"), sent: 110, received: 110 })
+  expect ledger.totals_in("") == Totals { paid: 720, transferred: -1180 }
+  expect ledger.totals_in("IRA") == Totals { paid: 1180, transferred: 1180 }
+  _ = ledger.move(Move { from: in_ira("A"), to: place("A"), sent: 110, received: 110 })
+  expect ledger.totals_in("") == Totals { paid: 1900 } and ledger.totals_in("IRA") == Totals {}
+}
+
+test "an unknown cost only reaches another account with its own lot" {
+  var ledger = with_two_purchases()
+  ledger.buy(place("A"), lot_of_unknown_cost(2001, 10))
+  _ = ledger.move(Move { from: place("A"), to: in_ira("A"), sent: 150, received: 150 })
+  expect not ledger.totals_in("IRA").has_unknown_cost
+  _ = ledger.move(Move { from: place("A"), to: in_ira("A"), sent: 10, received: 10 })
+  expect ledger.totals_in("IRA").has_unknown_cost and ledger.totals_in("").has_unknown_cost
+}
+
+test "the largest cost can be transferred back and forth" {
+  var ledger = Ledger()
+  ledger.buy(place("A"), lot(1995, 1, 90_000_000_000_000_000))
+  for _ in 0..3 {
+    _ = ledger.move(Move { from: place("A"), to: in_ira("A"), sent: 1, received: 1 })
+    _ = ledger.move(Move { from: in_ira("A"), to: place("A"), sent: 1, received: 1 })
+  }
+
+  expect ledger.totals_in("") == Totals { paid: 90_000_000_000_000_000 }
 }
