@@ -35,6 +35,7 @@ Build it with `stet build`, which writes tmp/main. Then:
 | `--dates mdy`, `dmy` or `ymd` | the file doesn't settle the order of its dates |
 | `--rename "Old Name=New Name"` | the records just begin to use another name. Repeat it for each renaming |
 | `--splits quicken` or `plain` | a split is flagged as unclear. Quicken writes 2 for 1 as `Q20`, and some programs as `Q2` |
+| `--account NAME` | you only want one account's table, changes and totals. Case doesn't matter |
 
 It exits with 0 if nothing is flagged, 1 if there's a table with flags, and 2 if there's no table.
 
@@ -47,6 +48,10 @@ neither has a second match, the two are a spin-off. Each of the parent's lots th
 cost to a new lot, which is shown as "spun off" with the parent lot's date and line. A purchase at
 exactly 1.00 a share is taken for cash swept into a money fund, and never for a spin-off. A Buy of
 the return's own security for that amount reinvests it, and then neither record matches anything.
+
+With `--account`, the line about dates, the flags and the exit code are still the whole file's. A
+transfer between accounts isn't a sale, so it takes its cost out of one account's "Cost paid" and adds
+it to the other's, and a line under the totals says how much.
 
 ## What can go wrong with no flag
 - A split that's written plainly as `Q0.5` or `Q20` is read in Quicken's way, as 1 for 20 or 2 for 1.

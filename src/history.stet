@@ -25,6 +25,14 @@ pub data History {
 }
 
 pub data NoInvestments {}
+pub data NoSuchAccount { name: Text }
+
+// The file's own spelling of an account that the user has named.
+pub fn History.account_named(self, name: Str) -> Text {
+  accounts = Set.of(@entries.map(entry => entry.place.account)).keys()
+  accounts.first_where(account => unicode.name_key(account) == unicode.name_key(name))
+    else fail NoSuchAccount { name }
+}
 
 fn dates_of(section: Section) -> List<Written> {
   section.records.filter_map(record => {

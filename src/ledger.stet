@@ -18,14 +18,13 @@ pub fn Place.table_order(self) -> (Text, Text) {
   (unicode.name_key(@account), unicode.name_key(@security))
 }
 
-// One account's part of the ledger's totals. Shares that move to another take their cost paid
-// along.
+// The totals of one account, or of all. Shares that change accounts take their cost paid along.
 pub data Totals {
   paid: Money = 0,
   transferred: Cents = 0,  // the part of `paid` that transfers brought in, less what they took out
   sold: Money = 0,
   returned: Money = 0,
-  has_unknown_cost: Bool = false,  // of any lot that was ever in the account
+  has_unknown_cost: Bool = false,  // of any lot that was ever there
 }
 
 // The cost is negative for shares that leave.
@@ -73,6 +72,10 @@ pub fn Ledger.remaining(self) -> Money {
   claim @sold + result == @paid
 
   @holdings.values().sum(held => held.cost())
+}
+
+pub fn Ledger.totals(self) -> Totals {
+  Totals { paid: @paid, sold: @sold, returned: @returned, has_unknown_cost: @has_unknown_cost }
 }
 
 pub fn Ledger.totals_in(self, account: Text) -> Totals { @accounts.get(account) else Totals {} }

@@ -16,10 +16,15 @@ data Options {
   dates: dates.Order?,          // the order of the dates, if the file doesn't settle it
   splits: numbers.SplitStyle?,  // whether a 2-for-1 split is Q20 (quicken) or Q2 (plain)
   renames: List<Text>,          // treat the security OLD as an earlier name of NEW
+  account: Text?,               // show only this account's table, changes and totals
 }
 
 Options is cli.Cli {
-  file as "FILE", dates as "--dates", splits as "--splits", renames as "--rename OLD=NEW"
+  file as "FILE",
+  dates as "--dates",
+  splits as "--splits",
+  renames as "--rename OLD=NEW",
+  account as "--account NAME"
 }
 
 fn make_printout(options: Options) -> Printout {
@@ -30,7 +35,7 @@ fn make_printout(options: Options) -> Printout {
     renames: options.renames,
   }
 
-  printout.make(input, choices)
+  printout.make(input, choices, options.account)
 }
 
 fn mixed_message(mixed: dates.Mixed) -> Text {
@@ -47,6 +52,8 @@ fn main() -> u8 {
     return match e {
       io.Error(reason) => give_up("{reason}")
       history.NoInvestments(_) => give_up("the file has no QIF investment records")
+      history.NoSuchAccount(account) =>
+        give_up("--account: the file has no shares in \"{account.name}\"")
       dates.Mixed(mixed) => give_up(mixed_message(mixed))
       renames.BadRename(bad) => give_up("--rename: {bad.why}")
       replay.Overflow(at) => give_up("line {at.line} makes a total too large to count")

@@ -11,7 +11,7 @@ import ./spin_offs { Candidates, Match }
 import ./splits { Miss, Splits }
 
 // Something other than a trade that changed a holding. The report lists these to be checked.
-pub data Change { date: Date, description: Text }
+pub data Change { date: Date, accounts: List<Text>, description: Text }
 
 pub data Outcome {
   ledger: Ledger,
@@ -103,6 +103,7 @@ fn Outcome.remove(edit self, entry: Entry, wanted: Shares) {
   if gone > 0 {
     @changes.push(Change {
       date: entry.date,
+      accounts: [entry.place.account],
       description: "{shares_text(gone)} {entry.place.label()} removed",
     })
   }
@@ -134,14 +135,14 @@ fn Outcome.split(edit self, entry: Entry, ratio: Ratio) {
   after = @ledger.shares_at(entry.place)
   description = "{entry.place.label()} split {ratio.after} for {ratio.before}: "
     + "{shares_text(before)} became {shares_text(after)}"
-  @changes.push(Change { date: entry.date, description })
+  @changes.push(Change { date: entry.date, accounts: [entry.place.account], description })
 }
 
 fn Outcome.return_capital(edit self, entry: Entry, amount: Money) {
   returned = @ledger.return_capital(entry.place, amount)
   description = "{entry.place.label()} returned {money_text(amount)} of capital, "
     + "which lowered its cost by {money_text(returned.lowered)}"
-  @changes.push(Change { date: entry.date, description })
+  @changes.push(Change { date: entry.date, accounts: [entry.place.account], description })
   if returned.over > 0 {
     @flag(
       entry,
@@ -259,7 +260,8 @@ fn Outcome.apply_move(edit self, pair: Pair) {
   its_cost = if moved.is_cost_known { "cost of {money_text(moved.cost)}" } else { "unknown cost" }
   description = "{shares_text(move.sent)} {move.from.label()} became "
     + "{shares_text(move.received)} {move.to.label()}, at the same {its_cost}"
-  @changes.push(Change { date: entry.date, description })
+  accounts: List<Text> = [move.from.account, move.to.account]
+  @changes.push(Change { date: entry.date, accounts, description })
   if moved.missing > 0 { @flag(entry, shortage("moved", move.sent, moved.missing)) }
   if pair.disputes(moved.cost) {
     @flag(
@@ -335,7 +337,7 @@ fn Outcome.spin_off(edit self, date: Date, spin_off: SpinOff) {
   @ledger.spin_off(spin_off)
   description = "{spin_off.parent.label()} spun off {shares_text(spin_off.shares)} "
     + "{spin_off.child.security}, with {money_text(spin_off.cost)} of its cost"
-  @changes.push(Change { date, description })
+  @changes.push(Change { date, accounts: [spin_off.parent.account], description })
 }
 
 const maybe_spin_off = "this may be a spin-off, but it was followed as a return of capital and a purchase. Check the cost held, and give unrelated records different dates."

@@ -1,11 +1,11 @@
 // Writes the table of what's still held, and what's needed to check it.
 import printf
 import unicode
-import ./amounts { Shares, money_text, shares_text }
+import ./amounts { Money, Shares, money_text, shares_text }
 import ./dates { Settled }
 import ./flags { Flag }
 import ./holding { Holding }
-import ./ledger { Ledger, Place }
+import ./ledger { Ledger, Place, Totals }
 import ./replay { Outcome }
 
 fn dates_line(settled: Settled) -> Text {
@@ -62,11 +62,16 @@ fn account_table(ledger: Ledger, places: [Place]) -> Text {
   unicode.format_table(rows, [:left, :left, :left, :right, :right, :right])
 }
 
-fn holdings(ledger: Ledger) -> Text {
+fn holdings(ledger: Ledger, only: Text?) -> Text {
   places = ledger.holdings.keys()
+    .filter(place => only is none or only == place.account)
     .filter(place => not ledger.holdings[place].lots.is_empty())
     .sorted_by(place => place.table_order())
-  if places.is_empty() { return "No shares are still held.\n" }
+  if places.is_empty() {
+    in_account = if only is some(name) and not name.is_empty() { " in {name}" } else { "" }
+    return line("No shares are still held{in_account}.")
+  }
+
   tables = places.chunks_by(place => place.account).map(group => {
     account = group[0].account
     title = if account.is_empty() { "Still held" } else { "Still held in {account}" }
@@ -76,20 +81,27 @@ fn holdings(ledger: Ledger) -> Text {
   tables.join("\n")
 }
 
-fn totals(ledger: Ledger) -> Text {
+fn totals_table(totals: Totals, remaining: Money) -> Text {
   rows: List<List<Text>> = [
-    ["Cost sold or removed", money_text(ledger.sold)],
-    ["Cost remaining", money_text(ledger.remaining())],
-    ["Cost paid", money_text(ledger.paid)],
+    ["Cost sold or removed", money_text(totals.sold)],
+    ["Cost remaining", money_text(remaining)],
+    ["Cost paid", money_text(totals.paid)],
   ]
   var text = unicode.format_table(rows, [:left, :right])
-  if ledger.returned > 0 {
+  if totals.returned > 0 {
     text.add(
-      "The cost sold or removed includes {money_text(ledger.returned)} of capital returned.\n"
+      "The cost sold or removed includes {money_text(totals.returned)} of capital returned.\n"
     )
   }
 
-  if ledger.has_unknown_cost {
+  transferred = money_text(totals.transferred.abs())
+  if totals.transferred > 0 {
+    text.add("The cost paid includes a net {transferred} transferred from other accounts.\n")
+  } else if totals.transferred < 0 {
+    text.add("The cost paid leaves out a net {transferred} transferred to other accounts.\n")
+  }
+
+  if totals.has_unknown_cost {
     text.add("These totals leave out the costs that are unknown.\n")
   }
 
@@ -103,15 +115,28 @@ fn flag_line(flag: Flag) -> Text {
   line(if flag.line is some(number) { "Line {number}: {flag.message}" } else { flag.message })
 }
 
-// The flags come last, where they're still on the screen after a long table.
-pub fn write(settled: Settled, outcome: Outcome) -> Text {
-  var parts: List<Text> = [line(dates_line(settled)), holdings(outcome.ledger)]
-  if not outcome.changes.is_empty() {
-    changes = outcome.changes.map(change => line("{change.date}  {change.description}"))
+// The flags come last, where they're still on the screen after a long table. They're the whole
+// file's, even if `only` names the one account to show.
+pub fn write(settled: Settled, outcome: Outcome, only: Text?) -> Text {
+  ledger = outcome.ledger
+  var parts: List<Text> = [line(dates_line(settled)), holdings(ledger, only)]
+  changes = outcome.changes.filter_map(change => {
+    if only is some(account) and not change.accounts.has(account) { return none }
+    line("{change.date}  {change.description}")
+  })
+
+  if not changes.is_empty() {
     parts.push("Splits, renamings and transfers\n" + changes.join(""))
   }
 
-  parts.push(totals(outcome.ledger))
+  parts.push(
+    if only is some(account) {
+      totals_table(ledger.totals_in(account), ledger.remaining_in(account))
+    } else {
+      totals_table(ledger.totals(), ledger.remaining())
+    }
+  )
+
   if not outcome.flags.is_empty() {
     flagged = outcome.flags.sorted_by(flag => flag.line else 0).map(flag_line)
     parts.push("FLAGGED: {flagged.size.with_noun("thing", "things")} to check\n" + flagged.join(""))
