@@ -61,6 +61,9 @@ data Written { account: Account, date: Date, fields: Text }
 data Split { spot: Spot, date: Date, held_elsewhere: Int }
 data Moved { from: Spot, to: Spot, sent: Int, received: Int }
 
+// What an account's own records add up to, in cents.
+data Sums { bought: Int = 0, sold: Int = 0, returned: Int = 0 }
+
 type Model {
   today: Date,
   parcels: Map<Spot, List<Parcel>> = Map(),
@@ -68,6 +71,7 @@ type Model {
   paid: Int = 0,
   sold: Int = 0,
   returned: Int = 0,
+  sums: Map<Account, Sums> = Map.of(Account.all, account => (account, Sums {})),
   shortages: Int = 0,
   excess_returns: Int = 0,
   repeated_splits: Int = 0,
@@ -136,6 +140,7 @@ fn Model.buy(edit self, spot: Spot, count: Int, price: Int, is_reinvested: Bool)
   parcel = Parcel { date: @today, how, millionths: count * 375_000, cents: count * price }
   @parcels[spot] = @held(spot) + [parcel]
   @paid += parcel.cents
+  @sums[spot.account].bought += parcel.cents
   action = if is_reinvested { "ReinvDiv" } else { "Buy" }
   @write(spot, action, "Q{quantity(parcel.millionths)}|T{money(parcel.cents)}")
 }
@@ -163,7 +168,9 @@ fn Model.take_out(edit self, spot: Spot, wanted: Int) -> List<Parcel> {
 }
 
 fn Model.sell(edit self, spot: Spot, wanted: Int) {
-  @sold += @take_out(spot, wanted).sum(parcel => parcel.cents)
+  cents = @take_out(spot, wanted).sum(parcel => parcel.cents)
+  @sold += cents
+  @sums[spot.account].sold += cents
   _ = @sold_today.add(spot)
   @write(spot, "Sell", "Q{quantity(wanted)}")
 }
@@ -225,6 +232,8 @@ fn Model.return_capital(edit self, spot: Spot, cents: Int, timing: Timing) {
     parcel.cents -= lowered
     @sold += lowered
     @returned += lowered
+    @sums[spot.account].sold += lowered
+    @sums[spot.account].returned += lowered
     if lowered < part { is_over = true }
   }
 
@@ -395,6 +404,70 @@ test "a busy file's table matches the model, unless its dates are flagged as a g
   } else {
     model.expect_printed(unaided)
   }
+}
+
+// The lines under the heading that begins this way, up to the next heading or the totals.
+fn lines_under(text: Str, heading: Str) -> List<Text> {
+  var lines = List<Text>(), is_under = false
+  for line in text.lines() {
+    if ["Still held", "Splits,", "Cost sold", "FLAGGED"].any(start => line.starts_with(start)) {
+      is_under = line.starts_with(heading)
+    }
+
+    if is_under and not line.is_empty() { lines.push(line) }
+  }
+
+  lines
+}
+
+// It takes what transfers brought in to be whatever the account's own records don't explain.
+fn Model.totals_in(self, account: Account) -> List<Text> {
+  sums = @sums[account]
+  spots = all_spots().filter(spot => spot.account == account)
+  remaining = spots.flat_map(spot => @held(spot)).sum(parcel => parcel.cents)
+  brought = sums.sold + remaining - sums.bought
+  var lines: List<Text> = [
+    "Cost sold or removed {money(sums.sold)}",
+    "Cost remaining {money(remaining)}",
+    "Cost paid {money(sums.bought + brought)}",
+  ]
+  if sums.returned > 0 {
+    lines.push("The cost sold or removed includes {money(sums.returned)} of capital returned.")
+  }
+
+  if brought > 0 {
+    lines.push("The cost paid includes a net {money(brought)} transferred from other accounts.")
+  } else if brought < 0 {
+    lines.push("The cost paid leaves out a net {money(-brought)} transferred to other accounts.")
+  }
+
+  lines
+}
+
+test "an account alone has its part of the whole report, and the model's totals" (
+  steps: Steps,
+  account: Account,
+) {
+  model = model_after(steps, 1996)
+  input = model.qif(:mdy, false)
+  whole = printout.make(input, Choices { order: :mdy })
+  alone = printout.make(input, Choices { order: :mdy }, account.name.upper_ascii())
+
+  table_lines = lines_under(whole.text, "Still held in {account.name}")
+  expect lines_under(alone.text, "Still held") == table_lines
+  expect alone.text.contains("No shares are still held in {account.name}.")
+    == table_lines.is_empty()
+
+  heading = "Splits, renamings and transfers"
+  changes = lines_under(whole.text, heading).filter(line => line.contains(" in {account.name}"))
+  listed: List<Text> = if changes.is_empty() { [] } else { [heading] }
+  expect lines_under(alone.text, heading) == listed + changes
+
+  totals = lines_under(alone.text, "Cost sold").map(line => line.words().list().join(" "))
+  expect totals == model.totals_in(account)
+
+  expect alone.text.lines()[0] == whole.text.lines()[0] and alone.is_flagged == whole.is_flagged
+  expect lines_under(alone.text, "FLAGGED") == lines_under(whole.text, "FLAGGED")
 }
 
 type Offset = Int where -400 <= it <= 400
