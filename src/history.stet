@@ -29,6 +29,12 @@ pub data NoSuchAccount { name: Text }
 
 // The file's own spelling of an account that the user has named.
 pub fn History.account_named(self, name: Str) -> Text {
+  spec key = unicode.name_key(name)
+  claim succeeds == any entry in @entries { unicode.name_key(entry.place.account) == key }
+  claim if succeeds {
+    unicode.name_key(result) == key and any entry in @entries { entry.place.account == result }
+  }
+
   accounts = Set.of(@entries.map(entry => entry.place.account)).keys()
   accounts.first_where(account => unicode.name_key(account) == unicode.name_key(name))
     else fail NoSuchAccount { name }

@@ -27,13 +27,6 @@ pub data Totals {
   has_unknown_cost: Bool = false,  // of any lot that was ever there
 }
 
-// The cost is negative for shares that leave.
-fn Totals.transfer(edit self, cost: Cents, is_cost_known: Bool) {
-  @paid += cost
-  @transferred += cost
-  if not is_cost_known { @has_unknown_cost = true }
-}
-
 pub type Ledger {
   pub readonly holdings: Map<Place, Holding> = Map(),
   accounts: Map<Text, Totals> = Map(),
@@ -80,6 +73,32 @@ pub fn Ledger.totals(self) -> Totals {
 
 pub fn Ledger.totals_in(self, account: Text) -> Totals { @accounts.get(account) else Totals {} }
 
+// What an account's totals have gained since `before`, in cents.
+spec data Gain { paid: Int = 0, transferred: Int = 0, sold: Int = 0, returned: Int = 0 }
+
+spec fn Ledger.gain(self, before: Ledger, account: Text) -> Gain {
+  now = @totals_in(account)
+  was = before.totals_in(account)
+  Gain {
+    paid: now.paid.units - was.paid.units,
+    transferred: now.transferred.units - was.transferred.units,
+    sold: now.sold.units - was.sold.units,
+    returned: now.returned.units - was.returned.units,
+  }
+}
+
+// True if the account has gained just what the whole ledger has, and no other account has changed.
+spec fn Ledger.counts_in(self, before: Ledger, account: Text) -> Bool {
+  @gain(before, account) == Gain {
+    paid: @paid.units - before.paid.units,
+    sold: @sold.units - before.sold.units,
+    returned: @returned.units - before.returned.units,
+  }
+    and every other: Text {
+      other == account or @totals_in(other) == before.totals_in(other)
+    }
+}
+
 pub fn Ledger.remaining_in(self, account: Text) -> Money {
   claim result.units == cost_in(@holdings, account)
   claim @totals_in(account).sold + result == @totals_in(account).paid
@@ -97,6 +116,7 @@ pub fn Ledger.buy(edit self, place: Place, lot: Lot) {
     == (old @paid.units + lot.cost.units > Int.max_value()
       or (old self).shares_at(place).units + lot.shares.units > Int.max_value())
   claim if succeeds { @paid == old @paid + lot.cost and @sold == old @sold }
+  claim @counts_in(old self, place.account)
   claim if succeeds {
     @shares_at(place) == (old self).shares_at(place) + lot.shares
   }
@@ -125,6 +145,7 @@ pub fn Ledger.sell(edit self, place: Place, wanted: Shares) -> Shares {
   claim result == max(wanted - (old self).shares_at(place), 0)
   claim @shares_at(place) == max((old self).shares_at(place) - wanted, 0)
   claim @paid == old @paid and @sold >= old @sold
+  claim @counts_in(old self, place.account)
 
   // What stays is the newest purchases. The oldest of them may be a part, with its part of the
   // cost.
@@ -166,7 +187,7 @@ pub fn Ledger.split(edit self, place: Place, ratio: Ratio) {
     (old self).shares_at(place).units * ratio.after > sure_to_fit * ratio.before
   }
 
-  claim @paid == old @paid and @sold == old @sold
+  claim @paid == old @paid and @sold == old @sold and identical(@accounts, old @accounts)
   claim every other: Place {
     other == place or @holdings.get(other) == (old @holdings).get(other)
   }
@@ -183,6 +204,7 @@ pub fn Ledger.return_capital(edit self, place: Place, amount: Money) -> Returned
   claim result.over.units == holding.cents_over(amount, had)
   claim @paid == old @paid
   claim @sold == old @sold + result.lowered and @returned == old @returned + result.lowered
+  claim @counts_in(old self, place.account)
   claim every other: Place {
     other == place or @holdings.get(other) == (old @holdings).get(other)
   }
@@ -225,6 +247,7 @@ pub fn Ledger.spin_off(edit self, spin_off: SpinOff) {
   proved require @can_spin_off(spin_off)
   claim if succeeds { spin_off.is_made(old self, self) }
   claim @paid == old @paid and @sold == old @sold and @returned == old @returned
+  claim identical(@accounts, old @accounts)
 
   // It's only refused if more than nine billion shares would be in one place.
   claim if fails {
@@ -287,6 +310,31 @@ pub spec fn Move.is_made(self, before: Ledger, after: Ledger, cost: Money) -> Bo
   }
 }
 
+// The cents that a move of shares with this cost brings to an account, less what it takes away.
+spec fn Move.brings(self, account: Text, cost: Money) -> Int {
+  (if account == @to.account { cost.units } else { 0 })
+    - (if account == @from.account { cost.units } else { 0 })
+}
+
+fn transfer(edit accounts: Map<Text, Totals>, move: Move, cost: Money, is_cost_known: Bool) {
+  claim every account: Text {
+    now = accounts.get(account) else Totals {}
+    was = (old accounts).get(account) else Totals {}
+    now.paid.units == was.paid.units + move.brings(account, cost)
+      and now.transferred.units == was.transferred.units + move.brings(account, cost)
+      and now.sold == was.sold
+      and now.returned == was.returned
+  }
+
+  edit from = accounts.get_or_insert(move.from.account, Totals {})
+  from.paid -= cost
+  from.transferred -= cost
+  edit to = accounts.get_or_insert(move.to.account, Totals {})
+  to.paid += cost
+  to.transferred += cost
+  if not is_cost_known { to.has_unknown_cost = true }
+}
+
 // Moves the oldest shares with their dates and costs. Nothing arrives in place of missing ones.
 pub fn Ledger.move(edit self, move: Move) -> Moved {
   claim if succeeds {
@@ -296,6 +344,14 @@ pub fn Ledger.move(edit self, move: Move) -> Moved {
   claim @paid == old @paid and @sold == old @sold
 
   claim if succeeds { move.is_made(old self, self, result.cost) }
+
+  // The cost paid goes with the shares, and no account counts them as sold.
+  claim if succeeds {
+    every account: Text {
+      brought = move.brings(account, result.cost)
+      @gain(old self, account) == Gain { paid: brought, transferred: brought }
+    }
+  }
 
   // It's only refused if more than nine billion shares would be in one place.
   claim if fails {
@@ -343,8 +399,11 @@ pub fn Ledger.move(edit self, move: Move) -> Moved {
   @holdings[move.to] = target
   cost = moved.cost()
   is_cost_known = moved.is_cost_known()
-  @accounts.get_or_insert(move.from.account, Totals {}).transfer(-cost, is_cost_known)
-  @accounts.get_or_insert(move.to.account, Totals {}).transfer(cost, is_cost_known)
+  prove every account: Text {
+    cost_in(@holdings, account) == cost_in(old @holdings, account) + move.brings(account, cost)
+  }
+
+  transfer(edit @accounts, move, cost, is_cost_known)
   prove route.leads(move, old self, self)
   Moved { missing, cost, is_cost_known }
 }
