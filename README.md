@@ -98,7 +98,17 @@ Of each return of capital and spin-off:
   a millionth of a share, and just the amount, divided by their costs. No total changes.
 - Given a day's records, a return is followed as a spin-off exactly when it and a purchase match only
   each other, and the parent has shares, no lot of unknown cost, and at least that much cost.
-  Any other return that has a match is flagged.
+  Any other return that has a match is flagged. A return that's reinvested, and the purchase that
+  reinvests it, match nothing.
+
+Of each account:
+- Its cost sold plus its cost remaining equals its cost paid, to the cent.
+- What a purchase, a sale or a return of capital adds to the file's totals, it adds to its own
+  account's, and to no other's. A split or a spin-off changes no account's totals.
+- A transfer takes just the cost of its shares from one account's cost paid to the other's, and
+  counts as sold in neither.
+- The name given to `--account` is found exactly when a record that's followed is in an account of
+  that name, in any case.
 
 Of a whole file, once it has been cut into records:
 - Each record in an investment section is followed or flagged, unless it's only about cash and gives
@@ -130,16 +140,18 @@ Of two searches for mistakes:
   first in their day.
 - The other flags, including the one for an event that's in the file twice. `--rename`, the printing,
   and the exit code.
+- That `--account` prints the right table, changes, totals and lines under them, and that the table
+  and the flags are the same as without it.
 - That a sound file gets a table at all. The proofs about a whole file are about the runs that make one.
 
 Generated files are compared with four models. One keeps every single share, one has splits that some
 of three accounts miss, and one has a day that's crowded with returns and purchases of like amounts.
 The fourth has two accounts, fractions of shares, transfers, mergers, reverse splits, returns of
 capital, spin-offs and busy days, in each date order. Its files are also tried with a record out of
-place, and as two exports that overlap. Other generated files vary the signs of sales, the case of
-names and a day's transfers.
+place, as two exports that overlap, and one account at a time. Other generated files vary the signs of
+sales, the case of names and a day's transfers.
 Damaged trades have to be in the table once or be flagged, damaged files are tried for crashes, and
-three scripts run about 200,000 records. The test files were all written for this project, and none is
+four scripts run about 200,000 records. The test files were all written for this project, and none is
 a real export.
 
 ## What's checked as it runs
