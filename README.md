@@ -70,6 +70,11 @@ it to the other's, and a line under the totals says how much.
 - A return or a spin-off that one account records isn't looked for in the others.
 
 ## What's proved
+These rules are about the records as they were read, and reading them is only tested. A cost that's
+unknown counts as 0.00 in every total. A move is a renaming, a merger or a transfer whose ShrsOut and
+ShrsIn were paired, and pairing them is only tested too. If they aren't paired, as when they're a day
+apart, the shares count as sold, and then as added with a flag.
+
 Of each purchase, sale, split and move:
 - Cost sold plus cost remaining equals cost paid, to the cent.
 - A purchase is held with its own date, shares and cost, after those of its day or earlier, which
@@ -78,14 +83,15 @@ Of each purchase, sale, split and move:
   ratio, to within a millionth of a share, and the holding's total to within half of that.
 - A sale takes the oldest shares first, and part of a purchase takes its part of the cost, to the
   nearest cent. It's flagged as short exactly when it's of more shares than are held.
-- In a renaming, a merger or a transfer, the oldest shares leave, and each lot arrives with its own
-  date and cost. The number that arrives is the file's, shared among the lots as in a split. If
-  there are too few to move, or they can't be carried over, that's flagged.
-- Shares are only carried over with no flag if the security or the number stays the same, or the
-  file gives the very cost that they had.
+- In a move, the oldest shares leave, and each lot arrives with its own date and cost. The number
+  that arrives is the file's, shared among the lots as in a split. If too few are held, or the
+  shares lose their dates and costs, that's flagged.
+- A move that changes both the security and the number of shares is flagged, unless the file gives
+  the very cost that they had.
 - Shares that arrive from nowhere are flagged, and so is a split of no shares.
-- Unless you give `--splits`, a split that would add shares if it's read plainly, such as `Q2` or
-  `Q10`, does add some or is flagged. It may still be read in the wrong style: `Q20` is 2 for 1.
+- Unless you give `--splits`, a ratio that could mean more shares, such as `Q2` or `Q10`, is never
+  read as fewer or as no change without being flagged as unclear. It may still be misread: `Q20` is
+  taken as 2 for 1, and not 20 for 1.
 - None of these changes any other holding.
 
 Of each return of capital and spin-off:
@@ -105,23 +111,25 @@ Of each account:
 - Its cost sold plus its cost remaining equals its cost paid, to the cent.
 - What a purchase, a sale or a return of capital adds to the file's totals, it adds to its own
   account's, and to no other's. A split or a spin-off changes no account's totals.
-- A transfer takes just the cost of its shares from one account's cost paid to the other's, and
+- A move between accounts takes just the cost of its shares from one's cost paid to the other's, and
   counts as sold in neither.
 - The name given to `--account` is found exactly when a record that's followed is in an account of
   that name, in any case.
 
 Of a whole file, once it has been cut into records:
 - Each record in an investment section is followed or flagged, unless it's only about cash and gives
-  no shares. One in any other section is flagged if it looks like a trade or has no closing caret.
-  None is followed twice, however a day's records are paired and ordered.
+  no shares. That a sound record is followed, and not flagged and left out, is only tested.
+- A record in any other section is flagged if it looks like a trade or has no closing caret.
+- No record is followed twice, however a day's records are paired and ordered. But an event that's
+  in the file twice is two records, and both are followed.
 - No purchase is invented: every lot that's held has the line and the date of a record that brought
   shares in. The cost paid is what the purchases cost, apart from those that are half of a spin-off,
   and only flagged arrivals can add to it.
-- Every record's date is read in the one order. Of the orders that can read all the dates, take any
-  that has the fewest records out of sequence. Unless you give `--dates`, the dates are read as that
-  order reads them, or the order is flagged as a guess. If month first or day first is the only
-  order that reads them all, it's used, and isn't called a guess.
-- All of these flags are handed to the report.
+- All of the dates are read in one order, which is yours if you give `--dates`.
+- Otherwise, if some order can read every date, the dates are read in the one that leaves the fewest
+  records out of sequence, or the order is flagged as a guess. It's also a guess if two orders tie and
+  give different days. If only month first or only day first reads them all, it's used with no flag.
+- The flags above are handed to the report, though that isn't proved of the one for an unclear ratio.
 
 Of two searches for mistakes:
 - Given what was held as a split's day began, an account with records of the security is found to
@@ -138,8 +146,8 @@ Of two searches for mistakes:
 - Which records are paired as a move, and the order in which the records are followed. That includes
   the order of two lots with one date after a move or a spin-off, and that returns and spin-offs come
   first in their day.
-- The other flags, including the one for an event that's in the file twice. `--rename`, the printing,
-  and the exit code.
+- The other flags, including those for an unknown cost and for an event that's in the file twice.
+  `--rename`, the printing, and the exit code.
 - That `--account` prints the right table, changes, totals and lines under them, and that the table
   and the flags are the same as without it.
 - That a sound file gets a table at all. The proofs about a whole file are about the runs that make one.
