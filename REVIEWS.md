@@ -95,3 +95,9 @@ they already have:
 
 Still open in NOTES.md: with `--account`, a transfer changes "Cost paid", which isn't how the ticket
 words it. The report says so, and the totals add up.
+
+### What's called proved
+README.md now says where four proofs stop. The rules for moves only cover records that were paired.
+Unknown costs count as nothing. A reader that flagged sound records and left them out would meet the
+claims, as in bug 2. And no claim or test takes the flag for an unclear ratio as far as the report,
+though it was printed when tried.
