@@ -101,3 +101,131 @@ README.md now says where four proofs stop. The rules for moves only cover record
 Unknown costs count as nothing. A reader that flagged sound records and left them out would meet the
 claims, as in bug 2. And no claim or test takes the flag for an unclear ratio as far as the report,
 though it was printed when tried.
+
+## 2027-01-09, a second review, of dbb7ee5
+Three more bugs were found, and none is mended. The code is the same as above, so those findings stand.
+Records are written as above, and `[Old]` stands for the `!Account` and `!Type:Invst` headers of Old.
+
+### What was tried
+- 30,000 files with up to four trades, splits, transfers and renamings on one day, in two accounts.
+  Each was written from a known history and compared with that, and not with a model of NOTES.md.
+  Every table that differed had two moves on the day, or a sale before an incoming move (gap 3).
+- By hand: splits around transfers, several ways to write a spin-off, lists of prices, odd dates and
+  ratios, names that look alike, `--rename` with commas and mistakes, and bad options.
+- A header before each of 100,000 records, 50,000 securities, 200 accounts, 2,000 renamings, 200,000
+  unusable records, daily splits, and two mergers of 10,000 lots on one day. Each took under a second.
+
+### Bug 1. Shares that arrive and then leave on one day stay in the table
+A gift arrives, and two of its shares go in fees:
+
+    D3/14/96|NShrsIn|YAcme|Q100|T1,000.00|^
+    D3/14/96|NShrsOut|YAcme|Q2|^
+
+**Right:** 98 Acme at 980.00, with one flag for the arrival. NOTES.md says that a day's records keep
+the file's order, and that an unpaired ShrsOut counts as sold. That's what it prints if the second
+record is a Sell, or is a day later.
+
+**Seen:** 100 Acme at 1,000.00, exit code 1, and a second flag that isn't true:
+
+    Line 8: 1996-03-14, Acme: 2 removed, but the history shows none. No purchase was invented for the missing 2.
+
+With `Q100` in both, she should hold nothing, and is shown 100. The same happens to shares that pass
+through a name or an account, so that they're held twice:
+
+    [Old]
+    D3/14/96|NBuy|YX|Q100|T1000|^
+    D6/30/05|NShrsOut|YX|Q100|^
+    D6/30/05|NShrsIn|YY|Q50|T1000|^
+    D6/30/05|NShrsOut|YY|Q50|^
+    [New]
+    D6/30/05|NShrsIn|YY|Q50|^
+
+She has 50 Y, in New. The report has 50 Y in New and 50 more in Old, with the same untrue flag. And
+renaming 100 X to Y and then to Z, on one day, leaves her with 100 Z and 100 Y.
+
+### Bug 2. A trade between two parts of a transfer is followed after both
+A fund is transferred, pays a last dividend, and sends that along too:
+
+    [Old]
+    D3/14/96|NBuy|YFund|Q100|T1,000.00|^
+    D6/30/05|NShrsOut|YFund|Q100|^
+    D6/30/05|NReinvDiv|YFund|Q2|T50.00|^
+    D6/30/05|NShrsOut|YFund|Q2|^
+    [New]
+    D6/30/05|NShrsIn|YFund|Q102|^
+
+**Right:** 102 shares at 1,050.00 in New, none in Old, and no flag. The day's records keep the file's
+order, and in that order she's never short. That's what it prints if the dividend is written first.
+
+**Seen:** 100 in New and 2 in Old, exit code 1, and "102 moved, but the history shows only 100". A
+later sale of the 102 is flagged as short, and the 2 stay in the table.
+
+With a sale between the parts, the answer is wrong **with no flag**, and exit code 0:
+
+    [Old]
+    D3/14/96|NBuy|YFund|Q100|T1000|^
+    D3/14/97|NBuy|YFund|Q100|T2000|^
+    D3/14/98|NBuy|YFund|Q100|T9000|^
+    D6/30/05|NShrsOut|YFund|Q100|^
+    D6/30/05|NSell|YFund|Q100|^
+    D6/30/05|NShrsOut|YFund|Q100|^
+    [New]
+    D6/30/05|NShrsIn|YFund|Q200|^
+
+The sale should take 1997's shares, the oldest that are left, so that 2,000.00 is sold and 10,000.00
+remains. It takes 1998's, so 9,000.00 is sold and 3,000.00 remains. NOTES.md does add up a day's
+ShrsOut records to pair them, but doesn't say that this moves one ahead of a trade. A split in that
+place is flagged.
+
+### Bug 3. A fractional price with no date is read as a date
+This is the least likely of the three, since it needs a price line that has lost its date.
+
+    D3/4/96|NBuy|YX|Q1|T10|^
+    D4/1/96|NBuy|YX|Q1|T10|^
+    !Type:Prices
+    "X",25 3/8|^
+
+**Right:** month first, flagged as a guess, as it is when the line ends in `,""`. A price isn't a date.
+
+**Seen:** "Dates are read as day/month/year, because line 15 has 25 3/8.", with no flag and exit code
+0. The purchases are dated 3 April and 4 January. If the file also has `3/14/96`, it's refused with
+exit code 2, because a line "has the day first (25 3/8)".
+
+### For the owner to decide
+Each of these was seen, and follows the written rules or falls between them. With no flag, and exit
+code 0:
+1. **Shares that are transferred around a split are split twice, or never.** A splits 100 into 200 on
+   5/20 and sends them to B on 5/21. B, which had 10, records the same split on 5/23. She's shown 420
+   shares, and has 220. Shares that go from B to A on 5/21 are never split.
+2. **Accounts can disagree about one security.** One splits 2 for 1 and the other 3 for 1 on the same
+   day. Or one records only the first of two splits in a month. Or only one records a spin-off, a
+   renaming and the new name's splits, or a split that's written as a ShrsOut and a ShrsIn.
+3. **A sale can take shares that arrive after it.** B sells its 100, which cost 9,000.00, and later
+   that day receives 100 older ones that cost 1,000.00. The cost sold is 1,000.00.
+4. **`--rename` accepts a misspelled new name.** With `Acme=Apx`, a sale of Apex takes the newer shares,
+   and the old ones are shown as Apx. It also joins a name that's used again: with `Philip
+   Morris=Altria`, a later spin-off called Philip Morris is shown as more Altria.
+5. **A spin-off is missed if it's a cent out, or if one return pays for two companies.** The new shares
+   get that day's date, and "Cost paid" counts their cost twice.
+6. **A bond with no total costs a hundred times too much.** `Q10,000` at `I99 1/2` is 995,000.00.
+7. **Two exports that overlap count twice, if only the second names the account.**
+8. **One mistyped date can turn all the others round.** In a day-first file of purchases on the first
+   of the month, a bank record's `01/13/97` puts them all in January. The years 1096 and 2996 pass too.
+9. **More ratios that are cut short leave odd shares.** `Q13.333` turns 300 into 400, but `Q13.3330`
+   into 399.99. `Q10.833`, for 13 for 12, gives 324.99.
+10. **A list that has only one day is never read newest first,** even if the file's other lists are. So
+    50 shares that were bought after that day's split are shown as 100.
+
+With a flag, but a wrong table or advice:
+
+11. **A spin-off that's written lot by lot, on each purchase's own date, goes wrong.** On the first
+    date the return finds no shares, and is flagged. The next pair is taken from the first lot, with no
+    flag of its own. Lots of 1,000.00 and 4,000.00 should keep 800.00 and 3,200.00, and keep 200.00 and
+    4,000.00. I recall that Quicken writes spin-offs this way, but had no real export to check.
+12. **An account that writes a split as a ShrsOut and a ShrsIn is told that it missed it,** if another
+    has a StkSplit. Adding the record after them, as advised, makes its 200 shares 400, with no flag.
+13. **A merger loses its dates and cost if the odd fraction is sold after it.** Of 100.5 X, 100 become
+    50 Y, and the next record sells the 0.5. The flag says to use one date, which they already have.
+14. **Free shares swallow part of a return.** 100 shares that are written with `T0.00` have an unknown
+    cost. Beside 100 bought ones, a return of 400.00 lowers the cost by 200.00, and only the free
+    shares are flagged.
