@@ -1,7 +1,7 @@
 # Notes
 
 ## Open questions about the spec
-- **With `--account`, where does the cost of shares that were transferred between accounts go?** The ticket's three totals leave it out, so they wouldn't add up, which rule 2 forbids. We say that it goes with the shares: "Cost paid" rises in the account that they reach and falls in the one that they leave, and a line under the totals says by how much. A transfer never counts as sold, so the accounts' totals add up to the whole file's.
+None.
 
 ## Rules that must always hold
 1. A split changes how many shares I have, and never what they cost or when I bought them.
@@ -16,6 +16,7 @@
 10. A spin-off only divides cost. Each old lot and its new lot together cost what the old one did, to the cent, and have its date.
 11. A return of capital never changes my shares or their dates, raises a cost, or takes one below zero.
 12. An account's table is the same with `--account` as without it.
+13. Shares that are transferred take their cost with them. It leaves one account's "Cost paid" for the other's, and counts as sold in neither.
 
 ## Other rules
 Dates
