@@ -1053,3 +1053,39 @@ test "an account that never held shares is shown, even if its name is odd or emp
       == refusal(`--account: the file has no shares in "Zo"`)
   })
 }
+
+test "a split written as ShrsIn and ShrsOut, and a merger of more than is held, keep their cost"
+    with scenarios {
+  input = file([
+    "!Type:Invst|D3/14/96|NBuy|YAcme|Q100|T1000.00",
+    "D3/14/96|NBuy|YBell|Q80|T1600.00",
+    "D5/20/01|NShrsIn|YAcme|Q200",
+    "D5/20/01|NShrsOut|YAcme|Q100",
+    "D6/30/05|NShrsOut|YBell|Q100",
+    "D6/30/05|NShrsIn|YCord|Q50|T1600.00",
+  ])
+  expected = """
+    Dates are read as month/day/year, because line 2 has 3/14/96.
+
+    Still held
+    Security  Date        How     Shares      Cost  Line
+    Acme      1996-03-14  bought     200  1,000.00     2
+
+    Cord      1996-03-14  bought      40  1,600.00     8
+
+    Splits, renamings and transfers
+    2001-05-20  100 Acme became 200 Acme, at the same cost of 1,000.00
+    2005-06-30  100 Bell became 50 Cord, at the same cost of 1,600.00
+
+    Cost sold or removed      0.00
+    Cost remaining        2,600.00
+    Cost paid             2,600.00
+
+    FLAGGED: 1 thing to check
+    Line 24: 2005-06-30, Bell: 100 moved, but the history shows only 80. No purchase was invented for the missing 20.
+
+    """
+  with_tool(() => {
+    expect run_command("-", input) == CommandResult { exit_code: 1, stdout: expected }
+  })
+}
