@@ -1089,3 +1089,57 @@ test "a split written as ShrsIn and ShrsOut, and a merger of more than is held, 
     expect run_command("-", input) == CommandResult { exit_code: 1, stdout: expected }
   })
 }
+
+test "a split that's entered again within 31 days is flagged, and both are followed"
+    with scenarios {
+  input = file([
+    "!Account|NJoint|TInvst",
+    "!Type:Invst|D3/14/96|NBuy|YAcme|Q300|T3000.00",
+    "D3/14/96|NBuy|YBell|Q100|T2000.00",
+    "D3/14/96|NBuy|YCord|Q10|T500.00",
+    "D5/20/05|NStkSplit|YAcme|Q20",
+    "D5/20/05|NStkSplit|YBell|Q20",
+    "D5/20/05|NStkSplit|YCord|Q20",
+    "D5/23/05|NStkSplit|YCord|Q15",
+    "D6/20/05|NStkSplit|YAcme|Q20",
+    "D6/21/05|NStkSplit|YBell|Q20",
+    "!Account|NIRA|TInvst",
+    "!Type:Invst|D3/14/97|NBuy|YAcme|Q5|T90.00",
+    "D5/23/05|NStkSplit|YAcme|Q20",
+  ])
+  expected = """
+    Dates are read as month/day/year, because line 6 has 3/14/96.
+
+    Still held in IRA
+    Security  Date        How     Shares   Cost  Line
+    Acme      1997-03-14  bought      10  90.00    59
+
+    Still held in Joint
+    Security  Date        How     Shares      Cost  Line
+    Acme      1996-03-14  bought   1,200  3,000.00     6
+
+    Bell      1996-03-14  bought     400  2,000.00    12
+
+    Cord      1996-03-14  bought      30    500.00    18
+
+    Splits, renamings and transfers
+    2005-05-20  Acme in Joint split 2 for 1: 300 became 600
+    2005-05-20  Bell in Joint split 2 for 1: 100 became 200
+    2005-05-20  Cord in Joint split 2 for 1: 10 became 20
+    2005-05-23  Cord in Joint split 3 for 2: 20 became 30
+    2005-05-23  Acme in IRA split 2 for 1: 5 became 10
+    2005-06-20  Acme in Joint split 2 for 1: 600 became 1,200
+    2005-06-21  Bell in Joint split 2 for 1: 200 became 400
+
+    Cost sold or removed      0.00
+    Cost remaining        5,590.00
+    Cost paid             5,590.00
+
+    FLAGGED: 1 thing to check
+    Line 44: 2005-06-20, Acme in Joint: this repeats line 24, and both were followed. If it only happened once, delete one of them.
+
+    """
+  with_tool(() => {
+    expect run_command("-", input) == CommandResult { exit_code: 1, stdout: expected }
+  })
+}
