@@ -58,7 +58,7 @@ data Parcel { date: Date, how: Text, millionths: Int, cents: Int }
 data Written { account: Account, date: Date, fields: Text }
 
 // A split, with the same fund's shares in the other account as its day began.
-data Split { spot: Spot, date: Date, held_elsewhere: Int }
+data Split { spot: Spot, factor: Factor, date: Date, held_elsewhere: Int }
 data Moved { from: Spot, to: Spot, sent: Int, received: Int }
 
 // What an account's own records add up to, in cents.
@@ -74,7 +74,6 @@ type Model {
   sums: Map<Account, Sums> = Map.of(Account.all, account => (account, Sums {})),
   shortages: Int = 0,
   excess_returns: Int = 0,
-  repeated_splits: Int = 0,
   guessed_mergers: Int = 0,
   records: List<Written> = [],
   late_records: List<Written> = [],  // to be written as the day ends
@@ -82,7 +81,6 @@ type Model {
   splits: List<Split> = [],
   moved_today: List<Moved> = [],
   sold_today: Set<Spot> = Set(),
-  split_today: Set<(Spot, Factor)> = Set(),
 }
 
 fn all_spots() -> List<Spot> {
@@ -130,7 +128,6 @@ fn Model.wait(edit self, days: Int) {
   @opening = @parcels
   @moved_today = []
   @sold_today = Set()
-  @split_today = Set()
 }
 
 // Shares are bought in lots of 0.375, at a price in cents for each lot.
@@ -276,9 +273,8 @@ fn Model.follow(edit self, step: Step) {
     :split(pick, factor) => if @pick(pick) is some(spot)
         and scaled(@held(spot), factor) is some(new) {
       @parcels[spot] = new
-      if not @split_today.add((spot, factor)) { @repeated_splits += 1 }
       held_elsewhere = total(@opening.get(spot.in_other_account()) else [])
-      @splits.push(Split { spot, date: @today, held_elsewhere })
+      @splits.push(Split { spot, factor, date: @today, held_elsewhere })
       @write(spot, "StkSplit", "Q{factor.written}")
     }
     :transfer(pick, portion, costs) => if @pick(pick) is some(from) {
@@ -336,6 +332,21 @@ fn Model.rows(self) -> List<Text> {
   }))
 }
 
+fn Model.repeated_splits(self) -> List<Split> {
+  var repeats = List<Split>()
+  for at, split in @splits {
+    is_repeat = @splits[..at].any(other => {
+      other.spot == split.spot
+        and other.factor == split.factor
+        and split.date.day_number() - other.date.day_number() <= 31
+    })
+
+    if is_repeat { repeats.push(split) }
+  }
+
+  repeats
+}
+
 fn Model.missed_splits(self) -> Int {
   @splits.count(split => {
     split.held_elsewhere > 0 and not @splits.any(other => {
@@ -365,10 +376,11 @@ fn Model.expect_printed(self, made: printout.Printout) {
   expect totals == [money(@sold), money(@paid - @sold), money(@paid)] + returned
   expect made.text.count("found no cost to lower") == @excess_returns
   expect made.text.count("No purchase was invented") == @shortages
-  expect made.text.count("repeats line") == @repeated_splits
+  repeats = @repeated_splits().size
+  expect made.text.count("repeats line") == repeats
   expect made.text.count("only another account records this split") == @missed_splits()
   expect made.text.count("taken for a merger") == @guessed_mergers
-  flags = @shortages + @excess_returns + @repeated_splits + @missed_splits() + @guessed_mergers
+  flags = @shortages + @excess_returns + repeats + @missed_splits() + @guessed_mergers
   expect made.text.count("\nLine ") == flags
   expect made.is_flagged == (flags > 0)
 }
@@ -502,6 +514,6 @@ test "where two exports overlap, each record that both have is flagged, and no o
 
   in_both = earlier.size + later.size - model.records.size
   choices = Choices { order: :mdy }
-  expect history.read(input, choices).flags.size == in_both + model.repeated_splits
+  expect history.read(input, choices).flags.size == in_both + model.repeated_splits().size
   if in_both == 0 { model.expect_printed(printout.make(input, choices)) }
 }
