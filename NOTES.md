@@ -68,7 +68,8 @@ One account
 
 Damaged files
 - A record with no closing caret, a repeated field, a number after a small q, an unknown action, or an unreadable date or number of shares is flagged and left out. So is one with no action, unless it has a date and neither a security nor shares.
-- A trade is flagged as a repeat if one with the same day, account, security, action and amounts is under an earlier header, or has other days' trades between them. A split is flagged wherever its twin is, even under the other name of a `--rename`. Both copies are followed, and the later is flagged.
+- A trade is flagged as a repeat if one with the same day, account, security, action and amounts is under an earlier header, or has other days' trades between them. Both copies are followed, and the later is flagged.
+- A split is flagged as a repeat if its account has one of the same security and ratio up to 31 days before, inclusive, wherever that is in the file, even under the other name of a `--rename`. The flag names the earliest such split, and both are followed.
 - A missing caret is flagged in any section, since later accounts may be lost. A file that's cut between two records looks whole.
 - A record outside an investment section is flagged as a trade if it has two of these: a trade's action, a security and a number of shares. A memorized one, with a K line, isn't.
 - A line that isn't UTF-8 is read as Windows-1252.

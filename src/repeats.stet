@@ -4,6 +4,7 @@ import ./entries { Action, Entry }
 import ./flags { Flag }
 import ./holding { Lot, Purchase }
 import ./ledger { Place }
+import ./splits { most_days_apart }
 
 // What an entry says happened, apart from where the file says it.
 data Event { date: Date, place: Place, action: Action }
@@ -22,12 +23,18 @@ fn event_of(entry: Entry) -> Event {
   Event { date: entry.date, place: entry.place, action }
 }
 
+fn repeat_flag(entry: Entry, first_line: Int) -> Flag {
+  entry.flag(
+    "this repeats line {first_line}, and both were followed. "
+      + "If it only happened once, delete one of them."
+  )
+}
+
 data Sighting { batch: Int, line: Int }
 
 // A batch is the entries of one day that stand together in one section. Like trades in one batch
-// are common, as when an order is filled in parts, but a holding doesn't split twice in one way.
-// `all` is in the order of the sections, and `section_lines` has the line where each begins.
-pub fn find(all: [Entry], section_lines: [Int]) -> List<Flag> {
+// are common, as when an order is filled in parts.
+fn repeated_trades(all: [Entry], section_lines: [Int]) -> List<Flag> {
   var seen = Map<Event, Sighting>(), found = List<Flag>()
   batches = all.chunks_by(entry => {
     (entry.date, section_lines.partition_point(line => line <= entry.line))
@@ -35,15 +42,31 @@ pub fn find(all: [Entry], section_lines: [Int]) -> List<Flag> {
 
   for batch, members in batches {
     for entry in members {
-      here = Sighting { batch, line: entry.line }
-      first = seen.get_or_insert(event_of(entry), here)
-      if first.batch != batch or (first != here and entry.action is :split(_)) {
-        message = "this repeats line {first.line}, and both were followed. "
-          + "If it only happened once, delete one of them."
-        found.push(entry.flag(message))
-      }
+      if entry.action is :split(_) { continue }
+      first = seen.get_or_insert(event_of(entry), Sighting { batch, line: entry.line })
+      if first.batch != batch { found.push(repeat_flag(entry, first.line)) }
     }
   }
 
   found
+}
+
+// A holding doesn't split twice in one way within a month, wherever the records stand.
+fn repeated_splits(all: [Entry]) -> List<Flag> {
+  in_order = all.filter(entry => entry.action is :split(_)).sorted_by(split => split.date)
+  var found = List<Flag>()
+  for _, alike in in_order.group_by(split => (split.place, split.action)) {
+    for at, split in alike {
+      since = split.date.day_number() - most_days_apart
+      earliest = alike.partition_point(other => other.date.day_number() < since)
+      if earliest < at { found.push(repeat_flag(split, alike[earliest].line)) }
+    }
+  }
+
+  found
+}
+
+// `all` is in the order of the sections, and `section_lines` has the line where each begins.
+pub fn find(all: [Entry], section_lines: [Int]) -> List<Flag> {
+  repeated_trades(all, section_lines) + repeated_splits(all)
 }

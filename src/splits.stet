@@ -4,8 +4,8 @@ import ./amounts { Shares }
 import ./entries { Entry }
 import ./ledger { Ledger, Place }
 
-// Two accounts may give one split different dates, such as its record date and the day it was paid.
-const most_days_apart = 31
+// Two records may give one split different dates, such as its record date and the day it was paid.
+pub const most_days_apart = 31
 
 // A history's splits, and each security's places in the tables' order of accounts.
 pub type Splits {

@@ -34,4 +34,9 @@ awk 'BEGIN {
   }
 }' > shared.qif
 
-timeout 30 "$PROGRAM" shared.qif > out
+code=0
+timeout 30 "$PROGRAM" shared.qif > out || code=$?
+test "$code" = 1
+# Each of A's splits repeats an earlier one, apart from each account's first.
+grep -q '^FLAGGED: 199,998 things to check$' out
+test "$(grep -c ', A in Account [01]: this repeats line ' out)" = 199998
