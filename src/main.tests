@@ -1143,3 +1143,69 @@ test "a split that's entered again within 31 days is flagged, and both are follo
     expect run_command("-", input) == CommandResult { exit_code: 1, stdout: expected }
   })
 }
+
+test "a sale between two parts of a transfer takes the oldest shares left" with scenarios {
+  input = file([
+    "!Account|NOld|TInvst",
+    "!Type:Invst|D3/14/96|NBuy|YFund|Q100|T1000.00",
+    "D3/14/97|NBuy|YFund|Q100|T2000.00",
+    "D3/14/98|NBuy|YFund|Q100|T9000.00",
+    "D6/30/05|NShrsOut|YFund|Q100",
+    "D6/30/05|NSell|YFund|Q100",
+    "D6/30/05|NShrsOut|YFund|Q100",
+    "!Account|NNew|TInvst",
+    "!Type:Invst|D6/30/05|NShrsIn|YFund|Q200",
+  ])
+  expected = """
+    Dates are read as month/day/year, because line 6 has 3/14/96.
+
+    Still held in New
+    Security  Date        How     Shares       Cost  Line
+    Fund      1996-03-14  bought     100   1,000.00     6
+    Fund      1998-03-14  bought     100   9,000.00    18
+    Fund      total                  200  10,000.00
+
+    Splits, renamings and transfers
+    2005-06-30  200 Fund in Old became 200 Fund in New, at the same cost of 10,000.00
+
+    Cost sold or removed   2,000.00
+    Cost remaining        10,000.00
+    Cost paid             12,000.00
+
+    """
+  with_tool(() => {
+    expect run_command("-", input) == CommandResult { stdout: expected }
+  })
+}
+
+test "a dividend between two parts of a transfer goes with the second" with scenarios {
+  input = file([
+    "!Account|NOld|TInvst",
+    "!Type:Invst|D3/14/96|NBuy|YFund|Q100|T1000.00",
+    "D6/30/05|NShrsOut|YFund|Q100",
+    "D6/30/05|NReinvDiv|YFund|Q2|T50.00",
+    "D6/30/05|NShrsOut|YFund|Q2",
+    "!Account|NNew|TInvst",
+    "!Type:Invst|D6/30/05|NShrsIn|YFund|Q102",
+  ])
+  expected = """
+    Dates are read as month/day/year, because line 6 has 3/14/96.
+
+    Still held in New
+    Security  Date        How         Shares      Cost  Line
+    Fund      1996-03-14  bought         100  1,000.00     6
+    Fund      2005-06-30  reinvested       2     50.00    17
+    Fund      total                      102  1,050.00
+
+    Splits, renamings and transfers
+    2005-06-30  102 Fund in Old became 102 Fund in New, at the same cost of 1,050.00
+
+    Cost sold or removed      0.00
+    Cost remaining        1,050.00
+    Cost paid             1,050.00
+
+    """
+  with_tool(() => {
+    expect run_command("-", input) == CommandResult { stdout: expected }
+  })
+}
