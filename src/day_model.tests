@@ -1,0 +1,166 @@
+// Checks one day's moves against what really happened. The model does each thing in turn and writes
+// it down, so it knows nothing of how records are paired or put in order.
+import ./history { Choices }
+import ./printout
+import ./samples { file }
+
+data Spot { account: Text, fund: Text }
+
+// A merger's number is too large to be mistaken for any other.
+table Kind | factor: Int {
+  transfer | 1
+  renaming | 1
+  merger   | 100
+}
+
+type Count = Int where 1 <= it <= 9
+type Step = buy(Count) | sell(Count) | send(Count)
+type Steps = List<Step> where it.size <= 8
+
+// Each purchase has a price of its own, in cents a share, which a merger divides exactly.
+data Parcel { year: Int, shares: Int, price: Int }
+
+type Model {
+  parcels: Map<Spot, List<Parcel>> = Map(),
+  sent: Map<Spot, List<Parcel>> = Map(),
+  records: Map<Text, List<Text>> = Map(),  // by account
+  changes: List<Text> = [],
+  purchases: Int = 0,
+  sold: Int = 0,
+}
+
+const this_year = 1999
+
+fn shares_in(parcels: [Parcel]) -> Int { parcels.sum(parcel => parcel.shares) }
+fn cost_of(parcels: [Parcel]) -> Int { parcels.sum(parcel => parcel.shares * parcel.price) }
+fn money(cents: Int) -> Text { "{(cents / 100).with_commas()}.{(cents % 100).zero_pad(2)}" }
+fn Spot.label(self) -> Text { "{@fund} in {@account}" }
+
+fn Spot.after(self, kind: Kind) -> Spot {
+  if kind is :transfer {
+    Spot { ..self, account: "{@account}x" }
+  } else {
+    Spot { ..self, fund: "{@fund}x" }
+  }
+}
+
+fn Model.held(self, spot: Spot) -> List<Parcel> { @parcels.get(spot) else [] }
+
+fn Model.write(edit self, spot: Spot, fields: Str, year: Int = this_year) {
+  @records.get_or_insert(spot.account, []).push("D1/25/{year}|Y{spot.fund}|{fields}")
+}
+
+fn Model.buy(edit self, spot: Spot, shares: Int, year: Int) {
+  @purchases += 1
+  parcel = Parcel { year, shares, price: 10_000 * @purchases }
+  @parcels[spot] = @held(spot) + [parcel]
+  @write(spot, "NBuy|Q{shares}|T{money(cost_of([parcel]))}", year)
+}
+
+// It never takes more than there are, so nothing in the file is missing.
+fn Model.take_out(edit self, spot: Spot, wanted: Int, action: Str) -> List<Parcel> {
+  var taken = List<Parcel>(), kept = List<Parcel>()
+  for parcel in @held(spot) {
+    gone = min(wanted - shares_in(taken), parcel.shares)
+    if gone > 0 { taken.push(Parcel { ..parcel, shares: gone }) }
+    if gone < parcel.shares { kept.push(Parcel { ..parcel, shares: parcel.shares - gone }) }
+  }
+
+  @parcels[spot] = kept
+  if not taken.is_empty() { @write(spot, "N{action}|Q{shares_in(taken)}") }
+  taken
+}
+
+// The pieces of one purchase travel as one.
+fn Model.send(edit self, spot: Spot, wanted: Int) {
+  for parcel in @take_out(spot, wanted, "ShrsOut") {
+    edit sent = @sent.get_or_insert(spot, [])
+    if edit sent.last() is some(last) and last.year == parcel.year and last.price == parcel.price {
+      last.shares += parcel.shares
+    } else {
+      sent.push(parcel)
+    }
+  }
+}
+
+fn Model.follow(edit self, spot: Spot, steps: [Step]) {
+  for step in steps {
+    match step {
+      :buy(count) => @buy(spot, count, this_year)
+      :sell(count) => @sold += cost_of(@take_out(spot, count, "Sell"))
+      :send(count) => @send(spot, count)
+    }
+  }
+}
+
+// Ends a move. A merger takes all that's left.
+fn Model.deliver(edit self, from: Spot, kind: Kind) {
+  if kind is :merger { @send(from, shares_in(@held(from))) }
+  to = from.after(kind)
+  left = @sent[from]
+  arrived = left.map(parcel => Parcel {
+    ..parcel,
+    shares: parcel.shares * kind.factor,
+    price: parcel.price / kind.factor,
+  })
+
+  @parcels[to] = (@held(to) + arrived).sorted_by(parcel => parcel.year)
+  @write(to, "NShrsIn|Q{shares_in(arrived)}|T{money(cost_of(arrived))}")
+  @changes.push(
+    "{shares_in(left).with_commas()} {from.label()} became {shares_in(arrived).with_commas()} {to.label()}, at the same cost of {money(cost_of(left))}"
+  )
+}
+
+fn Model.rows(self) -> List<Text> {
+  @parcels.keys().sorted_by(spot => (spot.account, spot.fund)).flat_map(spot => {
+    @held(spot).map(parcel => {
+      "{spot.label()} {parcel.year}-01-25 {parcel.shares.with_commas()} {money(cost_of([parcel]))}"
+    })
+  })
+}
+
+fn Model.expect_printed(self, is_last_account_first: Bool) {
+  var accounts = @records.keys().sorted()
+  if is_last_account_first { accounts.reverse() }
+  records = accounts.flat_map(name => ["!Account|N{name}", "!Type:Invst"] + @records[name])
+  made = printout.make(file(records.map(record => record[..])), Choices {})
+
+  var account = "", rows = List<Text>(), changes = List<Text>(), sold = ""
+  for line in made.text.lines() {
+    words = line.words().list()
+    match words {
+      ["Still", "held", "in", name] => account = name
+      [fund, date, "bought" | "added", shares, cost, _] =>
+        rows.push("{fund} in {account} {date} {shares} {cost}")
+      ["1999-01-25", ..] => changes.push(words[1..].join(" "))
+      ["Cost", "sold", .., amount] => sold = amount
+      else => {}
+    }
+  }
+
+  expect rows == @rows()
+  expect sold == money(@sold)
+  expect changes == @changes
+  expect not made.is_flagged
+}
+
+fn first_spot() -> Spot { Spot { account: "A", fund: "F" } }
+
+// Sends some of three old purchases, with trades before, between and after the parts.
+fn Model.make_first_move(edit self, steps: [Step], kind: Kind) {
+  for year in [1990, 1992, 1994] { @buy(first_spot(), 5, year) }
+  @follow(first_spot(), steps)
+  if not @sent.has(first_spot()) or kind is :merger { @follow(first_spot(), [:buy(1), :send(1)]) }
+
+  @deliver(first_spot(), kind)
+}
+
+test "each sale and each part of a move takes the oldest shares left at that point" (
+  steps: Steps,
+  kind: Kind,
+  is_last_account_first: Bool,
+) {
+  var model = Model {}
+  model.make_first_move(steps, kind)
+  model.expect_printed(is_last_account_first)
+}
