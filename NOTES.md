@@ -6,7 +6,7 @@ None.
 ## Rules that must always hold
 1. A split changes how many shares I have, and never what they cost or when I bought them.
 2. Cost sold plus cost remaining equals cost paid, to the cent, for the whole file and for one account.
-3. A sale takes my oldest shares first.
+3. A sale takes the oldest shares that I still have at that point in the day.
 4. If I sold more than the history shows, I'm told, and no purchase is invented.
 5. Shares that are renamed, or moved to another account, keep their dates and their cost.
 6. All of a file's dates are read in one order, and I'm told if that order is a guess.
@@ -44,6 +44,7 @@ Cost and shares
 Renamings and transfers
 - A renaming is a ShrsOut and a ShrsIn on the same day, or is given by `--rename`. A shared ticker symbol is only flagged.
 - A day's ShrsOut and ShrsIn records are added up for each security and account. They're paired if they're the same number of one security, or else the same number in one account, or else the only two left in one account. If the numbers differ, the whole holding has to leave. Nothing is paired if a third matches as well, or across days.
+- A purchase or sale between a move's ShrsOut records keeps its place, and each record takes the oldest shares that are left at that point. The move is listed once, any shortage is flagged once, at its first record, and a purchase that two of its records cut arrives as one lot. Whether the whole holding leaves is judged with those trades. If a split is between the records too, they all leave at the first, with a flag.
 - Paired shares keep the cost that the history gives. If the ShrsIn gives another, that's flagged.
 - If shares are carried over, both the security and the number change, and no ShrsIn of the pair gives a cost, the merger is flagged as a guess at the first ShrsIn in the day's order. Two names that `--rename` joins are one security.
 - An unpaired ShrsOut counts as sold, and is listed. An unpaired ShrsIn is shown as "added", with its own date and cost, and is flagged.

@@ -70,6 +70,27 @@ pub fn Holding.add_all(edit self, lots: [Lot]) {
   @lots.sort_by(lot => lot.purchase.date)
 }
 
+// Adds lots that were taken out of a holding just after these were. If one was cut in two between
+// them, its pieces become one lot again.
+pub fn Holding.rejoin(edit self, lots: [Lot]) {
+  require i128(@shares.units) + lots.sum(lot => i128(lot.shares.units)) <= Int.max_value()
+  claim @shares.units == old @shares.units + shares_in(lots)
+  claim cost_of(@lots) == cost_of(old @lots) + cost_of(lots)
+  claim every lot in @lots {
+    any earlier in old @lots + lots { earlier.purchase == lot.purchase }
+  }
+
+  for at, lot in lots {
+    if at == 0 and edit @lots.last() is some(piece) and piece.purchase == lot.purchase {
+      piece.shares += lot.shares
+      piece.cost += lot.cost
+      @shares += lot.shares
+    } else {
+      @add(lot) catch _ { never }
+    }
+  }
+}
+
 // True if `part` is the lot itself, or some of its shares with their part of its cost, to the
 // nearest cent.
 pub spec fn is_part_of(part: Lot, lot: Lot) -> Bool {

@@ -7,7 +7,10 @@ import ./holding {
 }
 
 // Where shares are held. An account's name is empty if the file doesn't give one.
-pub data Place { account: Text, security: Text }
+pub data Place { account: Text, security: Text, is_in_transit: Bool = false }
+
+// Where the shares of a move wait, if it leaves this place in parts, until the last has left.
+pub fn Place.in_transit(self) -> Place { Place { ..self, is_in_transit: true } }
 
 pub fn Place.label(self) -> Text {
   if @account.is_empty() { @security } else { "{@security} in {@account}" }
@@ -273,6 +276,12 @@ pub fn Ledger.spin_off(edit self, spin_off: SpinOff) {
 pub data Move { from: Place, to: Place, sent: Shares, received: Shares }
   where sent > 0, received > 0
 
+// There's nothing to carry over from a place that holds no shares. And a part of a holding that
+// leaves, with a different number arriving, is more likely a fee and a gift than a merger.
+pub fn Move.is_believable(self, held: Shares) -> Bool {
+  held > 0 and (@sent == @received or @sent >= held)
+}
+
 // How many of the shares sent weren't there, and the cost of those that were.
 pub data Moved { missing: Shares, cost: Money, is_cost_known: Bool = true }
 
@@ -333,6 +342,33 @@ fn transfer(edit accounts: Map<Text, Totals>, move: Move, cost: Money, is_cost_k
   to.paid += cost
   to.transferred += cost
   if not is_cost_known { to.has_unknown_cost = true }
+}
+
+// Puts the oldest shares in transit, or all that there are if that's fewer.
+pub fn Ledger.send(edit self, place: Place, wanted: Shares) {
+  require not place.is_in_transit
+  spec had = (old self).lots_at(place)
+  spec waiting = (old self).lots_at(place.in_transit())
+  claim are_newest(@lots_at(place), had)
+  claim shares_in(@lots_at(place)) == max(shares_in(had) - wanted.units, 0)
+
+  // Just the shares and the cost that left are added, and no purchase is invented.
+  claim shares_in(@lots_at(place) + @lots_at(place.in_transit())) == shares_in(had + waiting)
+  claim cost_of(@lots_at(place) + @lots_at(place.in_transit())) == cost_of(had + waiting)
+  claim every lot in @lots_at(place.in_transit()) {
+    any earlier in waiting + had { earlier.purchase == lot.purchase }
+  }
+
+  claim @paid == old @paid and @sold == old @sold and identical(@accounts, old @accounts)
+  claim every other: Place {
+    other == place
+      or other == place.in_transit()
+      or @holdings.get(other) == (old @holdings).get(other)
+  }
+
+  edit held = @holdings.get(place) else return
+  taken = held.take_oldest(wanted)
+  @holdings.get_or_insert(place.in_transit(), Holding()).rejoin(taken.lots)
 }
 
 // Moves the oldest shares with their dates and costs. Nothing arrives in place of missing ones.

@@ -1,8 +1,9 @@
 // QIF has no record for a renaming, a merger or a transfer. Each is written as shares that leave
 // one place and shares that arrive in another on the same day, often with a record for each lot.
 import ./amounts { Money, Shares }
+import ./courses
 import ./entries { Entry }
-import ./ledger { Move, Place }
+import ./ledger { Ledger, Move, Place }
 
 // The shares that a record takes out of its place or brings into it, if it's half of a move.
 spec fn shares_moved(parts: [Entry]) -> Int {
@@ -17,22 +18,31 @@ spec fn shares_moved(parts: [Entry]) -> Int {
 type Side { place: Place, shares: Shares, parts: List<Entry> }
   claim @parts.size > 0 and @shares.units == shares_moved(@parts)
 
+// If it's in parts, each departure puts its shares in transit, and the move takes them from there.
 pub type Pair {
   pub readonly move: Move,
   pub readonly departures: List<Entry>,
   pub readonly arrivals: List<Entry>,
+  pub readonly is_in_parts: Bool,
 }
   // The move is just what its records add up to.
   claim @departures.size > 0 and @move.sent.units == shares_moved(@departures)
   claim @arrivals.size > 0 and @move.received.units == shares_moved(@arrivals)
-  claim every part in @departures { part.action is :leave(_) and part.place == @move.from }
+  claim every part in @departures {
+    part.action is :leave(_)
+      and @move.from == if @is_in_parts { part.place.in_transit() } else { part.place }
+  }
+
   claim every part in @arrivals { part.action is :arrive(_) and part.place == @move.to }
 
-pub spec fn parts_of(pairs: [Pair]) -> [Entry] {
-  pairs.flat_map(pair => pair.departures + pair.arrivals)
+// The entries that are followed when the move is made.
+pub spec fn Pair.parts(self) -> [Entry] {
+  if @is_in_parts { @arrivals } else { @departures + @arrivals }
 }
 
-fn shares_of(entry: Entry) -> Shares {
+pub spec fn parts_of(pairs: [Pair]) -> [Entry] { pairs.flat_map(pair => pair.parts()) }
+
+pub fn shares_of(entry: Entry) -> Shares {
   match entry.action {
     :leave(shares) => shares
     :arrive(lot) => lot.shares
@@ -51,18 +61,24 @@ fn side_of(place: Place, parts: [Entry]) -> Side? {
   Side { place, shares, parts }
 }
 
-// True if each side has all of its place's records, and no two sides have the same place.
-spec fn are_sides(sides: [Side], parts: [Entry]) -> Bool {
-  (every side in sides { side.parts == parts.filter(part => part.place == side.place) })
-    and every one in sides {
-      every other in sides { one.place != other.place or one == other }
-    }
+type Sides = Map<Place, Side>
+
+fn sides_of(parts: [Entry]) -> Sides {
+  // Each side has all of its place's records.
+  claim every place, side in result {
+    side.place == place and side.parts == parts.filter(part => part.place == place)
+  }
+
+  var sides: Sides = Map()
+  for place, group in parts.group_by(part => part.place) {
+    if side_of(place, group) is some(side) { sides[place] = side }
+  }
+
+  sides
 }
 
-fn sides_of(parts: [Entry]) -> List<Side> {
-  claim are_sides(result, parts)
-
-  parts.group_by(part => part.place).filter_map((place, group) => side_of(place, group))
+fn move_of(from: Side, to: Side) -> Move {
+  Move { from: from.place, to: to.place, sent: from.shares, received: to.shares }
 }
 
 // What two sides have to share, from the surest sign to the least sure.
@@ -80,10 +96,11 @@ fn Side.key(self, likeness: Likeness) -> (Text, Shares?) {
 pub data Pairing {
   pairs: List<Pair> = [],
   sources: Map<Place, Int> = Map(),
+  in_parts: Map<Place, Int> = Map(),  // in place of `sources`, for the pairs that are in parts
   targets: Map<Place, Int> = Map(),
 }
 
-// The position of the pair that one of the day's entries is part of.
+// The position of the pair that one of the day's entries is followed with.
 pub fn Pairing.position_of(self, entry: Entry) -> Int? {
   match entry.action {
     :leave(_) => @sources.get(entry.place)
@@ -100,76 +117,74 @@ pub spec fn Pairing.accounts_for(self, day: [Entry]) -> Bool {
   }
 }
 
-fn Pairing.add(edit self, from: Side, to: Side) {
+fn Pairing.add(edit self, from: Side, to: Side, is_in_parts: Bool) {
   proved require every part in from.parts { part.action is :leave(_) and part.place == from.place }
   proved require every part in to.parts { part.action is :arrive(_) and part.place == to.place }
-  claim parts_of(@pairs) == parts_of(old @pairs) + from.parts + to.parts
+  claim parts_of(@pairs)
+    == parts_of(old @pairs) + if is_in_parts { to.parts } else { from.parts + to.parts }
   claim every place: Place {
-    @sources.has(place) == (place == from.place or (old @sources).has(place))
+    @sources.has(place) == ((place == from.place and not is_in_parts) or (old @sources).has(place))
       and @targets.has(place) == (place == to.place or (old @targets).has(place))
   }
 
-  move = Move { from: from.place, to: to.place, sent: from.shares, received: to.shares }
-  @sources[from.place] = @pairs.size
+  var move = move_of(from, to)
+  if is_in_parts {
+    move.from = from.place.in_transit()
+    @in_parts[from.place] = @pairs.size
+  } else {
+    @sources[from.place] = @pairs.size
+  }
+
   @targets[to.place] = @pairs.size
-  @pairs.push(Pair { move, departures: from.parts, arrivals: to.parts })
+  @pairs.push(Pair { move, departures: from.parts, arrivals: to.parts, is_in_parts })
 }
 
-// Pairs the sides of one day. Two are only paired if no third has the same likeness.
-pub fn find(day: [Entry]) -> Pairing {
-  claim result.accounts_for(day)
+// The places of a departure and an arrival that match.
+data Route { from: Place, to: Place }
 
-  spec left = day.filter(entry => entry.action is :leave(_))
-  spec came = day.filter(entry => entry.action is :arrive(_))
-  var departures = sides_of(day.filter(entry => entry.action is :leave(_)))
-  var arrivals = sides_of(day.filter(entry => entry.action is :arrive(_)))
-  var found = Pairing {}
+// Two sides only match if no third has the same likeness.
+fn routes_of(departures: Sides, arrivals: Sides) -> List<Route> {
+  var routes = List<Route>(), leaving = departures.keys(), coming = arrivals.keys()
   for likeness in Likeness.all {
-    invariant found.accounts_for(day)
-    invariant are_sides(departures, left) and are_sides(arrivals, came)
-    invariant every side in departures { not found.sources.has(side.place) }
-    invariant every side in arrivals { not found.targets.has(side.place) }
-
-    arrivals_by_key = arrivals.group_by(side => side.key(likeness))
-    departures_by_key = departures.group_by(side => side.key(likeness))
-    for key, alike in departures_by_key {
-      invariant found.accounts_for(day)
-      invariant every side in departures {
-        if _rest.has(side.key(likeness)) { not found.sources.has(side.place) }
+    coming_by_key = coming.group_by(place => arrivals[place].key(likeness))
+    for key, alike in leaving.group_by(place => departures[place].key(likeness)) {
+      if alike is [from] and coming_by_key.get(key) is some([to]) {
+        routes.push(Route { from, to })
       }
-
-      invariant every side in arrivals {
-        if _rest.has(side.key(likeness)) { not found.targets.has(side.place) }
-      }
-
-      [from] = alike else continue
-      some([to]) = arrivals_by_key.get(key) else continue
-      prove departures.has(from) and from.key(likeness) == key
-      prove arrivals.has(to) and to.key(likeness) == key
-      prove not found.sources.has(from.place) and not found.targets.has(to.place)
-      prove every entry: Entry {
-        from.parts.count_of(entry)
-          == if entry.action is :leave(_) and entry.place == from.place {
-            day.count_of(entry)
-          } else {
-            0
-          }
-      }
-
-      prove every entry: Entry {
-        to.parts.count_of(entry)
-          == if entry.action is :arrive(_) and entry.place == to.place {
-            day.count_of(entry)
-          } else {
-            0
-          }
-      }
-
-      found.add(from, to)
     }
 
-    departures.retain(side => not found.sources.has(side.place))
-    arrivals.retain(side => not found.targets.has(side.place))
+    sources = Set.of(routes.map(route => route.from))
+    targets = Set.of(routes.map(route => route.to))
+    leaving.retain(place => not sources.has(place))
+    coming.retain(place => not targets.has(place))
+  }
+
+  routes
+}
+
+// Pairs the sides of one day. `opening` has what was held before any of these entries.
+pub fn find(day: [Entry], opening: Ledger) -> Pairing {
+  claim result.accounts_for(day)
+
+  departures = sides_of(day.filter(entry => entry.action is :leave(_)))
+  arrivals = sides_of(day.filter(entry => entry.action is :arrive(_)))
+  course_of = courses.of(day, opening)
+  var found = Pairing {}
+  for route in routes_of(departures, arrivals) {
+    invariant found.accounts_for(day)
+
+    if found.sources.has(route.from) or found.targets.has(route.to) {
+      panic("a side has one match")
+    }
+
+    from = departures[route.from]
+    to = arrivals[route.to]
+    course = course_of[route.from]
+    is_in_parts = course.is_in_parts()
+
+    // Once its first part has left, it's too late to doubt a move.
+    if is_in_parts and not course.bears_out(move_of(from, to)) { continue }
+    found.add(from, to, is_in_parts)
   }
 
   found

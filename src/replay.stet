@@ -204,10 +204,12 @@ fn Outcome.apply(edit self, entry: Entry) {
   }
 }
 
-// There's nothing to carry over from a place that holds no shares. And a part of a holding that
-// leaves, with a different number arriving, is more likely a fee and a gift than a merger.
-fn is_believable(move: ledger.Move, held: Shares) -> Bool {
-  held > 0 and (move.sent == move.received or move.sent >= held)
+// Follows one departure of a move in parts. Any shortage is flagged once, when the move is made.
+fn Outcome.send(edit self, entry: Entry) {
+  claim @has_followed(old self, [entry])
+
+  @followed = proof_only(@followed + [entry])
+  @ledger.send(entry.place, pairs.shares_of(entry))
 }
 
 // Follows a pair's records one by one, so that its shares count as sold and as added.
@@ -250,13 +252,13 @@ fn Outcome.apply_move(edit self, pair: Pair) {
     }
   }
 
-  claim if succeeds { @has_followed(old self, pair.departures + pair.arrivals) }
+  claim if succeeds { @has_followed(old self, pair.parts()) }
 
-  @followed = proof_only(@followed + pair.departures + pair.arrivals)
+  @followed = proof_only(@followed + pair.parts())
   move = pair.move
   entry = pair.departures[0]
   moved = @ledger.move(move)
-  prove @has_followed(old self, pair.departures + pair.arrivals)
+  prove @has_followed(old self, pair.parts())
   its_cost = if moved.is_cost_known { "cost of {money_text(moved.cost)}" } else { "unknown cost" }
   description = "{shares_text(move.sent)} {move.from.label()} became "
     + "{shares_text(move.received)} {move.to.label()}, at the same {its_cost}"
@@ -297,9 +299,9 @@ fn Outcome.apply_pair(edit self, pair: Pair) {
       })
   }
 
-  claim if succeeds { @has_followed(old self, pair.departures + pair.arrivals) }
+  claim if succeeds { @has_followed(old self, pair.parts()) }
 
-  if is_believable(pair.move, @ledger.shares_at(pair.move.from)) {
+  if pair.is_in_parts or pair.move.is_believable(@ledger.shares_at(pair.move.from)) {
     @apply_move(pair)
   } else {
     @apply_apart(pair)
@@ -316,6 +318,7 @@ fn Outcome.follow(edit self, event: schedule.Event) {
 
   match event {
     :single(entry) => @apply(entry)
+    :part(entry) => @send(entry)
     :pair(pair) => @apply_pair(pair)
     :out_of_turn(entry) => @flag(entry, out_of_turn)
   }
@@ -456,7 +459,8 @@ fn Outcome.follow_day(edit self, day: [Entry]) {
   claim if succeeds { @builds_on(old self) }
   claim if succeeds { @flags.size == old @flags.size + Outcome.flag.calls.size }
 
-  events = schedule.order_day(@follow_returns(day))
+  rest = @follow_returns(day)
+  events = schedule.order_day(rest, @ledger)
   for at, event in events {
     invariant @builds_on(old self)
     invariant @flags.size == old @flags.size + Outcome.flag.calls.size

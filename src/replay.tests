@@ -398,3 +398,48 @@ test "a purchase under another name of the same security reinvests its return" {
     == ["New 1996-01-02 9 82.00", "New 1999-01-02 4 8.00", "Bell 1999-01-02 3 8.00"]
   expect outcome.flags.is_empty()
 }
+
+test "a move in parts is short where a part is, and is flagged once" {
+  outcome = after_two_purchases([
+    "D1/2/99|NShrsOut|YOld|Q160",
+    "D1/2/99|NBuy|YOld|Q20|T600",
+    "D1/2/99|NShrsOut|YOld|Q5",
+    "D1/2/99|NShrsIn|YNew|Q165",
+  ])
+  expect outcome.lots() == [
+    "Old 1999-01-02 15 450.00",
+    "New 1996-01-02 100 1000.00",
+    "New 1997-01-02 50 900.00",
+    "New 1999-01-02 5 150.00",
+  ]
+  expect outcome.flags is [Flag { line: some(13), message }]
+    and message.contains("165 moved, but the history shows only 155")
+}
+
+test "two fees with a sale between, and a gift, aren't a merger" {
+  outcome = after_two_purchases([
+    "D1/2/99|NShrsOut|YOld|Q1",
+    "D1/2/99|NSell|YOld|Q100",
+    "D1/2/99|NShrsOut|YOld|Q2",
+    "D1/2/99|NShrsIn|YGift|Q20|T60",
+  ])
+  expect outcome.lots() == ["Old 1997-01-02 47 846.00", "Gift 1999-01-02 20 60.00"]
+  expect outcome.descriptions() == ["1 Old removed", "2 Old removed"] and outcome.flags.size == 1
+}
+
+test "a move with a trade and a split between its parts is flagged" {
+  part = "D1/2/99|NShrsOut|YNew|Q15"
+  between: List<Str> = ["D1/2/99|NSell|YNew|Q1", "D1/2/99|NStkSplit|YNew|Q20"]
+  expect merged_and_transferred([part] + between + [part]).messages()
+    == ["1999-01-02, New in From: {out_of_turn}"]
+}
+
+test "a move in parts leaves nothing in transit, even if it's out of turn" {
+  arrival = "D1/2/99|NShrsIn|YNew|Q25|T500"
+  part = "D1/2/99|NShrsOut|YNew|Q15"
+  outcome =
+    merged_and_transferred([old_leaves, arrival, part, "D1/2/99|NSell|YNew|Q1", part, arrival])
+  expect outcome.ledger.shares_at(Place { account: "To", security: "New" }) == 30
+  expect outcome.ledger.shares_at(Place { account: "From", security: "New" }) == 59
+  expect outcome.messages() == ["1999-01-02, New in From: {out_of_turn}"]
+}

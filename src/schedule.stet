@@ -1,17 +1,18 @@
 // Decides the order of things within a day, since QIF has no times.
 import ./entries { Entry }
-import ./ledger { Place }
+import ./ledger { Ledger, Place }
 import ./pairs { Pair, Pairing }
 
 pub type Event =
   | single(Entry)
+  | part(Entry)  // a departure whose shares wait in transit for the rest of their move
   | pair(Pair)
   | out_of_turn(Entry)  // a warning that this part of a pair couldn't keep its place in the day
 
 // The entry whose line and date stand for the event.
 pub fn Event.entry(self) -> read Entry {
   match self {
-    :single(entry) | :out_of_turn(entry) => entry
+    :single(entry) | :part(entry) | :out_of_turn(entry) => entry
     :pair(pair) => pair.departures[0]
   }
 }
@@ -19,8 +20,8 @@ pub fn Event.entry(self) -> read Entry {
 // The entries that are followed when the event is.
 pub spec fn Event.parts(self) -> [Entry] {
   match self {
-    :single(entry) => [entry]
-    :pair(pair) => pair.departures + pair.arrivals
+    :single(entry) | :part(entry) => [entry]
+    :pair(pair) => pair.parts()
     :out_of_turn(_) => []
   }
 }
@@ -30,14 +31,15 @@ pub spec fn times_followed(events: [Event], entry: Entry) -> Int {
   events.sum(event => event.parts().count_of(entry))
 }
 
-// When an event happens in its day: in which turn, after how many splits of its own shares, and at
-// which stage. Events in the same slot keep the file's order.
-data Slot { turn: Int, splits: Int, stage: Stage }
+// When an event happens in its day: in which turn, after how many splits of its own shares, with
+// how many parts of them in transit, and at which stage. Events in the same slot keep the file's
+// order.
+data Slot { turn: Int, splits: Int = 0, parts: Int = 0, stage: Stage }
 
 // A sale waits for the purchases beside it. The oldest shares are sold first anyway, so that only
 // matters to a sale that would otherwise be short, as when a fund is closed on the day of its last
 // dividend.
-type Stage = move | incoming | outgoing | split
+type Stage = move | incoming | outgoing | part | split
 
 fn stage_of(entry: Entry) -> Stage {
   match entry.action {
@@ -50,16 +52,29 @@ fn stage_of(entry: Entry) -> Stage {
 
 spec fn events_of(timed: [(Slot, Event)]) -> [Event] { timed.map(((_, event)) => event) }
 
+// For each entry, the position of the pair that happens where it's written, if one does. A move in
+// parts happens at its last.
+fn marks_of(day: [Entry], found: Pairing) -> List<Int?> {
+  var marks = day.map(entry => found.position_of(entry)), unmarked = copy found.in_parts
+  for at, entry in reverse day {
+    if entry.action is :leave(_) and unmarked.swap_remove(entry.place) is some(position) {
+      marks[at] = position
+    }
+  }
+
+  marks
+}
+
 // One pair has to come before another, because `entry`, a part of the later one, is written after a
 // part of the earlier one in the same place. That happens when shares are merged and then
 // transferred. A pair with a split between its own parts would have to come before itself.
 data Link { earlier: Int, later: Int, entry: Entry }
 
-fn links_of(day: [Entry], found: Pairing) -> List<Link> {
+fn links_of(day: [Entry], marks: [Int?]) -> List<Link> {
   var links = List<Link>(), latest = Map<Place, Int>(), just_split = Set<Place>()
-  for entry in day {
+  for at, entry in day {
     if entry.action is :split(_) { _ = just_split.add(entry.place) }
-    later = found.position_of(entry) else continue
+    later = marks[at] else continue
     follows_split = just_split.swap_remove(entry.place)
     if latest.get(entry.place) is some(earlier) and (earlier != later or follows_split) {
       links.push(Link { earlier, later, entry })
@@ -85,7 +100,12 @@ fn turns_of(pair_count: Size, links: [Link]) -> List<Int> {
 
 // The two halves of a pair may be far apart in the file, under different accounts. So every other
 // entry goes in the turn of the last half that's written before it in its own place, or in turn 0.
-fn singles_by_turn(day: [Entry], found: Pairing, turns: [Int]) -> List<(Slot, Event)> {
+fn singles_by_turn(
+  day: [Entry],
+  found: Pairing,
+  marks: [Int?],
+  turns: [Int],
+) -> List<(Slot, Event)> {
   claim every entry: Entry {
     times_followed(events_of(result), entry)
       == if found.position_of(entry) is none { day.count_of(entry) } else { 0 }
@@ -100,33 +120,48 @@ fn singles_by_turn(day: [Entry], found: Pairing, turns: [Int]) -> List<(Slot, Ev
   }
 
   var singles = List<(Slot, Event)>(), passed = Map<Place, Int>(), splits = Map<Place, Int>()
+  var unfinished = copy found.in_parts, parts = Map<Place, Int>()
   for at, entry in day {
     invariant every other: Entry {
       times_followed(events_of(singles), other)
         == if found.position_of(other) is none { day[..at].count_of(other) } else { 0 }
     }
 
-    if found.position_of(entry) is some(position) {
-      passed[entry.place] = position
-    } else {
-      stage = stage_of(entry)
-      follows = passed.get(entry.place)
-        else if stage is :outgoing { awaited.get(entry.place) } else { none }
-      turn = if follows is some(position) { turns[position] } else { 0 }
-      singles.push((Slot { turn, splits: splits.get(entry.place) else 0, stage }, :single(entry)))
-      if stage is :split { splits.increment(entry.place) }
+    place = entry.place
+    if found.position_of(entry) is none {
+      is_part = entry.action is :leave(_) and unfinished.has(place)
+      stage: Stage = if is_part { :part } else { stage_of(entry) }
+      follows = passed.get(place) else if stage is :outgoing { awaited.get(place) } else { none }
+      var turn = if follows is some(position) { turns[position] } else { 0 }
+
+      // Whatever else is out of turn, a move comes after its parts and all that's between them.
+      if unfinished.get(place) is some(position) { turn = min(turn, turns[position] - 1) }
+      slot = Slot { turn, splits: splits.get(place) else 0, parts: parts.get(place) else 0, stage }
+      singles.push((slot, if is_part { :part(entry) } else { :single(entry) }))
+      if stage is :split { splits.increment(place) }
+      if is_part { parts.increment(place) }
+    }
+
+    if marks[at] is some(position) {
+      passed[place] = position
+      if entry.action is :leave(_) {
+        _ = unfinished.swap_remove(place)
+        _ = parts.swap_remove(place)
+      }
     }
   }
 
   singles
 }
 
-pub fn order_day(day: [Entry]) -> List<Event> {
+// `opening` has what was held before any of these entries.
+pub fn order_day(day: [Entry], opening: Ledger) -> List<Event> {
   // Every entry is followed exactly once, alone or in a pair, and nothing else is.
   claim every entry: Entry { times_followed(result, entry) == day.count_of(entry) }
 
-  found = pairs.find(day)
-  links = links_of(day, found)
+  found = pairs.find(day, opening)
+  marks = marks_of(day, found)
+  links = links_of(day, marks)
   turns = turns_of(found.pairs.size, links)
 
   var timed = List<(Slot, Event)>()
@@ -136,13 +171,13 @@ pub fn order_day(day: [Entry]) -> List<Event> {
         == pairs.parts_of(found.pairs[..position]).count_of(entry)
     }
 
-    timed.push((Slot { turn: turns[position], splits: 0, stage: :move }, :pair(pair)))
+    timed.push((Slot { turn: turns[position], stage: :move }, :pair(pair)))
   }
 
-  timed.append(singles_by_turn(day, found, turns))
+  timed.append(singles_by_turn(day, found, marks, turns))
   spec unsorted = events_of(timed)
   prove every entry: Entry { times_followed(unsorted, entry) == day.count_of(entry) }
-  timed.sort_by(((slot, _)) => (slot.turn, slot.splits, Int(slot.stage)))
+  timed.sort_by(((slot, _)) => (slot.turn, slot.splits, slot.parts, Int(slot.stage)))
   var events = timed.map(((_, event)) => event)
   prove is_permutation(events_of(timed), unsorted)
   prove is_permutation(events, unsorted)
