@@ -1209,3 +1209,82 @@ test "a dividend between two parts of a transfer goes with the second" with scen
     expect run_command("-", input) == CommandResult { stdout: expected }
   })
 }
+
+test "shares that arrive and then leave on one day are gone" with scenarios {
+  input = file([
+    "!Type:Invst|D3/14/96|NShrsIn|YAcme|Q100|T1000.00",
+    "D3/14/96|NShrsOut|YAcme|Q2",
+    "D3/14/97|NShrsIn|YBell|Q40|T800.00",
+    "D3/14/97|NShrsOut|YBell|Q40",
+    "D3/14/98|NBuy|YCord|Q1|T30.00",
+    "D3/14/99|NShrsIn|YCord|Q100|T2000.00",
+    "D3/14/99|NShrsOut|YCord|Q2",
+  ])
+  expected = """
+    Dates are read as month/day/year, because line 2 has 3/14/96.
+
+    Still held
+    Security  Date        How    Shares      Cost  Line
+    Acme      1996-03-14  added      98    980.00     2
+
+    Cord      1999-03-14  added      99  1,980.00    30
+
+    Splits, renamings and transfers
+    1996-03-14  2 Acme removed
+    1997-03-14  40 Bell removed
+    1999-03-14  2 Cord removed
+
+    Cost sold or removed    870.00
+    Cost remaining        2,960.00
+    Cost paid             3,830.00
+
+    FLAGGED: 3 things to check
+    Line 2: 1996-03-14, Acme: 100 added with no purchase, so shown with this date and the cost that the record gives. If they came from another name or account, give both records the same date.
+    Line 13: 1997-03-14, Bell: 40 added with no purchase, so shown with this date and the cost that the record gives. If they came from another name or account, give both records the same date.
+    Line 30: 1999-03-14, Cord: 100 added with no purchase, so shown with this date and the cost that the record gives. If they came from another name or account, give both records the same date.
+
+    """
+  with_tool(() => {
+    expect run_command("-", input) == CommandResult { exit_code: 1, stdout: expected }
+  })
+}
+
+test "shares that pass through a name or an account keep their date and cost" with scenarios {
+  input = file([
+    "!Account|NOld|TInvst",
+    "!Type:Invst|D3/14/96|NBuy|YAcme|Q100|T1000.00",
+    "D6/30/05|NShrsOut|YAcme|Q100",
+    "D6/30/05|NShrsIn|YBell|Q50|T1000.00",
+    "D6/30/05|NShrsOut|YBell|Q50",
+    "!Account|NNew|TInvst",
+    "!Type:Invst|D6/30/05|NShrsIn|YBell|Q50",
+    "D3/14/06|NBuy|YCord|Q30|T600.00",
+    "D9/28/07|NShrsOut|YCord|Q30",
+    "D9/28/07|NShrsIn|YDyne|Q30",
+    "D9/28/07|NShrsOut|YDyne|Q30",
+    "D9/28/07|NShrsIn|YElm|Q30",
+  ])
+  expected = """
+    Dates are read as month/day/year, because line 6 has 3/14/96.
+
+    Still held in New
+    Security  Date        How     Shares      Cost  Line
+    Bell      1996-03-14  bought      50  1,000.00     6
+
+    Elm       2006-03-14  bought      30    600.00    38
+
+    Splits, renamings and transfers
+    2005-06-30  100 Acme in Old became 50 Bell in Old, at the same cost of 1,000.00
+    2005-06-30  50 Bell in Old became 50 Bell in New, at the same cost of 1,000.00
+    2007-09-28  30 Cord in New became 30 Dyne in New, at the same cost of 600.00
+    2007-09-28  30 Dyne in New became 30 Elm in New, at the same cost of 600.00
+
+    Cost sold or removed      0.00
+    Cost remaining        1,600.00
+    Cost paid             1,600.00
+
+    """
+  with_tool(() => {
+    expect run_command("-", input) == CommandResult { stdout: expected }
+  })
+}
