@@ -1,7 +1,9 @@
 // Checks one day's moves against what really happened. The model does each thing in turn and writes
 // it down, so it knows nothing of how records are paired or put in order.
+import ./amounts { Shares, shares_text }
 import ./history { Choices }
 import ./printout
+import ./replay
 import ./samples { file }
 
 data Spot { account: Text, fund: Text }
@@ -119,12 +121,15 @@ fn Model.rows(self) -> List<Text> {
   })
 }
 
-fn Model.expect_printed(self, is_last_account_first: Bool) {
+fn Model.qif(self, is_last_account_first: Bool) -> Text {
   var accounts = @records.keys().sorted()
   if is_last_account_first { accounts.reverse() }
   records = accounts.flat_map(name => ["!Account|N{name}", "!Type:Invst"] + @records[name])
-  made = printout.make(file(records.map(record => record[..])), Choices {})
+  file(records.map(record => record[..]))
+}
 
+fn Model.expect_printed(self, is_last_account_first: Bool) {
+  made = printout.make(@qif(is_last_account_first), Choices {})
   var account = "", rows = List<Text>(), changes = List<Text>(), sold = ""
   for line in made.text.lines() {
     words = line.words().list()
@@ -163,4 +168,74 @@ test "each sale and each part of a move takes the oldest shares left at that poi
   var model = Model {}
   model.make_first_move(steps, kind)
   model.expect_printed(is_last_account_first)
+}
+
+test "shares that pass through a name or an account keep their dates and cost" (
+  first_steps: Steps,
+  first_kind: Kind,
+  own: Count?,
+  before: Steps,
+  after: Steps,
+  kind: Kind,
+  is_last_account_first: Bool,
+) {
+  var model = Model {}
+  middle = first_spot().after(first_kind)
+  if own is some(count) { model.buy(middle, count, 1993) }
+  model.follow(middle, before)
+  had = shares_in(model.held(middle))
+  model.make_first_move(first_steps, first_kind)
+
+  // This ShrsOut would be short without the shares that have just arrived.
+  model.send(middle, had + 1)
+  model.follow(middle, after)
+  model.deliver(middle, kind)
+  model.expect_printed(is_last_account_first)
+}
+
+type Action = buy | sell | arrive | leave
+type Index = Int where 0 <= it <= 3
+type Few = Int where 1 <= it <= 3
+type Crowd = List<(Action, Index, Few)> where it.size <= 12
+
+// With so few places and numbers, unrelated records often look like a move. However they're paired,
+// the numbers of shares are still the file's.
+test "on any day that's never short, no shares are held twice or called missing" (
+  first_held: List<(Index, Few)>,
+  crowd: Crowd,
+) {
+  spots = [("A", "F"), ("A", "G"), ("A", "H"), ("B", "F")].map(((account, fund)) => Spot {
+    account,
+    fund,
+  })
+
+  var model = Model {}
+  model.buy(spots[0], 1, 1990)
+  for (index, count) in first_held.first_items(4) { model.buy(spots[index], count, 1992) }
+  for (action, index, count) in crowd {
+    spot = spots[index]
+    match action {
+      :buy => model.buy(spot, count, this_year)
+      :sell => _ = model.take_out(spot, count, "Sell")
+      :leave => _ = model.take_out(spot, count, "ShrsOut")
+      :arrive => {
+        model.parcels[spot] =
+          model.held(spot) + [Parcel { year: this_year, shares: count, price: 0 }]
+        model.write(spot, "NShrsIn|Q{count}")
+      }
+    }
+  }
+
+  outcome = replay.run(history.read(model.qif(false), Choices {}).entries)
+  var held = Map<Spot, Shares>()
+  for place, holding in outcome.ledger.holdings {
+    held.get_or_insert(Spot { account: place.account, fund: place.security }, 0) += holding.shares
+    expect not place.is_in_transit or holding.lots.is_empty()
+  }
+
+  for spot in spots {
+    expect shares_text(held.get(spot) else 0) == "{shares_in(model.held(spot))}"
+  }
+
+  expect not outcome.flags.any(flag => flag.message.contains("missing"))
 }
