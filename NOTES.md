@@ -17,6 +17,7 @@ None.
 11. A return of capital never changes my shares or their dates, raises a cost, or takes one below zero.
 12. An account's table is the same with `--account` as without it.
 13. Shares that are transferred take their cost with them. It leaves one account's "Cost paid" for the other's, and counts as sold in neither.
+14. Shares that pass through a name or an account are never held twice, or called missing.
 
 ## Other rules
 Dates
@@ -44,7 +45,9 @@ Cost and shares
 Renamings and transfers
 - A renaming is a ShrsOut and a ShrsIn on the same day, or is given by `--rename`. A shared ticker symbol is only flagged.
 - A day's ShrsOut and ShrsIn records are added up for each security and account. They're paired if they're the same number of one security, or else the same number in one account, or else the only two left in one account. If the numbers differ, the whole holding has to leave. Nothing is paired if a third matches as well, or across days.
-- A purchase or sale between a move's ShrsOut records keeps its place, and each record takes the oldest shares that are left at that point. The move is listed once, any shortage is flagged once, at its first record, and a purchase that two of its records cut arrives as one lot. Whether the whole holding leaves is judged with those trades. If a split is between the records too, they all leave at the first, with a flag.
+- If a holding's ShrsIn comes before a ShrsOut that would be short without the day's ShrsIn records, the shares pass through. Its two sums never pair with each other. Each pairs with its only match among the day's other records, by the same three signs, even if that match has a second. It has no clear match, and is followed alone, if it has two, if other shares that pass through have the same only match, or if the matches go round in a circle with each arriving before it leaves.
+- A purchase or sale between a move's ShrsOut records keeps its place, and each record takes the oldest shares that are left at that point. The move is listed once, any shortage is flagged once, at its first record, and a purchase that two of its records cut arrives as one lot. Shares that arrive there to pass through keep their place too, and whether the whole holding leaves is judged with all of those. If a split is between the records too, they all leave at the first, with a flag.
+- If a holding's ShrsIn is paired with its own later ShrsOut, a trade between them comes after both, unless the ShrsOut needs that purchase.
 - Paired shares keep the cost that the history gives. If the ShrsIn gives another, that's flagged.
 - If shares are carried over, both the security and the number change, and no ShrsIn of the pair gives a cost, the merger is flagged as a guess at the first ShrsIn in the day's order. Two names that `--rename` joins are one security.
 - An unpaired ShrsOut counts as sold, and is listed. An unpaired ShrsIn is shown as "added", with its own date and cost, and is flagged.

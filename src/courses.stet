@@ -7,7 +7,9 @@ import ./ledger { Ledger, Move, Place }
 // `held` is negative while a sale is waiting for a purchase.
 data Tally { held: Billionths, gone: Shares = 0 }
 
-fn Tally.follow(edit self, records: [Entry]) {
+// Returns true if any ShrsOut is short.
+fn Tally.follow(edit self, records: [Entry]) -> Bool {
+  var is_short = false
   for entry in records {
     there: Shares = max(@held, 0)
     match entry.action {
@@ -16,12 +18,15 @@ fn Tally.follow(edit self, records: [Entry]) {
       :split(ratio) => @held = ratio.apply(there, amounts.step_of(there))
       :leave(wanted) => {
         taken = min(wanted, there)
+        if taken < wanted { is_short = true }
         @held = there - taken
         @gone = @gone.checked_add(taken) else fail TooLarge {}
       }
       :return_capital(_) => {}
     }
   }
+
+  is_short
 }
 
 // The shares that a holding had, and the day's records of it up to its last ShrsOut.
@@ -31,7 +36,7 @@ pub type Course { opening: Shares, records: List<Entry> }
 pub fn of(day: [Entry], opening: Ledger) -> Map<Place, Course> {
   var last_departures = Map<Place, Int>(), found = Map<Place, Course>()
   for at, entry in day {
-    if entry.action is :leave(_) { last_departures[entry.place] = at }
+    if is_departure(entry) { last_departures[entry.place] = at }
   }
 
   for at, entry in day {
@@ -44,19 +49,53 @@ pub fn of(day: [Entry], opening: Ledger) -> Map<Place, Course> {
   found
 }
 
-// True if the move's ShrsOut records have to be followed one by one, since trades come between
-// them. A split there would change what their shares are worth, so that's flagged instead.
-pub fn Course.is_in_parts(self) -> Bool {
-  first = @records.find_where(entry => entry.action is :leave(_)) else panic("shares leave")
-  between = @records[first..]
+fn is_arrival(entry: Entry) -> Bool { entry.action is :arrive(_) }
+fn is_departure(entry: Entry) -> Bool { entry.action is :leave(_) }
+fn is_split(entry: Entry) -> Bool { entry.action is :split(_) }
+
+pub fn Course.has_arrival(self) -> Bool { @records.any(is_arrival) }
+
+// The records from the first that passes a test, which the last ShrsOut has to.
+fn Course.since(self, is_first: fn(Entry) -> Bool) -> [Entry] {
+  @records[(@records.find_where(is_first) else panic("a course ends with a ShrsOut"))..]
+}
+
+// True if a ShrsOut comes after a ShrsIn, and would be short without some of the records from
+// that ShrsIn on.
+fn Course.is_short_without(self, is_left_out: fn(Entry) -> Bool) -> Bool {
+  first = @records.find_where(is_arrival) else return false
+  var tally = Tally { held: @opening }
+  {
+    _ = tally.follow(@records[..first])
+    tally.follow(@records[first..].filter(entry => not is_left_out(entry)))
+  } catch _ {
+    false
+  }
+}
+
+// True if shares arrive before a ShrsOut that would be short without them.
+pub fn Course.passes_through(self) -> Bool { @is_short_without(is_arrival) }
+
+// True if the move's ShrsOut records have to be followed one by one, each where it's written,
+// and not all at the move's first record here. A split after that would change what their shares
+// are worth, so it's flagged instead.
+pub fn Course.is_in_parts(self, move: Move) -> Bool {
+  comes_back = move.from == move.to
+  if @since(entry => is_departure(entry) or (comes_back and is_arrival(entry))).any(is_split) {
+    return false
+  }
+
+  // A purchase may also come between the move's own ShrsIn and a ShrsOut that needs it.
+  if comes_back and @is_short_without(entry => not is_departure(entry)) { return true }
+  between = @since(is_departure)
   between.any(entry => entry.action is :buy(_) | :sell(_))
-    and not between.any(entry => entry.action is :split(_))
+    or (between.any(is_arrival) and @passes_through())
 }
 
 // True if the move is believable, given the shares that leave and those that then stay behind.
 pub fn Course.bears_out(self, move: Move) -> Bool {
   var tally = Tally { held: @opening }
-  others = @records.filter(entry => entry.action is not :arrive(_) or move.from != move.to)
-  tally.follow(others) catch _ { return false }
+  others = @records.filter(entry => not is_arrival(entry) or move.from != move.to)
+  _ = tally.follow(others) catch _ { return false }
   tally.held.checked_add(tally.gone) is some(held) and move.is_believable(held)
 }

@@ -77,8 +77,8 @@ fn Model.take_out(edit self, spot: Spot, wanted: Int, action: Str) -> List<Parce
 fn Model.send(edit self, spot: Spot, wanted: Int) {
   for parcel in @take_out(spot, wanted, "ShrsOut") {
     edit sent = @sent.get_or_insert(spot, [])
-    if edit sent.last() is some(last) and last.year == parcel.year and last.price == parcel.price {
-      last.shares += parcel.shares
+    if edit sent.first_where(other => other.price == parcel.price) is some(piece) {
+      piece.shares += parcel.shares
     } else {
       sent.push(parcel)
     }
@@ -95,9 +95,13 @@ fn Model.follow(edit self, spot: Spot, steps: [Step]) {
   }
 }
 
-// Ends a move. A merger takes all that's left.
+// Ends a move. A merger's last ShrsOut takes all that's left, so there has to be some.
 fn Model.deliver(edit self, from: Spot, kind: Kind) {
-  if kind is :merger { @send(from, shares_in(@held(from))) }
+  if kind is :merger {
+    if @held(from).is_empty() { @buy(from, 1, this_year) }
+    @send(from, shares_in(@held(from)))
+  }
+
   to = from.after(kind)
   left = @sent[from]
   arrived = left.map(parcel => Parcel {
@@ -151,11 +155,16 @@ fn Model.expect_printed(self, is_last_account_first: Bool) {
 
 fn first_spot() -> Spot { Spot { account: "A", fund: "F" } }
 
-// Sends some of three old purchases, with trades before, between and after the parts.
+fn with_old_purchases() -> Model {
+  var model = Model {}
+  for year in [1990, 1992, 1994] { model.buy(first_spot(), 5, year) }
+  model
+}
+
+// Sends some of the old purchases, with trades before, between and after the parts.
 fn Model.make_first_move(edit self, steps: [Step], kind: Kind) {
-  for year in [1990, 1992, 1994] { @buy(first_spot(), 5, year) }
   @follow(first_spot(), steps)
-  if not @sent.has(first_spot()) or kind is :merger { @follow(first_spot(), [:buy(1), :send(1)]) }
+  if not @sent.has(first_spot()) { @follow(first_spot(), [:buy(1), :send(1)]) }
 
   @deliver(first_spot(), kind)
 }
@@ -165,7 +174,7 @@ test "each sale and each part of a move takes the oldest shares left at that poi
   kind: Kind,
   is_last_account_first: Bool,
 ) {
-  var model = Model {}
+  var model = with_old_purchases()
   model.make_first_move(steps, kind)
   model.expect_printed(is_last_account_first)
 }
@@ -179,7 +188,7 @@ test "shares that pass through a name or an account keep their dates and cost" (
   kind: Kind,
   is_last_account_first: Bool,
 ) {
-  var model = Model {}
+  var model = with_old_purchases()
   middle = first_spot().after(first_kind)
   if own is some(count) { model.buy(middle, count, 1993) }
   model.follow(middle, before)
@@ -233,6 +242,8 @@ test "on any day that's never short, no shares are held twice or called missing"
     expect not place.is_in_transit or holding.lots.is_empty()
   }
 
+  // Records that look like two moves which each come first have no order that fits them.
+  if outcome.flags.any(flag => flag.message.contains("can't be put in order")) { return }
   for spot in spots {
     expect shares_text(held.get(spot) else 0) == "{shares_in(model.held(spot))}"
   }

@@ -70,7 +70,7 @@ pub fn Holding.add_all(edit self, lots: [Lot]) {
   @lots.sort_by(lot => lot.purchase.date)
 }
 
-// Adds lots that were taken out of a holding just after these were. If one was cut in two between
+// Adds lots that were taken out of a holding after these were. If one was cut in two between
 // them, its pieces become one lot again.
 pub fn Holding.rejoin(edit self, lots: [Lot]) {
   require i128(@shares.units) + lots.sum(lot => i128(lot.shares.units)) <= Int.max_value()
@@ -81,7 +81,10 @@ pub fn Holding.rejoin(edit self, lots: [Lot]) {
   }
 
   for at, lot in lots {
-    if at == 0 and edit @lots.last() is some(piece) and piece.purchase == lot.purchase {
+    is_first_of_purchase = at == 0 or lots[at - 1].purchase != lot.purchase
+    later = @lots.partition_point(other => other.purchase.date <= lot.purchase.date)
+    if is_first_of_purchase and later > 0 and @lots[later - 1].purchase == lot.purchase {
+      edit piece = @lots[later - 1]
       piece.shares += lot.shares
       piece.cost += lot.cost
       @shares += lot.shares

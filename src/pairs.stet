@@ -4,6 +4,7 @@ import ./amounts { Money, Shares }
 import ./courses
 import ./entries { Entry }
 import ./ledger { Ledger, Move, Place }
+import ./routes
 
 // The shares that a record takes out of its place or brings into it, if it's half of a move.
 spec fn shares_moved(parts: [Entry]) -> Int {
@@ -77,19 +78,12 @@ fn sides_of(parts: [Entry]) -> Sides {
   sides
 }
 
-fn move_of(from: Side, to: Side) -> Move {
-  Move { from: from.place, to: to.place, sent: from.shares, received: to.shares }
+fn shares_by_place(sides: Sides) -> Map<Place, Shares> {
+  Map.of_pairs(sides.map((place, side) => (place, side.shares)))
 }
 
-// What two sides have to share, from the surest sign to the least sure.
-type Likeness = transfer | renaming | exchange
-
-fn Side.key(self, likeness: Likeness) -> (Text, Shares?) {
-  match likeness {
-    :transfer => (@place.security, @shares)
-    :renaming => (@place.account, @shares)
-    :exchange => (@place.account, none)
-  }
+fn move_of(from: Side, to: Side) -> Move {
+  Move { from: from.place, to: to.place, sent: from.shares, received: to.shares }
 }
 
 // A day's pairs, with the position of the one that leaves each place and of the one that arrives.
@@ -98,6 +92,7 @@ pub data Pairing {
   sources: Map<Place, Int> = Map(),
   in_parts: Map<Place, Int> = Map(),  // in place of `sources`, for the pairs that are in parts
   targets: Map<Place, Int> = Map(),
+  passing: Set<Place>,  // the places that shares pass through, paired or not
 }
 
 // The position of the pair that one of the day's entries is followed with.
@@ -139,29 +134,6 @@ fn Pairing.add(edit self, from: Side, to: Side, is_in_parts: Bool) {
   @pairs.push(Pair { move, departures: from.parts, arrivals: to.parts, is_in_parts })
 }
 
-// The places of a departure and an arrival that match.
-data Route { from: Place, to: Place }
-
-// Two sides only match if no third has the same likeness.
-fn routes_of(departures: Sides, arrivals: Sides) -> List<Route> {
-  var routes = List<Route>(), leaving = departures.keys(), coming = arrivals.keys()
-  for likeness in Likeness.all {
-    coming_by_key = coming.group_by(place => arrivals[place].key(likeness))
-    for key, alike in leaving.group_by(place => departures[place].key(likeness)) {
-      if alike is [from] and coming_by_key.get(key) is some([to]) {
-        routes.push(Route { from, to })
-      }
-    }
-
-    sources = Set.of(routes.map(route => route.from))
-    targets = Set.of(routes.map(route => route.to))
-    leaving.retain(place => not sources.has(place))
-    coming.retain(place => not targets.has(place))
-  }
-
-  routes
-}
-
 // Pairs the sides of one day. `opening` has what was held before any of these entries.
 pub fn find(day: [Entry], opening: Ledger) -> Pairing {
   claim result.accounts_for(day)
@@ -169,8 +141,10 @@ pub fn find(day: [Entry], opening: Ledger) -> Pairing {
   departures = sides_of(day.filter(entry => entry.action is :leave(_)))
   arrivals = sides_of(day.filter(entry => entry.action is :arrive(_)))
   course_of = courses.of(day, opening)
-  var found = Pairing {}
-  for route in routes_of(departures, arrivals) {
+  passing = Set.of(course_of.keys().filter(place => course_of[place].passes_through()))
+  matches = routes.find(shares_by_place(departures), shares_by_place(arrivals), passing, course_of)
+  var found = Pairing { passing }
+  for route in matches {
     invariant found.accounts_for(day)
 
     if found.sources.has(route.from) or found.targets.has(route.to) {
@@ -180,10 +154,13 @@ pub fn find(day: [Entry], opening: Ledger) -> Pairing {
     from = departures[route.from]
     to = arrivals[route.to]
     course = course_of[route.from]
-    is_in_parts = course.is_in_parts()
+    move = move_of(from, to)
+    is_in_parts = course.is_in_parts(move)
 
-    // Once its first part has left, it's too late to doubt a move.
-    if is_in_parts and not course.bears_out(move_of(from, to)) { continue }
+    // Other pairs are only doubted as they're followed. But that's too late once a part has left,
+    // and records that shares pass through have to keep their own places in the day.
+    is_judged_now = is_in_parts or passing.has(route.from) or passing.has(route.to)
+    if is_judged_now and not course.bears_out(move) { continue }
     found.add(from, to, is_in_parts)
   }
 

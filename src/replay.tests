@@ -443,3 +443,126 @@ test "a move in parts leaves nothing in transit, even if it's out of turn" {
   expect outcome.ledger.shares_at(Place { account: "From", security: "New" }) == 59
   expect outcome.messages() == ["1999-01-02, New in From: {out_of_turn}"]
 }
+
+test "a merger that's written lot by lot passes through, between the parts of a transfer" {
+  lot_by_lot: List<Str> = [
+    "D1/2/99|NShrsOut|YOld|Q50",
+    "D1/2/99|NShrsIn|YNew|Q25|T500",
+    "D1/2/99|NShrsOut|YNew|Q15",
+  ]
+  outcome = merged_and_transferred(["D1/2/99|NSell|YNew|Q40"] + lot_by_lot + lot_by_lot)
+  expect outcome.lots() == ["New in From 1996-01-02 20 400.00", "New in To 1996-01-02 30 600.00"]
+  expect outcome.flags.is_empty()
+}
+
+test "shares pass through a split, and a fee is taken from a merger's shares" {
+  outcome = after_two_purchases([
+    "D1/2/99|NShrsOut|YOld|Q150",
+    "D1/2/99|NShrsIn|YNew|Q75|T1900",
+    "D1/2/99|NStkSplit|YNew|Q20",
+    "D1/2/99|NShrsOut|YNew|Q10",
+  ])
+  expect outcome.lots() == ["New 1996-01-02 90 900.00", "New 1997-01-02 50 900.00"]
+  expect outcome.flags.is_empty()
+}
+
+test "shares can pass through another account and come back" {
+  outcome = after_two_purchases([
+    "D1/2/99|NShrsOut|YOld|Q150",
+    "D1/2/99|NShrsIn|YOld|Q150",
+    "!Account|NIRA",
+    "!Type:Invst|D1/2/99|NShrsIn|YOld|Q150",
+    "D1/2/99|NShrsOut|YOld|Q150",
+  ])
+  expect outcome.lots() == ["Old 1996-01-02 100 1000.00", "Old 1997-01-02 50 900.00"]
+  expect outcome.changes.size == 2 and outcome.flags.is_empty()
+}
+
+test "shares that pass through, and could have become either of two, leave alone" {
+  outcome = after_two_purchases([
+    "D1/2/99|NShrsOut|YOld|Q150",
+    "D1/2/99|NShrsIn|YB|Q150",
+    "D1/2/99|NShrsOut|YB|Q150",
+    "D1/2/99|NShrsIn|YC|Q150",
+    "D1/2/99|NShrsIn|YD|Q150",
+  ])
+  expect outcome.descriptions()
+    == ["150 Old became 150 B, at the same cost of 1,900.00", "150 B removed"]
+  expect outcome.lots() == ["C 1999-01-02 150 0.00", "D 1999-01-02 150 0.00"]
+  expect outcome.flags.size == 2
+}
+
+test "two gifts that pass through aren't taken for each other" {
+  fee = each(2, 40)
+  outcome = replayed([
+    "D1/2/99|NShrsIn|YA|Q40|T400",
+    "D1/2/99|NShrsOut|YA|Q{fee}",
+    "D1/2/99|NShrsIn|YB|Q40|T800",
+    "D1/2/99|NShrsOut|YB|Q{fee}",
+  ])
+  expect outcome.descriptions() == ["{fee} A removed", "{fee} B removed"]
+  expect outcome.messages() is [a, b] and a.contains("A: 40 added") and b.contains("B: 40 added")
+}
+
+test "a split that's written as a ShrsIn and then a ShrsOut isn't confused by a gift beside it" {
+  outcome = after_two_purchases([
+    "D1/2/99|NShrsIn|YGift|Q40|T400",
+    "D1/2/99|NShrsOut|YGift|Q40",
+    "D1/2/99|NShrsIn|YOld|Q300",
+    "D1/2/99|NShrsOut|YOld|Q150",
+  ])
+  expect outcome.lots() == ["Old 1996-01-02 200 1000.00", "Old 1997-01-02 100 900.00"]
+  expect outcome.messages() is [only] and only.contains("Gift: 40 added")
+}
+
+test "a purchase inside such a split comes after it, unless the ShrsOut needs it" {
+  start: List<Str> = ["D1/2/96|NBuy|YA|Q10|T50", "D1/2/99|NShrsIn|YA|Q60", "D1/2/99|NBuy|YA|Q5|T9"]
+  expect replayed(start + ["D1/2/99|NShrsOut|YA|Q10"]).lots()
+    == ["A 1996-01-02 60 50.00", "A 1999-01-02 5 9.00"]
+  needed = replayed(start + ["D1/2/99|NShrsOut|YA|Q15"])
+  expect needed.lots() == ["A 1996-01-02 40 50.00", "A 1999-01-02 20 9.00"]
+  expect needed.flags.is_empty()
+}
+
+test "shares pass through after a move that's out of turn" {
+  outcome = replayed([
+    "!Account|NTo",
+    "!Type:Invst|D1/2/99|NShrsIn|YA|Q4",
+    "D1/2/99|NShrsOut|YA|Q4",
+    "D1/2/99|NShrsIn|YB|Q4",
+    "!Account|NFrom",
+    "!Type:Invst|D1/2/96|NBuy|YA|Q4|T50",
+    "D1/2/99|NShrsOut|YA|Q2",
+    "D1/2/99|NStkSplit|YA|Q20",
+    "D1/2/99|NShrsOut|YA|Q2",
+  ])
+  expect outcome.lots() == ["B in To 1996-01-02 4 50.00"]
+  expect outcome.messages().count(message => message.contains(out_of_turn)) == 1
+}
+
+test "a purchase that two parts cut arrives whole, though older shares pass through between" {
+  outcome = merged_and_transferred([
+    "D1/2/99|NSell|YNew|Q30",
+    "D1/2/99|NShrsOut|YNew|Q4",
+    old_leaves,
+    "D1/2/99|NShrsIn|YNew|Q20|T1000",
+    "D1/2/99|NShrsOut|YNew|Q26",
+  ])
+  expect outcome.lots() == ["New in To 1996-01-02 20 1000.00", "New in To 1997-01-02 10 175.00"]
+  expect outcome.flags.is_empty()
+}
+
+test "two moves that each come before the other are flagged, if neither needs the other's shares" {
+  outcome = replayed([
+    "D1/2/96|NBuy|YA|Q2|T50",
+    "D1/2/96|NBuy|YB|Q1|T70",
+    "D1/2/99|NShrsIn|YA|Q1",
+    "D1/2/99|NShrsOut|YA|Q1",
+    "D1/2/99|NShrsIn|YB|Q1",
+    "D1/2/99|NShrsOut|YB|Q1",
+    "D1/2/99|NSell|YB|Q1",
+    "D1/2/99|NShrsOut|YA|Q1",
+    "D1/2/99|NShrsIn|YB|Q1",
+  ])
+  expect outcome.messages().any(message => message.contains(out_of_turn))
+}

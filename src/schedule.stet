@@ -53,13 +53,21 @@ fn stage_of(entry: Entry) -> Stage {
 spec fn events_of(timed: [(Slot, Event)]) -> [Event] { timed.map(((_, event)) => event) }
 
 // For each entry, the position of the pair that happens where it's written, if one does. A move in
-// parts happens at its last.
+// parts happens at its last. Shares that pass through all come with their first ShrsIn, unless a
+// split is between.
 fn marks_of(day: [Entry], found: Pairing) -> List<Int?> {
   var marks = day.map(entry => found.position_of(entry)), unmarked = copy found.in_parts
   for at, entry in reverse day {
     if entry.action is :leave(_) and unmarked.swap_remove(entry.place) is some(position) {
       marks[at] = position
     }
+  }
+
+  var reached = Set<Place>()
+  for at, entry in day {
+    if not found.passing.has(entry.place) { continue }
+    if entry.action is :split(_) { _ = reached.swap_remove(entry.place) }
+    if entry.action is :arrive(_) and not reached.add(entry.place) { marks[at] = none }
   }
 
   marks
@@ -86,15 +94,29 @@ fn links_of(day: [Entry], marks: [Int?]) -> List<Link> {
   links
 }
 
-// Gives each pair a turn, from 1 up. Every link is kept, unless some of them go round in a circle.
-fn turns_of(pair_count: Size, links: [Link]) -> List<Int> {
-  var turns = List.filled(pair_count, 1)
+// Puts pairs off until every link is kept, unless some of them go round in a circle.
+fn keep_links(edit turns: List<Int>, links: [Link]) {
   for _ in links {
+    if links.all(link => turns[link.earlier] < turns[link.later]) { return }
     for link in links {
       turns[link.later] = max(turns[link.later], turns[link.earlier] + 1)
     }
   }
+}
 
+// Gives each pair a turn, from 1 up.
+fn turns_of(found: Pairing, links: [Link]) -> List<Int> {
+  var turns = List.filled(found.pairs.size, 1)
+  keep_links(edit turns, links)
+
+  // Whatever else is out of turn, shares that pass through arrive before they leave.
+  passages = links.filter(link => {
+    link.earlier != link.later
+      and link.entry.action is :leave(_)
+      and found.passing.has(link.entry.place)
+  })
+
+  keep_links(edit turns, passages)
   turns
 }
 
@@ -162,7 +184,7 @@ pub fn order_day(day: [Entry], opening: Ledger) -> List<Event> {
   found = pairs.find(day, opening)
   marks = marks_of(day, found)
   links = links_of(day, marks)
-  turns = turns_of(found.pairs.size, links)
+  turns = turns_of(found, links)
 
   var timed = List<(Slot, Event)>()
   for position, pair in found.pairs {
