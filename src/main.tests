@@ -1288,3 +1288,62 @@ test "shares that pass through a name or an account keep their date and cost" wi
     expect run_command("-", input) == CommandResult { stdout: expected }
   })
 }
+
+test "two funds whose returns buy each other aren't spun off" with scenarios {
+  input = file([
+    "!Type:Invst|D1/15/96|NBuy|YFund A|Q1000|T20000.00",
+    "D1/15/96|NBuy|YFund B|Q1000|T20000.00",
+    "D3/20/96|NRtrnCap|YFund A|T100.00",
+    "D3/20/96|NBuy|YFund B|Q5|T100.00",
+    "D6/20/96|NRtrnCap|YFund B|T100.00",
+    "D6/20/96|NBuy|YFund A|Q5|T100.00",
+    "D9/20/96|NRtrnCap|YFund A|T100.00",
+    "D9/20/96|NBuy|YFund B|Q5|T100.00",
+    "D12/20/96|NRtrnCap|YFund B|T100.00",
+    "D12/20/96|NBuy|YFund A|Q5|T100.00",
+    "D9/30/97|NRtrnCap|YFund A|T2000.00",
+    "D9/30/97|NBuy|YCord|Q101|T2000.00",
+  ])
+  expected = """
+    Dates are read as month/day/year, because line 2 has 1/15/96.
+
+    Still held
+    Security  Date        How        Shares       Cost  Line
+    Cord      1996-01-15  spun off    100     1,980.05     2
+    Cord      1996-06-20  spun off      0.5       9.95    30
+    Cord      1996-12-20  spun off      0.5      10.00    52
+    Cord      total                   101     2,000.00
+
+    Fund A    1996-01-15  bought    1,000    17,820.45     2
+    Fund A    1996-06-20  bought        5        89.55    30
+    Fund A    1996-12-20  bought        5        90.00    52
+    Fund A    total                 1,010    18,000.00
+
+    Fund B    1996-01-15  bought    1,000    19,801.49     8
+    Fund B    1996-03-20  bought        5        99.01    19
+    Fund B    1996-09-20  bought        5        99.50    41
+    Fund B    total                 1,010    20,000.00
+
+    Splits, renamings and transfers
+    1996-03-20  Fund A returned 100.00 of capital, which lowered its cost by 100.00
+    1996-06-20  Fund B returned 100.00 of capital, which lowered its cost by 100.00
+    1996-09-20  Fund A returned 100.00 of capital, which lowered its cost by 100.00
+    1996-12-20  Fund B returned 100.00 of capital, which lowered its cost by 100.00
+    1997-09-30  Fund A spun off 101 Cord, with 2,000.00 of its cost
+
+    Cost sold or removed     400.00
+    Cost remaining        40,000.00
+    Cost paid             40,400.00
+    The cost sold or removed includes 400.00 of capital returned.
+
+    FLAGGED: 4 things to check
+    Line 14: 1996-03-20, Fund A: this may be a spin-off, but it was followed as a return of capital and a purchase. Check the cost held, and give unrelated records different dates.
+    Line 25: 1996-06-20, Fund B: this may be a spin-off, but it was followed as a return of capital and a purchase. Check the cost held, and give unrelated records different dates.
+    Line 36: 1996-09-20, Fund A: this may be a spin-off, but it was followed as a return of capital and a purchase. Check the cost held, and give unrelated records different dates.
+    Line 47: 1996-12-20, Fund B: this may be a spin-off, but it was followed as a return of capital and a purchase. Check the cost held, and give unrelated records different dates.
+
+    """
+  with_tool(() => {
+    expect run_command("-", input) == CommandResult { exit_code: 1, stdout: expected }
+  })
+}
