@@ -50,6 +50,7 @@ type Step =
   | merge(Pick, Fund, Factor, Costs)
   | return_capital(Pick, Portion, Timing)  // of this much of the holding's cost
   | spin_off(Pick, Fund, Factor, Portion, Timing)
+  | spend_returns(Pick, Fund, Portion, Timing)  // on another fund, two days running
   | wait(Gap)
 
 type Steps = List<Step> where it.size <= 24
@@ -75,6 +76,9 @@ type Model {
   shortages: Int = 0,
   excess_returns: Int = 0,
   guessed_mergers: Int = 0,
+  spent_returns: Int = 0,
+  spun_off: Set<Spot> = Set(),
+  bought_by_returns: Set<Spot> = Set(),
   records: List<Written> = [],
   late_records: List<Written> = [],  // to be written as the day ends
   returned_today: Int? = none,
@@ -243,6 +247,7 @@ fn Model.spin_off(edit self, from: Spot, to: Spot, new: [Parcel], cents: Int, ti
   @write(to, "Buy", "Q{quantity(total(new))}|T{money(cents)}")
   if timing is :last { @late_records.append(@records.split_off(@records.size - 1)) }
 
+  _ = @spun_off.add(to)
   var held = @held(to)
   for at, part in parts_of(cents, @held(from).map(parcel => parcel.cents)) {
     @parcels[from][at].cents -= part
@@ -250,6 +255,16 @@ fn Model.spin_off(edit self, from: Spot, to: Spot, new: [Parcel], cents: Int, ti
   }
 
   @parcels[to] = held.sorted_by(parcel => parcel.date)
+}
+
+// The purchase matches the return, but it isn't the only day's that does.
+fn Model.spend_return(edit self, from: Spot, to: Spot, cents: Int, timing: Timing) {
+  @return_capital(from, cents, timing)
+  @returned_today = none
+  @buy(to, 1, cents, false)
+  @returned_today = cents
+  @spent_returns += 1
+  _ = @bought_by_returns.add(to)
 }
 
 fn Model.pick(self, pick: Pick) -> Spot? {
@@ -299,8 +314,17 @@ fn Model.follow(edit self, step: Step) {
         and scaled(@held(from), factor) is some(new) {
       cents = @cost_portion(from, portion)
       is_sweep = cents * 10_000 == total(new)
-      if cents <= new.sum(parcel => parcel.cents) and not is_sweep {
-        @spin_off(from, Spot { ..from, fund }, new, cents, timing)
+      to = Spot { ..from, fund }
+      is_first = not @spun_off.has(to) and not @bought_by_returns.has(to)
+      if cents <= new.sum(parcel => parcel.cents) and not is_sweep and is_first {
+        @spin_off(from, to, new, cents, timing)
+      }
+    }
+    :spend_returns(pick, fund, portion, timing) => if @pick(pick) is some(from)
+        and fund != from.fund
+        and not @spun_off.has(Spot { ..from, fund }) {
+      for _ in 0..2 {
+        @spend_return(from, Spot { ..from, fund }, @cost_portion(from, portion), timing)
       }
     }
   }
@@ -380,7 +404,9 @@ fn Model.expect_printed(self, made: printout.Printout) {
   expect made.text.count("repeats line") == repeats
   expect made.text.count("only another account records this split") == @missed_splits()
   expect made.text.count("taken for a merger") == @guessed_mergers
-  flags = @shortages + @excess_returns + repeats + @missed_splits() + @guessed_mergers
+  expect made.text.count("may be a spin-off") == @spent_returns
+  flags =
+    @spent_returns + @shortages + @excess_returns + repeats + @missed_splits() + @guessed_mergers
   expect made.text.count("\nLine ") == flags
   expect made.is_flagged == (flags > 0)
 }

@@ -1,5 +1,6 @@
-// Checks one crowded day against a model that compares every return with every purchase. There are
-// few amounts, so records often have two matches, and shares and costs often have to be rounded.
+// Checks a few crowded days against a model that compares every return with every purchase. There
+// are few amounts, so records often have two matches, and shares and costs often have to be
+// rounded.
 import ./history { Choices }
 import ./printout
 import ./samples { file, parts_of }
@@ -30,10 +31,12 @@ table Amount | dollars: Int {
 
 data Record { kind: Kind, spot: Spot, amount: Amount }
 type Day = List<Record> where it.size <= 8
+type Days = List<Day> where it.size <= 3
 
 data Parcel { year: Int, line: Int, how: Text, millionths: Int, cents: Int? }
 
 type Model {
+  year: Int = 1999,  // each day has one of its own
   parcels: Map<Spot, List<Parcel>> = Map(),
   changes: List<Text> = [],
   flags: List<Text> = [],
@@ -62,6 +65,12 @@ fn matches(day: [Record], returned: Record, purchase: Record) -> Bool {
     and purchase.amount.dollars != purchase.kind.shares
 }
 
+fn days_matched(days: [List<Record>], spot: Spot) -> Int {
+  days.count(day => day.any(purchase => {
+    purchase.spot == spot and day.any(returned => matches(day, returned, purchase))
+  }))
+}
+
 // Every record takes ten lines, with its account and its header.
 fn line_of(position: Int) -> Int { 10 * position + 5 }
 
@@ -84,7 +93,7 @@ fn Model.buy(edit self, spot: Spot, parcel: Parcel) {
 }
 
 fn Model.flag(edit self, line: Int, spot: Spot, message: Str) {
-  @flags.push("Line {line}: 1999-01-25, {spot.label()}: {message}")
+  @flags.push("Line {line}: {@year}-01-25, {spot.label()}: {message}")
 }
 
 fn Model.return_capital(edit self, line: Int, spot: Spot, cents: Int) {
@@ -135,13 +144,14 @@ fn Model.spin_off(edit self, parent: Spot, purchase: Record) -> Bool {
 }
 
 // `first` is the position in the file of the day's first record.
-fn Model.follow(edit self, day: [Record], first: Int) {
+fn Model.follow(edit self, day: [Record], first: Int, days: [List<Record>]) {
   var spun = List<Record>()
   for at, record in day {
     if not record.is_return() { continue }
     purchases = day.filter(other => matches(day, record, other))
     if purchases is [purchase]
         and day.count(other => matches(day, other, purchase)) == 1
+        and days_matched(days, purchase.spot) == 1
         and @spin_off(record.spot, purchase) {
       spun.push(purchase)
       continue
@@ -161,7 +171,7 @@ fn Model.follow(edit self, day: [Record], first: Int) {
   for at, record in day {
     if record.is_return() or spun.has(record) { continue }
     @buy(record.spot, Parcel {
-      year: 1999,
+      year: @year,
       line: line_of(first + at),
       how: if record.kind is :reinvest { "reinvested" } else { "bought" },
       millionths: record.kind.shares * 1_000_000,
@@ -187,7 +197,7 @@ fn Model.expect_printed(self, text: Str) {
     match words {
       ["Still", "held", "in", name] => account = name
       [_, _, "bought" | "reinvested" | "spun", ..] => rows.push("{account} {words.join(" ")}")
-      ["1999-01-25", ..] => changes.push(words[1..].join(" "))
+      [date, ..] if date.ends_with("-01-25") => changes.push(words[1..].join(" "))
       ["Cost", .., amount] => totals.push(amount)
       else => {}
     }
@@ -196,12 +206,11 @@ fn Model.expect_printed(self, text: Str) {
   expect rows == @rows()
   expect changes == @changes
   expect totals == [money(@returned), money(@paid - @returned), money(@paid)]
-  flags =
-    text.lines().filter(line => line.contains(": 1999-01-25, ") and not line.contains("repeats"))
+  flags = text.lines().filter(line => line.contains("-01-25, ") and not line.contains("repeats"))
   expect flags.join("\n") == @flags.join("\n")
 }
 
-fn check(past: [Earlier], day: [Record]) {
+fn check(past: [Earlier], days: [List<Record>]) {
   var model = Model {}, records = List<Text>()
   for at, earlier in past {
     records.append(fields_of(earlier.spot, 1980 + at, "Buy", earlier.shares, earlier.dollars))
@@ -214,13 +223,18 @@ fn check(past: [Earlier], day: [Record]) {
     })
   }
 
-  for record in day {
-    kind = record.kind
-    records.append(fields_of(record.spot, 1999, kind.action, kind.shares, record.amount.dollars))
+  for day in days {
+    model.follow(day, records.size / 2, days)
+    for record in day {
+      kind = record.kind
+      dollars = record.amount.dollars
+      records.append(fields_of(record.spot, model.year, kind.action, kind.shares, dollars))
+    }
+
+    model.year += 1
   }
 
-  model.follow(day, past.size)
-  input = file(records.map(record => record[..]) + ["D1/25/2000|NDiv"])
+  input = file(records.map(record => record[..]) + ["D1/25/2010|NDiv"])
   model.expect_printed(printout.make(input, Choices {}).text)
 }
 
@@ -233,19 +247,43 @@ fn usual_past() -> List<Earlier> {
   }))
 }
 
-test "a day's returns and spin-offs match the model" (past: Past, day: Day) {
-  check(past, day)
-  in_ira = day.map(record => Record { ..record, spot: Spot { ..record.spot, account: :ira } })
+test "each day's returns and spin-offs match the model" (past: Past, days: Days) {
+  check(past, days)
+  in_ira = days.map(day => {
+    day.map(record => Record { ..record, spot: Spot { ..record.spot, account: :ira } })
+  })
+
   check(usual_past() + past, in_ira)
 }
 
 test "any four returns and purchases of one amount match the model" {
-  check(
-    usual_past(),
+  check(usual_past(), [
     List.filled_by(4, _ => Record {
       kind: each(Kind.returned, Kind.buy),
       spot: Spot { account: :ira, fund: each(Fund.all) },
       amount: :large,
     }),
-  )
+  ])
+}
+
+type Spending = List<(Account, Fund, Fund)> where it.size <= 10
+
+test "a fund that returns buy on several days is never spun off, and others still are" (
+  spending: Spending,
+) {
+  past = Account.all.flat_map(account => Fund.all.map(fund => Earlier {
+    spot: Spot { account, fund },
+    shares: 1,
+    dollars: 9,
+  }))
+
+  var days = List<List<Record>>()
+  for (account, from, to) in spending {
+    days.push([
+      Record { kind: :returned, spot: Spot { account, fund: from }, amount: :small },
+      Record { kind: :buy, spot: Spot { account, fund: to }, amount: :small },
+    ])
+  }
+
+  check(past, days)
 }
