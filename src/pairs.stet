@@ -143,6 +143,7 @@ pub fn find(day: [Entry], opening: Ledger) -> Pairing {
   course_of = courses.of(day, opening)
   passing = Set.of(course_of.keys().filter(place => course_of[place].passes_through()))
   matches = routes.find(shares_by_place(departures), shares_by_place(arrivals), passing, course_of)
+  reached = Set.of(matches.map(route => route.to))
   var found = Pairing { passing }
   for route in matches {
     invariant found.accounts_for(day)
@@ -157,9 +158,11 @@ pub fn find(day: [Entry], opening: Ledger) -> Pairing {
     move = move_of(from, to)
     is_in_parts = course.is_in_parts(move)
 
-    // Other pairs are only doubted as they're followed. But that's too late once a part has left,
-    // and records that shares pass through have to keep their own places in the day.
-    is_judged_now = is_in_parts or passing.has(route.from) or passing.has(route.to)
+    // A pair is usually doubted as it's followed, but that's too late once a part has left. And
+    // records that shares pass through keep their own places in the day if they're surely no move,
+    // which the numbers can't show if another move may bring fewer shares than it says.
+    is_passage = passing.has(route.from) or passing.has(route.to)
+    is_judged_now = is_in_parts or (is_passage and not reached.has(route.from))
     if is_judged_now and not course.bears_out(move) { continue }
     found.add(from, to, is_in_parts)
   }

@@ -566,3 +566,23 @@ test "two moves that each come before the other are flagged, if neither needs th
   ])
   expect outcome.messages().any(message => message.contains(out_of_turn))
 }
+
+test "what a short renaming does bring can still pass through, in a merger of all of it" {
+  outcome = after_two_purchases([
+    "D1/2/99|NShrsOut|YOld|Q160",
+    "D1/2/99|NShrsIn|YB|Q160",
+    "D1/2/99|NShrsOut|YB|Q150",
+    "D1/2/99|NShrsIn|YC|Q75|T1900",
+  ])
+  expect outcome.lots() == ["C 1996-01-02 50 1000.00", "C 1997-01-02 25 900.00"]
+  expect outcome.messages() is [only] and only.contains("160 moved")
+}
+
+test "a fee from a gift, and one from another holding, are listed in the day's order" {
+  outcome = after_two_purchases([
+    "D1/2/99|NShrsIn|YGift|Q40|T400",
+    "D1/2/99|NShrsOut|YGift|Q2",
+    "D1/2/99|NShrsOut|YOld|Q3",
+  ])
+  expect outcome.descriptions() == ["2 Gift removed", "3 Old removed"] and outcome.flags.size == 1
+}
