@@ -61,7 +61,8 @@ Returns of capital and spin-offs
 - A return matches a Buy or BuyX of another security, in its account and on its day, whose cost is its amount. A purchase at exactly 1.00 a share never matches. That's one whose cost equals its number of shares, whatever its price line says. Two names that `--rename` joins are one security. Two records that match only each other are one spin-off, which changes none of the three totals.
 - A Buy or BuyX of a return's own security, in its account and on its day, whose cost is its amount, reinvests that return, even at 1.00 a share. Neither record then matches anything, so they're a plain return and a plain purchase, with no flag for a possible spin-off. If several such returns or purchases are alike, that goes for all of them.
 - In a spin-off, each lot of the parent gives a new lot with its date and line, shown as "spun off". The new shares are divided by the lots' shares, as in a merger, and the amount by their costs, rounded as a return is. A new lot goes after any that are already held with its date.
-- If either record has a second match, or the parent has no shares, a lot of unknown cost, or less cost than the amount, they're followed separately, and the purchase keeps its own place in the day. Each such return is flagged, before any flag for what's over.
+- A company is spun off once. If one account's purchases of a security match returns on two or more days, none of them is a spin-off. A day counts even if a record had a second match then, or the parent couldn't have spun anything off. Several purchases on just one day can each be a spin-off.
+- If the matches are on several days, either record has a second match, or the parent has no shares, a lot of unknown cost, or less cost than the amount, they're followed separately, and the purchase keeps its own place in the day. Each such return is flagged, before any flag for what's over.
 - Returns and spin-offs come before their day's other records, in the day's order of the returns. So shares that are bought or moved in that day take no part, but those from an earlier spin-off that day do. They apply only in their own account, and each is listed with the splits.
 
 One account

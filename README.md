@@ -49,6 +49,11 @@ cost to a new lot, which is shown as "spun off" with the parent lot's date and l
 exactly 1.00 a share is taken for cash swept into a money fund, and never for a spin-off. A Buy of
 the return's own security for that amount reinvests it, and then neither record matches anything.
 
+A company is spun off once. If one account's purchases of a security match returns on two or more
+days, none of them is a spin-off, not even the first. Each is followed as a plain purchase and a plain
+return, and flagged as a possible spin-off. So a company that really was spun off in stages is shown
+as bought on those days.
+
 With `--account`, the line about dates, the flags and the exit code are still the whole file's. A
 transfer between accounts isn't a sale, so it takes its cost out of one account's "Cost paid" and adds
 it to the other's, and a line under the totals says how much.

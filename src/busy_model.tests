@@ -150,7 +150,7 @@ fn Model.take_out(edit self, spot: Spot, wanted: Int) -> List<Parcel> {
   var taken = List<Parcel>(), kept = List<Parcel>(), left = wanted
   for parcel in @held(spot) {
     gone = min(left, parcel.millionths)
-    cents = (2 * parcel.cents * gone + parcel.millionths) / (2 * parcel.millionths)
+    cents = Int((2 * i128(parcel.cents) * gone + parcel.millionths) / (2 * parcel.millionths))
     if gone > 0 { taken.push(Parcel { ..parcel, millionths: gone, cents }) }
     if gone < parcel.millionths {
       kept.push(Parcel {

@@ -324,10 +324,14 @@ fn Outcome.follow(edit self, event: schedule.Event) {
   }
 }
 
-// True if nothing has been invented since `before`, and each spin-off since then is of a match.
-spec fn Outcome.builds_on(self, before: Outcome) -> Bool {
+spec fn may_spin_off(halves: (Entry, Entry), recurring: Set<Place>) -> Bool {
+  spin_offs.could_match(halves.0, halves.1) and not recurring.has(halves.1.place)
+}
+
+// True if nothing has been invented since `before`, and each spin-off since then may be one.
+spec fn Outcome.builds_on(self, before: Outcome, recurring: Set<Place>) -> Bool {
   (not before.rests_on(before.followed) or @rests_on(@followed)) and every halves in @spun_off {
-    before.spun_off.has(halves) or spin_offs.could_match(halves.0, halves.1)
+    before.spun_off.has(halves) or may_spin_off(halves, recurring)
   }
 }
 
@@ -346,16 +350,23 @@ fn Outcome.spin_off(edit self, date: Date, spin_off: SpinOff) {
 const maybe_spin_off = "this may be a spin-off, but it was followed as a return of capital and a purchase. Check the cost held, and give unrelated records different dates."
 
 // Follows the return of capital at a position in the day. If it's a spin-off, this returns the
-// position of its purchase.
-fn Outcome.follow_return(edit self, candidates: Candidates, at: Size) -> Size? {
+// position of its purchase. Nothing is spun off into the `recurring` places.
+fn Outcome.follow_return(
+  edit self,
+  candidates: Candidates,
+  at: Size,
+  recurring: Set<Place>,
+) -> Size? {
   proved require at < candidates.day.size and candidates.day[at].action is :return_capital(_)
   spec today = candidates.day
 
-  // It's a spin-off exactly when two records match only each other, and the parent can bear it.
+  // It's a spin-off exactly when two records match only each other, that doesn't recur, and the
+  // parent can bear it.
   claim if succeeds {
     every purchase: Size {
       (result == purchase)
         == (spin_offs.match_alone(today, at, purchase)
+          and not recurring.has(today[purchase].place)
           and (old @ledger).can_spin_off(spin_offs.of(today[at], today[purchase])))
     }
   }
@@ -381,14 +392,14 @@ fn Outcome.follow_return(edit self, candidates: Candidates, at: Size) -> Size? {
     @flagged().has(today[at].line)
   }
 
-  claim if succeeds { @builds_on(old self) }
+  claim if succeeds { @builds_on(old self, recurring) }
 
   entry = candidates.day[at]
   found = candidates.match_of(at)
   if found is :only(position) {
     purchase = candidates.day[position]
     spin_off = spin_offs.of(entry, purchase)
-    if @ledger.can_spin_off(spin_off) {
+    if not recurring.has(purchase.place) and @ledger.can_spin_off(spin_off) {
       @spin_off(entry.date, spin_off)
       @spun_off = proof_only(@spun_off + [(entry, purchase)])
       return position
@@ -412,7 +423,7 @@ fn without_gaps(take slots: List<Entry?>) -> List<Entry> {
 }
 
 // Follows a day's returns of capital and spin-offs, and returns the entries that are left.
-fn Outcome.follow_returns(edit self, day: [Entry]) -> List<Entry> {
+fn Outcome.follow_returns(edit self, day: [Entry], recurring: Set<Place>) -> List<Entry> {
   claim if succeeds {
     every entry: Entry {
       @times_followed(entry) + result.count_of(entry)
@@ -420,13 +431,13 @@ fn Outcome.follow_returns(edit self, day: [Entry]) -> List<Entry> {
     }
   }
 
-  claim if succeeds { @builds_on(old self) }
+  claim if succeeds { @builds_on(old self, recurring) }
   claim if succeeds { @flags.size == old @flags.size + Outcome.flag.calls.size }
 
   candidates = Candidates(day)
   var waiting: List<Entry?> = day.map(entry => some(entry))
   for at, entry in day {
-    invariant @builds_on(old self)
+    invariant @builds_on(old self, recurring)
     invariant @flags.size == old @flags.size + Outcome.flag.calls.size
     invariant waiting.size == day.size and every i, slot in waiting {
       slot == day[i]
@@ -441,7 +452,10 @@ fn Outcome.follow_returns(edit self, day: [Entry]) -> List<Entry> {
     }
 
     if entry.action is not :return_capital(_) { continue }
-    purchase = @follow_return(candidates, at) catch _ { fail Overflow { line: entry.line } }
+    purchase = @follow_return(candidates, at, recurring) catch _ {
+      fail Overflow { line: entry.line }
+    }
+
     waiting[at] = none
     if purchase is some(position) { waiting[position] = none }
   }
@@ -449,20 +463,20 @@ fn Outcome.follow_returns(edit self, day: [Entry]) -> List<Entry> {
   without_gaps(waiting)
 }
 
-fn Outcome.follow_day(edit self, day: [Entry]) {
+fn Outcome.follow_day(edit self, day: [Entry], recurring: Set<Place>) {
   claim if succeeds {
     every entry: Entry {
       @times_followed(entry) == (old self).times_followed(entry) + day.count_of(entry)
     }
   }
 
-  claim if succeeds { @builds_on(old self) }
+  claim if succeeds { @builds_on(old self, recurring) }
   claim if succeeds { @flags.size == old @flags.size + Outcome.flag.calls.size }
 
-  rest = @follow_returns(day)
+  rest = @follow_returns(day, recurring)
   events = schedule.order_day(rest, @ledger)
   for at, event in events {
-    invariant @builds_on(old self)
+    invariant @builds_on(old self, recurring)
     invariant @flags.size == old @flags.size + Outcome.flag.calls.size
     invariant every entry: Entry {
       @times_followed(entry) + schedule.times_followed(events[at..], entry)
@@ -485,6 +499,13 @@ pub fn run(all: [Entry]) -> Outcome {
     every halves in result.spun_off { spin_offs.could_match(halves.0, halves.1) }
   }
 
+  // A company is spun off once.
+  claim if succeeds {
+    every halves in result.spun_off {
+      not spin_offs.is_recurring(all.chunks_by(entry => entry.date), halves.1.place)
+    }
+  }
+
   // Every flag that's raised on the way is still there at the end.
   claim if succeeds { result.flags.size == Outcome.flag.calls.size }
 
@@ -492,21 +513,22 @@ pub fn run(all: [Entry]) -> Outcome {
   var misses = List<Miss>()
   recorded = Splits(all)
   days = all.chunks_by(entry => entry.date)
+  recurring = spin_offs.recurring_places(days)
   for at, day in days {
     invariant outcome.rests_on(outcome.followed)
-    invariant every halves in outcome.spun_off { spin_offs.could_match(halves.0, halves.1) }
+    invariant every halves in outcome.spun_off { may_spin_off(halves, recurring) }
     invariant outcome.flags.size == Outcome.flag.calls.size
     invariant every entry: Entry {
       outcome.times_followed(entry) == days[..at].flat_map(done => done).count_of(entry)
     }
 
     misses.append(recorded.missed_on(day[0].date, outcome.ledger))
-    outcome.follow_day(day)
+    outcome.follow_day(day, recurring)
   }
 
   for miss in misses {
     invariant outcome.rests_on(outcome.followed)
-    invariant every halves in outcome.spun_off { spin_offs.could_match(halves.0, halves.1) }
+    invariant every halves in outcome.spun_off { may_spin_off(halves, recurring) }
     invariant outcome.flags.size == Outcome.flag.calls.size
 
     outcome.flag(

@@ -2,7 +2,7 @@
 // purchase of the new security for the same amount, in the same account and on the same day.
 import ./amounts { Money }
 import ./entries { Entry }
-import ./ledger { SpinOff }
+import ./ledger { Place, SpinOff }
 
 // True if a return and a purchase on one day match, unless either is part of a reinvestment.
 pub spec fn could_match(returned: Entry, purchase: Entry) -> Bool {
@@ -166,4 +166,55 @@ pub fn of(returned: Entry, purchase: Entry) -> SpinOff {
 
   :buy(lot) = purchase.action else never
   SpinOff { parent: returned.place, child: purchase.place, shares: lot.shares, cost: lot.cost }
+}
+
+spec fn is_matched_on(day: [Entry], place: Place) -> Bool {
+  any purchase in day {
+    purchase.place == place and any returned in day { matches(day, returned, purchase) }
+  }
+}
+
+// The places of the day's purchases that match a return, alone or not.
+fn matched_places(day: [Entry]) -> Set<Place> {
+  claim every place: Place { result.has(place) == is_matched_on(day, place) }
+
+  var places = Set<Place>()
+  if not day.any(entry => entry.action is :return_capital(_)) { return places }
+  candidates = Candidates(day)
+  for at, entry in day {
+    invariant every place: Place {
+      places.has(place) == any purchase in day[..at] {
+        purchase.place == place and any returned in day { matches(day, returned, purchase) }
+      }
+    }
+
+    if entry.action is :buy(_) and candidates.search(at) is not :nothing {
+      _ = places.add(entry.place)
+    }
+  }
+
+  places
+}
+
+// A company is spun off once, so purchases that match returns on several days are only purchases.
+pub spec fn is_recurring(days: [[Entry]], place: Place) -> Bool {
+  days.count(day => is_matched_on(day, place)) >= 2
+}
+
+pub fn recurring_places(days: [[Entry]]) -> Set<Place> {
+  claim every place: Place { result.has(place) == is_recurring(days, place) }
+
+  var seen = Set<Place>(), recurring = Set<Place>()
+  for at, day in days {
+    invariant every place: Place {
+      seen.has(place) == (days[..at].count(done => is_matched_on(done, place)) >= 1)
+        and recurring.has(place) == is_recurring(days[..at], place)
+    }
+
+    today = matched_places(day)
+    recurring.add_all(today.intersection(seen))
+    seen.add_all(today)
+  }
+
+  recurring
 }

@@ -1,6 +1,6 @@
 #!/bin/sh
 # Runs 20 funds that reinvest 336 times a year for 30 years, and return capital every quarter. At the
-# end, each spins off a trust twice, so that the second's lots go between the first's.
+# end, each spins off a trust in two parts on one day, so that the second's lots go between the first's.
 set -eu
 
 awk 'BEGIN {
@@ -12,9 +12,9 @@ awk 'BEGIN {
       if (day == 28 && month % 3 == 0) printf "%s\nNRtrnCap\nYFund %d\nT100.01\n^\n", date, fund
     }
   }
-  for (day = 1; day <= 2; day++) for (fund = 1; fund <= 20; fund++) {
-    printf "D1/%d/2026\nNRtrnCap\nYFund %d\nT%d\n^\n", day, fund, 1000 * fund
-    printf "D1/%d/2026\nNBuy\nYTrust %d\nQ777\nT%d\n^\n", day, fund, 1000 * fund
+  for (odd = -1; odd <= 1; odd += 2) for (fund = 1; fund <= 20; fund++) {
+    printf "D1/2/2026\nNRtrnCap\nYFund %d\nT%d\n^\n", fund, 1000 * fund + odd
+    printf "D1/2/2026\nNBuy\nYTrust %d\nQ777\nT%d\n^\n", fund, 1000 * fund + odd
   }
 }' > returns.qif
 
@@ -43,19 +43,41 @@ test "$(grep -c '^Trust [0-9]*  *1996-01-25  *spun off ' out)" = 40000
 grep -q '^FLAGGED: 40,000 things to check$' out
 test "$(grep -c 'this may be a spin-off' out)" = 40000
 
-# One fund of 3,600 lots spins off the same trust every quarter. The time mustn't grow with the
-# square of the trust's lots.
+# One fund of 3,600 lots spins off the same trust in 120 parts on one day. The time mustn't grow with
+# the square of the trust's lots.
 awk 'BEGIN {
   print "!Type:Invst"
   for (year = 1996; year < 2026; year++) for (month = 1; month <= 12; month++) {
     date = sprintf("D%d/28/%d", month, year)
     for (lot = 1; lot <= 10; lot++) printf "%s\nNReinvDiv\nYFund\nQ4\nT410\n^\n", date
-    if (month % 3 == 0) printf "%s\nNRtrnCap\nYFund\nT100\n^\n%s\nNBuy\nYTrust\nQ3\nT100\n^\n", date, date
   }
-}' > quarterly.qif
+  for (amount = 41; amount <= 160; amount++) {
+    printf "D1/2/2026\nNRtrnCap\nYFund\nT%d\n^\nD1/2/2026\nNBuy\nYTrust\nQ3\nT%d\n^\n", amount, amount
+  }
+}' > parts.qif
 
-timeout 5 "$PROGRAM" quarterly.qif > out
-grep -q '^Trust  *total  *360  *12,000.00$' out
+timeout 5 "$PROGRAM" parts.qif > out
+grep -q '^Trust  *total  *360  *12,060.00$' out
+
+# For 30 years, two funds take turns to spend a return on each other, 336 times a year. The table
+# has one row for each purchase.
+awk 'BEGIN {
+  print "!Type:Invst"
+  for (fund = 0; fund <= 1; fund++) printf "D1/25/1995\nNBuy\nYFund %d\nQ1000\nT20000\n^\n", fund
+  for (year = 1996; year < 2026; year++) for (month = 1; month <= 12; month++) {
+    for (day = 1; day <= 28; day++) {
+      date = sprintf("D%d/%d/%d", month, day, year)
+      printf "%s\nNRtrnCap\nYFund %d\nT10\n^\n", date, day % 2
+      printf "%s\nNBuy\nYFund %d\nQ0.5\nT10\n^\n", date, 1 - day % 2
+    }
+  }
+}' > each_other.qif
+
+code=0
+timeout 30 "$PROGRAM" each_other.qif > out || code=$?
+test "$code" = 1
+test "$(grep -c '^Fund [01]  *[0-9-]*  *bought ' out)" = 10082
+test "$(grep -c 'this may be a spin-off' out)" = 10080
 
 # On one day, 60,000 funds each return one amount and reinvest it, beside one real spin-off of that
 # amount. The time mustn't grow with the square of their number.
