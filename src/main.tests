@@ -1347,3 +1347,31 @@ test "two funds whose returns buy each other aren't spun off" with scenarios {
     expect run_command("-", input) == CommandResult { exit_code: 1, stdout: expected }
   })
 }
+
+test "dates that begin with June, July or Sept are read" with scenarios {
+  input = file([
+    "!Type:Invst|DJune 14, 1996|NBuy|YAcme|Q100|T1000.00",
+    "DMarch 14, 1997|NBuy|YAcme|Q100|T3000.00",
+    "DMay 14, 1998|NSell|YAcme|Q100",
+    "DJULY 4 98|NBuy|YAcme|Q10|T400.00",
+    "DSept. 5, 1999|NBuy|YAcme|Q5|T210.00",
+  ])
+  expected = """
+    Dates read the same with the month or the day first.
+
+    Still held
+    Security  Date        How     Shares      Cost  Line
+    Acme      1997-03-14  bought     100  3,000.00     8
+    Acme      1998-07-04  bought      10    400.00    19
+    Acme      1999-09-05  bought       5    210.00    25
+    Acme      total                  115  3,610.00
+
+    Cost sold or removed  1,000.00
+    Cost remaining        3,610.00
+    Cost paid             4,610.00
+
+    """
+  with_tool(() => {
+    expect run_command("-", input) == CommandResult { stdout: expected }
+  })
+}
