@@ -25,6 +25,29 @@ test "every day from 1950 to 2049 reads back from a two-digit year, whatever com
   }
 }
 
+const spellings = "January Jan,February Feb,March Mar,April Apr,May,June Jun,July Jul,August Aug,"
+  + "September Sep Sept,October Oct,November Nov,December Dec"
+
+test "every month's name is read, in any case and any order, before or after the day" {
+  order = each(Order.all)
+  for index, names in spellings.split(',').list() {
+    for name in names.words()
+        .list()
+        .flat_map(word => ["{word}", word.upper_ascii(), word.lower_ascii()]) {
+      for text in [
+        "{name} 4, 1996",
+        "{name}. 04 96",
+        "{name}-4'96",
+        "4 {name} 1996",
+        "04-{name}-96",
+        "1996 {name} 4",
+      ] {
+        expect (text, read(text, order)) == (text, Date.of(1996, index + 1, 4))
+      }
+    }
+  }
+}
+
 fn settled(texts: [Str]) -> Settled {
   var run = List<Written>()
   for index, text in texts { run.push(Written { line: index + 1, text }) }
