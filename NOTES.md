@@ -24,6 +24,7 @@ Dates
 - If several orders fit, the likeliest is used and flagged as a guess. A file that mixes month first and day first is refused until `--dates` chooses one. If it mixes year first with either, the order that reads most dates is used and flagged.
 - Every transaction's date is evidence of the order, in any account, and so is every price's. If month first and day first both fit, the one that alone puts the records in sequence is used, however few they are. Otherwise month first is the guess.
 - Year first with a short year is only used if it reads more dates than the other orders. If it reads as many, puts them at least as near to a sequence and gives other days, the order that's used is flagged as a guess. A date that begins with a full year, or names its month, is the same in any order.
+- A month's name may be whole, or cut to three letters or more, as in "Sept". It may be in any case, and before or after the day.
 - A short year is from 1950 to 2049, with or without an apostrophe. Today's date plays no part.
 - A day's records keep the file's order, which is reversed for a list that runs newest first: one that steps to an earlier day more often than to a later one. But a sale waits for that day's purchases, unless a split or a move of the same holding comes between. It also waits for an incoming move, unless shares there are split or leave that day.
 - A day's moves happen in the order that each security's records give. If no order fits them all, or a split comes between the records of one move, that's flagged.

@@ -37,10 +37,10 @@ pub fn read(text: Str, order: Order) -> Date? {
   [first, second, third] =
     text.split_in(separators).filter(word => not word.is_empty()) else return none
 
-  own_order: Order = if first.size == 4 {
-    :ymd
-  } else if month_named(first) is not none {
+  own_order: Order = if month_named(first) is not none {
     :mdy
+  } else if first.size == 4 {
+    :ymd
   } else if month_named(second) is not none {
     :dmy
   } else {
