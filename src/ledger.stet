@@ -353,8 +353,10 @@ pub fn Ledger.send(edit self, place: Place, wanted: Shares) {
   claim shares_in(@lots_at(place)) == max(shares_in(had) - wanted.units, 0)
 
   // Just the shares and the cost that left are added, and no purchase is invented.
-  claim shares_in(@lots_at(place) + @lots_at(place.in_transit())) == shares_in(had + waiting)
-  claim cost_of(@lots_at(place) + @lots_at(place.in_transit())) == cost_of(had + waiting)
+  claim shares_in(@lots_at(place.in_transit()))
+    == shares_in(waiting) + min(wanted.units, shares_in(had))
+  claim cost_of(@lots_at(place.in_transit()))
+    == cost_of(waiting) + cost_of(had) - cost_of(@lots_at(place))
   claim every lot in @lots_at(place.in_transit()) {
     any earlier in waiting + had { earlier.purchase == lot.purchase }
   }

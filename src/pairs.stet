@@ -43,7 +43,7 @@ pub spec fn Pair.parts(self) -> [Entry] {
 
 pub spec fn parts_of(pairs: [Pair]) -> [Entry] { pairs.flat_map(pair => pair.parts()) }
 
-pub fn shares_of(entry: Entry) -> Shares {
+fn shares_of(entry: Entry) -> Shares {
   match entry.action {
     :leave(shares) => shares
     :arrive(lot) => lot.shares

@@ -206,10 +206,12 @@ fn Outcome.apply(edit self, entry: Entry) {
 
 // Follows one departure of a move in parts. Any shortage is flagged once, when the move is made.
 fn Outcome.send(edit self, entry: Entry) {
+  claim is_done(entry.action, (old @ledger).lots_at(entry.place), @ledger.lots_at(entry.place))
   claim @has_followed(old self, [entry])
 
+  :leave(shares) = entry.action else panic("only a departure is a part")
   @followed = proof_only(@followed + [entry])
-  @ledger.send(entry.place, pairs.shares_of(entry))
+  @ledger.send(entry.place, shares)
 }
 
 // Follows a pair's records one by one, so that its shares count as sold and as added.

@@ -12,7 +12,7 @@ pub spec fn could_match(returned: Entry, purchase: Entry) -> Bool {
     and lot.cost == amount
     and lot.cost.units * 1_000_000_000 != lot.shares.units * 100
     and purchase.place.account == returned.place.account
-    and purchase.place.security != returned.place.security
+    and purchase.place != returned.place
 }
 
 // True if a purchase buys more of a return's own security with it, given that they're on one day.
@@ -70,10 +70,10 @@ spec fn are_keys_of(keys: [Key?], day: [Entry]) -> Bool {
 fn keys_of(day: [Entry]) -> List<Key?> {
   claim are_keys_of(result, day)
 
-  written = Set.of(day.filter_map(entry => (try key_of(entry), entry.place.security)))
+  written = Set.of(day.filter_map(entry => (try key_of(entry), entry.place)))
   day.map(entry => {
     key = try key_of(entry)
-    is_reinvestment = written.has((key.opposite(), entry.place.security))
+    is_reinvestment = written.has((key.opposite(), entry.place))
     if is_reinvestment or is_sweep(entry) { none } else { key }
   })
 }
