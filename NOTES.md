@@ -1,7 +1,9 @@
 # Notes
 
 ## Open questions about the spec
-None.
+- **Should a sale still wait for shares that a move brings later that day?** Rule 3 can be read against that, since the sale may take older shares that are written after it. We keep it waiting, unless shares there are split or leave that day. No ticket has named it, and a merger's odd fraction is often sold before the merger is written.
+- **Is the only match of shares that pass through clear, if that match has a second?** With a ShrsOut of 100 A, a ShrsIn of 100 B that then leaves, and a ShrsIn of 100 C that nothing else explains, we pair A with B, as the ticket's words say, and C is flagged as added.
+- **Should several spin-offs of one company on one day count?** The rule is about two or more days, so we still follow each. Two funds whose returns buy each other many times on one day, each for another amount, would still make a huge table.
 
 ## Rules that must always hold
 1. A split changes how many shares I have, and never what they cost or when I bought them.

@@ -42,6 +42,11 @@ It exits with 0 if nothing is flagged, 1 if there's a table with flags, and 2 if
 It follows Buy, Sell, the Reinv actions, StkSplit, ShrsIn, ShrsOut and RtrnCap. It flags and leaves
 out short sales and options. The cost shown may not be the tax basis. NOTES.md has the finer rules.
 
+A ShrsOut and a ShrsIn on one day are a renaming, a merger or a transfer. A purchase or sale between
+the ShrsOut records of one of those keeps its place. Shares can also arrive and then leave on one day,
+as when they're merged and then transferred, and keep their dates and cost if each step has a clear
+match. If it has none, as in three renamings of one number, they count as removed and then as added.
+
 A return of capital lowers the cost of its holding's lots, by their shares, and what's taken off counts
 in "Cost sold or removed". If a Buy of another security has the same amount, account and day, and
 neither has a second match, the two are a spin-off. Each of the parent's lots then gives part of its
@@ -67,8 +72,10 @@ it to the other's, and a line under the totals says how much.
   transfer, and the new ones get the old ones' dates and cost. Give the records different dates.
 - A split that no account records can't be seen, so the shares come out unsplit. Nor can one that an
   account misses within 31 days of another that it records.
+- A split that's entered again more than 31 days later, or with another ratio, is followed twice.
 - An unrelated purchase that matches a return of capital is taken for a spin-off, and gets the
-  parent's dates. Give the records different dates.
+  parent's dates, unless that security's purchases match on another day too. Give the records
+  different dates.
 - A spin-off that's written another way isn't recognized. If its purchase has no return, or one with
   another day, account or amount, the new shares are shown as bought on that day. Write it as a
   RtrnCap and a Buy of the same amount.
@@ -91,6 +98,9 @@ Of each purchase, sale, split and move:
 - In a move, the oldest shares leave, and each lot arrives with its own date and cost. The number
   that arrives is the file's, shared among the lots as in a split. If too few are held, or the
   shares lose their dates and costs, that's flagged.
+- If a move is in parts, with trades between them, each part puts the oldest shares in transit, with
+  just their number and their cost, and the rule above is about what's in transit. That each of those
+  lots has its own shares and cost, and that none stays in transit, is only tested.
 - A move that changes both the security and the number of shares is flagged, unless the file gives
   the very cost that they had.
 - Shares that arrive from nowhere are flagged, and so is a split of no shares.
@@ -108,9 +118,11 @@ Of each return of capital and spin-off:
   what it did. The new lots have just the purchase's shares, divided by the old lots' shares to within
   a millionth of a share, and just the amount, divided by their costs. No total changes.
 - Given a day's records, a return is followed as a spin-off exactly when it and a purchase match only
-  each other, and the parent has shares, no lot of unknown cost, and at least that much cost.
-  Any other return that has a match is flagged. A return that's reinvested, and the purchase that
-  reinvests it, match nothing.
+  each other, the purchase isn't among those that recur, and the parent has shares, no lot of unknown
+  cost, and at least that much cost. Any other return that has a match is flagged. A return that's
+  reinvested, and the purchase that reinvests it, match nothing.
+- An account's purchases of a security are found to recur exactly when they match returns on two or
+  more days, and then none of them is followed as a spin-off.
 
 Of each account:
 - Its cost sold plus its cost remaining equals its cost paid, to the cent.
@@ -150,23 +162,25 @@ Of two searches for mistakes:
   of the order, which way a list runs, and how many of its records are out of sequence.
 - Which records are paired as a move, and the order in which the records are followed. That includes
   the order of two lots with one date after a move or a spin-off, and that returns and spin-offs come
-  first in their day.
-- The other flags, including those for an unknown cost and for an event that's in the file twice.
-  `--rename`, the printing, and the exit code.
+  first in their day. It also includes which moves are in parts, and that shares which pass through
+  are never held twice or called missing.
+- The other flags, including those for an unknown cost and for an event that's in the file twice,
+  such as a split within 31 days. `--rename`, the printing, and the exit code.
 - That `--account` prints the right table, changes, totals and lines under them, and that the table
   and the flags are the same as without it.
 - That a sound file gets a table at all. The proofs about a whole file are about the runs that make one.
 
-Generated files are compared with four models. One keeps every single share, one has splits that some
-of three accounts miss, and one has a day that's crowded with returns and purchases of like amounts.
-The fourth has two accounts, fractions of shares, transfers, mergers, reverse splits, returns of
-capital, spin-offs and busy days, in each date order. Its files are also tried with a record out of
-place, as two exports that overlap, and one account at a time. Other generated files vary the signs of
-sales, the case of names and a day's transfers.
-Damaged trades have to be in the table once or be flagged, damaged files are tried for crashes, and
-four scripts run about 200,000 records. The test files were all written for this project, and none is
-a real export.
+Generated files are compared with six models. One keeps every single share, one has splits that some
+of three accounts miss, and one has splits that repeat. One has days that are crowded with returns and
+purchases of like amounts, and one has a day of moves in parts and shares that pass through. The sixth
+has two accounts, fractions of shares, transfers, mergers, reverse splits, returns of capital,
+spin-offs and busy days, in each date order. Its files are also tried with a record out of place, as
+two exports that overlap, and one account at a time. Other generated files vary the signs of sales, the
+case of names and a day's transfers. Damaged trades have to be in the table once or be flagged,
+damaged files are tried for crashes, and five scripts run about 200,000 records. The test files were
+all written for this project, and none is a real export.
 
 ## What's checked as it runs
-Totals are checked for overflow, and it stops at about nine billion shares in one holding. Indexes
-and the rest of the arithmetic are checked too, and it isn't proved that it never crashes.
+Totals are checked for overflow, and it stops at about nine billion shares in one holding. It checks
+that no record is in two moves. Indexes and the rest of the arithmetic are checked too, and it isn't
+proved that it never crashes.
