@@ -214,6 +214,7 @@ pub fn read(input: [u8], choices: Choices) -> History {
   dialect = Dialect { order: settled.order, splits: choices.splits }
   for at, section in sections {
     invariant is_reading_of(sections[..at], settled.order, all, flags)
+    invariant if settled.reason is :guess { flags.size > 0 and flags[0].line is none }
 
     all.append(entries_of(section, dialect, edit flags))
   }
