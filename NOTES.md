@@ -1,14 +1,9 @@
 # Notes
 
-## Open questions about the spec
-- **Should a sale still wait for shares that a move brings later that day?** Rule 3 can be read against that, since the sale may take older shares that are written after it. We keep it waiting, unless shares there are split or leave that day. No ticket has named it, and a merger's odd fraction is often sold before the merger is written.
-- **Is the only match of shares that pass through clear, if that match has a second?** With a ShrsOut of 100 A, a ShrsIn of 100 B that then leaves, and a ShrsIn of 100 C that nothing else explains, we pair A with B, as the ticket's words say, and C is flagged as added.
-- **Should several spin-offs of one company on one day count?** The rule is about two or more days, so we still follow each. Two funds whose returns buy each other many times on one day, each for another amount, would still make a huge table.
-
 ## Rules that must always hold
 1. A split changes how many shares I have, and never what they cost or when I bought them.
 2. Cost sold plus cost remaining equals cost paid, to the cent, for the whole file and for one account.
-3. A sale takes the oldest shares that I still have at that point in the day.
+3. A sale takes the oldest shares that I still have at that point in the day. It waits for a move that brings shares in later that day, unless shares there are split or leave that day, so it can take older shares that are written after it.
 4. If I sold more than the history shows, I'm told, and no purchase is invented.
 5. Shares that are renamed, or moved to another account, keep their dates and their cost.
 6. All of a file's dates are read in one order, and I'm told if that order is a guess.
@@ -28,7 +23,7 @@ Dates
 - Year first with a short year is only used if it reads more dates than the other orders. If it reads as many, puts them at least as near to a sequence and gives other days, the order that's used is flagged as a guess. A date that begins with a full year, or names its month, is the same in any order.
 - A month's name may be whole, or cut to three letters or more, as in "Sept". It may be in any case, and before or after the day.
 - A short year is from 1950 to 2049, with or without an apostrophe. Today's date plays no part.
-- A day's records keep the file's order, which is reversed for a list that runs newest first: one that steps to an earlier day more often than to a later one. But a sale waits for that day's purchases, unless a split or a move of the same holding comes between. It also waits for an incoming move, unless shares there are split or leave that day.
+- A day's records keep the file's order, which is reversed for a list that runs newest first: one that steps to an earlier day more often than to a later one. But a sale waits for that day's purchases, unless a split or a move of the same holding comes between.
 - A day's moves happen in the order that each security's records give. If no order fits them all, or a split comes between the records of one move, that's flagged.
 
 Cost and shares
@@ -64,7 +59,7 @@ Returns of capital and spin-offs
 - A return matches a Buy or BuyX of another security, in its account and on its day, whose cost is its amount. A purchase at exactly 1.00 a share never matches. That's one whose cost equals its number of shares, whatever its price line says. Two names that `--rename` joins are one security. Two records that match only each other are one spin-off, which changes none of the three totals.
 - A Buy or BuyX of a return's own security, in its account and on its day, whose cost is its amount, reinvests that return, even at 1.00 a share. Neither record then matches anything, so they're a plain return and a plain purchase, with no flag for a possible spin-off. If several such returns or purchases are alike, that goes for all of them.
 - In a spin-off, each lot of the parent gives a new lot with its date and line, shown as "spun off". The new shares are divided by the lots' shares, as in a merger, and the amount by their costs, rounded as a return is. A new lot goes after any that are already held with its date.
-- A company is spun off once. If one account's purchases of a security match returns on two or more days, none of them is a spin-off. A day counts even if a record had a second match then, or the parent couldn't have spun anything off. Several purchases on just one day can each be a spin-off.
+- A company is spun off once. If one account's purchases of a security match returns on two or more days, none of them is a spin-off. A day counts even if a record had a second match then, or the parent couldn't have spun anything off. Several spin-offs of one company on just one day each count.
 - If the matches are on several days, either record has a second match, or the parent has no shares, a lot of unknown cost, or less cost than the amount, they're followed separately, and the purchase keeps its own place in the day. Each such return is flagged, before any flag for what's over.
 - Returns and spin-offs come before their day's other records, in the day's order of the returns. So shares that are bought or moved in that day take no part, but those from an earlier spin-off that day do. They apply only in their own account, and each is listed with the splits.
 
