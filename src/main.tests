@@ -1375,3 +1375,250 @@ test "dates that begin with June, July or Sept are read" with scenarios {
     expect run_command("-", input) == CommandResult { stdout: expected }
   })
 }
+
+test "a day-first file that runs newest first is followed from its end" with scenarios {
+  input = file([
+    "!Type:Invst|D20/6' 5|NSell|YBell|Q50",
+    "D15/3' 2|NSell|YAcme|Q100",
+    "D1/4/99|NStkSplit|YAcme|Q13.333",
+    "D2/5/97|NBuy|YBell|Q30|I20",
+    "D25/1/96|NBuy|YAcme|Q300|I12 3/8|O30",
+  ])
+  expected = """
+    Dates are read as day/month/year, because line 2 has 20/6' 5.
+
+    Still held
+    Security  Date        How     Shares      Cost  Line
+    Acme      1996-01-25  bought     300  2,806.87    23
+
+    Splits, renamings and transfers
+    1999-04-01  Acme split 4 for 3: 300 became 400
+
+    Cost sold or removed  1,535.63
+    Cost remaining        2,806.87
+    Cost paid             4,342.50
+
+    FLAGGED: 1 thing to check
+    Line 2: 2005-06-20, Bell: 50 sold, but the history shows only 30. No purchase was invented for the missing 20.
+
+    """
+  with_tool(() => {
+    expect run_command("-", input) == CommandResult { exit_code: 1, stdout: expected }
+  })
+}
+
+fn in_need_of_options() -> Text {
+  file([
+    "!Type:Security|NOld Acme|SACM",
+    "NNew Acme|SACM",
+    "!Type:Invst|D1/2/96|NBuy|YOld Acme|Q100|T1000.00",
+    "D3/4/97|NStkSplit|YOld Acme|Q2",
+    "D5/6/98|NBuy|YNew Acme|Q10|T150.00",
+  ])
+}
+
+test "a guessed order, a shared symbol and an unclear split are each flagged" with scenarios {
+  input = in_need_of_options()
+  expected = """
+    Dates are read as month/day/year, which is a guess.
+
+    Still held
+    Security  Date        How     Shares      Cost  Line
+    New Acme  1998-05-06  bought      10    150.00    20
+
+    Old Acme  1996-01-02  bought      20  1,000.00     9
+
+    Splits, renamings and transfers
+    1997-03-04  Old Acme split 1 for 5: 100 became 20
+
+    Cost sold or removed      0.00
+    Cost remaining        1,150.00
+    Cost paid             1,150.00
+
+    FLAGGED: 3 things to check
+    The file doesn't settle the order of its dates. If they aren't month/day/year, say so with --dates.
+    Line 2: Old Acme and New Acme both have the symbol ACM, but were kept apart. If one became the other, add --rename "Old Acme=New Acme".
+    Line 15: This split was read as 1 for 5, as Quicken writes it. If it was 2 for 1, add --splits plain. If not, add --splits quicken.
+
+    """
+  with_tool(() => {
+    expect run_command("-", input) == CommandResult { exit_code: 1, stdout: expected }
+  })
+}
+
+test "--dates, --splits and --rename together settle all three" with scenarios {
+  input = in_need_of_options()
+  expected = """
+    Dates are read as day/month/year, as you asked.
+
+    Still held
+    Security  Date        How     Shares      Cost  Line
+    New Acme  1996-02-01  bought     200  1,000.00     9
+    New Acme  1998-06-05  bought      10    150.00    20
+    New Acme  total                  210  1,150.00
+
+    Splits, renamings and transfers
+    1997-04-03  New Acme split 2 for 1: 100 became 200
+
+    Cost sold or removed      0.00
+    Cost remaining        1,150.00
+    Cost paid             1,150.00
+
+    """
+  with_tool(() => {
+    expect run_command(`- --dates dmy --splits plain --rename "Old Acme=New Acme"`, input)
+      == CommandResult { stdout: expected }
+  })
+}
+
+test "a file with dates in two orders is refused" with scenarios {
+  input = file([
+    "!Type:Invst|D1/25/96|NBuy|YAcme|Q100|T1000.00",
+    "D25/1/97|NSell|YAcme|Q10",
+  ])
+  with_tool(() => {
+    expect run_command("-", input) == refusal(
+      "line 2 has the month first (1/25/96), but line 8 has the day first (25/1/97). Correct one, or choose with --dates"
+    )
+  })
+}
+
+test "the account that a transfer reaches has its lots, and sells the oldest" with scenarios {
+  input = file([
+    "!Account|NJoint|TInvst",
+    "!Type:Invst|D1/25/90|NBuy|YAcme|Q100|T1000.00",
+    "D3/15/93|NBuy|YAcme|Q50|T900.00",
+    "D6/30/05|NShrsOut|YAcme|Q120",
+    "!Account|NTrust|TInvst",
+    "!Type:Invst|D6/30/05|NShrsIn|YAcme|Q120",
+    "D7/14/08|NSell|YAcme|Q30",
+  ])
+  expected = """
+    Dates are read as month/day/year, because line 6 has 1/25/90.
+
+    Still held in Trust
+    Security  Date        How     Shares      Cost  Line
+    Acme      1990-01-25  bought      70    700.00     6
+    Acme      1993-03-15  bought      20    360.00    12
+    Acme      total                   90  1,060.00
+
+    Splits, renamings and transfers
+    2005-06-30  120 Acme in Joint became 120 Acme in Trust, at the same cost of 1,360.00
+
+    Cost sold or removed    300.00
+    Cost remaining        1,060.00
+    Cost paid             1,360.00
+    The cost paid includes a net 1,360.00 transferred from other accounts.
+
+    """
+  with_tool(() => {
+    expect run_command("- --account Trust", input) == CommandResult { stdout: expected }
+  })
+}
+
+test "a sale waits for the same day's incoming move, and takes its older shares" with scenarios {
+  input = file([
+    "!Account|NOld|TInvst",
+    "!Type:Invst|D1/25/90|NBuy|YAcme|Q100|T1000.00",
+    "D6/30/05|NShrsOut|YAcme|Q100",
+    "!Account|NNew|TInvst",
+    "!Type:Invst|D3/14/99|NBuy|YAcme|Q100|T9000.00",
+    "D6/30/05|NSell|YAcme|Q100",
+    "D6/30/05|NShrsIn|YAcme|Q100",
+  ])
+  expected = """
+    Dates are read as month/day/year, because line 6 has 1/25/90.
+
+    Still held in New
+    Security  Date        How     Shares      Cost  Line
+    Acme      1999-03-14  bought     100  9,000.00    22
+
+    Splits, renamings and transfers
+    2005-06-30  100 Acme in Old became 100 Acme in New, at the same cost of 1,000.00
+
+    Cost sold or removed   1,000.00
+    Cost remaining         9,000.00
+    Cost paid             10,000.00
+
+    """
+  with_tool(() => {
+    expect run_command("-", input) == CommandResult { stdout: expected }
+  })
+}
+
+test "shares that pass through pair with their only match, even if it has a second" with scenarios {
+  input = file([
+    "!Account|NOld|TInvst",
+    "!Type:Invst|D1/25/90|NBuy|YAcme|Q100|T1000.00",
+    "D6/30/05|NShrsOut|YAcme|Q100",
+    "D6/30/05|NShrsIn|YBell|Q100",
+    "D6/30/05|NShrsOut|YBell|Q100",
+    "D6/30/05|NShrsIn|YCord|Q100|T700.00",
+    "!Account|NNew|TInvst",
+    "!Type:Invst|D6/30/05|NShrsIn|YBell|Q100",
+  ])
+  expected = """
+    Dates are read as month/day/year, because line 6 has 1/25/90.
+
+    Still held in New
+    Security  Date        How     Shares      Cost  Line
+    Bell      1990-01-25  bought     100  1,000.00     6
+
+    Still held in Old
+    Security  Date        How    Shares    Cost  Line
+    Cord      2005-06-30  added     100  700.00    27
+
+    Splits, renamings and transfers
+    2005-06-30  100 Acme in Old became 100 Bell in Old, at the same cost of 1,000.00
+    2005-06-30  100 Bell in Old became 100 Bell in New, at the same cost of 1,000.00
+
+    Cost sold or removed      0.00
+    Cost remaining        1,700.00
+    Cost paid             1,700.00
+
+    FLAGGED: 1 thing to check
+    Line 27: 2005-06-30, Cord in Old: 100 added with no purchase, so shown with this date and the cost that the record gives. If they came from another name or account, give both records the same date.
+
+    """
+  with_tool(() => {
+    expect run_command("-", input) == CommandResult { exit_code: 1, stdout: expected }
+  })
+}
+
+test "several spin-offs of one company on one day each count" with scenarios {
+  input = file([
+    "!Type:Invst|D1/25/90|NBuy|YAcme|Q100|T1000.00",
+    "D3/15/93|NBuy|YAcme|Q100|T3000.00",
+    "D9/30/96|NRtrnCap|YAcme|T400.00",
+    "D9/30/96|NBuy|YBell|Q20|T400.00",
+    "D9/30/96|NRtrnCap|YAcme|T200.00",
+    "D9/30/96|NBuy|YBell|Q10|T200.00",
+  ])
+  expected = """
+    Dates are read as month/day/year, because line 2 has 1/25/90.
+
+    Still held
+    Security  Date        How       Shares      Cost  Line
+    Acme      1990-01-25  bought       100    850.00     2
+    Acme      1993-03-15  bought       100  2,550.00     8
+    Acme      total                    200  3,400.00
+
+    Bell      1990-01-25  spun off      10    100.00     2
+    Bell      1990-01-25  spun off       5     50.00     2
+    Bell      1993-03-15  spun off      10    300.00     8
+    Bell      1993-03-15  spun off       5    150.00     8
+    Bell      total                     30    600.00
+
+    Splits, renamings and transfers
+    1996-09-30  Acme spun off 20 Bell, with 400.00 of its cost
+    1996-09-30  Acme spun off 10 Bell, with 200.00 of its cost
+
+    Cost sold or removed      0.00
+    Cost remaining        4,000.00
+    Cost paid             4,000.00
+
+    """
+  with_tool(() => {
+    expect run_command("-", input) == CommandResult { stdout: expected }
+  })
+}
