@@ -286,10 +286,10 @@ pub fn Move.is_believable(self, held: Shares) -> Bool {
 pub data Moved { missing: Shares, cost: Money, is_cost_known: Bool = true }
 
 // The lots of a move: those that left, those that stayed behind, and those that arrived.
-spec data Route { left: [Lot], stayed: [Lot], arrived: [Lot] }
+spec data MovedLots { left: [Lot], stayed: [Lot], arrived: [Lot] }
 
 // True if the oldest shares left, and each lot arrived with its own date and cost.
-spec fn Route.carries(self, move: Move, had: [Lot]) -> Bool {
+spec fn MovedLots.carries(self, move: Move, had: [Lot]) -> Bool {
   are_oldest(@left, had)
     and are_newest(@stayed, had)
     and shares_in(@left) == min(move.sent.units, shares_in(had))
@@ -301,7 +301,7 @@ spec fn Route.carries(self, move: Move, had: [Lot]) -> Bool {
 }
 
 // True if the arrivals joined what was in the new place, and the old one has only what stayed.
-spec fn Route.leads(self, move: Move, before: Ledger, after: Ledger) -> Bool {
+spec fn MovedLots.leads(self, move: Move, before: Ledger, after: Ledger) -> Bool {
   if move.from == move.to {
     is_permutation(after.lots_at(move.to), @stayed + @arrived)
   } else {
@@ -312,10 +312,10 @@ spec fn Route.leads(self, move: Move, before: Ledger, after: Ledger) -> Bool {
 
 // True if the move turns one ledger into the other, and the shares that it moves have this cost.
 pub spec fn Move.is_made(self, before: Ledger, after: Ledger, cost: Money) -> Bool {
-  any route: Route {
-    route.carries(self, before.lots_at(@from))
-      and route.leads(self, before, after)
-      and cost_of(route.arrived) == cost.units
+  any lots: MovedLots {
+    lots.carries(self, before.lots_at(@from))
+      and lots.leads(self, before, after)
+      and cost_of(lots.arrived) == cost.units
   }
 }
 
@@ -410,8 +410,8 @@ pub fn Ledger.move(edit self, move: Move) -> Moved {
 
   // This works on copies, so that a failure loses nothing.
   var source = copy @holdings.get(move.from) else {
-    spec route = Route { left: [], stayed: [], arrived: [] }
-    prove route.carries(move, []) and route.leads(move, self, self)
+    spec lots = MovedLots { left: [], stayed: [], arrived: [] }
+    prove lots.carries(move, []) and lots.leads(move, self, self)
     return Moved { missing: move.sent, cost: 0 }
   }
 
@@ -420,12 +420,12 @@ pub fn Ledger.move(edit self, move: Move) -> Moved {
   missing = move.sent - moved.shares
   ratio = Ratio { after: move.received.units, before: move.sent.units }
   moved.split(ratio, min(moved.step(), amounts.step_of(move.received)))
-  spec route = Route { left, stayed: source.lots, arrived: moved.lots }
-  prove move.sent != move.received or route.arrived == route.left
+  spec lots = MovedLots { left, stayed: source.lots, arrived: moved.lots }
+  prove move.sent != move.received or lots.arrived == lots.left
   prove missing > 0 or moved.shares == move.received
   prove moved.shares <= move.received
   prove source.shares <= (old self).shares_at(move.from)
-  prove route.carries(move, (old self).lots_at(move.from))
+  prove lots.carries(move, (old self).lots_at(move.from))
   var target = if move.to == move.from {
     source
   } else {
@@ -442,6 +442,6 @@ pub fn Ledger.move(edit self, move: Move) -> Moved {
   }
 
   transfer(edit @accounts, move, cost, is_cost_known)
-  prove route.leads(move, old self, self)
+  prove lots.leads(move, old self, self)
   Moved { missing, cost, is_cost_known }
 }

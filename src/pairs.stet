@@ -7,8 +7,8 @@ import ./ledger { Ledger, Move, Place }
 import ./routes
 
 // The shares that a record takes out of its place or brings into it, if it's half of a move.
-spec fn shares_moved(parts: [Entry]) -> Int {
-  parts.sum(part => match part.action {
+spec fn shares_moved(entries: [Entry]) -> Int {
+  entries.sum(entry => match entry.action {
     :leave(shares) => shares.units
     :arrive(lot) => lot.shares.units
     :buy(_) | :sell(_) | :split(_) | :return_capital(_) => 0
@@ -16,8 +16,8 @@ spec fn shares_moved(parts: [Entry]) -> Int {
 }
 
 // All that left one place on a day, or all that arrived there.
-type Side { place: Place, shares: Shares, parts: List<Entry> }
-  claim @parts.size > 0 and @shares.units == shares_moved(@parts)
+type Side { place: Place, shares: Shares, entries: List<Entry> }
+  claim @entries.size > 0 and @shares.units == shares_moved(@entries)
 
 // If it's in parts, each departure puts its shares in transit, and the move takes them from there.
 pub type Pair {
@@ -29,19 +29,19 @@ pub type Pair {
   // The move is just what its records add up to.
   claim @departures.size > 0 and @move.sent.units == shares_moved(@departures)
   claim @arrivals.size > 0 and @move.received.units == shares_moved(@arrivals)
-  claim every part in @departures {
-    part.action is :leave(_)
-      and @move.from == if @is_in_parts { part.place.in_transit() } else { part.place }
+  claim every entry in @departures {
+    entry.action is :leave(_)
+      and @move.from == if @is_in_parts { entry.place.in_transit() } else { entry.place }
   }
 
-  claim every part in @arrivals { part.action is :arrive(_) and part.place == @move.to }
+  claim every entry in @arrivals { entry.action is :arrive(_) and entry.place == @move.to }
 
 // The entries that are followed when the move is made.
-pub spec fn Pair.parts(self) -> [Entry] {
+pub spec fn Pair.entries(self) -> [Entry] {
   if @is_in_parts { @arrivals } else { @departures + @arrivals }
 }
 
-pub spec fn parts_of(pairs: [Pair]) -> [Entry] { pairs.flat_map(pair => pair.parts()) }
+pub spec fn entries_of(pairs: [Pair]) -> [Entry] { pairs.flat_map(pair => pair.entries()) }
 
 fn shares_of(entry: Entry) -> Shares {
   match entry.action {
@@ -53,25 +53,25 @@ fn shares_of(entry: Entry) -> Shares {
 }
 
 // A side that's too large to add up can't match anything. Its records are followed one by one.
-fn side_of(place: Place, parts: [Entry]) -> Side? {
-  require not parts.is_empty()
+fn side_of(place: Place, entries: [Entry]) -> Side? {
+  require not entries.is_empty()
 
   var shares: Shares = 0
-  for part in parts { shares = try shares.checked_add(shares_of(part)) }
+  for entry in entries { shares = try shares.checked_add(shares_of(entry)) }
 
-  Side { place, shares, parts }
+  Side { place, shares, entries }
 }
 
 type Sides = Map<Place, Side>
 
-fn sides_of(parts: [Entry]) -> Sides {
+fn sides_of(entries: [Entry]) -> Sides {
   // Each side has all of its place's records.
   claim every place, side in result {
-    side.place == place and side.parts == parts.filter(part => part.place == place)
+    side.place == place and side.entries == entries.filter(entry => entry.place == place)
   }
 
   var sides: Sides = Map()
-  for place, group in parts.group_by(part => part.place) {
+  for place, group in entries.group_by(entry => entry.place) {
     if side_of(place, group) is some(side) { sides[place] = side }
   }
 
@@ -107,16 +107,22 @@ pub fn Pairing.position_of(self, entry: Entry) -> Int? {
 // True if the pairs have each of the day's entries that has a position, once, and no others.
 pub spec fn Pairing.accounts_for(self, day: [Entry]) -> Bool {
   every entry: Entry {
-    parts_of(@pairs).count_of(entry)
+    entries_of(@pairs).count_of(entry)
       == if @position_of(entry) is none { 0 } else { day.count_of(entry) }
   }
 }
 
 fn Pairing.add(edit self, from: Side, to: Side, is_in_parts: Bool) {
-  proved require every part in from.parts { part.action is :leave(_) and part.place == from.place }
-  proved require every part in to.parts { part.action is :arrive(_) and part.place == to.place }
-  claim parts_of(@pairs)
-    == parts_of(old @pairs) + if is_in_parts { to.parts } else { from.parts + to.parts }
+  proved require every entry in from.entries {
+    entry.action is :leave(_) and entry.place == from.place
+  }
+
+  proved require every entry in to.entries {
+    entry.action is :arrive(_) and entry.place == to.place
+  }
+
+  claim entries_of(@pairs)
+    == entries_of(old @pairs) + if is_in_parts { to.entries } else { from.entries + to.entries }
   claim every place: Place {
     @sources.has(place) == ((place == from.place and not is_in_parts) or (old @sources).has(place))
       and @targets.has(place) == (place == to.place or (old @targets).has(place))
@@ -131,7 +137,7 @@ fn Pairing.add(edit self, from: Side, to: Side, is_in_parts: Bool) {
   }
 
   @targets[to.place] = @pairs.size
-  @pairs.push(Pair { move, departures: from.parts, arrivals: to.parts, is_in_parts })
+  @pairs.push(Pair { move, departures: from.entries, arrivals: to.entries, is_in_parts })
 }
 
 // Pairs the sides of one day. `opening` has what was held before any of these entries.

@@ -7,20 +7,20 @@ import ./ledger { Place }
 import ./splits { most_days_apart }
 
 // What an entry says happened, apart from where the file says it.
-data Event { date: Date, place: Place, action: Action }
+data Trade { date: Date, place: Place, action: Action }
 
 fn without_line(lot: Lot) -> Lot {
   Lot { ..lot, purchase: Purchase { ..lot.purchase, line: 0 } }
 }
 
-fn event_of(entry: Entry) -> Event {
+fn trade_of(entry: Entry) -> Trade {
   action: Action = match entry.action {
     :buy(lot) => :buy(without_line(lot))
     :arrive(lot) => :arrive(without_line(lot))
     :sell(_) | :leave(_) | :split(_) | :return_capital(_) => entry.action
   }
 
-  Event { date: entry.date, place: entry.place, action }
+  Trade { date: entry.date, place: entry.place, action }
 }
 
 fn repeat_flag(entry: Entry, first_line: Int) -> Flag {
@@ -35,7 +35,7 @@ data Sighting { batch: Int, line: Int }
 // A batch is the entries of one day that stand together in one section. Like trades in one batch
 // are common, as when an order is filled in parts.
 fn repeated_trades(all: [Entry], section_lines: [Int]) -> List<Flag> {
-  var seen = Map<Event, Sighting>(), found = List<Flag>()
+  var seen = Map<Trade, Sighting>(), found = List<Flag>()
   batches = all.chunks_by(entry => {
     (entry.date, section_lines.partition_point(line => line <= entry.line))
   })
@@ -43,7 +43,7 @@ fn repeated_trades(all: [Entry], section_lines: [Int]) -> List<Flag> {
   for batch, members in batches {
     for entry in members {
       if entry.action is :split(_) { continue }
-      first = seen.get_or_insert(event_of(entry), Sighting { batch, line: entry.line })
+      first = seen.get_or_insert(trade_of(entry), Sighting { batch, line: entry.line })
       if first.batch != batch { found.push(repeat_flag(entry, first.line)) }
     }
   }

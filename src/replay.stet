@@ -61,8 +61,8 @@ spec fn Outcome.rests_on(self, all: [Entry]) -> Bool {
 }
 
 // True if these entries are all that has been followed since `before`, and nothing was invented.
-spec fn Outcome.has_followed(self, before: Outcome, parts: [Entry]) -> Bool {
-  @followed == before.followed + parts
+spec fn Outcome.has_followed(self, before: Outcome, newly: [Entry]) -> Bool {
+  @followed == before.followed + newly
     and @spun_off == before.spun_off
     and (not before.rests_on(before.followed) or @rests_on(@followed))
 }
@@ -254,13 +254,13 @@ fn Outcome.apply_move(edit self, pair: Pair) {
     }
   }
 
-  claim if succeeds { @has_followed(old self, pair.parts()) }
+  claim if succeeds { @has_followed(old self, pair.entries()) }
 
-  @followed = proof_only(@followed + pair.parts())
+  @followed = proof_only(@followed + pair.entries())
   move = pair.move
   entry = pair.departures[0]
   moved = @ledger.move(move)
-  prove @has_followed(old self, pair.parts())
+  prove @has_followed(old self, pair.entries())
   its_cost = if moved.is_cost_known { "cost of {money_text(moved.cost)}" } else { "unknown cost" }
   description = "{shares_text(move.sent)} {move.from.label()} became "
     + "{shares_text(move.received)} {move.to.label()}, at the same {its_cost}"
@@ -301,7 +301,7 @@ fn Outcome.apply_pair(edit self, pair: Pair) {
       })
   }
 
-  claim if succeeds { @has_followed(old self, pair.parts()) }
+  claim if succeeds { @has_followed(old self, pair.entries()) }
 
   if pair.is_in_parts or pair.move.is_believable(@ledger.shares_at(pair.move.from)) {
     @apply_move(pair)
@@ -313,7 +313,7 @@ fn Outcome.apply_pair(edit self, pair: Pair) {
 const out_of_turn = "this move can't be put in order with the day's splits and other moves, so the shares may be wrong. Give each of them its own date."
 
 fn Outcome.follow(edit self, event: schedule.Event) {
-  claim if succeeds { @has_followed(old self, event.parts()) }
+  claim if succeeds { @has_followed(old self, event.entries()) }
 
   // No flag is ever taken back.
   claim if succeeds { (old self).flagged().is_prefix_of(@flagged()) }

@@ -7,7 +7,7 @@ pub type Event =
   | single(Entry)
   | part(Entry)  // a departure whose shares wait in transit for the rest of their move
   | pair(Pair)
-  | out_of_turn(Entry)  // a warning that this part of a pair couldn't keep its place in the day
+  | out_of_turn(Entry)  // a warning that this record of a pair couldn't keep its place in the day
 
 // The entry whose line and date stand for the event.
 pub fn Event.entry(self) -> read Entry {
@@ -18,17 +18,17 @@ pub fn Event.entry(self) -> read Entry {
 }
 
 // The entries that are followed when the event is.
-pub spec fn Event.parts(self) -> [Entry] {
+pub spec fn Event.entries(self) -> [Entry] {
   match self {
     :single(entry) | :part(entry) => [entry]
-    :pair(pair) => pair.parts()
+    :pair(pair) => pair.entries()
     :out_of_turn(_) => []
   }
 }
 
 // How many times following the events follows this entry.
 pub spec fn times_followed(events: [Event], entry: Entry) -> Int {
-  events.sum(event => event.parts().count_of(entry))
+  events.sum(event => event.entries().count_of(entry))
 }
 
 // When an event happens in its day: in which turn, after how many splits of its own shares, with
@@ -73,9 +73,9 @@ fn marks_of(day: [Entry], found: Pairing) -> List<Int?> {
   marks
 }
 
-// One pair has to come before another, because `entry`, a part of the later one, is written after a
-// part of the earlier one in the same place. That happens when shares are merged and then
-// transferred. A pair with a split between its own parts would have to come before itself.
+// One pair has to come before another, because `entry`, a record of the later one, is written after
+// one of the earlier one's in the same place. That happens when shares are merged and then
+// transferred. A pair with a split between its own records would have to come before itself.
 data Link { earlier: Int, later: Int, entry: Entry }
 
 fn links_of(day: [Entry], marks: [Int?]) -> List<Link> {
@@ -190,7 +190,7 @@ pub fn order_day(day: [Entry], opening: Ledger) -> List<Event> {
   for position, pair in found.pairs {
     invariant every entry: Entry {
       times_followed(events_of(timed), entry)
-        == pairs.parts_of(found.pairs[..position]).count_of(entry)
+        == pairs.entries_of(found.pairs[..position]).count_of(entry)
     }
 
     timed.push((Slot { turn: turns[position], stage: :move }, :pair(pair)))
@@ -204,7 +204,7 @@ pub fn order_day(day: [Entry], opening: Ledger) -> List<Event> {
   prove is_permutation(events_of(timed), unsorted)
   prove is_permutation(events, unsorted)
   prove every entry: Entry { times_followed(events, entry) == day.count_of(entry) } by {
-    permutation_sum(events, unsorted, event => event.parts().count_of(entry))
+    permutation_sum(events, unsorted, event => event.entries().count_of(entry))
   }
 
   for link in links {
