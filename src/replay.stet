@@ -5,8 +5,8 @@ import ./entries { Entry }
 import ./flags { Flag }
 import ./holding { Lot, Purchase, are_lowered, are_newest, are_scaled, shares_in, with_lot }
 import ./ledger { Ledger, Place, SpinOff }
-import ./pairs { Pair }
-import ./schedule
+import ./moves/pairs { Pair }
+import ./moves/schedule
 import ./spin_offs { Candidates, Match }
 import ./splits { Miss, Splits }
 

@@ -1,6 +1,6 @@
 // Decides the order of things within a day, since QIF has no times.
-import ./entries { Entry }
-import ./ledger { Ledger, Place }
+import ../entries { Entry }
+import ../ledger { Ledger, Place }
 import ./pairs { Pair, Pairing }
 
 pub type Event =

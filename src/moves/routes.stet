@@ -1,7 +1,7 @@
 // Decides which of a day's departures and arrivals match.
-import ./amounts { Shares }
+import ../amounts { Shares }
 import ./courses { Course }
-import ./ledger { Place }
+import ../ledger { Place }
 
 pub data Route { from: Place, to: Place }
 

@@ -1,9 +1,9 @@
 // QIF has no record for a renaming, a merger or a transfer. Each is written as shares that leave
 // one place and shares that arrive in another on the same day, often with a record for each lot.
-import ./amounts { Money, Shares }
+import ../amounts { Money, Shares }
 import ./courses
-import ./entries { Entry }
-import ./ledger { Ledger, Move, Place }
+import ../entries { Entry }
+import ../ledger { Ledger, Move, Place }
 import ./routes
 
 // The shares that a record takes out of its place or brings into it, if it's half of a move.

@@ -1,8 +1,8 @@
 // What one holding's records of one day come to, by their numbers alone. That has to be known to
 // pair the day's records and put them in order, which is before any of them is followed.
-import ./amounts { Billionths, Shares, TooLarge }
-import ./entries { Entry }
-import ./ledger { Ledger, Move, Place }
+import ../amounts { Billionths, Shares, TooLarge }
+import ../entries { Entry }
+import ../ledger { Ledger, Move, Place }
 
 // `held` is negative while a sale is waiting for a purchase.
 data Tally { held: Billionths, gone: Shares = 0 }
