@@ -32,8 +32,10 @@ fn Tally.follow(edit self, records: [Entry]) -> Bool {
 // The shares that a holding had, and the day's records of it up to its last ShrsOut.
 pub type Course { opening: Shares, records: List<Entry> }
 
-// The course of each holding that shares leave.
-pub fn of(day: [Entry], opening: Ledger) -> Map<Place, Course> {
+// The course of each holding that shares leave, and those of them that shares pass through.
+pub data Courses { by_place: Map<Place, Course>, passing: Set<Place> }
+
+pub fn Courses.new(day: [Entry], opening: Ledger) -> Courses {
   var last_departures = Map<Place, Int>(), found = Map<Place, Course>()
   for at, entry in day {
     if is_departure(entry) { last_departures[entry.place] = at }
@@ -46,7 +48,8 @@ pub fn of(day: [Entry], opening: Ledger) -> Map<Place, Course> {
     }
   }
 
-  found
+  passing = Set.of(found.keys().filter(place => found[place].passes_through()))
+  Courses { by_place: found, passing }
 }
 
 fn is_arrival(entry: Entry) -> Bool { entry.action is :arrive(_) }
@@ -74,7 +77,7 @@ fn Course.is_short_without(self, is_left_out: fn(Entry) -> Bool) -> Bool {
 }
 
 // True if shares arrive before a ShrsOut that would be short without them.
-pub fn Course.passes_through(self) -> Bool { @is_short_without(is_arrival) }
+fn Course.passes_through(self) -> Bool { @is_short_without(is_arrival) }
 
 // True if the move's ShrsOut records have to be followed one by one, each where it's written,
 // and not all at the move's first record here. A split after that would change what their shares

@@ -1,23 +1,10 @@
-// QIF has no record for a renaming, a merger or a transfer. Each is written as shares that leave
-// one place and shares that arrive in another on the same day, often with a record for each lot.
-import ../amounts { Money, Shares }
-import ./courses
+// Joins the records of each of a day's moves, and says which move a record belongs to.
+import ../amounts { Money }
 import ../entries { Entry }
-import ../ledger { Ledger, Move, Place }
-import ./routes
-
-// The shares that a record takes out of its place or brings into it, if it's half of a move.
-spec fn shares_moved(entries: [Entry]) -> Int {
-  entries.sum(entry => match entry.action {
-    :leave(shares) => shares.units
-    :arrive(lot) => lot.shares.units
-    :buy(_) | :sell(_) | :split(_) | :return_capital(_) => 0
-  })
-}
-
-// All that left one place on a day, or all that arrived there.
-type Side { place: Place, shares: Shares, entries: List<Entry> }
-  claim @entries.size > 0 and @shares.units == shares_moved(@entries)
+import ../ledger { Move, Place }
+import ./courses { Courses }
+import ./routes { Route }
+import ./sides { Side, Sides, move_of, shares_moved }
 
 // If it's in parts, each departure puts its shares in transit, and the move takes them from there.
 pub type Pair {
@@ -43,56 +30,12 @@ pub spec fn Pair.entries(self) -> [Entry] {
 
 pub spec fn entries_of(pairs: [Pair]) -> [Entry] { pairs.flat_map(pair => pair.entries()) }
 
-fn shares_of(entry: Entry) -> Shares {
-  match entry.action {
-    :leave(shares) => shares
-    :arrive(lot) => lot.shares
-    :buy(_) | :sell(_) | :split(_) | :return_capital(_) =>
-      panic("only departures and arrivals are paired")
-  }
-}
-
-// A side that's too large to add up can't match anything. Its records are followed one by one.
-fn side_of(place: Place, entries: [Entry]) -> Side? {
-  require not entries.is_empty()
-
-  var shares: Shares = 0
-  for entry in entries { shares = try shares.checked_add(shares_of(entry)) }
-
-  Side { place, shares, entries }
-}
-
-type Sides = Map<Place, Side>
-
-fn sides_of(entries: [Entry]) -> Sides {
-  // Each side has all of its place's records.
-  claim every place, side in result {
-    side.place == place and side.entries == entries.filter(entry => entry.place == place)
-  }
-
-  var sides: Sides = Map()
-  for place, group in entries.group_by(entry => entry.place) {
-    if side_of(place, group) is some(side) { sides[place] = side }
-  }
-
-  sides
-}
-
-fn shares_by_place(sides: Sides) -> Map<Place, Shares> {
-  Map.of_pairs(sides.map((place, side) => (place, side.shares)))
-}
-
-fn move_of(from: Side, to: Side) -> Move {
-  Move { from: from.place, to: to.place, sent: from.shares, received: to.shares }
-}
-
 // A day's pairs, with the position of the one that leaves each place and of the one that arrives.
 pub data Pairing {
   pairs: List<Pair> = [],
   sources: Map<Place, Int> = Map(),
   in_parts: Map<Place, Int> = Map(),  // in place of `sources`, for the pairs that are in parts
   targets: Map<Place, Int> = Map(),
-  passing: Set<Place>,  // the places that shares pass through, paired or not
 }
 
 // The position of the pair that one of the day's entries is followed with.
@@ -140,34 +83,29 @@ fn Pairing.add(edit self, from: Side, to: Side, is_in_parts: Bool) {
   @pairs.push(Pair { move, departures: from.entries, arrivals: to.entries, is_in_parts })
 }
 
-// Pairs the sides of one day. `opening` has what was held before any of these entries.
-pub fn find(day: [Entry], opening: Ledger) -> Pairing {
-  claim result.accounts_for(day)
+// Makes a pair of the two sides of each route.
+pub fn Pairing.new(routes: [Route], sides: Sides, courses: Courses) -> Pairing {
+  claim result.accounts_for(sides.day)
 
-  departures = sides_of(day.filter(entry => entry.action is :leave(_)))
-  arrivals = sides_of(day.filter(entry => entry.action is :arrive(_)))
-  course_of = courses.of(day, opening)
-  passing = Set.of(course_of.keys().filter(place => course_of[place].passes_through()))
-  matches = routes.find(shares_by_place(departures), shares_by_place(arrivals), passing, course_of)
-  reached = Set.of(matches.map(route => route.to))
-  var found = Pairing { passing }
-  for route in matches {
-    invariant found.accounts_for(day)
+  reached = Set.of(routes.map(route => route.to))
+  var found = Pairing {}
+  for route in routes {
+    invariant found.accounts_for(sides.day)
 
     if found.sources.has(route.from) or found.targets.has(route.to) {
       panic("a side has one match")
     }
 
-    from = departures[route.from]
-    to = arrivals[route.to]
-    course = course_of[route.from]
+    from = sides.departures[route.from]
+    to = sides.arrivals[route.to]
+    course = courses.by_place[route.from]
     move = move_of(from, to)
     is_in_parts = course.is_in_parts(move)
 
     // A pair is usually doubted as it's followed, but that's too late once a part has left. And
     // records that shares pass through keep their own places in the day if they're surely no move,
     // which the numbers can't show if another move may bring fewer shares than it says.
-    is_passage = passing.has(route.from) or passing.has(route.to)
+    is_passage = courses.passing.has(route.from) or courses.passing.has(route.to)
     is_judged_now = is_in_parts or (is_passage and not reached.has(route.from))
     if is_judged_now and not course.bears_out(move) { continue }
     found.add(from, to, is_in_parts)

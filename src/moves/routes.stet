@@ -1,7 +1,8 @@
 // Decides which of a day's departures and arrivals match.
 import ../amounts { Shares }
-import ./courses { Course }
 import ../ledger { Place }
+import ./courses { Courses }
+import ./sides { Side, Sides }
 
 pub data Route { from: Place, to: Place }
 
@@ -67,8 +68,8 @@ fn likeliest(
 }
 
 // The places that routes go round, where shares arrive in each before they leave it.
-fn in_circles(routes: [Route], course_of: Map<Place, Course>) -> Set<Place> {
-  onward = routes.filter(route => course_of[route.from].has_arrival())
+fn in_circles(routes: [Route], courses: Courses) -> Set<Place> {
+  onward = routes.filter(route => courses.by_place[route.from].has_arrival())
   var next = Map.of(onward, route => (route.from, route.to)), found = Set<Place>()
   for route in onward {
     var trail = List<Place>(), place = copy route.from
@@ -80,19 +81,18 @@ fn in_circles(routes: [Route], course_of: Map<Place, Course>) -> Set<Place> {
   found
 }
 
-// Takes all that left each place, all that arrived in each, and the places that shares pass
-// through. No place is in two routes as a source, or as a target.
-pub fn find(
-  take sent: Map<Place, Shares>,
-  take received: Map<Place, Shares>,
-  passing: Set<Place>,
-  course_of: Map<Place, Course>,
-) -> List<Route> {
+fn shares_by_place(sides: Map<Place, Side>) -> Map<Place, Shares> {
+  Map.of_pairs(sides.map((place, side) => (place, side.shares)))
+}
+
+// No place is in two routes as a source, or as a target.
+pub fn find(sides: Sides, courses: Courses) -> List<Route> {
+  var sent = shares_by_place(sides.departures), received = shares_by_place(sides.arrivals)
   loop {
-    routes = likeliest(copy sent, copy received, passing)
+    routes = likeliest(copy sent, copy received, courses.passing)
 
     // Shares can't come from where they have yet to go, so those matches are only a coincidence.
-    unclear = in_circles(routes, course_of).intersection(passing)
+    unclear = in_circles(routes, courses).intersection(courses.passing)
     if unclear.is_empty() { return routes }
     sent.retain((place, _) => not unclear.has(place))
     received.retain((place, _) => not unclear.has(place))

@@ -1,7 +1,13 @@
-// Decides the order of things within a day, since QIF has no times.
+// Finds a day's moves and puts the day in order, since QIF has no times. `order_day` has the steps.
+//
+// QIF has no record for a renaming, a merger or a transfer. Each is a move: shares that leave one
+// place and shares that arrive in another on the same day. A place is one security in one account.
 import ../entries { Entry }
 import ../ledger { Ledger, Place }
+import ./courses { Courses }
 import ./pairs { Pair, Pairing }
+import ./routes
+import ./sides { Sides }
 
 pub type Event =
   | single(Entry)
@@ -55,7 +61,7 @@ spec fn events_of(timed: [(Slot, Event)]) -> [Event] { timed.map(((_, event)) =>
 // For each entry, the position of the pair that happens where it's written, if one does. A move in
 // parts happens at its last. Shares that pass through all come with their first ShrsIn, unless a
 // split is between.
-fn marks_of(day: [Entry], found: Pairing) -> List<Int?> {
+fn marks_of(day: [Entry], found: Pairing, passing: Set<Place>) -> List<Int?> {
   var marks = day.map(entry => found.position_of(entry)), unmarked = copy found.in_parts
   for at, entry in reverse day {
     if entry.action is :leave(_) and unmarked.swap_remove(entry.place) is some(position) {
@@ -65,7 +71,7 @@ fn marks_of(day: [Entry], found: Pairing) -> List<Int?> {
 
   var reached = Set<Place>()
   for at, entry in day {
-    if not found.passing.has(entry.place) { continue }
+    if not passing.has(entry.place) { continue }
     if entry.action is :split(_) { _ = reached.swap_remove(entry.place) }
     if entry.action is :arrive(_) and not reached.add(entry.place) { marks[at] = none }
   }
@@ -105,15 +111,13 @@ fn keep_links(edit turns: List<Int>, links: [Link]) {
 }
 
 // Gives each pair a turn, from 1 up.
-fn turns_of(found: Pairing, links: [Link]) -> List<Int> {
+fn turns_of(found: Pairing, links: [Link], passing: Set<Place>) -> List<Int> {
   var turns = List.filled(found.pairs.size, 1)
   keep_links(edit turns, links)
 
   // Whatever else is out of turn, shares that pass through arrive before they leave.
   passages = links.filter(link => {
-    link.earlier != link.later
-      and link.entry.action is :leave(_)
-      and found.passing.has(link.entry.place)
+    link.earlier != link.later and link.entry.action is :leave(_) and passing.has(link.entry.place)
   })
 
   keep_links(edit turns, passages)
@@ -181,11 +185,24 @@ pub fn order_day(day: [Entry], opening: Ledger) -> List<Event> {
   // Every entry is followed exactly once, alone or in a pair, and nothing else is.
   claim every entry: Entry { times_followed(result, entry) == day.count_of(entry) }
 
-  found = pairs.find(day, opening)
-  marks = marks_of(day, found)
-  links = links_of(day, marks)
-  turns = turns_of(found, links)
+  // 1. Add up what leaves each place, and what arrives.
+  sides = Sides(day)
 
+  // 2. Count each holding's shares through the day, to see where some only pass through.
+  courses = Courses(day, opening)
+
+  // 3. Match departures with arrivals.
+  matches = routes.find(sides, courses)
+
+  // 4. Join the records of each match in a pair.
+  found = Pairing(matches, sides, courses)
+
+  // 5. Put the pairs in order.
+  marks = marks_of(day, found, courses.passing)
+  links = links_of(day, marks)
+  turns = turns_of(found, links, courses.passing)
+
+  // 6. Fit the other entries around them.
   var timed = List<(Slot, Event)>()
   for position, pair in found.pairs {
     invariant every entry: Entry {
