@@ -276,12 +276,6 @@ pub fn Ledger.spin_off(edit self, spin_off: SpinOff) {
 pub data Move { from: Place, to: Place, sent: Shares, received: Shares }
   where sent > 0, received > 0
 
-// There's nothing to carry over from a place that holds no shares. And a part of a holding that
-// leaves, with a different number arriving, is more likely a fee and a gift than a merger.
-pub fn Move.is_believable(self, held: Shares) -> Bool {
-  held > 0 and (@sent == @received or @sent >= held)
-}
-
 // How many of the shares sent weren't there, and the cost of those that were.
 pub data Moved { missing: Shares, cost: Money, is_cost_known: Bool = true }
 

@@ -5,6 +5,7 @@ import ./entries { Entry }
 import ./flags { Flag }
 import ./holding { Lot, Purchase, are_lowered, are_newest, are_scaled, shares_in, with_lot }
 import ./ledger { Ledger, Place, SpinOff }
+import ./moves/belief
 import ./moves/pairs { Pair }
 import ./moves/schedule
 import ./spin_offs { Candidates, Match }
@@ -303,11 +304,7 @@ fn Outcome.apply_pair(edit self, pair: Pair) {
 
   claim if succeeds { @has_followed(old self, pair.entries()) }
 
-  if pair.is_in_parts or pair.move.is_believable(@ledger.shares_at(pair.move.from)) {
-    @apply_move(pair)
-  } else {
-    @apply_apart(pair)
-  }
+  if belief.confirms(pair, @ledger) { @apply_move(pair) } else { @apply_apart(pair) }
 }
 
 const out_of_turn = "this move can't be put in order with the day's splits and other moves, so the shares may be wrong. Give each of them its own date."

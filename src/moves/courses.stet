@@ -95,10 +95,11 @@ pub fn Course.is_in_parts(self, move: Move) -> Bool {
     or (between.any(is_arrival) and @passes_through())
 }
 
-// True if the move is believable, given the shares that leave and those that then stay behind.
-pub fn Course.bears_out(self, move: Move) -> Bool {
+// The shares that the move has to draw on: those that leave, and those that then stay behind.
+// Returns none if they're too many to count, or fewer than none.
+pub fn Course.shares_for(self, move: Move) -> Shares? {
   var tally = Tally { held: @opening }
   others = @records.filter(entry => not is_arrival(entry) or move.from != move.to)
-  _ = tally.follow(others) catch _ { return false }
-  tally.held.checked_add(tally.gone) is some(held) and move.is_believable(held)
+  _ = tally.follow(others) catch _ { return none }
+  Shares.of(try tally.held.checked_add(tally.gone))
 }

@@ -87,7 +87,6 @@ fn Pairing.add(edit self, from: Side, to: Side, is_in_parts: Bool) {
 pub fn Pairing.new(routes: [Route], sides: Sides, courses: Courses) -> Pairing {
   claim result.accounts_for(sides.day)
 
-  reached = Set.of(routes.map(route => route.to))
   var found = Pairing {}
   for route in routes {
     invariant found.accounts_for(sides.day)
@@ -98,17 +97,7 @@ pub fn Pairing.new(routes: [Route], sides: Sides, courses: Courses) -> Pairing {
 
     from = sides.departures[route.from]
     to = sides.arrivals[route.to]
-    course = courses.by_place[route.from]
-    move = move_of(from, to)
-    is_in_parts = course.is_in_parts(move)
-
-    // A pair is usually doubted as it's followed, but that's too late once a part has left. And
-    // records that shares pass through keep their own places in the day if they're surely no move,
-    // which the numbers can't show if another move may bring fewer shares than it says.
-    is_passage = courses.passing.has(route.from) or courses.passing.has(route.to)
-    is_judged_now = is_in_parts or (is_passage and not reached.has(route.from))
-    if is_judged_now and not course.bears_out(move) { continue }
-    found.add(from, to, is_in_parts)
+    found.add(from, to, courses.by_place[route.from].is_in_parts(move_of(from, to)))
   }
 
   found

@@ -4,6 +4,7 @@
 // place and shares that arrive in another on the same day. A place is one security in one account.
 import ../entries { Entry }
 import ../ledger { Ledger, Place }
+import ./belief
 import ./courses { Courses }
 import ./pairs { Pair, Pairing }
 import ./routes
@@ -191,8 +192,8 @@ pub fn order_day(day: [Entry], opening: Ledger) -> List<Event> {
   // 2. Count each holding's shares through the day, to see where some only pass through.
   courses = Courses(day, opening)
 
-  // 3. Match departures with arrivals.
-  matches = routes.find(sides, courses)
+  // 3. Match departures with arrivals, and drop the matches that are surely no move.
+  matches = belief.screen(routes.find(sides, courses), sides, courses)
 
   // 4. Join the records of each match in a pair.
   found = Pairing(matches, sides, courses)
