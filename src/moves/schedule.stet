@@ -9,6 +9,7 @@ import ./courses { Courses }
 import ./pairs { Pair, Pairing }
 import ./routes
 import ./sides { Sides }
+import ./turns { Turns }
 
 pub type Event =
   | single(Entry)
@@ -59,80 +60,9 @@ fn stage_of(entry: Entry) -> Stage {
 
 spec fn events_of(timed: [(Slot, Event)]) -> [Event] { timed.map(((_, event)) => event) }
 
-// For each entry, the position of the pair that happens where it's written, if one does. A move in
-// parts happens at its last. Shares that pass through all come with their first ShrsIn, unless a
-// split is between.
-fn marks_of(day: [Entry], found: Pairing, passing: Set<Place>) -> List<Int?> {
-  var marks = day.map(entry => found.position_of(entry)), unmarked = copy found.in_parts
-  for at, entry in reverse day {
-    if entry.action is :leave(_) and unmarked.swap_remove(entry.place) is some(position) {
-      marks[at] = position
-    }
-  }
-
-  var reached = Set<Place>()
-  for at, entry in day {
-    if not passing.has(entry.place) { continue }
-    if entry.action is :split(_) { _ = reached.swap_remove(entry.place) }
-    if entry.action is :arrive(_) and not reached.add(entry.place) { marks[at] = none }
-  }
-
-  marks
-}
-
-// One pair has to come before another, because `entry`, a record of the later one, is written after
-// one of the earlier one's in the same place. That happens when shares are merged and then
-// transferred. A pair with a split between its own records would have to come before itself.
-data Link { earlier: Int, later: Int, entry: Entry }
-
-fn links_of(day: [Entry], marks: [Int?]) -> List<Link> {
-  var links = List<Link>(), latest = Map<Place, Int>(), just_split = Set<Place>()
-  for at, entry in day {
-    if entry.action is :split(_) { _ = just_split.add(entry.place) }
-    later = marks[at] else continue
-    follows_split = just_split.swap_remove(entry.place)
-    if latest.get(entry.place) is some(earlier) and (earlier != later or follows_split) {
-      links.push(Link { earlier, later, entry })
-    }
-
-    latest[entry.place] = later
-  }
-
-  links
-}
-
-// Puts pairs off until every link is kept, unless some of them go round in a circle.
-fn keep_links(edit turns: List<Int>, links: [Link]) {
-  for _ in links {
-    if links.all(link => turns[link.earlier] < turns[link.later]) { return }
-    for link in links {
-      turns[link.later] = max(turns[link.later], turns[link.earlier] + 1)
-    }
-  }
-}
-
-// Gives each pair a turn, from 1 up.
-fn turns_of(found: Pairing, links: [Link], passing: Set<Place>) -> List<Int> {
-  var turns = List.filled(found.pairs.size, 1)
-  keep_links(edit turns, links)
-
-  // Whatever else is out of turn, shares that pass through arrive before they leave.
-  passages = links.filter(link => {
-    link.earlier != link.later and link.entry.action is :leave(_) and passing.has(link.entry.place)
-  })
-
-  keep_links(edit turns, passages)
-  turns
-}
-
 // The two halves of a pair may be far apart in the file, under different accounts. So every other
 // entry goes in the turn of the last half that's written before it in its own place, or in turn 0.
-fn singles_by_turn(
-  day: [Entry],
-  found: Pairing,
-  marks: [Int?],
-  turns: [Int],
-) -> List<(Slot, Event)> {
+fn singles_by_turn(day: [Entry], found: Pairing, turns: Turns) -> List<(Slot, Event)> {
   claim every entry: Entry {
     times_followed(events_of(result), entry)
       == if found.position_of(entry) is none { day.count_of(entry) } else { 0 }
@@ -159,17 +89,17 @@ fn singles_by_turn(
       is_part = entry.action is :leave(_) and unfinished.has(place)
       stage: Stage = if is_part { :part } else { stage_of(entry) }
       follows = passed.get(place) else if stage is :outgoing { awaited.get(place) } else { none }
-      var turn = if follows is some(position) { turns[position] } else { 0 }
+      var turn = if follows is some(position) { turns.of_pairs[position] } else { 0 }
 
       // Whatever else is out of turn, a move comes after its parts and all that's between them.
-      if unfinished.get(place) is some(position) { turn = min(turn, turns[position] - 1) }
+      if unfinished.get(place) is some(position) { turn = min(turn, turns.of_pairs[position] - 1) }
       slot = Slot { turn, splits: splits.get(place) else 0, parts: parts.get(place) else 0, stage }
       singles.push((slot, if is_part { :part(entry) } else { :single(entry) }))
       if stage is :split { splits.increment(place) }
       if is_part { parts.increment(place) }
     }
 
-    if marks[at] is some(position) {
+    if turns.marks[at] is some(position) {
       passed[place] = position
       if entry.action is :leave(_) {
         _ = unfinished.swap_remove(place)
@@ -199,9 +129,7 @@ pub fn order_day(day: [Entry], opening: Ledger) -> List<Event> {
   found = Pairing(matches, sides, courses)
 
   // 5. Put the pairs in order.
-  marks = marks_of(day, found, courses.passing)
-  links = links_of(day, marks)
-  turns = turns_of(found, links, courses.passing)
+  turns = Turns(day, found, courses.passing)
 
   // 6. Fit the other entries around them.
   var timed = List<(Slot, Event)>()
@@ -211,10 +139,10 @@ pub fn order_day(day: [Entry], opening: Ledger) -> List<Event> {
         == pairs.entries_of(found.pairs[..position]).count_of(entry)
     }
 
-    timed.push((Slot { turn: turns[position], stage: :move }, :pair(pair)))
+    timed.push((Slot { turn: turns.of_pairs[position], stage: :move }, :pair(pair)))
   }
 
-  timed.append(singles_by_turn(day, found, marks, turns))
+  timed.append(singles_by_turn(day, found, turns))
   spec unsorted = events_of(timed)
   prove every entry: Entry { times_followed(unsorted, entry) == day.count_of(entry) }
   timed.sort_by(((slot, _)) => (slot.turn, slot.splits, slot.parts, Int(slot.stage)))
@@ -225,10 +153,10 @@ pub fn order_day(day: [Entry], opening: Ledger) -> List<Event> {
     permutation_sum(events, unsorted, event => event.entries().count_of(entry))
   }
 
-  for link in links {
+  for misplaced in turns.misplaced {
     invariant every entry: Entry { times_followed(events, entry) == day.count_of(entry) }
 
-    if turns[link.earlier] >= turns[link.later] { events.push(:out_of_turn(link.entry)) }
+    events.push(:out_of_turn(misplaced))
   }
 
   events
