@@ -39,5 +39,5 @@ pub fn screen(take matches: List<Route>, sides: Sides, courses: Courses) -> List
 // True if the pair is to be made as a move, now that its turn has come. One in parts has passed
 // `screen`, and its shares have already left.
 pub fn confirms(pair: Pair, now: Ledger) -> Bool {
-  pair.is_in_parts or is_believable(pair.move, now.shares_at(pair.move.from))
+  pair.is_in_parts() or is_believable(pair.move, now.shares_at(pair.move.from))
 }

@@ -2,60 +2,39 @@
 import ../amounts { Money }
 import ../entries { Entry }
 import ../ledger { Move, Place }
-import ./courses { Courses }
+import ./courses { Course, Courses }
 import ./routes { Route }
 import ./sides { Side, Sides, move_of, shares_moved }
 
-// If it's in parts, each departure puts its shares in transit, and the move takes them from there.
+// A move, with the records that it's written in.
 pub type Pair {
   pub readonly move: Move,
   pub readonly departures: List<Entry>,
   pub readonly arrivals: List<Entry>,
-  pub readonly is_in_parts: Bool,
 }
   // The move is just what its records add up to.
   claim @departures.size > 0 and @move.sent.units == shares_moved(@departures)
   claim @arrivals.size > 0 and @move.received.units == shares_moved(@arrivals)
   claim every entry in @departures {
     entry.action is :leave(_)
-      and @move.from == if @is_in_parts { entry.place.in_transit() } else { entry.place }
+      and (@move.from == entry.place or @move.from == entry.place.in_transit())
   }
 
   claim every entry in @arrivals { entry.action is :arrive(_) and entry.place == @move.to }
 
+// A move is in parts if its departures have trades between them. Each of those departures is a
+// part, which is followed where it's written and puts its shares in transit. The move is then an
+// ordinary one that starts from there.
+pub fn Pair.is_in_parts(self) -> Bool { @move.from.is_in_transit }
+
 // The entries that are followed when the move is made.
 pub spec fn Pair.entries(self) -> [Entry] {
-  if @is_in_parts { @arrivals } else { @departures + @arrivals }
+  if @is_in_parts() { @arrivals } else { @departures + @arrivals }
 }
 
 pub spec fn entries_of(pairs: [Pair]) -> [Entry] { pairs.flat_map(pair => pair.entries()) }
 
-// A day's pairs, with the position of the one that leaves each place and of the one that arrives.
-pub data Pairing {
-  pairs: List<Pair> = [],
-  sources: Map<Place, Int> = Map(),
-  in_parts: Map<Place, Int> = Map(),  // in place of `sources`, for the pairs that are in parts
-  targets: Map<Place, Int> = Map(),
-}
-
-// The position of the pair that one of the day's entries is followed with.
-pub fn Pairing.position_of(self, entry: Entry) -> Int? {
-  match entry.action {
-    :leave(_) => @sources.get(entry.place)
-    :arrive(_) => @targets.get(entry.place)
-    :buy(_) | :sell(_) | :split(_) | :return_capital(_) => none
-  }
-}
-
-// True if the pairs have each of the day's entries that has a position, once, and no others.
-pub spec fn Pairing.accounts_for(self, day: [Entry]) -> Bool {
-  every entry: Entry {
-    entries_of(@pairs).count_of(entry)
-      == if @position_of(entry) is none { 0 } else { day.count_of(entry) }
-  }
-}
-
-fn Pairing.add(edit self, from: Side, to: Side, is_in_parts: Bool) {
+fn pair_of(from: Side, to: Side, course: Course) -> Pair {
   proved require every entry in from.entries {
     entry.action is :leave(_) and entry.place == from.place
   }
@@ -64,43 +43,12 @@ fn Pairing.add(edit self, from: Side, to: Side, is_in_parts: Bool) {
     entry.action is :arrive(_) and entry.place == to.place
   }
 
-  claim entries_of(@pairs)
-    == entries_of(old @pairs) + if is_in_parts { to.entries } else { from.entries + to.entries }
-  claim every place: Place {
-    @sources.has(place) == ((place == from.place and not is_in_parts) or (old @sources).has(place))
-      and @targets.has(place) == (place == to.place or (old @targets).has(place))
-  }
+  claim result.departures == from.entries and result.arrivals == to.entries
+  claim result.move.to == to.place
 
   var move = move_of(from, to)
-  if is_in_parts {
-    move.from = from.place.in_transit()
-    @in_parts[from.place] = @pairs.size
-  } else {
-    @sources[from.place] = @pairs.size
-  }
-
-  @targets[to.place] = @pairs.size
-  @pairs.push(Pair { move, departures: from.entries, arrivals: to.entries, is_in_parts })
-}
-
-// Makes a pair of the two sides of each route.
-pub fn Pairing.new(routes: [Route], sides: Sides, courses: Courses) -> Pairing {
-  claim result.accounts_for(sides.day)
-
-  var found = Pairing {}
-  for route in routes {
-    invariant found.accounts_for(sides.day)
-
-    if found.sources.has(route.from) or found.targets.has(route.to) {
-      panic("a side has one match")
-    }
-
-    from = sides.departures[route.from]
-    to = sides.arrivals[route.to]
-    found.add(from, to, courses.by_place[route.from].is_in_parts(move_of(from, to)))
-  }
-
-  found
+  if course.is_in_parts(move) { move.from = from.place.in_transit() }
+  Pair { move, departures: from.entries, arrivals: to.entries }
 }
 
 // The cost that the arrivals give, in cents. It's zero if they give none.
@@ -122,4 +70,72 @@ pub fn Pair.disputes(self, cost: Money) -> Bool {
 // Returns true if only their day and their account tie the shares that arrive to those that left.
 pub fn Pair.is_guess(self) -> Bool {
   @move.from.security != @move.to.security and @move.sent != @move.received and @stated_cents() == 0
+}
+
+// A day's pairs, with the position of the one that leaves each place and of the one that arrives.
+pub type Pairing {
+  pub readonly pairs: List<Pair> = [],
+  sources: Map<Place, Int> = Map(),
+  targets: Map<Place, Int> = Map(),
+}
+  claim every _, position in @sources { 0 <= position < @pairs.size }
+
+// How an entry is followed. Each number is the position of its pair.
+pub type Role =
+  | single
+  | paired(Int)  // when the move is made
+  | part(Int)    // ahead of its move
+
+pub fn Pairing.role_of(self, entry: Entry) -> Role {
+  match entry.action {
+    :leave(_) if @sources.get(entry.place) is some(position) => if @pairs[position].is_in_parts() {
+      :part(position)
+    } else {
+      :paired(position)
+    }
+    :arrive(_) if @targets.get(entry.place) is some(position) => :paired(position)
+    :leave(_) | :arrive(_) | :buy(_) | :sell(_) | :split(_) | :return_capital(_) => :single
+  }
+}
+
+// True if the pairs have each of the day's entries that's paired, once, and no others.
+pub spec fn Pairing.accounts_for(self, day: [Entry]) -> Bool {
+  every entry: Entry {
+    entries_of(@pairs).count_of(entry)
+      == if @role_of(entry) is :paired(_) { day.count_of(entry) } else { 0 }
+  }
+}
+
+fn Pairing.add(edit self, from: Place, take pair: Pair) {
+  claim entries_of(@pairs) == entries_of(old @pairs) + pair.entries()
+  claim every entry: Entry {
+    (@role_of(entry) is :paired(_)) == match entry.action {
+      :leave(_) if entry.place == from => not pair.is_in_parts()
+      :arrive(_) if entry.place == pair.move.to => true
+      else => (old self).role_of(entry) is :paired(_)
+    }
+  }
+
+  @sources[from] = @pairs.size
+  @targets[pair.move.to] = @pairs.size
+  @pairs.push(pair)
+}
+
+// Makes a pair of the two sides of each match.
+pub fn Pairing.new(matches: [Route], sides: Sides, courses: Courses) -> Pairing {
+  claim result.accounts_for(sides.day)
+
+  var found = Pairing {}
+  for route in matches {
+    invariant found.accounts_for(sides.day)
+
+    if found.sources.has(route.from) or found.targets.has(route.to) {
+      panic("a side has one match")
+    }
+
+    course = courses.by_place[route.from]
+    found.add(route.from, pair_of(sides.departures[route.from], sides.arrivals[route.to], course))
+  }
+
+  found
 }

@@ -46,23 +46,21 @@ spec fn events_of(timed: [(Slot, Event)]) -> [Event] { timed.map(((_, event)) =>
 fn singles_of(day: [Entry], found: Pairing, turns: Turns) -> List<(Slot, Event)> {
   claim every entry: Entry {
     times_followed(events_of(result), entry)
-      == if found.position_of(entry) is none { day.count_of(entry) } else { 0 }
+      == if found.role_of(entry) is :paired(_) { 0 } else { day.count_of(entry) }
   }
 
   var singles = List<(Slot, Event)>(), places = slots.start(day, found, turns)
   for at, entry in day {
     invariant every other: Entry {
       times_followed(events_of(singles), other)
-        == if found.position_of(other) is none { day[..at].count_of(other) } else { 0 }
+        == if found.role_of(other) is :paired(_) { 0 } else { day[..at].count_of(other) }
     }
 
     edit progress = places.get_or_insert(entry.place, Progress())
-    if found.position_of(entry) is none {
-      if entry.action is :leave(_) and found.in_parts.has(entry.place) {
-        singles.push((progress.fit_part(), :part(entry)))
-      } else {
-        singles.push((progress.fit_single(entry), :single(entry)))
-      }
+    match found.role_of(entry) {
+      :single => singles.push((progress.fit_single(entry), :single(entry)))
+      :part(_) => singles.push((progress.fit_part(), :part(entry)))
+      :paired(_) => {}
     }
 
     if turns.marks[at] is some(position) { progress.pass(entry, turns.of_pairs[position]) }

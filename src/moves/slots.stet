@@ -37,7 +37,7 @@ pub fn start(day: [Entry], found: Pairing, turns: Turns) -> Map<Place, Progress>
   for position, pair in found.pairs {
     turn = turns.of_pairs[position]
     places.get_or_insert(pair.move.to, Progress {}).awaited = turn
-    if pair.is_in_parts {
+    if pair.is_in_parts() {
       places.get_or_insert(pair.departures[0].place, Progress {}).due = turn
     }
   }

@@ -13,13 +13,16 @@ pub data Turns {
 // A move in parts happens at its last. Shares that pass through all come with their first ShrsIn,
 // unless a split is between.
 fn marks_of(day: [Entry], found: Pairing, passing: Set<Place>) -> List<Int?> {
-  var marks = day.map(entry => found.position_of(entry)), unmarked = copy found.in_parts
-  for at, entry in reverse day {
-    if entry.action is :leave(_) and unmarked.swap_remove(entry.place) is some(position) {
-      marks[at] = position
-    }
+  var marks = List<Int?>(), made = Set<Int>()
+  for entry in reverse day {
+    marks.push(match found.role_of(entry) {
+      :single => none
+      :paired(position) => position
+      :part(position) => if made.add(position) { position } else { none }
+    })
   }
 
+  marks.reverse()
   var reached = Set<Place>()
   for at, entry in day {
     if not passing.has(entry.place) { continue }
