@@ -20,8 +20,7 @@ fn is_believable(move: Move, held: Shares) -> Bool {
 // places in the day.
 pub fn screen(take matches: List<Route>, sides: Sides, courses: Courses) -> List<Route> {
   reached = Set.of(matches.map(route => route.to))
-  var kept = matches
-  kept.retain(route => {
+  matches.retain(route => {
     move = move_of(sides.departures[route.from], sides.arrivals[route.to])
     course = courses.by_place[route.from]
 
@@ -33,7 +32,7 @@ pub fn screen(take matches: List<Route>, sides: Sides, courses: Courses) -> List
     not is_urgent or (course.shares_for(move) is some(held) and is_believable(move, held))
   })
 
-  kept
+  matches
 }
 
 // True if the pair is to be made as a move, now that its turn has come. One in parts has passed

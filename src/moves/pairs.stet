@@ -107,11 +107,11 @@ pub spec fn Pairing.accounts_for(self, day: [Entry]) -> Bool {
 }
 
 fn Pairing.add(edit self, from: Place, take pair: Pair) {
-  claim entries_of(@pairs) == entries_of(old @pairs) + pair.entries()
+  claim entries_of(@pairs) == entries_of(old @pairs) + (old pair).entries()
   claim every entry: Entry {
     (@role_of(entry) is :paired(_)) == match entry.action {
-      :leave(_) if entry.place == from => not pair.is_in_parts()
-      :arrive(_) if entry.place == pair.move.to => true
+      :leave(_) if entry.place == from => not (old pair).is_in_parts()
+      :arrive(_) if entry.place == (old pair).move.to => true
       else => (old self).role_of(entry) is :paired(_)
     }
   }

@@ -40,35 +40,6 @@ pub spec fn times_followed(events: [Event], entry: Entry) -> Int {
   events.sum(event => event.entries().count_of(entry))
 }
 
-spec fn events_of(timed: [(Slot, Event)]) -> [Event] { timed.map(((_, event)) => event) }
-
-// The day's entries that aren't followed with a pair, each with its slot.
-fn singles_of(day: [Entry], found: Pairing, turns: Turns) -> List<(Slot, Event)> {
-  claim every entry: Entry {
-    times_followed(events_of(result), entry)
-      == if found.role_of(entry) is :paired(_) { 0 } else { day.count_of(entry) }
-  }
-
-  var singles = List<(Slot, Event)>(), places = slots.start(day, found, turns)
-  for at, entry in day {
-    invariant every other: Entry {
-      times_followed(events_of(singles), other)
-        == if found.role_of(other) is :paired(_) { 0 } else { day[..at].count_of(other) }
-    }
-
-    edit progress = places.get_or_insert(entry.place, Progress())
-    match found.role_of(entry) {
-      :single => singles.push((progress.fit_single(entry), :single(entry)))
-      :part(_) => singles.push((progress.fit_part(), :part(entry)))
-      :paired(_) => {}
-    }
-
-    if turns.marks[at] is some(position) { progress.pass(entry, turns.of_pairs[position]) }
-  }
-
-  singles
-}
-
 // `opening` has what was held before any of these entries.
 pub fn order_day(day: [Entry], opening: Ledger) -> List<Event> {
   // Every entry is followed exactly once, alone or in a pair, and nothing else is.
@@ -90,6 +61,54 @@ pub fn order_day(day: [Entry], opening: Ledger) -> List<Event> {
   turns = Turns(day, found, courses.passing)
 
   // 6. Fit the other entries around them.
+  var events = in_slot_order(timed_events(day, found, turns))
+
+  // 7. Warn of each pair that couldn't keep its place.
+  for misplaced in turns.misplaced {
+    invariant every entry: Entry { times_followed(events, entry) == day.count_of(entry) }
+
+    events.push(:out_of_turn(misplaced))
+  }
+
+  events
+}
+
+spec fn events_of(timed: [(Slot, Event)]) -> [Event] { timed.map(((_, event)) => event) }
+
+// The day's entries that aren't followed with a pair, each with its slot.
+fn singles_of(day: [Entry], found: Pairing, turns: Turns) -> List<(Slot, Event)> {
+  claim every entry: Entry {
+    times_followed(events_of(result), entry)
+      == if found.role_of(entry) is :paired(_) { 0 } else { day.count_of(entry) }
+  }
+
+  var singles = List<(Slot, Event)>(), places = slots.start(day, found, turns)
+  for at, entry in day {
+    invariant every other: Entry {
+      times_followed(events_of(singles), other)
+        == if found.role_of(other) is :paired(_) { 0 } else { day[..at].count_of(other) }
+    }
+
+    var quiet = Progress()
+    edit progress = places.get(entry.place) else quiet
+    match found.role_of(entry) {
+      :single => singles.push((progress.fit_single(entry), :single(entry)))
+      :part(_) => singles.push((progress.fit_part(), :part(entry)))
+      :paired(_) => {}
+    }
+
+    if turns.marks[at] is some(position) { progress.pass(entry, turns.of_pairs[position]) }
+  }
+
+  singles
+}
+
+fn timed_events(day: [Entry], found: Pairing, turns: Turns) -> List<(Slot, Event)> {
+  proved require found.accounts_for(day)
+  claim every entry: Entry {
+    times_followed(events_of(result), entry) == day.count_of(entry)
+  }
+
   var timed = List<(Slot, Event)>()
   for position, pair in found.pairs {
     invariant every entry: Entry {
@@ -101,20 +120,29 @@ pub fn order_day(day: [Entry], opening: Ledger) -> List<Event> {
   }
 
   timed.append(singles_of(day, found, turns))
-  spec unsorted = events_of(timed)
-  prove every entry: Entry { times_followed(unsorted, entry) == day.count_of(entry) }
-  timed.sort_by(((slot, _)) => slot.order())
-  var events = timed.map(((_, event)) => event)
-  prove is_permutation(events_of(timed), unsorted)
-  prove is_permutation(events, unsorted)
-  prove every entry: Entry { times_followed(events, entry) == day.count_of(entry) } by {
-    permutation_sum(events, unsorted, event => event.entries().count_of(entry))
+  timed
+}
+
+fn in_slot_order(take timed: List<(Slot, Event)>) -> List<Event> {
+  spec unsorted = events_of(old timed)
+  claim every entry: Entry {
+    times_followed(result, entry) == times_followed(unsorted, entry)
   }
 
-  for misplaced in turns.misplaced {
-    invariant every entry: Entry { times_followed(events, entry) == day.count_of(entry) }
+  timed.sort_by(((slot, _)) => slot.order())
+  spec sorted = events_of(timed)
+  prove is_permutation(sorted, unsorted)
+  var events = List<Event>()
+  for at, (_, event) in take timed {
+    invariant events == sorted[..at]
 
-    events.push(:out_of_turn(misplaced))
+    events.push(event)
+  }
+
+  prove every entry: Entry {
+    times_followed(events, entry) == times_followed(unsorted, entry)
+  } by {
+    permutation_sum(events, unsorted, event => event.entries().count_of(entry))
   }
 
   events

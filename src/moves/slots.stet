@@ -31,7 +31,8 @@ pub type Progress {
   due: Int? = none,      // the turn of a move in parts from here, until its last part
 }
 
-// The progress of each place that a pair concerns, as the day begins.
+// Each place's progress as the day begins. A quiet place, with no split, departure or incoming
+// move, is left out, since its progress never changes.
 pub fn start(day: [Entry], found: Pairing, turns: Turns) -> Map<Place, Progress> {
   var places = Map<Place, Progress>()
   for position, pair in found.pairs {
@@ -45,8 +46,8 @@ pub fn start(day: [Entry], found: Pairing, turns: Turns) -> Map<Place, Progress>
   // A sale of the odd fraction that a merger leaves is often written before the merger. So it
   // waits, unless a split or a departure there makes its place in the day matter.
   for entry in day {
-    if entry.action is :split(_) | :leave(_) and edit places.get(entry.place) is some(progress) {
-      progress.awaited = none
+    if entry.action is :split(_) | :leave(_) {
+      places.get_or_insert(entry.place, Progress {}).awaited = none
     }
   }
 
