@@ -178,7 +178,8 @@ spec fn needs_flag(action: entries.Action, had: [Lot]) -> Bool {
   }
 }
 
-fn Outcome.apply(edit self, entry: Entry) {
+// Follows an entry by itself, as no part of a move or a spin-off.
+fn Outcome.follow_single(edit self, entry: Entry) {
   claim if succeeds {
     is_done(entry.action, (old @ledger).lots_at(entry.place), @ledger.lots_at(entry.place))
   }
@@ -206,7 +207,7 @@ fn Outcome.apply(edit self, entry: Entry) {
 }
 
 // Follows one departure of a move in parts. Any shortage is flagged once, when the move is made.
-fn Outcome.send(edit self, entry: Entry) {
+fn Outcome.follow_part(edit self, entry: Entry) {
   claim is_done(entry.action, (old @ledger).lots_at(entry.place), @ledger.lots_at(entry.place))
   claim @has_followed(old self, [entry])
 
@@ -216,7 +217,7 @@ fn Outcome.send(edit self, entry: Entry) {
 }
 
 // Follows a pair's records one by one, so that its shares count as sold and as added.
-fn Outcome.apply_apart(edit self, pair: Pair) {
+fn Outcome.follow_as_singles(edit self, pair: Pair) {
   claim if succeeds { (old self).flagged().is_prefix_of(@flagged()) }
   claim if succeeds { @flags.size > old @flags.size }
   claim if succeeds {
@@ -228,17 +229,18 @@ fn Outcome.apply_apart(edit self, pair: Pair) {
   for at, entry in pair.departures {
     invariant @has_followed(old self, pair.departures[..at])
 
-    @apply(entry)
+    @follow_single(entry)
   }
 
   for at, entry in pair.arrivals {
     invariant @has_followed(old self, pair.departures + pair.arrivals[..at])
 
-    @apply(entry)
+    @follow_single(entry)
   }
 }
 
-fn Outcome.apply_move(edit self, pair: Pair) {
+// Carries a pair's shares over, with their dates and costs.
+fn Outcome.make_move(edit self, pair: Pair) {
   claim @ledger.paid == old @ledger.paid and @ledger.sold == old @ledger.sold
 
   // It's made, and it's flagged exactly when it's of too many shares, the file disputes its cost,
@@ -285,7 +287,8 @@ fn Outcome.apply_move(edit self, pair: Pair) {
   }
 }
 
-fn Outcome.apply_pair(edit self, pair: Pair) {
+// Makes the pair's move if it's believable, and otherwise follows its records as singles.
+fn Outcome.follow_pair(edit self, pair: Pair) {
   // Shares only lose their dates and costs if that's flagged, and a move of too many always is.
   claim if succeeds and @flags.size == old @flags.size {
     pair.move.sent <= (old @ledger).shares_at(pair.move.from)
@@ -304,21 +307,21 @@ fn Outcome.apply_pair(edit self, pair: Pair) {
 
   claim if succeeds { @has_followed(old self, pair.entries()) }
 
-  if belief.confirms(pair, @ledger) { @apply_move(pair) } else { @apply_apart(pair) }
+  if belief.confirms(pair, @ledger) { @make_move(pair) } else { @follow_as_singles(pair) }
 }
 
 const out_of_turn = "this move can't be put in order with the day's splits and other moves, so the shares may be wrong. Give each of them its own date."
 
-fn Outcome.follow(edit self, event: schedule.Event) {
+fn Outcome.follow_event(edit self, event: schedule.Event) {
   claim if succeeds { @has_followed(old self, event.entries()) }
 
   // No flag is ever taken back.
   claim if succeeds { (old self).flagged().is_prefix_of(@flagged()) }
 
   match event {
-    :single(entry) => @apply(entry)
-    :part(entry) => @send(entry)
-    :pair(pair) => @apply_pair(pair)
+    :single(entry) => @follow_single(entry)
+    :part(entry) => @follow_part(entry)
+    :pair(pair) => @follow_pair(pair)
     :out_of_turn(entry) => @flag(entry, out_of_turn)
   }
 }
@@ -334,7 +337,7 @@ spec fn Outcome.builds_on(self, before: Outcome, recurring: Set<Place>) -> Bool 
   }
 }
 
-fn Outcome.spin_off(edit self, date: Date, spin_off: SpinOff) {
+fn Outcome.make_spin_off(edit self, date: Date, spin_off: SpinOff) {
   proved require @ledger.can_spin_off(spin_off)
   claim if succeeds {
     spin_off.is_made(old @ledger, @ledger) and @has_followed(old self, [])
@@ -399,14 +402,14 @@ fn Outcome.follow_return(
     purchase = candidates.day[position]
     spin_off = spin_offs.of(entry, purchase)
     if not recurring.has(purchase.place) and @ledger.can_spin_off(spin_off) {
-      @spin_off(entry.date, spin_off)
+      @make_spin_off(entry.date, spin_off)
       @spun_off = proof_only(@spun_off + [(entry, purchase)])
       return position
     }
   }
 
   if found is not :nothing { @flag(entry, maybe_spin_off) }
-  @apply(entry)
+  @follow_single(entry)
   none
 }
 
@@ -482,7 +485,7 @@ fn Outcome.follow_day(edit self, day: [Entry], recurring: Set<Place>) {
         == (old self).times_followed(entry) + day.count_of(entry)
     }
 
-    @follow(event) catch _ { fail Overflow { line: event.entry().line } }
+    @follow_event(event) catch _ { fail Overflow { line: event.entry().line } }
   }
 }
 
