@@ -24,9 +24,7 @@ pub data Entry {
   is_negative: Bool,  // whether the record's quantity has a minus sign, which the action leaves out
 }
 
-pub fn Entry.flag(self, message: Str) -> Flag {
-  Flag { line: @line, message: "{@date}, {@place.label()}: {message}" }
-}
+pub fn Entry.flag(self, message: Str) -> Flag { Flag.about(@line, @date, @place, message) }
 
 // How this file writes what QIF leaves open. `splits` is none unless the user has said.
 pub data Dialect { order: dates.Order, splits: SplitStyle? }

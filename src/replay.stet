@@ -74,10 +74,17 @@ pub data Overflow { line: Int }
 // The lines that have been flagged, in the order that they were.
 spec fn Outcome.flagged(self) -> [Int?] { @flags.map(flag => flag.line) }
 
+// Every flag is raised here, so that a claim can count them.
+fn Outcome.raise(edit self, take flag: Flag) {
+  claim @flagged() == (old self).flagged() + [(old flag).line]
+
+  @flags.push(flag)
+}
+
 fn Outcome.flag(edit self, entry: Entry, message: Str) {
   claim @flagged() == (old self).flagged() + [entry.line]
 
-  @flags.push(entry.flag(message))
+  @raise(entry.flag(message))
 }
 
 fn shortage(verb: Str, wanted: Shares, missing: Shares) -> Text {
@@ -434,13 +441,13 @@ fn Outcome.follow_returns(edit self, day: [Entry], recurring: Set<Place>) -> Lis
   }
 
   claim if succeeds { @builds_on(old self, recurring) }
-  claim if succeeds { @flags.size == old @flags.size + Outcome.flag.calls.size }
+  claim if succeeds { @flags.size == old @flags.size + Outcome.raise.calls.size }
 
   candidates = Candidates(day)
   var waiting: List<Entry?> = day.map(entry => some(entry))
   for at, entry in day {
     invariant @builds_on(old self, recurring)
-    invariant @flags.size == old @flags.size + Outcome.flag.calls.size
+    invariant @flags.size == old @flags.size + Outcome.raise.calls.size
     invariant waiting.size == day.size and every i, slot in waiting {
       slot == day[i]
         or (slot is none and any done in 0..at {
@@ -473,13 +480,13 @@ fn Outcome.follow_day(edit self, day: [Entry], recurring: Set<Place>) {
   }
 
   claim if succeeds { @builds_on(old self, recurring) }
-  claim if succeeds { @flags.size == old @flags.size + Outcome.flag.calls.size }
+  claim if succeeds { @flags.size == old @flags.size + Outcome.raise.calls.size }
 
   rest = @follow_returns(day, recurring)
   events = schedule.order_day(rest, @ledger)
   for at, event in events {
     invariant @builds_on(old self, recurring)
-    invariant @flags.size == old @flags.size + Outcome.flag.calls.size
+    invariant @flags.size == old @flags.size + Outcome.raise.calls.size
     invariant every entry: Entry {
       @times_followed(entry) + schedule.times_followed(events[at..], entry)
         == (old self).times_followed(entry) + day.count_of(entry)
@@ -509,7 +516,7 @@ pub fn run(all: [Entry]) -> Outcome {
   }
 
   // Every flag that's raised on the way is still there at the end.
-  claim if succeeds { result.flags.size == Outcome.flag.calls.size }
+  claim if succeeds { result.flags.size == Outcome.raise.calls.size }
 
   var outcome = Outcome { ledger: Ledger() }
   var misses = List<Miss>()
@@ -519,7 +526,7 @@ pub fn run(all: [Entry]) -> Outcome {
   for at, day in days {
     invariant outcome.rests_on(outcome.followed)
     invariant every halves in outcome.spun_off { may_spin_off(halves, recurring) }
-    invariant outcome.flags.size == Outcome.flag.calls.size
+    invariant outcome.flags.size == Outcome.raise.calls.size
     invariant every entry: Entry {
       outcome.times_followed(entry) == days[..at].flat_map(done => done).count_of(entry)
     }
@@ -531,13 +538,9 @@ pub fn run(all: [Entry]) -> Outcome {
   for miss in misses {
     invariant outcome.rests_on(outcome.followed)
     invariant every halves in outcome.spun_off { may_spin_off(halves, recurring) }
-    invariant outcome.flags.size == Outcome.flag.calls.size
+    invariant outcome.flags.size == Outcome.raise.calls.size
 
-    outcome.flag(
-      Entry { ..miss.split, place: miss.place },
-      "{shares_text(miss.held)} held, but only another account records this split. "
-        + "If it applies here too, add a record of it.",
-    )
+    outcome.raise(miss.flag())
   }
 
   outcome

@@ -1,7 +1,8 @@
 // Finds the accounts that seem to have missed a split that another account records.
 import time { Date }
-import ./amounts { Shares }
+import ./amounts { Shares, shares_text }
 import ./entries { Entry }
+import ./flags { Flag }
 import ./ledger { Ledger, Place }
 
 // Two records may give one split different dates, such as its record date and the day it was paid.
@@ -99,6 +100,13 @@ fn Splits.has_near(self, place: Place, date: Date) -> Bool {
 
 // A place that held these shares as a split's day began, and has no record of the split.
 pub data Miss { split: Entry, place: Place, held: Shares }
+
+// The flag has the split's line and date, and the place that missed it.
+pub fn Miss.flag(self) -> Flag {
+  message = "{shares_text(@held)} held, but only another account records this split. "
+    + "If it applies here too, add a record of it."
+  Flag.about(@split.line, @split.date, @place, message)
+}
 
 spec fn Miss.is_real(self, all: [Entry], opening: Ledger) -> Bool {
   @place.security == @split.place.security
