@@ -5,7 +5,7 @@ import time { Date }
 import ./dates { Order }
 import ./history { Choices }
 import ./printout
-import ./samples { date_text, file, parts_of }
+import ./samples { date_text, file, money, parts_of }
 
 type Account = ira | joint
 type Fund = a | b | c
@@ -96,7 +96,6 @@ fn Spot.in_other_account(self) -> Spot {
 }
 
 fn total(parcels: [Parcel]) -> Int { parcels.sum(parcel => parcel.millionths) }
-fn money(cents: Int) -> Text { "{(cents / 100).with_commas()}.{(cents % 100).zero_pad(2)}" }
 
 fn quantity(millionths: Int) -> Text {
   whole = (millionths / 1_000_000).with_commas()
@@ -347,7 +346,7 @@ fn Model.qif(self, order: Order, is_newest_first: Bool) -> Text {
     }
   }
 
-  file(lines.map(line => line[..]))
+  file(lines)
 }
 
 fn Model.rows(self) -> List<Text> {

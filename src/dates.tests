@@ -118,7 +118,7 @@ test "dates in sequence are read as they were meant, or are called a guess" (
 
   if is_reversed { days.reverse() }
   texts = days.map(meant => date_text(meant, order))
-  found = settled(texts.map(text => text[..]))
+  found = settled(texts)
   for index, text in texts {
     expect read(text, order) == days[index]
     expect found.reason is :guess or read(text, found.order) == days[index]
@@ -129,6 +129,6 @@ test "dates in sequence are read as they were meant, or are called a guess" (
 }
 
 test "one date that's out of place doesn't hide that the year may be first" {
-  texts: List<Str> = ["15/03/14", "16/04/20", "16/04/02", "17/01/28", "18/05/09", "19/05/19"]
+  texts: List<Text> = ["15/03/14", "16/04/20", "16/04/02", "17/01/28", "18/05/09", "19/05/19"]
   expect settled(texts).reason is :guess
 }

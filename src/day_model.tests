@@ -4,7 +4,7 @@ import ./amounts { Shares, shares_text }
 import ./history { Choices }
 import ./printout
 import ./replay
-import ./samples { file }
+import ./samples { file, money }
 
 data Spot { account: Text, fund: Text }
 
@@ -35,7 +35,6 @@ const this_year = 1999
 
 fn shares_in(parcels: [Parcel]) -> Int { parcels.sum(parcel => parcel.shares) }
 fn cost_of(parcels: [Parcel]) -> Int { parcels.sum(parcel => parcel.shares * parcel.price) }
-fn money(cents: Int) -> Text { "{(cents / 100).with_commas()}.{(cents % 100).zero_pad(2)}" }
 fn Spot.label(self) -> Text { "{@fund} in {@account}" }
 
 fn Spot.after(self, kind: Kind) -> Spot {
@@ -129,7 +128,7 @@ fn Model.qif(self, is_last_account_first: Bool) -> Text {
   var accounts = @records.keys().sorted()
   if is_last_account_first { accounts.reverse() }
   records = accounts.flat_map(name => ["!Account|N{name}", "!Type:Invst"] + @records[name])
-  file(records.map(record => record[..]))
+  file(records)
 }
 
 fn Model.expect_printed(self, is_last_account_first: Bool) {

@@ -1,8 +1,8 @@
 import ./samples { file }
 
-fn history(records: [Str]) -> History { read(file(records), Choices {}) }
+fn history(records: [Text]) -> History { read(file(records), Choices {}) }
 
-fn lines(records: [Str]) -> List<Int> { history(records).entries.map(entry => entry.line) }
+fn lines(records: [Text]) -> List<Int> { history(records).entries.map(entry => entry.line) }
 
 test "entries come oldest first, and a day's in the order they were written" {
   expect lines([
@@ -73,7 +73,7 @@ test "a file that's cut short outside its investments is flagged" {
 }
 
 test "records that two joined exports both have are flagged" {
-  export: List<Str> = ["!Type:Invst|D1/25/96|NBuy|YA|Q100|T900", "D1/25/97|NStkSplit|YA|Q20"]
+  export: List<Text> = ["!Type:Invst|D1/25/96|NBuy|YA|Q100|T900", "D1/25/97|NStkSplit|YA|Q20"]
   expect history(export + export).flags.map(flag => flag.line else 0) == [14, 20]
 }
 

@@ -1,7 +1,7 @@
 // Checks whole files against a slow model, which keeps every single share in a list.
 import ./history { Choices }
 import ./printout
-import ./samples { file }
+import ./samples { file, money }
 
 type Fund = a | b | c
 type Count = Int where 1 <= it <= 12
@@ -85,15 +85,13 @@ fn Model.rows(self) -> List<Text> {
   var rows = List<Text>()
   for fund in Fund.all {
     for shares in @held(fund).chunks_by(share => share) {
-      cost = printed(@costs[shares[0]])
+      cost = money(@costs[shares[0]])
       rows.push("{fund.name} {year_of(shares[0])}-03-04 {shares.size.with_commas()} {cost}")
     }
   }
 
   rows
 }
-
-fn printed(cents: Int) -> Text { "{(cents / 100).with_commas()}.{(cents % 100).zero_pad(2)}" }
 
 test "the printed table matches the model" (steps: Steps, is_day_first: Bool, is_reversed: Bool) {
   var model = Model {}, records = List<Text>()
@@ -105,7 +103,7 @@ test "the printed table matches the model" (steps: Steps, is_day_first: Bool, is
   // Only this date shows the order. Its year can't be a day, so it rules out year first too.
   records.push("{date_field(2036, 25, is_day_first)}|NDiv|T1")
   if is_reversed { records.reverse() }
-  made = printout.make(file(records.map(record => record[..])), Choices {})
+  made = printout.make(file(records), Choices {})
   text = made.text
 
   var rows = List<Text>(), totals = List<Text>()
@@ -120,7 +118,7 @@ test "the printed table matches the model" (steps: Steps, is_day_first: Bool, is
 
   expect rows == model.rows()
   remaining = model.costs.values().sum()
-  expect totals == [printed(model.paid - remaining), printed(remaining), printed(model.paid)]
+  expect totals == [money(model.paid - remaining), money(remaining), money(model.paid)]
   expect text.count("No purchase was invented") == model.short_sales
   expect text.contains("FLAGGED") == (model.short_sales > 0)
   expect made.is_flagged == (model.short_sales > 0)
@@ -154,7 +152,7 @@ test "extreme amounts on one day don't crash it" (rows: List<(Verb, Fund, Amount
     "D1/{if is_later { 26 } else { 25 }}/96|N{verb.text}|Y{fund.name}|Q{quantity.text}|T{total.text}"
   })
 
-  survives(file(records.map(record => record[..])))
+  survives(file(records))
 }
 
 test "a damaged file doesn't crash it" (damage: List<(u16, u8?)>) {

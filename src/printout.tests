@@ -118,7 +118,7 @@ fn lines_printed(total: Int, steps: [Step]) -> List<Text> {
     for fields in step.records.split(';') { records.push("D1/25/{2001 + index}|{fields}") }
   }
 
-  text = make(file(records.map(record => record[..])), Choices {}).text
+  text = make(file(records), Choices {}).text
   text.lines().map(line => line.words().list().join(" "))
 }
 
@@ -174,7 +174,7 @@ fn with_signs(lists: [List<Signed>]) -> (Printout, List<Text>) {
     }
   }
 
-  (make(file(records.map(record => record[..])), Choices {}), expected)
+  (make(file(records), Choices {}), expected)
 }
 
 fn Printout.before_flags(self) -> Str { @text.cut_text("\nFLAGGED").0 }
@@ -224,7 +224,7 @@ fn lower_printout(rows: [Row], listed: Case, renamed: Case?) -> Text {
   }
 
   renames: List<Text> = if renamed is some(case) { [case.of("Old Café=New")] } else { [] }
-  unicode.lower(make(file(records.map(record => record[..])), Choices { renames }).text)
+  unicode.lower(make(file(records), Choices { renames }).text)
 }
 
 test "the case of a name changes nothing but how it's spelled" (

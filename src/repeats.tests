@@ -60,7 +60,7 @@ test "a split repeats the earliest like it in the 31 days before, in any order o
     )
   }
 
-  input = file(records.map(record => record[..]) + ["!Type:Invst|D1/25/2001|NDiv"])
+  input = file(records + ["!Type:Invst|D1/25/2001|NDiv"])
   printed = printout.make(input, Choices { order: :mdy }).text
   expect printed.lines().filter(line => line.contains("repeats")).join("\n") == expected.join("\n")
 }

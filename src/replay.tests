@@ -1,7 +1,7 @@
 import ./history
 import ./samples { file }
 
-fn replayed(records: [Str]) -> Outcome {
+fn replayed(records: [Text]) -> Outcome {
   run(history.read(file(records), history.Choices { order: :mdy }).entries)
 }
 
@@ -83,8 +83,8 @@ test "a total that's too large names its line" {
   }
 }
 
-fn after_two_purchases(records: [Str]) -> Outcome {
-  purchases: List<Str> = ["D1/2/96|NBuy|YOld|Q100|T1000", "D1/2/97|NBuy|YOld|Q50|T900"]
+fn after_two_purchases(records: [Text]) -> Outcome {
+  purchases: List<Text> = ["D1/2/96|NBuy|YOld|Q100|T1000", "D1/2/97|NBuy|YOld|Q50|T900"]
   replayed(purchases + records)
 }
 
@@ -138,7 +138,7 @@ test "a renaming of too many shares, or at another cost, is flagged" {
 }
 
 test "a merger is only a guess if none of its arrivals gives a cost" {
-  day: List<Str> = ["D1/2/99|NShrsOut|YOld|Q150", "D1/2/99|NShrsIn|YNew|Q25"]
+  day: List<Text> = ["D1/2/99|NShrsOut|YOld|Q150", "D1/2/99|NShrsIn|YNew|Q25"]
   guessed = after_two_purchases(day + ["D1/2/99|NShrsIn|YNew|Q50|{each("M", "T0", "T12,50")}"])
   expect guessed.flags is [Flag { line: some(18), message }] and message.contains("a guess")
 
@@ -170,8 +170,8 @@ test "shares that could have become either of two aren't paired" {
 }
 
 // Old becomes 50 New, beside 40 newer ones, and some New are transferred on the same day.
-fn merged_and_transferred(day: [Str]) -> Outcome {
-  opening: List<Str> = [
+fn merged_and_transferred(day: [Text]) -> Outcome {
+  opening: List<Text> = [
     "!Account|NTo",
     "!Type:Invst|D1/2/99|NShrsIn|YNew|Q30",
     "!Account|NFrom",
@@ -271,8 +271,7 @@ test "what happens to a security doesn't depend on the day's trades in another" 
     if is_acme { alone.push(record) }
   }
 
-  expect replayed(mixed.map(record => record[..])).about_acme()
-    == replayed(alone.map(record => record[..])).about_acme()
+  expect replayed(mixed).about_acme() == replayed(alone).about_acme()
 }
 
 test "a list that runs newest first still does if one record is out of place" {
@@ -309,7 +308,7 @@ test "each security that's transferred keeps its date and cost, whatever else mo
     expected.push("Fund {index} in {transfer.to.name} 199{index}-01-02 {shares} 70{index}.00")
   }
 
-  outcome = replayed(records.map(record => record[..]))
+  outcome = replayed(records)
   expect outcome.lots().sorted() == expected and outcome.flags.is_empty()
 }
 
@@ -338,7 +337,7 @@ test "a parent with no shares, or a lot of unknown cost, spins nothing off" {
 }
 
 test "a day's returns are in the day's order, even in a list that runs newest first" {
-  records: List<Str> = [
+  records: List<Text> = [
     "D1/2/96|NBuy|YA|Q10|T500",
     "D1/2/99|NBuy|YC|Q1|T20",
     "D1/2/99|NRtrnCap|YA|T60",
@@ -429,7 +428,7 @@ test "two fees with a sale between, and a gift, aren't a merger" {
 
 test "a move with a trade and a split between its parts is flagged" {
   part = "D1/2/99|NShrsOut|YNew|Q15"
-  between: List<Str> = ["D1/2/99|NSell|YNew|Q1", "D1/2/99|NStkSplit|YNew|Q20"]
+  between: List<Text> = ["D1/2/99|NSell|YNew|Q1", "D1/2/99|NStkSplit|YNew|Q20"]
   expect merged_and_transferred([part] + between + [part]).messages()
     == ["1999-01-02, New in From: {out_of_turn}"]
 }
@@ -445,7 +444,7 @@ test "a move in parts leaves nothing in transit, even if it's out of turn" {
 }
 
 test "a merger that's written lot by lot passes through, between the parts of a transfer" {
-  lot_by_lot: List<Str> = [
+  lot_by_lot: List<Text> = [
     "D1/2/99|NShrsOut|YOld|Q50",
     "D1/2/99|NShrsIn|YNew|Q25|T500",
     "D1/2/99|NShrsOut|YNew|Q15",
@@ -516,7 +515,7 @@ test "a split that's written as a ShrsIn and then a ShrsOut isn't confused by a 
 }
 
 test "a purchase inside such a split comes after it, unless the ShrsOut needs it" {
-  start: List<Str> = ["D1/2/96|NBuy|YA|Q10|T50", "D1/2/99|NShrsIn|YA|Q60", "D1/2/99|NBuy|YA|Q5|T9"]
+  start: List<Text> = ["D1/2/96|NBuy|YA|Q10|T50", "D1/2/99|NShrsIn|YA|Q60", "D1/2/99|NBuy|YA|Q5|T9"]
   expect replayed(start + ["D1/2/99|NShrsOut|YA|Q10"]).lots()
     == ["A 1996-01-02 60 50.00", "A 1999-01-02 5 9.00"]
   needed = replayed(start + ["D1/2/99|NShrsOut|YA|Q15"])

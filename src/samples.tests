@@ -24,7 +24,7 @@ pub fn spun_off_lot(year: Int, shares: Shares, cost: Money) -> Lot {
 }
 
 // Makes a file from records whose fields are written with | between them. A header has no caret.
-pub fn file(records: [Str]) -> Text {
+pub fn file(records: [Text]) -> Text {
   var text = ""
   for record in records {
     text.add(record.replace("|", "\n"))
@@ -33,6 +33,9 @@ pub fn file(records: [Str]) -> Text {
 
   text
 }
+
+// The models' own way to write an amount.
+pub fn money(cents: Int) -> Text { "{(cents / 100).with_commas()}.{(cents % 100).zero_pad(2)}" }
 
 // Writes a date with a two-digit year.
 pub fn date_text(date: time.Date, order: Order) -> Text {

@@ -3,7 +3,7 @@
 // rounded.
 import ./history { Choices }
 import ./printout
-import ./samples { file, parts_of }
+import ./samples { file, money, parts_of }
 
 type Account = ira | joint
 type Fund = a | b | c
@@ -46,7 +46,6 @@ type Model {
 
 fn Record.is_return(self) -> Bool { @kind is :returned | :returned_x }
 fn Spot.label(self) -> Text { "{@fund.name} in {@account.name}" }
-fn money(cents: Int) -> Text { "{cents / 100}.{(cents % 100).zero_pad(2)}" }
 
 fn reinvests(purchase: Record, returned: Record) -> Bool {
   returned.is_return()
@@ -234,7 +233,7 @@ fn check(past: [Earlier], days: [List<Record>]) {
     model.year += 1
   }
 
-  input = file(records.map(record => record[..]) + ["D1/25/2010|NDiv"])
+  input = file(records + ["D1/25/2010|NDiv"])
   model.expect_printed(printout.make(input, Choices {}).text)
 }
 
