@@ -4,6 +4,7 @@
 import time { Date }
 import ./dates { Order }
 import ./history { Choices }
+import ./printed
 import ./printout
 import ./samples { date_text, file, money, parts_of }
 
@@ -379,35 +380,30 @@ fn Model.missed_splits(self) -> Int {
   })
 }
 
+fn note_on_returns(cents: Int) -> List<Text> {
+  if cents == 0 { return [] }
+  ["The cost sold or removed includes {money(cents)} of capital returned."]
+}
+
 fn Model.expect_printed(self, made: printout.Printout) {
-  var account = "", rows = List<Text>(), totals = List<Text>()
-  for line in made.text.lines() {
-    match line.words().list() {
-      ["Still", "held", "in", name] => account = name
-      [fund, date, how, shares, cost, _] if how is "bought" | "reinvested" | "added" =>
-        rows.push("{account} {fund} {date} {how} {shares} {cost}")
-      [fund, date, "spun", "off", shares, cost, _] =>
-        rows.push("{account} {fund} {date} spun off {shares} {cost}")
-      ["Cost", .., amount] | [.., "includes", amount, "of", "capital", "returned."] =>
-        totals.push(amount)
-      else => {}
-    }
-  }
+  shown = printed.read(made)
+  rows = shown.rows.map(row => {
+    "{row.account} {row.security} {row.date} {row.how} {row.shares} {row.cost}"
+  })
 
   expect rows == @rows()
-  returned: List<Text> = if @returned > 0 { [money(@returned)] } else { [] }
-  expect totals == [money(@sold), money(@paid - @sold), money(@paid)] + returned
-  expect made.text.count("found no cost to lower") == @excess_returns
-  expect made.text.count("No purchase was invented") == @shortages
+  expect shown.costs() == [money(@sold), money(@paid - @sold), money(@paid)]
+  expect shown.totals[3..] == note_on_returns(@returned)
+  expect shown.flags_with("found no cost to lower").size == @excess_returns
+  expect shown.flags_with("No purchase was invented").size == @shortages
   repeats = @repeated_splits().size
-  expect made.text.count("repeats line") == repeats
-  expect made.text.count("only another account records this split") == @missed_splits()
-  expect made.text.count("taken for a merger") == @guessed_mergers
-  expect made.text.count("may be a spin-off") == @spent_returns
+  expect shown.flags_with("repeats line").size == repeats
+  expect shown.flags_with("only another account records this split").size == @missed_splits()
+  expect shown.flags_with("taken for a merger").size == @guessed_mergers
+  expect shown.flags_with("may be a spin-off").size == @spent_returns
   flags =
     @spent_returns + @shortages + @excess_returns + repeats + @missed_splits() + @guessed_mergers
-  expect made.text.count("\nLine ") == flags
-  expect made.is_flagged == (flags > 0)
+  expect shown.flags.size == flags
 }
 
 // Every spot begins with a lot of its own date, so that it matters which shares go where.
@@ -443,20 +439,6 @@ test "a busy file's table matches the model, unless its dates are flagged as a g
   }
 }
 
-// The lines under the heading that begins this way, up to the next heading or the totals.
-fn lines_under(text: Str, heading: Str) -> List<Text> {
-  var lines = List<Text>(), is_under = false
-  for line in text.lines() {
-    if ["Still held", "Splits,", "Cost sold", "FLAGGED"].any(start => line.starts_with(start)) {
-      is_under = line.starts_with(heading)
-    }
-
-    if is_under and not line.is_empty() { lines.push(line) }
-  }
-
-  lines
-}
-
 // It takes what transfers brought in to be whatever the account's own records don't explain.
 fn Model.totals_in(self, account: Account) -> List<Text> {
   sums = @sums[account]
@@ -468,10 +450,7 @@ fn Model.totals_in(self, account: Account) -> List<Text> {
     "Cost remaining {money(remaining)}",
     "Cost paid {money(sums.bought + brought)}",
   ]
-  if sums.returned > 0 {
-    lines.push("The cost sold or removed includes {money(sums.returned)} of capital returned.")
-  }
-
+  lines.append(note_on_returns(sums.returned))
   if brought > 0 {
     lines.push("The cost paid includes a net {money(brought)} transferred from other accounts.")
   } else if brought < 0 {
@@ -487,24 +466,16 @@ test "an account alone has its part of the whole report, and the model's totals"
 ) {
   model = model_after(steps, 1996)
   input = model.qif(:mdy, false)
-  whole = printout.make(input, Choices { order: :mdy })
-  alone = printout.make(input, Choices { order: :mdy }, account.name.upper_ascii())
+  whole = printed.read(printout.make(input, Choices { order: :mdy }))
+  made = printout.make(input, Choices { order: :mdy }, account.name.upper_ascii())
+  alone = printed.read(made)
 
-  table_lines = lines_under(whole.text, "Still held in {account.name}")
-  expect lines_under(alone.text, "Still held") == table_lines
-  expect alone.text.contains("No shares are still held in {account.name}.")
-    == table_lines.is_empty()
-
-  heading = "Splits, renamings and transfers"
-  changes = lines_under(whole.text, heading).filter(line => line.contains(" in {account.name}"))
-  listed: List<Text> = if changes.is_empty() { [] } else { [heading] }
-  expect lines_under(alone.text, heading) == listed + changes
-
-  totals = lines_under(alone.text, "Cost sold").map(line => line.words().list().join(" "))
-  expect totals == model.totals_in(account)
-
-  expect alone.text.lines()[0] == whole.text.lines()[0] and alone.is_flagged == whole.is_flagged
-  expect lines_under(alone.text, "FLAGGED") == lines_under(whole.text, "FLAGGED")
+  own_tables = whole.tables.filter((name, _) => name == account.name)
+  expect alone.tables == own_tables
+  expect made.text.contains("No shares are still held in {account.name}.") == own_tables.is_empty()
+  expect alone.changes == whole.changes.filter(line => line.contains(" in {account.name}"))
+  expect alone.totals == model.totals_in(account)
+  expect alone.dates_line == whole.dates_line and alone.flags == whole.flags
 }
 
 type Offset = Int where -400 <= it <= 400

@@ -2,6 +2,7 @@
 // it down, so it knows nothing of how records are paired or put in order.
 import ./amounts { Shares, shares_text }
 import ./history { Choices }
+import ./printed
 import ./printout
 import ./replay
 import ./samples { file, money }
@@ -132,24 +133,12 @@ fn Model.qif(self, is_last_account_first: Bool) -> Text {
 }
 
 fn Model.expect_printed(self, is_last_account_first: Bool) {
-  made = printout.make(@qif(is_last_account_first), Choices {})
-  var account = "", rows = List<Text>(), changes = List<Text>(), sold = ""
-  for line in made.text.lines() {
-    words = line.words().list()
-    match words {
-      ["Still", "held", "in", name] => account = name
-      [fund, date, "bought" | "added", shares, cost, _] =>
-        rows.push("{fund} in {account} {date} {shares} {cost}")
-      ["1999-01-25", ..] => changes.push(words[1..].join(" "))
-      ["Cost", "sold", .., amount] => sold = amount
-      else => {}
-    }
-  }
-
-  expect rows == @rows()
-  expect sold == money(@sold)
-  expect changes == @changes
-  expect not made.is_flagged
+  shown = printed.read(printout.make(@qif(is_last_account_first), Choices {}))
+  rows = shown.rows.map(row => "{row.security} in {row.account} {row.date} {row.shares} {row.cost}")
+  expect rows == @rows() and shown.rows.all(row => row.how == "bought")
+  expect shown.costs()[0] == money(@sold)
+  expect shown.changes == @changes.map(change => "{this_year}-01-25  {change}")
+  expect shown.flags.is_empty()
 }
 
 fn first_spot() -> Spot { Spot { account: "A", fund: "F" } }

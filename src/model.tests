@@ -1,5 +1,6 @@
 // Checks whole files against a slow model, which keeps every single share in a list.
 import ./history { Choices }
+import ./printed
 import ./printout
 import ./samples { file, money }
 
@@ -103,25 +104,13 @@ test "the printed table matches the model" (steps: Steps, is_day_first: Bool, is
   // Only this date shows the order. Its year can't be a day, so it rules out year first too.
   records.push("{date_field(2036, 25, is_day_first)}|NDiv|T1")
   if is_reversed { records.reverse() }
-  made = printout.make(file(records), Choices {})
-  text = made.text
-
-  var rows = List<Text>(), totals = List<Text>()
-  for line in text.lines() {
-    match line.words().list() {
-      [fund, date, "bought" | "reinvested", shares, cost, _] =>
-        rows.push("{fund} {date} {shares} {cost}")
-      ["Cost", .., amount] => totals.push(amount)
-      else => {}
-    }
-  }
-
-  expect rows == model.rows()
+  shown = printed.read(printout.make(file(records), Choices {}))
+  expect shown.rows.all(row => row.how is "bought" | "reinvested")
+  expect shown.rows.map(row => "{row.security} {row.date} {row.shares} {row.cost}") == model.rows()
   remaining = model.costs.values().sum()
-  expect totals == [money(model.paid - remaining), money(remaining), money(model.paid)]
-  expect text.count("No purchase was invented") == model.short_sales
-  expect text.contains("FLAGGED") == (model.short_sales > 0)
-  expect made.is_flagged == (model.short_sales > 0)
+  expect shown.costs() == [money(model.paid - remaining), money(remaining), money(model.paid)]
+  expect shown.flags_with("No purchase was invented").size == model.short_sales
+  expect shown.flags.is_empty() == (model.short_sales == 0)
 }
 
 // The rest of the tests are of input that no model covers, and only look for a panic.

@@ -1,4 +1,5 @@
 import unicode
+import ./printed { without_padding }
 import ./samples { file }
 
 table Verb | text: Str {
@@ -66,15 +67,11 @@ test "each trade is in the table once or is flagged, however it's damaged" (trad
     spans.push((start + 2, lines.size))
   }
 
-  made = make(lines.join("\n"), Choices {})
-  var held = List<Text>(), flagged = List<Int>()
-  for line in made.text.lines() {
-    match line.words().list() {
-      [_, "1996-01-25", _, shares, _, _] => held.push(shares)
-      ["Line", number, ..] => flagged.push(number.trim_suffix(":").to_int() else panic("a line"))
-      else => {}
-    }
-  }
+  shown = printed.read(make(lines.join("\n"), Choices {}))
+  held = shown.rows.filter(row => row.date == "1996-01-25").map(row => row.shares)
+  flagged = shown.flags.map(flag => {
+    flag.trim_prefix("Line ").cut(':').0.to_int() else panic("each flag has a line")
+  })
 
   for index, (first, last) in spans {
     times = held.count(shares => shares == "{100 + index}")
@@ -82,7 +79,6 @@ test "each trade is in the table once or is flagged, however it's damaged" (trad
   }
 
   expect held.size <= trades.size
-  expect made.is_flagged == not flagged.is_empty()
   if trades.all(trade => trade.damage is :intact and trade.header is none | some(:right)) {
     expect held.size == trades.size
   }
@@ -119,7 +115,7 @@ fn lines_printed(total: Int, steps: [Step]) -> List<Text> {
   }
 
   text = make(file(records), Choices {}).text
-  text.lines().map(line => line.words().list().join(" "))
+  text.lines().map(line => without_padding(line))
 }
 
 test "nothing that depends on an unknown cost is printed as if it were known" (steps: Steps) {
@@ -181,8 +177,7 @@ fn Printout.before_flags(self) -> Str { @text.cut_text("\nFLAGGED").0 }
 
 test "each header's sales of the rarer sign are flagged, and signs change no table" (lists: Lists) {
   (made, expected) = with_signs(lists)
-  flagged = made.text.lines().filter(line => line.contains("opposite sign"))
-  expect flagged.join("\n") == expected.join("\n")
+  expect printed.read(made).flags_with("opposite sign") == expected
 
   (plain, _) =
     with_signs(lists.map(list => list.map(record => Signed { ..record, is_negative: false })))

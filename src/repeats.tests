@@ -1,5 +1,6 @@
 // Checks which splits are flagged as repeats, against a model that compares every two of them.
 import ./history { Choices }
+import ./printed
 import ./printout
 import ./samples { date_text, file }
 
@@ -61,6 +62,6 @@ test "a split repeats the earliest like it in the 31 days before, in any order o
   }
 
   input = file(records + ["!Type:Invst|D1/25/2001|NDiv"])
-  printed = printout.make(input, Choices { order: :mdy }).text
-  expect printed.lines().filter(line => line.contains("repeats")).join("\n") == expected.join("\n")
+  shown = printed.read(printout.make(input, Choices { order: :mdy }))
+  expect shown.flags_with("repeats") == expected
 }

@@ -2,6 +2,7 @@
 // are few amounts, so records often have two matches, and shares and costs often have to be
 // rounded.
 import ./history { Choices }
+import ./printed
 import ./printout
 import ./samples { file, money, parts_of }
 
@@ -91,6 +92,8 @@ fn Model.buy(edit self, spot: Spot, parcel: Parcel) {
   @paid += parcel.cents else 0
 }
 
+fn Model.list_change(edit self, description: Str) { @changes.push("{@year}-01-25  {description}") }
+
 fn Model.flag(edit self, line: Int, spot: Spot, message: Str) {
   @flags.push("Line {line}: {@year}-01-25, {spot.label()}: {message}")
 }
@@ -111,7 +114,7 @@ fn Model.return_capital(edit self, line: Int, spot: Spot, cents: Int) {
   }
 
   @returned += lowered
-  @changes.push(
+  @list_change(
     "{spot.label()} returned {money(cents)} of capital, which lowered its cost by {money(lowered)}"
   )
   if over > 0 {
@@ -136,7 +139,7 @@ fn Model.spin_off(edit self, parent: Spot, purchase: Record) -> Bool {
     @add(purchase.spot, Parcel { ..had[at], how: "spun off", millionths: shares[at], cents: part })
   }
 
-  @changes.push(
+  @list_change(
     "{parent.label()} spun off {purchase.kind.shares} {purchase.spot.fund.name}, with {money(cents)} of its cost"
   )
   true
@@ -189,24 +192,16 @@ fn Model.rows(self) -> List<Text> {
   }))
 }
 
-fn Model.expect_printed(self, text: Str) {
-  var account = "", rows = List<Text>(), changes = List<Text>(), totals = List<Text>()
-  for line in text.lines() {
-    words = line.words().list()
-    match words {
-      ["Still", "held", "in", name] => account = name
-      [_, _, "bought" | "reinvested" | "spun", ..] => rows.push("{account} {words.join(" ")}")
-      [date, ..] if date.ends_with("-01-25") => changes.push(words[1..].join(" "))
-      ["Cost", .., amount] => totals.push(amount)
-      else => {}
-    }
-  }
+fn Model.expect_printed(self, made: printout.Printout) {
+  shown = printed.read(made)
+  rows = shown.rows.map(row => {
+    "{row.account} {row.security} {row.date} {row.how} {row.shares} {row.cost} {row.line}"
+  })
 
   expect rows == @rows()
-  expect changes == @changes
-  expect totals == [money(@returned), money(@paid - @returned), money(@paid)]
-  flags = text.lines().filter(line => line.contains("-01-25, ") and not line.contains("repeats"))
-  expect flags.join("\n") == @flags.join("\n")
+  expect shown.changes == @changes
+  expect shown.costs() == [money(@returned), money(@paid - @returned), money(@paid)]
+  expect shown.flags_with("-01-25, ").filter(flag => not flag.contains("repeats")) == @flags
 }
 
 fn check(past: [Earlier], days: [List<Record>]) {
@@ -234,7 +229,7 @@ fn check(past: [Earlier], days: [List<Record>]) {
   }
 
   input = file(records + ["D1/25/2010|NDiv"])
-  model.expect_printed(printout.make(input, Choices {}).text)
+  model.expect_printed(printout.make(input, Choices {}))
 }
 
 // Each fund in the IRA can afford one large spin-off, but not two.

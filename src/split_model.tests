@@ -1,6 +1,7 @@
 // Checks which accounts are told of another's split, against a model that only counts shares.
 import time { Date }
 import ./history { Choices }
+import ./printed
 import ./printout
 import ./samples { date_text }
 
@@ -92,21 +93,15 @@ test "just the accounts that miss a split are flagged, and none gets another's" 
     }
   }
 
-  printed =
-    printout.make(lines.join("\n"), Choices { order: :mdy }).text.lines().map(line => "{line}")
-  expect printed.filter(line => line.contains("another account")) == expected
+  shown = printed.read(printout.make(lines.join("\n"), Choices { order: :mdy }))
+  expect shown.flags_with("another account") == expected
 
-  var account = Account.ira, held = Map<Spot, Int>()
-  for line in printed {
-    match line.words().list() {
-      ["Still", "held", "in", title] =>
-        account = Account.from_name(title.lower_ascii()) else panic("that's an account")
-      [name, _, "bought", shares, _, _] => {
-        spot = Spot { account, fund: Fund.from_name(name) else panic("that's a fund") }
-        held.get_or_insert(spot, 0) += shares.replace(",", "").to_int() else panic("a number")
-      }
-      else => {}
-    }
+  var held = Map<Spot, Int>()
+  for row in shown.rows {
+    expect row.how == "bought"
+    account = Account.from_name(row.account.lower_ascii()) else panic("that's an account")
+    spot = Spot { account, fund: Fund.from_name(row.security) else panic("that's a fund") }
+    held.get_or_insert(spot, 0) += row.shares.replace(",", "").to_int() else panic("a number")
   }
 
   expect held == model.held
