@@ -2,13 +2,26 @@
 import server/scenarios { CommandResult, run_command }
 import ./samples { file }
 
-fn with_tool(scene: fn()) { scenarios.run(main, autostart: false, scene) }
+with scenarios
 
-fn refusal(message: Str) -> CommandResult {
+fn run_with(arguments: Str, input: Str) -> CommandResult {
+  var ended = CommandResult {}
+  scenarios.run(main, autostart: false, () => { ended = run_command(arguments, input) })
+  ended
+}
+
+// Gives the command this file on its standard input.
+pub fn run(input: Str, options: Str = "") -> CommandResult { run_with("- {options}", input) }
+
+// The three ways that a run can end.
+pub fn clean_report(text: Str) -> CommandResult { CommandResult { stdout: text } }
+pub fn flagged_report(text: Str) -> CommandResult { CommandResult { exit_code: 1, stdout: text } }
+
+pub fn refusal(message: Str) -> CommandResult {
   CommandResult { exit_code: 2, stderr: "qiflots: {message}\n" }
 }
 
-test "the table shows each surviving purchase" with scenarios {
+test "the table shows each surviving purchase" {
   input = file([
     "!Type:Invst|D1/25/96|NBuy|YZenith|Q100|I12 3/8|O30",
     "D2/1/96|NBuy|YAcme|Q1,000|T9,000",
@@ -35,12 +48,10 @@ test "the table shows each surviving purchase" with scenarios {
     Cost paid             10,307.50
 
     """
-  with_tool(() => {
-    expect run_command("-", input) == CommandResult { stdout: expected }
-  })
+  expect run(input) == clean_report(expected)
 }
 
-test "flags end the report, and the exit code is 1" with scenarios {
+test "flags end the report, and the exit code is 1" {
   input = file([
     "!Account|NIRA",
     "!Type:Invst|D1/2/96|NSell|YA|Q5",
@@ -64,66 +75,55 @@ test "flags end the report, and the exit code is 1" with scenarios {
     Line 10: The cost of this purchase is unknown: it has no total and no price.
 
     """
-  with_tool(() => {
-    expect run_command("-", input) == CommandResult { exit_code: 1, stdout: expected }
-  })
+  expect run(input) == flagged_report(expected)
 }
 
-test "the report says when the sequence of the records settled the order" with scenarios {
+test "the report says when the sequence of the records settled the order" {
   input = file(["D5/1/96|NBuy|YA|Q5|T9", "D2/3/96|NDiv", "D7/6/96|NDiv"])
-  with_tool(() => {
-    result = run_command("-", input)
-    expect result.exit_code == 0 and result.stdout.contains("1996-01-05")
-    expect result.stdout.lines()[0]
-      == "Dates are read as day/month/year, because only that puts the records in sequence."
-  })
+  result = run(input)
+  expect result.exit_code == 0 and result.stdout.contains("1996-01-05")
+  expect result.stdout.lines()[0]
+    == "Dates are read as day/month/year, because only that puts the records in sequence."
 }
 
-test "options say how dates and splits are written" with scenarios {
+test "options say how dates and splits are written" {
   input = file(["D1/2/96|NBuy|YA|Q5|T9", "D1/2/97|NStkSplit|YA|Q2"])
-  with_tool(() => {
-    result = run_command("- --dates dmy --splits plain", input)
-    expect result.exit_code == 0 and result.stdout.contains("1996-02-01  bought      10  9.00")
-  })
+  result = run(input, "--dates dmy --splits plain")
+  expect result.exit_code == 0 and result.stdout.contains("1996-02-01  bought      10  9.00")
 }
 
-test "a shared symbol suggests a renaming, and --rename follows it" with scenarios {
+test "a shared symbol suggests a renaming, and --rename follows it" {
   input = file([
     "!Type:Security|NPhilip Morris|SMO",
     "NAltria|SMO",
     "!Type:Invst|D1/25/96|NBuy|YPhilip Morris|Q100|T900",
     "D1/25' 5|NSell|YAltria|Q40",
   ])
-  with_tool(() => {
-    apart = run_command("-", input)
-    expect apart.exit_code == 1 and apart.stdout.contains(`--rename "Philip Morris=Altria"`)
-    joined = run_command(`- --rename "Philip Morris=Altria"`, input)
-    expect joined.exit_code == 0
-    expect joined.stdout.contains("Altria    1996-01-25  bought      60  540.00")
-    expect run_command("- --rename Kraft=Altria", input)
-      == refusal(`--rename: the file has no shares of "Kraft"`)
-  })
+  apart = run(input)
+  expect apart.exit_code == 1 and apart.stdout.contains(`--rename "Philip Morris=Altria"`)
+  joined = run(input, `--rename "Philip Morris=Altria"`)
+  expect joined.exit_code == 0
+  expect joined.stdout.contains("Altria    1996-01-25  bought      60  540.00")
+  expect run(input, "--rename Kraft=Altria")
+    == refusal(`--rename: the file has no shares of "Kraft"`)
 }
 
-test "a name can't send commands to the terminal" with scenarios {
+test "a name can't send commands to the terminal" {
   input = file(["!Account|N\u{1b}[2J", "!Type:Invst|D1/25/96|NBuy|Y\u{1b}[2J|Q5", "N\u{1b}"])
-  with_tool(() => { expect not run_command("-", input).stdout.has('\u{1b}') })
+  expect not run(input).stdout.has('\u{1b}')
 }
 
-test "no table is made from a file that can't be understood" with scenarios {
-  with_tool(() => {
-    expect run_command("x") == refusal(`"x": no such file or folder`)
-    expect run_command("-", "") == refusal("the file has no QIF investment records")
-    expect run_command("-", file(["D1/25/96|NDiv", "D25/1/97|NDiv"])) == refusal(
-      "line 1 has the month first (1/25/96), but line 4 has the day first (25/1/97). Correct one, or choose with --dates"
-    )
-    huge = "D1/25/96|NBuy|YA|Q9000000000|T1"
-    expect run_command("-", file([huge, huge]))
-      == refusal("line 7 makes a total too large to count")
-  })
+test "no table is made from a file that can't be understood" {
+  expect run_with("x", "") == refusal(`"x": no such file or folder`)
+  expect run("") == refusal("the file has no QIF investment records")
+  expect run(file(["D1/25/96|NDiv", "D25/1/97|NDiv"])) == refusal(
+    "line 1 has the month first (1/25/96), but line 4 has the day first (25/1/97). Correct one, or choose with --dates"
+  )
+  huge = "D1/25/96|NBuy|YA|Q9000000000|T1"
+  expect run(file([huge, huge])) == refusal("line 7 makes a total too large to count")
 }
 
-test "a split that only one account records is flagged in the other" with scenarios {
+test "a split that only one account records is flagged in the other" {
   input = file([
     "!Account|NIRA|TInvst",
     "!Type:Invst|D1/25/96|NBuy|YAcme|Q100|T4000.00",
@@ -150,13 +150,10 @@ test "a split that only one account records is flagged in the other" with scenar
     Line 12: 1998-06-16, Acme in Joint: 100 held, but only another account records this split. If it applies here too, add a record of it.
 
     """
-  with_tool(() => {
-    expect run_command("-", input) == CommandResult { exit_code: 1, stdout: expected }
-  })
+  expect run(input) == flagged_report(expected)
 }
 
-test "a split isn't missed by an account that records it 31 days later, or held none"
-    with scenarios {
+test "a split isn't missed by an account that records it 31 days later, or held none" {
   input = file([
     "!Account|NIRA|TInvst",
     "!Type:Invst|D1/25/96|NBuy|YAcme|Q100|T4000.00",
@@ -193,12 +190,10 @@ test "a split isn't missed by an account that records it 31 days later, or held 
     Cost paid             7,420.00
 
     """
-  with_tool(() => {
-    expect run_command("-", input) == CommandResult { stdout: expected }
-  })
+  expect run(input) == clean_report(expected)
 }
 
-test "splits that are 32 days apart are each flagged in the other account" with scenarios {
+test "splits that are 32 days apart are each flagged in the other account" {
   input = file([
     "!Account|NIRA|TInvst",
     "!Type:Invst|D1/25/96|NBuy|YAcme|Q100|T4000.00",
@@ -231,12 +226,10 @@ test "splits that are 32 days apart are each flagged in the other account" with 
     Line 28: 1998-07-18, Acme in IRA: 200 held, but only another account records this split. If it applies here too, add a record of it.
 
     """
-  with_tool(() => {
-    expect run_command("-", input) == CommandResult { exit_code: 1, stdout: expected }
-  })
+  expect run(input) == flagged_report(expected)
 }
 
-test "a sale with the rarer sign under its header is flagged" with scenarios {
+test "a sale with the rarer sign under its header is flagged" {
   input = file([
     "!Account|NIRA|TInvst",
     "!Type:Invst|D1/25/96|NBuy|YAcme|Q100|T4000.00",
@@ -276,12 +269,10 @@ test "a sale with the rarer sign under its header is flagged" with scenarios {
     Line 41: 1998-06-17, Bell in Joint: 10 sold, though other sales here have the opposite sign. If this undoes a sale, delete both.
 
     """
-  with_tool(() => {
-    expect run_command("-", input) == CommandResult { exit_code: 1, stdout: expected }
-  })
+  expect run(input) == flagged_report(expected)
 }
 
-test "a merger that gives no cost is flagged as a guess" with scenarios {
+test "a merger that gives no cost is flagged as a guess" {
   input = file([
     "!Account|NIRA|TInvst",
     "!Type:Invst|D1/25/96|NBuy|YAcme|Q100|T4000.00",
@@ -312,12 +303,10 @@ test "a merger that gives no cost is flagged as a guess" with scenarios {
     Line 23: 2005-12-28, Bell in IRA: taken for a merger from Acme, which is a guess. If that's wrong, give unrelated records different dates.
 
     """
-  with_tool(() => {
-    expect run_command("-", input) == CommandResult { exit_code: 1, stdout: expected }
-  })
+  expect run(input) == flagged_report(expected)
 }
 
-test "shares that two accounts swap keep their own dates and costs" with scenarios {
+test "shares that two accounts swap keep their own dates and costs" {
   input = file([
     "!Account|NIRA|TInvst",
     "!Type:Invst|D1/25/96|NBuy|YAcme|Q100|T4000.00",
@@ -348,12 +337,10 @@ test "shares that two accounts swap keep their own dates and costs" with scenari
     Cost paid             4,900.00
 
     """
-  with_tool(() => {
-    expect run_command("-", input) == CommandResult { stdout: expected }
-  })
+  expect run(input) == clean_report(expected)
 }
 
-test "a minus sign on a commission is ignored" with scenarios {
+test "a minus sign on a commission is ignored" {
   input = file(["!Type:Invst|D1/25/96|NBuy|YAcme|Q100|I12 3/8|O-39.00"])
   expected = """
     Dates are read as month/day/year, because line 2 has 1/25/96.
@@ -367,12 +354,10 @@ test "a minus sign on a commission is ignored" with scenarios {
     Cost paid             1,276.50
 
     """
-  with_tool(() => {
-    expect run_command("-", input) == CommandResult { stdout: expected }
-  })
+  expect run(input) == clean_report(expected)
 }
 
-test "accounts whose names differ only in case are one account" with scenarios {
+test "accounts whose names differ only in case are one account" {
   input = file([
     "!Account|NIRA|TInvst",
     "!Type:Invst|D1/25/96|NBuy|YAcme|Q100|T4000.00",
@@ -394,12 +379,10 @@ test "accounts whose names differ only in case are one account" with scenarios {
     Cost paid             6,500.00
 
     """
-  with_tool(() => {
-    expect run_command("-", input) == CommandResult { stdout: expected }
-  })
+  expect run(input) == clean_report(expected)
 }
 
-test "a return of capital comes before its day's purchase and sale" with scenarios {
+test "a return of capital comes before its day's purchase and sale" {
   input = file([
     "!Type:Port|D1/25/90|NBuy|YRealty|Q100|T1000.00",
     "D3/15/93|NBuy|YRealty|Q100|T2000.00",
@@ -428,12 +411,10 @@ test "a return of capital comes before its day's purchase and sale" with scenari
     The cost sold or removed includes 100.00 of capital returned.
 
     """
-  with_tool(() => {
-    expect run_command("-", input) == CommandResult { stdout: expected }
-  })
+  expect run(input) == clean_report(expected)
 }
 
-test "what finds no cost to lower is flagged, in the return's own account" with scenarios {
+test "what finds no cost to lower is flagged, in the return's own account" {
   input = file([
     "!Account|NIRA|TInvst",
     "!Type:Invst|D1/25/90|NBuy|YRealty|Q100|T100.00",
@@ -469,12 +450,10 @@ test "what finds no cost to lower is flagged, in the return's own account" with 
     Line 33: 1999-03-15, Realty in Joint: 45.00 returned, but 45.00 of it found no cost to lower. That may be a taxable gain, or a purchase may be missing.
 
     """
-  with_tool(() => {
-    expect run_command("-", input) == CommandResult { exit_code: 1, stdout: expected }
-  })
+  expect run(input) == flagged_report(expected)
 }
 
-test "a sweep, a reinvestment, or another amount, day or account is no spin-off" with scenarios {
+test "a sweep, a reinvestment, or another amount, day or account is no spin-off" {
   input = file([
     "!Account|NIRA|TInvst",
     "!Type:Invst|D1/25/90|NBuy|YRealty|Q100|T2000.00",
@@ -520,12 +499,10 @@ test "a sweep, a reinvestment, or another amount, day or account is no spin-off"
     The cost sold or removed includes 142.00 of capital returned.
 
     """
-  with_tool(() => {
-    expect run_command("-", input) == CommandResult { stdout: expected }
-  })
+  expect run(input) == clean_report(expected)
 }
 
-test "a return with no total or with shares is left out, and a repeat is flagged" with scenarios {
+test "a return with no total or with shares is left out, and a repeat is flagged" {
   input = file([
     "!Account|NIRA|TInvst",
     "!Type:Invst|D1/25/90|NBuy|YRealty|Q100|T2000.00",
@@ -557,13 +534,10 @@ test "a return with no total or with shares is left out, and a repeat is flagged
     Line 33: 1999-03-15, Realty in IRA: this repeats line 12, and both were followed. If it only happened once, delete one of them.
 
     """
-  with_tool(() => {
-    expect run_command("-", input) == CommandResult { exit_code: 1, stdout: expected }
-  })
+  expect run(input) == flagged_report(expected)
 }
 
-test "a spin-off's lots have their parents' dates, and are sold and split like any others"
-    with scenarios {
+test "a spin-off's lots have their parents' dates, and are sold and split like any others" {
   input = file([
     "!Account|NJoint|TInvst",
     "!Type:Invst|D1/25/90|NBuy|YATT|Q100|T4000.00",
@@ -595,12 +569,10 @@ test "a spin-off's lots have their parents' dates, and are sold and split like a
     Cost paid             6,900.00
 
     """
-  with_tool(() => {
-    expect run_command("-", input) == CommandResult { stdout: expected }
-  })
+  expect run(input) == clean_report(expected)
 }
 
-test "two spin-offs on one day take their places by date, and are spun off in turn" with scenarios {
+test "two spin-offs on one day take their places by date, and are spun off in turn" {
   input = file([
     "!Account|NIRA|TInvst",
     "!Type:Invst|D1/25/90|NBuy|YAcme|Q100|T1000.00",
@@ -645,12 +617,10 @@ test "two spin-offs on one day take their places by date, and are spun off in tu
     Cost paid             6,900.00
 
     """
-  with_tool(() => {
-    expect run_command("-", input) == CommandResult { stdout: expected }
-  })
+  expect run(input) == clean_report(expected)
 }
 
-test "a second match, or too little cost, is followed separately and flagged" with scenarios {
+test "a second match, or too little cost, is followed separately and flagged" {
   input = file([
     "!Account|NJoint|TInvst",
     "!Type:Invst|D1/25/90|NBuy|YAcme|Q100|T1000.00",
@@ -688,12 +658,10 @@ test "a second match, or too little cost, is followed separately and flagged" wi
     Line 29: 2000-09-29, Acme in Joint: 400.01 returned, but 0.01 of it found no cost to lower. That may be a taxable gain, or a purchase may be missing.
 
     """
-  with_tool(() => {
-    expect run_command("-", input) == CommandResult { exit_code: 1, stdout: expected }
-  })
+  expect run(input) == flagged_report(expected)
 }
 
-test "a spin-off comes before its day's split and merger" with scenarios {
+test "a spin-off comes before its day's split and merger" {
   input = file([
     "!Account|NJoint|TInvst",
     "!Type:Invst|D1/25/90|NBuy|YATT|Q100|T4000.00",
@@ -727,12 +695,10 @@ test "a spin-off comes before its day's split and merger" with scenarios {
     Cost paid             10,000.00
 
     """
-  with_tool(() => {
-    expect run_command("- --splits quicken", input) == CommandResult { stdout: expected }
-  })
+  expect run(input, "--splits quicken") == clean_report(expected)
 }
 
-test "two funds that each reinvest a return aren't spin-offs of each other" with scenarios {
+test "two funds that each reinvest a return aren't spin-offs of each other" {
   input = file([
     "!Account|NIRA|TInvst",
     "!Type:Invst|D1/25/90|NBuy|YPipeline|Q100|T1000.00",
@@ -765,12 +731,10 @@ test "two funds that each reinvest a return aren't spin-offs of each other" with
     The cost sold or removed includes 90.00 of capital returned.
 
     """
-  with_tool(() => {
-    expect run_command("-", input) == CommandResult { stdout: expected }
-  })
+  expect run(input) == clean_report(expected)
 }
 
-test "a reinvested return is no second match for a spin-off beside it" with scenarios {
+test "a reinvested return is no second match for a spin-off beside it" {
   input = file([
     "!Account|NIRA|TInvst",
     "!Type:Invst|D1/25/90|NBuy|YAcme|Q100|T1000.00",
@@ -803,12 +767,10 @@ test "a reinvested return is no second match for a spin-off beside it" with scen
     The cost sold or removed includes 45.00 of capital returned.
 
     """
-  with_tool(() => {
-    expect run_command("-", input) == CommandResult { stdout: expected }
-  })
+  expect run(input) == clean_report(expected)
 }
 
-test "--account shows one account, in the file's spelling" with scenarios {
+test "--account shows one account, in the file's spelling" {
   input = file([
     "!Account|NIRA|TInvst",
     "!Type:Invst|D1/25/90|NBuy|YAcme|Q10|T300.00",
@@ -837,9 +799,7 @@ test "--account shows one account, in the file's spelling" with scenarios {
     Cost paid             4,110.00
 
     """
-  with_tool(() => {
-    expect run_command(`- --account "joint BROKERAGE"`, input) == CommandResult { stdout: expected }
-  })
+  expect run(input, `--account "joint BROKERAGE"`) == clean_report(expected)
 }
 
 fn ira_and_joint() -> Text {
@@ -855,7 +815,7 @@ fn ira_and_joint() -> Text {
   ])
 }
 
-test "another account's flags are shown, but not the lines under its totals" with scenarios {
+test "another account's flags are shown, but not the lines under its totals" {
   input = ira_and_joint()
   expected = """
     Dates are read as month/day/year, because line 6 has 1/25/90.
@@ -872,13 +832,10 @@ test "another account's flags are shown, but not the lines under its totals" wit
     Line 12: The cost of this purchase is unknown: it has no total and no price.
 
     """
-  with_tool(() => {
-    expect run_command("- --account Joint", input)
-      == CommandResult { exit_code: 1, stdout: expected }
-  })
+  expect run(input, "--account Joint") == flagged_report(expected)
 }
 
-test "the last --account counts, and has its own lines under the totals" with scenarios {
+test "the last --account counts, and has its own lines under the totals" {
   input = ira_and_joint()
   expected = """
     Dates are read as month/day/year, because line 6 has 1/25/90.
@@ -900,13 +857,10 @@ test "the last --account counts, and has its own lines under the totals" with sc
     Line 12: The cost of this purchase is unknown: it has no total and no price.
 
     """
-  with_tool(() => {
-    expect run_command("- --account Joint --account IRA", input)
-      == CommandResult { exit_code: 1, stdout: expected }
-  })
+  expect run(input, "--account Joint --account IRA") == flagged_report(expected)
 }
 
-test "an account that holds nothing still has its changes and totals" with scenarios {
+test "an account that holds nothing still has its changes and totals" {
   input = file([
     "!Account|NJoint|TInvst",
     "!Type:Invst|D1/25/90|NBuy|YAcme|Q100|T1000.00",
@@ -933,26 +887,20 @@ test "an account that holds nothing still has its changes and totals" with scena
     Line 12: 1992-02-14, Acme in Joint: 20 added with no purchase, so shown with this date and the cost that the record gives. If they came from another name or account, give both records the same date.
 
     """
-  with_tool(() => {
-    expect run_command("- --account Joint", input)
-      == CommandResult { exit_code: 1, stdout: expected }
-  })
+  expect run(input, "--account Joint") == flagged_report(expected)
 }
 
-test "an account with no record that's followed is refused" with scenarios {
+test "an account with no record that's followed is refused" {
   input = file([
     "!Account|NJoint|TInvst",
     "!Type:Invst|D1/25/90|NBuy|YAcme|Q100|T1000.00",
     "!Account|NRoth|TInvst",
     "!Type:Invst|D3/15/99|NDiv|YAcme|T12.00",
   ])
-  with_tool(() => {
-    expect run_command("- --account Roth", input)
-      == refusal(`--account: the file has no shares in "Roth"`)
-  })
+  expect run(input, "--account Roth") == refusal(`--account: the file has no shares in "Roth"`)
 }
 
-test "an account's spin-off and merger change none of its totals" with scenarios {
+test "an account's spin-off and merger change none of its totals" {
   input = file([
     "!Account|NJoint|TInvst",
     "!Type:Invst|D1/25/90|NBuy|YATT|Q100|T4000.00",
@@ -985,12 +933,10 @@ test "an account's spin-off and merger change none of its totals" with scenarios
     Cost paid             4,000.00
 
     """
-  with_tool(() => {
-    expect run_command("- --account Joint", input) == CommandResult { stdout: expected }
-  })
+  expect run(input, "--account Joint") == clean_report(expected)
 }
 
-test "a transfer is listed in both accounts, and each one's totals add up" with scenarios {
+test "a transfer is listed in both accounts, and each one's totals add up" {
   input = file([
     "!Account|NJoint",
     "!Type:Invst|D1/25/90|NBuy|YAcme|Q100|T1000",
@@ -1031,31 +977,23 @@ test "a transfer is listed in both accounts, and each one's totals add up" with 
     The cost paid includes a net 400.00 transferred from other accounts.
 
     """
-  with_tool(() => {
-    expect run_command("- --account Joint", input) == CommandResult { stdout: joint }
-    expect run_command("- --account IRA", input) == CommandResult { stdout: ira }
-  })
+  expect run(input, "--account Joint") == clean_report(joint)
+  expect run(input, "--account IRA") == clean_report(ira)
 }
 
-test "an account that never held shares is shown, even if its name is odd or empty" with scenarios {
+test "an account that never held shares is shown, even if its name is odd or empty" {
   sale = "!Type:Invst|D1/25/96|NSell|YA|Q5"
   input = file([sale, "!Account|NZoë", sale, "!Account|NA\u{1b}B", sale])
-  with_tool(() => {
-    named = run_command("- --account ZOË", input)
-    expect named.exit_code == 1
-    expect named.stdout.contains(
-      "\nNo shares are still held in Zoë.\n\nCost sold or removed  0.00\n"
-    )
-    expect run_command(`- --account ""`, input).stdout.contains("\nNo shares are still held.\n")
-    odd = run_command("- --account A\u{1b}B", input)
-    expect odd.exit_code == 1 and not odd.stdout.has('\u{1b}')
-    expect run_command("- --account Zo", input)
-      == refusal(`--account: the file has no shares in "Zo"`)
-  })
+  named = run(input, "--account ZOË")
+  expect named.exit_code == 1
+  expect named.stdout.contains("\nNo shares are still held in Zoë.\n\nCost sold or removed  0.00\n")
+  expect run(input, `--account ""`).stdout.contains("\nNo shares are still held.\n")
+  odd = run(input, "--account A\u{1b}B")
+  expect odd.exit_code == 1 and not odd.stdout.has('\u{1b}')
+  expect run(input, "--account Zo") == refusal(`--account: the file has no shares in "Zo"`)
 }
 
-test "a split written as ShrsIn and ShrsOut, and a merger of more than is held, keep their cost"
-    with scenarios {
+test "a split written as ShrsIn and ShrsOut, and a merger of more than is held, keep their cost" {
   input = file([
     "!Type:Invst|D3/14/96|NBuy|YAcme|Q100|T1000.00",
     "D3/14/96|NBuy|YBell|Q80|T1600.00",
@@ -1085,13 +1023,10 @@ test "a split written as ShrsIn and ShrsOut, and a merger of more than is held, 
     Line 24: 2005-06-30, Bell: 100 moved, but the history shows only 80. No purchase was invented for the missing 20.
 
     """
-  with_tool(() => {
-    expect run_command("-", input) == CommandResult { exit_code: 1, stdout: expected }
-  })
+  expect run(input) == flagged_report(expected)
 }
 
-test "a split that's entered again within 31 days is flagged, and both are followed"
-    with scenarios {
+test "a split that's entered again within 31 days is flagged, and both are followed" {
   input = file([
     "!Account|NJoint|TInvst",
     "!Type:Invst|D3/14/96|NBuy|YAcme|Q300|T3000.00",
@@ -1139,12 +1074,10 @@ test "a split that's entered again within 31 days is flagged, and both are follo
     Line 44: 2005-06-20, Acme in Joint: this repeats line 24, and both were followed. If it only happened once, delete one of them.
 
     """
-  with_tool(() => {
-    expect run_command("-", input) == CommandResult { exit_code: 1, stdout: expected }
-  })
+  expect run(input) == flagged_report(expected)
 }
 
-test "a sale between two parts of a transfer takes the oldest shares left" with scenarios {
+test "a sale between two parts of a transfer takes the oldest shares left" {
   input = file([
     "!Account|NOld|TInvst",
     "!Type:Invst|D3/14/96|NBuy|YFund|Q100|T1000.00",
@@ -1173,12 +1106,10 @@ test "a sale between two parts of a transfer takes the oldest shares left" with 
     Cost paid             12,000.00
 
     """
-  with_tool(() => {
-    expect run_command("-", input) == CommandResult { stdout: expected }
-  })
+  expect run(input) == clean_report(expected)
 }
 
-test "a dividend between two parts of a transfer goes with the second" with scenarios {
+test "a dividend between two parts of a transfer goes with the second" {
   input = file([
     "!Account|NOld|TInvst",
     "!Type:Invst|D3/14/96|NBuy|YFund|Q100|T1000.00",
@@ -1205,12 +1136,10 @@ test "a dividend between two parts of a transfer goes with the second" with scen
     Cost paid             1,050.00
 
     """
-  with_tool(() => {
-    expect run_command("-", input) == CommandResult { stdout: expected }
-  })
+  expect run(input) == clean_report(expected)
 }
 
-test "shares that arrive and then leave on one day are gone" with scenarios {
+test "shares that arrive and then leave on one day are gone" {
   input = file([
     "!Type:Invst|D3/14/96|NShrsIn|YAcme|Q100|T1000.00",
     "D3/14/96|NShrsOut|YAcme|Q2",
@@ -1244,12 +1173,10 @@ test "shares that arrive and then leave on one day are gone" with scenarios {
     Line 30: 1999-03-14, Cord: 100 added with no purchase, so shown with this date and the cost that the record gives. If they came from another name or account, give both records the same date.
 
     """
-  with_tool(() => {
-    expect run_command("-", input) == CommandResult { exit_code: 1, stdout: expected }
-  })
+  expect run(input) == flagged_report(expected)
 }
 
-test "shares that pass through a name or an account keep their date and cost" with scenarios {
+test "shares that pass through a name or an account keep their date and cost" {
   input = file([
     "!Account|NOld|TInvst",
     "!Type:Invst|D3/14/96|NBuy|YAcme|Q100|T1000.00",
@@ -1284,12 +1211,10 @@ test "shares that pass through a name or an account keep their date and cost" wi
     Cost paid             1,600.00
 
     """
-  with_tool(() => {
-    expect run_command("-", input) == CommandResult { stdout: expected }
-  })
+  expect run(input) == clean_report(expected)
 }
 
-test "two funds whose returns buy each other aren't spun off" with scenarios {
+test "two funds whose returns buy each other aren't spun off" {
   input = file([
     "!Type:Invst|D1/15/96|NBuy|YFund A|Q1000|T20000.00",
     "D1/15/96|NBuy|YFund B|Q1000|T20000.00",
@@ -1343,12 +1268,10 @@ test "two funds whose returns buy each other aren't spun off" with scenarios {
     Line 47: 1996-12-20, Fund B: this may be a spin-off, but it was followed as a return of capital and a purchase. Check the cost held, and give unrelated records different dates.
 
     """
-  with_tool(() => {
-    expect run_command("-", input) == CommandResult { exit_code: 1, stdout: expected }
-  })
+  expect run(input) == flagged_report(expected)
 }
 
-test "dates that begin with June, July or Sept are read" with scenarios {
+test "dates that begin with June, July or Sept are read" {
   input = file([
     "!Type:Invst|DJune 14, 1996|NBuy|YAcme|Q100|T1000.00",
     "DMarch 14, 1997|NBuy|YAcme|Q100|T3000.00",
@@ -1371,12 +1294,10 @@ test "dates that begin with June, July or Sept are read" with scenarios {
     Cost paid             4,610.00
 
     """
-  with_tool(() => {
-    expect run_command("-", input) == CommandResult { stdout: expected }
-  })
+  expect run(input) == clean_report(expected)
 }
 
-test "a day-first file that runs newest first is followed from its end" with scenarios {
+test "a day-first file that runs newest first is followed from its end" {
   input = file([
     "!Type:Invst|D20/6' 5|NSell|YBell|Q50",
     "D15/3' 2|NSell|YAcme|Q100",
@@ -1402,9 +1323,7 @@ test "a day-first file that runs newest first is followed from its end" with sce
     Line 2: 2005-06-20, Bell: 50 sold, but the history shows only 30. No purchase was invented for the missing 20.
 
     """
-  with_tool(() => {
-    expect run_command("-", input) == CommandResult { exit_code: 1, stdout: expected }
-  })
+  expect run(input) == flagged_report(expected)
 }
 
 fn in_need_of_options() -> Text {
@@ -1417,7 +1336,7 @@ fn in_need_of_options() -> Text {
   ])
 }
 
-test "a guessed order, a shared symbol and an unclear split are each flagged" with scenarios {
+test "a guessed order, a shared symbol and an unclear split are each flagged" {
   input = in_need_of_options()
   expected = """
     Dates are read as month/day/year, which is a guess.
@@ -1441,12 +1360,10 @@ test "a guessed order, a shared symbol and an unclear split are each flagged" wi
     Line 15: This split was read as 1 for 5, as Quicken writes it. If it was 2 for 1, add --splits plain. If not, add --splits quicken.
 
     """
-  with_tool(() => {
-    expect run_command("-", input) == CommandResult { exit_code: 1, stdout: expected }
-  })
+  expect run(input) == flagged_report(expected)
 }
 
-test "--dates, --splits and --rename together settle all three" with scenarios {
+test "--dates, --splits and --rename together settle all three" {
   input = in_need_of_options()
   expected = """
     Dates are read as day/month/year, as you asked.
@@ -1465,25 +1382,21 @@ test "--dates, --splits and --rename together settle all three" with scenarios {
     Cost paid             1,150.00
 
     """
-  with_tool(() => {
-    expect run_command(`- --dates dmy --splits plain --rename "Old Acme=New Acme"`, input)
-      == CommandResult { stdout: expected }
-  })
+  expect run(input, `--dates dmy --splits plain --rename "Old Acme=New Acme"`)
+    == clean_report(expected)
 }
 
-test "a file with dates in two orders is refused" with scenarios {
+test "a file with dates in two orders is refused" {
   input = file([
     "!Type:Invst|D1/25/96|NBuy|YAcme|Q100|T1000.00",
     "D25/1/97|NSell|YAcme|Q10",
   ])
-  with_tool(() => {
-    expect run_command("-", input) == refusal(
-      "line 2 has the month first (1/25/96), but line 8 has the day first (25/1/97). Correct one, or choose with --dates"
-    )
-  })
+  expect run(input) == refusal(
+    "line 2 has the month first (1/25/96), but line 8 has the day first (25/1/97). Correct one, or choose with --dates"
+  )
 }
 
-test "the account that a transfer reaches has its lots, and sells the oldest" with scenarios {
+test "the account that a transfer reaches has its lots, and sells the oldest" {
   input = file([
     "!Account|NJoint|TInvst",
     "!Type:Invst|D1/25/90|NBuy|YAcme|Q100|T1000.00",
@@ -1511,12 +1424,10 @@ test "the account that a transfer reaches has its lots, and sells the oldest" wi
     The cost paid includes a net 1,360.00 transferred from other accounts.
 
     """
-  with_tool(() => {
-    expect run_command("- --account Trust", input) == CommandResult { stdout: expected }
-  })
+  expect run(input, "--account Trust") == clean_report(expected)
 }
 
-test "a sale waits for the same day's incoming move, and takes its older shares" with scenarios {
+test "a sale waits for the same day's incoming move, and takes its older shares" {
   input = file([
     "!Account|NOld|TInvst",
     "!Type:Invst|D1/25/90|NBuy|YAcme|Q100|T1000.00",
@@ -1541,12 +1452,10 @@ test "a sale waits for the same day's incoming move, and takes its older shares"
     Cost paid             10,000.00
 
     """
-  with_tool(() => {
-    expect run_command("-", input) == CommandResult { stdout: expected }
-  })
+  expect run(input) == clean_report(expected)
 }
 
-test "shares that pass through pair with their only match, even if it has a second" with scenarios {
+test "shares that pass through pair with their only match, even if it has a second" {
   input = file([
     "!Account|NOld|TInvst",
     "!Type:Invst|D1/25/90|NBuy|YAcme|Q100|T1000.00",
@@ -1580,12 +1489,10 @@ test "shares that pass through pair with their only match, even if it has a seco
     Line 27: 2005-06-30, Cord in Old: 100 added with no purchase, so shown with this date and the cost that the record gives. If they came from another name or account, give both records the same date.
 
     """
-  with_tool(() => {
-    expect run_command("-", input) == CommandResult { exit_code: 1, stdout: expected }
-  })
+  expect run(input) == flagged_report(expected)
 }
 
-test "several spin-offs of one company on one day each count" with scenarios {
+test "several spin-offs of one company on one day each count" {
   input = file([
     "!Type:Invst|D1/25/90|NBuy|YAcme|Q100|T1000.00",
     "D3/15/93|NBuy|YAcme|Q100|T3000.00",
@@ -1618,7 +1525,5 @@ test "several spin-offs of one company on one day each count" with scenarios {
     Cost paid             4,000.00
 
     """
-  with_tool(() => {
-    expect run_command("-", input) == CommandResult { stdout: expected }
-  })
+  expect run(input) == clean_report(expected)
 }
