@@ -1,11 +1,11 @@
 // Checks one day's moves against what really happened. The model does each thing in turn and writes
 // it down, so it knows nothing of how records are paired or put in order.
-import ./amounts { Shares, shares_text }
-import ./history { Choices }
-import ./printed
-import ./printout
-import ./replay
-import ./samples { file, money }
+import ../amounts { Shares, shares_text }
+import ../history { Choices }
+import ../printed
+import ../printout
+import ../replay
+import ../samples { file, money }
 
 data Spot { account: Text, fund: Text }
 

@@ -1,9 +1,9 @@
 // Checks which accounts are told of another's split, against a model that only counts shares.
 import time { Date }
-import ./history { Choices }
-import ./printed
-import ./printout
-import ./samples { date_text }
+import ../history { Choices }
+import ../printed
+import ../printout
+import ../samples { date_text }
 
 // These are in the tables' order, which is neither the file's nor that of their bytes.
 table Account | title: Str {

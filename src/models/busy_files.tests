@@ -2,11 +2,11 @@
 // fractions of shares, transfers, mergers, reverse splits, returns of capital, spin-offs, and many
 // records on one day.
 import time { Date }
-import ./dates { Order }
-import ./history { Choices }
-import ./printed
-import ./printout
-import ./samples { date_text, file, money, parts_of }
+import ../dates { Order }
+import ../history { Choices }
+import ../printed
+import ../printout
+import ../samples { date_text, file, money, parts_of }
 
 type Account = ira | joint
 type Fund = a | b | c

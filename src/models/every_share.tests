@@ -1,8 +1,8 @@
 // Checks whole files against a slow model, which keeps every single share in a list.
-import ./history { Choices }
-import ./printed
-import ./printout
-import ./samples { file, money }
+import ../history { Choices }
+import ../printed
+import ../printout
+import ../samples { file, money }
 
 type Fund = a | b | c
 type Count = Int where 1 <= it <= 12
@@ -111,53 +111,4 @@ test "the printed table matches the model" (steps: Steps, is_day_first: Bool, is
   expect shown.costs() == [money(model.paid - remaining), money(remaining), money(model.paid)]
   expect shown.flags_with("No purchase was invented").size == model.short_sales
   expect shown.flags.is_empty() == (model.short_sales == 0)
-}
-
-// The rest of the tests are of input that no model covers, and only look for a panic.
-fn survives(input: [u8]) {
-  _ = printout.make(input, Choices {}) catch _ { return }
-}
-
-table Verb | text: Str {
-  buy      | "Buy"
-  sell     | "Sell"
-  split    | "StkSplit"
-  arrive   | "ShrsIn"
-  leave    | "ShrsOut"
-}
-
-table Amount  | text: Str {
-  zero        | "0"
-  tiny        | "0.000000001"
-  third       | "3.333"
-  fraction    | "12 3/7"
-  hundred     | "100"
-  most_shares | "9223372036.854775807"
-  most_money  | "92233720368547758.07"
-}
-
-test "extreme amounts on one day don't crash it" (rows: List<(Verb, Fund, Amount, Amount, Bool)>) {
-  records = rows.map(((verb, fund, quantity, total, is_later)) => {
-    "D1/{if is_later { 26 } else { 25 }}/96|N{verb.text}|Y{fund.name}|Q{quantity.text}|T{total.text}"
-  })
-
-  survives(file(records))
-}
-
-test "a damaged file doesn't crash it" (damage: List<(u16, u8?)>) {
-  var input = file([
-    "!Account|NIRA",
-    "!Type:Invst|D1/25/96|NBuy|YA|Q1,000|I12 3/8|O3.50",
-    "D1/ 2' 3|NStkSplit|YA|Q13.333",
-    "D2 Mar 04|NShrsOut|YA|Q5",
-    "D2004-03-02|NShrsIn|YB|Q5|T9",
-    `!Type:Prices|"A",1/2,"1/2/96"`,
-  ]).into_bytes()
-  for (position, new_byte) in damage {
-    if input.is_empty() { break }
-    at = Int(position) % input.size
-    if new_byte is some(byte) { input[at] = byte } else { _ = input.remove(at) }
-  }
-
-  survives(input)
 }

@@ -1,10 +1,10 @@
 // Checks a few crowded days against a model that compares every return with every purchase. There
 // are few amounts, so records often have two matches, and shares and costs often have to be
 // rounded.
-import ./history { Choices }
-import ./printed
-import ./printout
-import ./samples { file, money, parts_of }
+import ../history { Choices }
+import ../printed
+import ../printout
+import ../samples { file, money, parts_of }
 
 type Account = ira | joint
 type Fund = a | b | c
