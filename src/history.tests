@@ -71,22 +71,3 @@ test "a file that's cut short outside its investments is flagged" {
   input = file(["D1/25/96|NBuy|YA|Q1|T1"]) + rest
   expect read(input, Choices {}).flags is [Flag { line: some(8), .. }]
 }
-
-test "records that two joined exports both have are flagged" {
-  export: List<Text> = ["!Type:Invst|D1/25/96|NBuy|YA|Q100|T900", "D1/25/97|NStkSplit|YA|Q20"]
-  expect history(export + export).flags.map(flag => flag.line else 0) == [14, 20]
-}
-
-test "a split that's recorded under both of a security's names is flagged" {
-  input = file(["D1/25/97|NStkSplit|YOld|Q20", "D1/25/97|NStkSplit|YNew|Q20"])
-  expect read(input, Choices {}).flags.is_empty()
-  expect read(input, Choices { renames: ["Old=New"] }).flags is [Flag { line: some(6), .. }]
-}
-
-test "like trades are only flagged if they stand apart" {
-  trade = "D1/25/96|{each("NBuy|T9|Q1", "NSell|Q1", "NShrsIn|Q1", "NShrsOut|Q1", "NRtrnCap|T9")}|YA"
-  expect history([trade, "D1/25/96|NSell|YB|Q1", trade]).flags.is_empty()
-  expect history([trade, "!Account|NIRA", "!Type:Invst", trade]).flags.is_empty()
-  expect history([trade, "D1/26/96|NSell|YB|Q1", trade]).flags.size == 1
-  expect history([trade, "!Type:Invst", trade]).flags.size == 1
-}

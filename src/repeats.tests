@@ -1,8 +1,32 @@
-// Checks which splits are flagged as repeats, against a model that compares every two of them.
 import ./history { Choices }
 import ./printed
 import ./printout
 import ./samples { date_text, file }
+
+fn flags_of(records: [Text], renames: [Text] = []) -> List<Flag> {
+  history.read(file(records), Choices { renames }).flags
+}
+
+test "records that two joined exports both have are flagged" {
+  export: List<Text> = ["!Type:Invst|D1/25/96|NBuy|YA|Q100|T900", "D1/25/97|NStkSplit|YA|Q20"]
+  expect flags_of(export + export).map(flag => flag.line else 0) == [14, 20]
+}
+
+test "a split that's recorded under both of a security's names is flagged" {
+  records: List<Text> = ["D1/25/97|NStkSplit|YOld|Q20", "D1/25/97|NStkSplit|YNew|Q20"]
+  expect flags_of(records).is_empty()
+  expect flags_of(records, renames: ["Old=New"]) is [Flag { line: some(6), .. }]
+}
+
+test "like trades are only flagged if they stand apart" {
+  trade = "D1/25/96|{each("NBuy|T9|Q1", "NSell|Q1", "NShrsIn|Q1", "NShrsOut|Q1", "NRtrnCap|T9")}|YA"
+  expect flags_of([trade, "D1/25/96|NSell|YB|Q1", trade]).is_empty()
+  expect flags_of([trade, "!Account|NIRA", "!Type:Invst", trade]).is_empty()
+  expect flags_of([trade, "D1/26/96|NSell|YB|Q1", trade]).size == 1
+  expect flags_of([trade, "!Type:Invst", trade]).size == 1
+}
+
+// The rest checks which splits are flagged, against a model that compares every two of them.
 
 // The first two are one ratio.
 table Factor    | written: Str | after: Int {
