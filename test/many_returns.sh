@@ -2,6 +2,7 @@
 # Runs 20 funds that reinvest 336 times a year for 30 years, and return capital every quarter. At the
 # end, each spins off a trust in two parts on one day, so that the second's lots go between the first's.
 set -eu
+. "$(dirname "$0")/helpers.sh"
 
 awk 'BEGIN {
   print "!Type:Invst"
@@ -36,9 +37,7 @@ awk 'BEGIN {
   }
 }' > crowded.qif
 
-code=0
-timeout 30 "$PROGRAM" crowded.qif > out || code=$?
-test "$code" = 1
+expect_exit 1 timeout 30 "$PROGRAM" crowded.qif
 test "$(grep -c '^Trust [0-9]*  *1996-01-25  *spun off ' out)" = 40000
 grep -q '^FLAGGED: 40,000 things to check$' out
 test "$(grep -c 'this may be a spin-off' out)" = 40000
@@ -73,9 +72,7 @@ awk 'BEGIN {
   }
 }' > each_other.qif
 
-code=0
-timeout 30 "$PROGRAM" each_other.qif > out || code=$?
-test "$code" = 1
+expect_exit 1 timeout 30 "$PROGRAM" each_other.qif
 test "$(grep -c '^Fund [01]  *[0-9-]*  *bought ' out)" = 10082
 test "$(grep -c 'this may be a spin-off' out)" = 10080
 

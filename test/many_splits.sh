@@ -1,6 +1,7 @@
 #!/bin/sh
 # Runs 200,000 records in which 50,000 funds split over 25 years. Joint misses every tenth split.
 set -eu
+. "$(dirname "$0")/helpers.sh"
 
 awk 'BEGIN {
   for (joint = 0; joint <= 1; joint++) {
@@ -14,9 +15,7 @@ awk 'BEGIN {
   }
 }' > splits.qif
 
-code=0
-"$PROGRAM" splits.qif > out || code=$?
-test "$code" = 1
+expect_exit 1 "$PROGRAM" splits.qif
 grep -q '^FLAGGED: 5,000 things to check$' out
 test "$(grep -c '0 in Joint: 10 held, but only another account records this split' out)" = 5000
 
@@ -34,9 +33,7 @@ awk 'BEGIN {
   }
 }' > shared.qif
 
-code=0
-timeout 30 "$PROGRAM" shared.qif > out || code=$?
-test "$code" = 1
+expect_exit 1 timeout 30 "$PROGRAM" shared.qif
 # Each of A's splits repeats an earlier one, apart from each account's first.
 grep -q '^FLAGGED: 199,998 things to check$' out
 test "$(grep -c ', A in Account [01]: this repeats line ' out)" = 199998
