@@ -1,10 +1,11 @@
 // Every holding, with the totals of what was paid and what was sold.
 import unicode
-import ./amounts { Cents, Money, Ratio, Shares, TooLarge, sure_to_fit }
+import ./amounts { Money, Ratio, Shares, TooLarge, sure_to_fit }
 import ./holding {
   Holding, Lot, Returned, are_divided, are_lowered, are_spun_off, are_newest, are_oldest,
   are_scaled, cost_of, shares_in, with_lot,
 }
+import ./totals { Books, Gain, Totals }
 
 // Where shares are held. An account's name is empty if the file doesn't give one.
 pub data Place { account: Text, security: Text, is_in_transit: Bool = false }
@@ -21,30 +22,15 @@ pub fn Place.table_order(self) -> (Text, Text) {
   (unicode.name_key(@account), unicode.name_key(@security))
 }
 
-// The totals of one account, or of all. Shares that change accounts take their cost paid along.
-pub data Totals {
-  paid: Money = 0,
-  transferred: Cents = 0,  // the part of `paid` that transfers brought in, less what they took out
-  sold: Money = 0,
-  returned: Money = 0,
-  has_unknown_cost: Bool = false,  // of any lot that was ever there
-}
-
-pub type Ledger {
-  pub readonly holdings: Map<Place, Holding> = Map(),
-  accounts: Map<Text, Totals> = Map(),
-  pub readonly paid: Money = 0,
-  pub readonly sold: Money = 0,  // the cost of the shares that are gone, not what they fetched
-  pub readonly returned: Money = 0,  // the part of `sold` that returns of capital took off
-  pub readonly has_unknown_cost: Bool = false,  // of any purchase, even one that's been sold
-}
+pub type Ledger { pub readonly holdings: Map<Place, Holding> = Map(), books: Books = Books() }
   // Cost sold plus cost remaining equals cost paid.
-  claim @sold.units + @holdings.values().sum(held => cost_of(held.lots)) == @paid.units
+  claim @books.whole.sold.units + @holdings.values().sum(held => cost_of(held.lots))
+    == @books.whole.paid.units
 
   // And so it does in each account.
   claim every account: Text {
-    totals = @accounts.get(account) else Totals {}
-    totals.sold.units + cost_in(@holdings, account) == totals.paid.units
+    own = @books.of(account)
+    own.sold.units + cost_in(@holdings, account) == own.paid.units
   }
 
 spec fn cost_in(holdings: Map<Place, Holding>, account: Text) -> Int {
@@ -65,42 +51,13 @@ pub spec fn Ledger.lots_at(self, place: Place) -> [Lot] {
 
 // Adds up the lots themselves, so that the report's totals are a real check.
 pub fn Ledger.remaining(self) -> Money {
-  claim @sold + result == @paid
+  claim @books.whole.sold + result == @books.whole.paid
 
   @holdings.values().sum(held => held.cost())
 }
 
-pub fn Ledger.totals(self) -> Totals {
-  Totals { paid: @paid, sold: @sold, returned: @returned, has_unknown_cost: @has_unknown_cost }
-}
-
-pub fn Ledger.totals_in(self, account: Text) -> Totals { @accounts.get(account) else Totals {} }
-
-// What an account's totals have gained since `before`, in cents.
-spec data Gain { paid: Int = 0, transferred: Int = 0, sold: Int = 0, returned: Int = 0 }
-
-spec fn Ledger.gain(self, before: Ledger, account: Text) -> Gain {
-  now = @totals_in(account)
-  was = before.totals_in(account)
-  Gain {
-    paid: now.paid.units - was.paid.units,
-    transferred: now.transferred.units - was.transferred.units,
-    sold: now.sold.units - was.sold.units,
-    returned: now.returned.units - was.returned.units,
-  }
-}
-
-// True if the account has gained just what the whole ledger has, and no other account has changed.
-spec fn Ledger.counts_in(self, before: Ledger, account: Text) -> Bool {
-  @gain(before, account) == Gain {
-    paid: @paid.units - before.paid.units,
-    sold: @sold.units - before.sold.units,
-    returned: @returned.units - before.returned.units,
-  }
-    and every other: Text {
-      other == account or @totals_in(other) == before.totals_in(other)
-    }
-}
+pub fn Ledger.totals(self) -> Totals { @books.whole }
+pub fn Ledger.totals_in(self, account: Text) -> Totals { @books.of(account) }
 
 pub fn Ledger.remaining_in(self, account: Text) -> Money {
   claim result.units == cost_in(@holdings, account)
@@ -116,10 +73,14 @@ pub fn Ledger.remaining_in(self, account: Text) -> Money {
 
 pub fn Ledger.buy(edit self, place: Place, lot: Lot) {
   claim fails
-    == (old @paid.units + lot.cost.units > Int.max_value()
+    == (old @books.whole.paid.units + lot.cost.units > Int.max_value()
       or (old self).shares_at(place).units + lot.shares.units > Int.max_value())
-  claim if succeeds { @paid == old @paid + lot.cost and @sold == old @sold }
-  claim @counts_in(old self, place.account)
+  claim if succeeds {
+    @books.whole.paid == old @books.whole.paid + lot.cost
+      and @books.whole.sold == old @books.whole.sold
+  }
+
+  claim @books.counts_in(old @books, place.account)
   claim if succeeds {
     @shares_at(place) == (old self).shares_at(place) + lot.shares
   }
@@ -132,29 +93,27 @@ pub fn Ledger.buy(edit self, place: Place, lot: Lot) {
     other == place or @holdings.get(other) == (old @holdings).get(other)
   }
 
-  paid = @paid.checked_add(lot.cost) else fail TooLarge {}
+  if @books.whole.paid.checked_add(lot.cost) is none { fail TooLarge {} }
   @holdings.get_or_insert(place, Holding()).add(lot)
-  @paid = paid
-  edit totals = @accounts.get_or_insert(place.account, Totals {})
-  totals.paid += lot.cost
-  if not lot.purchase.is_cost_known {
-    @has_unknown_cost = true
-    totals.has_unknown_cost = true
-  }
+  @books.add(place.account, Totals {
+    paid: lot.cost,
+    has_unknown_cost: not lot.purchase.is_cost_known,
+  })
 }
 
 // Sells the oldest shares, and returns how many of those wanted weren't there.
 pub fn Ledger.sell(edit self, place: Place, wanted: Shares) -> Shares {
   claim result == max(wanted - (old self).shares_at(place), 0)
   claim @shares_at(place) == max((old self).shares_at(place) - wanted, 0)
-  claim @paid == old @paid and @sold >= old @sold
-  claim @counts_in(old self, place.account)
+  claim @books.whole.paid == old @books.whole.paid and @books.whole.sold >= old @books.whole.sold
+  claim @books.counts_in(old @books, place.account)
 
   // What stays is the newest purchases. The oldest of them may be a part, with its part of the
   // cost.
   spec had = (old self).lots_at(place)
   claim are_newest(@lots_at(place), had)
-  claim @sold.units == old @sold.units + cost_of(had) - cost_of(@lots_at(place))
+  claim @books.whole.sold.units
+    == old @books.whole.sold.units + cost_of(had) - cost_of(@lots_at(place))
 
   claim every other: Place {
     other == place or @holdings.get(other) == (old @holdings).get(other)
@@ -162,9 +121,7 @@ pub fn Ledger.sell(edit self, place: Place, wanted: Shares) -> Shares {
 
   edit held = @holdings.get(place) else return wanted
   taken = held.take_oldest(wanted)
-  cost = taken.cost()
-  @sold += cost
-  @accounts.get_or_insert(place.account, Totals {}).sold += cost
+  @books.add(place.account, Totals { sold: taken.cost() })
   wanted - taken.shares
 }
 
@@ -190,7 +147,7 @@ pub fn Ledger.split(edit self, place: Place, ratio: Ratio) {
     (old self).shares_at(place).units * ratio.after > sure_to_fit * ratio.before
   }
 
-  claim @paid == old @paid and @sold == old @sold and identical(@accounts, old @accounts)
+  claim identical(@books, old @books)
   claim every other: Place {
     other == place or @holdings.get(other) == (old @holdings).get(other)
   }
@@ -205,20 +162,17 @@ pub fn Ledger.return_capital(edit self, place: Place, amount: Money) -> Returned
   claim are_lowered(@lots_at(place), had, amount)
   claim result.lowered.units == cost_of(had) - cost_of(@lots_at(place))
   claim result.over.units == holding.cents_over(amount, had)
-  claim @paid == old @paid
-  claim @sold == old @sold + result.lowered and @returned == old @returned + result.lowered
-  claim @counts_in(old self, place.account)
+  claim @books.whole.paid == old @books.whole.paid
+  claim @books.whole.sold == old @books.whole.sold + result.lowered
+    and @books.whole.returned == old @books.whole.returned + result.lowered
+  claim @books.counts_in(old @books, place.account)
   claim every other: Place {
     other == place or @holdings.get(other) == (old @holdings).get(other)
   }
 
   edit held = @holdings.get(place) else return Returned { lowered: 0, over: amount }
   returned = held.return_capital(amount)
-  @sold += returned.lowered
-  @returned += returned.lowered
-  edit totals = @accounts.get_or_insert(place.account, Totals {})
-  totals.sold += returned.lowered
-  totals.returned += returned.lowered
+  @books.add(place.account, Totals { sold: returned.lowered, returned: returned.lowered })
   returned
 }
 
@@ -249,8 +203,7 @@ pub fn Ledger.can_spin_off(self, spin_off: SpinOff) -> Bool {
 pub fn Ledger.spin_off(edit self, spin_off: SpinOff) {
   proved require @can_spin_off(spin_off)
   claim if succeeds { spin_off.is_made(old self, self) }
-  claim @paid == old @paid and @sold == old @sold and @returned == old @returned
-  claim identical(@accounts, old @accounts)
+  claim identical(@books, old @books)
 
   // It's only refused if more than nine billion shares would be in one place.
   claim if fails {
@@ -315,27 +268,7 @@ pub spec fn Move.is_made(self, before: Ledger, after: Ledger, cost: Money) -> Bo
 
 // The cents that a move of shares with this cost brings to an account, less what it takes away.
 spec fn Move.brings(self, account: Text, cost: Money) -> Int {
-  (if account == @to.account { cost.units } else { 0 })
-    - (if account == @from.account { cost.units } else { 0 })
-}
-
-fn transfer(edit accounts: Map<Text, Totals>, move: Move, cost: Money, is_cost_known: Bool) {
-  claim every account: Text {
-    now = accounts.get(account) else Totals {}
-    was = (old accounts).get(account) else Totals {}
-    now.paid.units == was.paid.units + move.brings(account, cost)
-      and now.transferred.units == was.transferred.units + move.brings(account, cost)
-      and now.sold == was.sold
-      and now.returned == was.returned
-  }
-
-  edit from = accounts.get_or_insert(move.from.account, Totals {})
-  from.paid -= cost
-  from.transferred -= cost
-  edit to = accounts.get_or_insert(move.to.account, Totals {})
-  to.paid += cost
-  to.transferred += cost
-  if not is_cost_known { to.has_unknown_cost = true }
+  totals.brought(account, @from.account, @to.account, cost)
 }
 
 // Puts the oldest shares in transit, or all that there are if that's fewer.
@@ -355,7 +288,7 @@ pub fn Ledger.send(edit self, place: Place, wanted: Shares) {
     any earlier in waiting + had { earlier.purchase == lot.purchase }
   }
 
-  claim @paid == old @paid and @sold == old @sold and identical(@accounts, old @accounts)
+  claim identical(@books, old @books)
   claim every other: Place {
     other == place
       or other == place.in_transit()
@@ -373,7 +306,7 @@ pub fn Ledger.move(edit self, move: Move) -> Moved {
     result.missing == max(move.sent - (old self).shares_at(move.from), 0)
   }
 
-  claim @paid == old @paid and @sold == old @sold
+  claim @books.whole == old @books.whole
 
   claim if succeeds { move.is_made(old self, self, result.cost) }
 
@@ -381,7 +314,7 @@ pub fn Ledger.move(edit self, move: Move) -> Moved {
   claim if succeeds {
     every account: Text {
       brought = move.brings(account, result.cost)
-      @gain(old self, account) == Gain { paid: brought, transferred: brought }
+      @books.gain(old @books, account) == Gain { paid: brought, transferred: brought }
     }
   }
 
@@ -435,7 +368,7 @@ pub fn Ledger.move(edit self, move: Move) -> Moved {
     cost_in(@holdings, account) == cost_in(old @holdings, account) + move.brings(account, cost)
   }
 
-  transfer(edit @accounts, move, cost, is_cost_known)
+  @books.transfer(move.from.account, move.to.account, cost, is_cost_known)
   prove lots.leads(move, old self, self)
   Moved { missing, cost, is_cost_known }
 }

@@ -21,7 +21,7 @@ test "a sale after a split takes its part of the cost" {
   var ledger = with_two_purchases()
   ledger.split(place("A"), Ratio { after: 2, before: 1 })
   expect ledger.sell(place("A"), 210) == 0
-  expect (ledger.paid, ledger.sold, ledger.remaining()) == (1900, 1090, 810)
+  expect ledger.totals() == Totals { paid: 1900, sold: 1090 } and ledger.remaining() == 810
 }
 
 test "a sale of too many reports the rest, and owes nothing to a later purchase" {
@@ -77,7 +77,8 @@ test "what a return of capital takes off counts as sold" {
   expect ledger.return_capital(place("A"), 1800) == Returned { lowered: 1600, over: 200 }
   expect ledger.return_capital(place("B"), 45) == Returned { lowered: 0, over: 45 }
   expect ledger.sell(place("A"), 125) == 0
-  expect (ledger.paid, ledger.sold, ledger.returned, ledger.remaining()) == (1900, 1750, 1600, 150)
+  expect ledger.totals() == Totals { paid: 1900, sold: 1750, returned: 1600 }
+  expect ledger.remaining() == 150
 }
 
 test "spun-off lots take their places by date, and change no total" {
@@ -88,7 +89,7 @@ test "spun-off lots take their places by date, and change no total" {
   expect ledger.holdings[place("A")].lots == [lot(1995, 100, 900), lot(1999, 50, 810)]
   expect ledger.holdings[place("B")].lots
     == [lot(1995, 1, 30), spun_off_lot(1995, 10, 100), spun_off_lot(1999, 5, 90), lot(2001, 1, 70)]
-  expect (ledger.paid, ledger.sold, ledger.returned, ledger.remaining()) == (2000, 0, 0, 2000)
+  expect ledger.totals() == Totals { paid: 2000 } and ledger.remaining() == 2000
 }
 
 fn in_ira(security: Str) -> Place { Place { account: "IRA", security } }

@@ -55,10 +55,10 @@ pub data Listing { line: Int, name: Text, symbol: Text }
 
 // Two names with one ticker symbol may be one security, but symbols are also reused, so this only
 // asks. It matters if shares are left under a name that the records have stopped using.
-pub fn suggest(listings: [Listing], all: [Entry], books: Ledger) -> List<Flag> {
+pub fn suggest(listings: [Listing], all: [Entry], ledger: Ledger) -> List<Flag> {
   var last_use = Map<Text, Int>(), held = Set<Text>(), found = List<Flag>()
   for index, entry in all { last_use[entry.place.security] = index }
-  for place, holding in books.holdings {
+  for place, holding in ledger.holdings {
     if holding.shares > 0 { _ = held.add(place.security) }
   }
 

@@ -5,8 +5,9 @@ import ./amounts { Money, Shares, money_text, shares_text }
 import ./dates { Settled }
 import ./flags { Flag }
 import ./holding { Holding }
-import ./ledger { Ledger, Place, Totals }
+import ./ledger { Ledger, Place }
 import ./replay { Outcome }
+import ./totals { Totals }
 
 fn dates_line(settled: Settled) -> Text {
   reading = "Dates are read as {settled.order.label}"

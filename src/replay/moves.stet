@@ -36,7 +36,8 @@ fn Outcome.follow_as_singles(edit self, pair: Pair) {
 
 // Carries a pair's shares over, with their dates and costs.
 fn Outcome.make_move(edit self, pair: Pair) {
-  claim @ledger.paid == old @ledger.paid and @ledger.sold == old @ledger.sold
+  claim @ledger.totals().paid == (old @ledger).totals().paid
+    and @ledger.totals().sold == (old @ledger).totals().sold
 
   // It's made, and it's flagged exactly when it's of too many shares, the file disputes its cost,
   // or it's a guess.

@@ -45,7 +45,7 @@ spec fn cost_arrived(all: [Entry]) -> Int {
 // True if no purchase is invented, and the cost paid is what the purchases cost. Only shares that
 // arrive from nowhere can add to it, and they're flagged.
 spec fn Outcome.rests_on(self, all: [Entry]) -> Bool {
-  added = @ledger.paid.units - cost_bought(all)
+  added = @ledger.totals().paid.units - cost_bought(all)
   has_only_purchases_of(@ledger, all)
     and 0 <= added <= cost_arrived(all)
     and (added == 0 or @flags.size > 0)

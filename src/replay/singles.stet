@@ -13,7 +13,7 @@ fn Outcome.dispose(edit self, entry: Entry, wanted: Shares, verb: Str) {
   // A sale is flagged exactly when it's of more shares than the history shows.
   claim @flags.size
     == old @flags.size + if wanted > (old @ledger).shares_at(entry.place) { 1 } else { 0 }
-  claim @ledger.paid == old @ledger.paid
+  claim @ledger.totals().paid == (old @ledger).totals().paid
 
   missing = @ledger.sell(entry.place, wanted)
   if missing > 0 { @flag(entry, shortage(verb, wanted, missing)) }
