@@ -49,6 +49,13 @@ pub spec fn Ledger.lots_at(self, place: Place) -> [Lot] {
   if @holdings.get(place) is some(held) { held.lots } else { [] }
 }
 
+// True if every holding but these is as it was.
+pub spec fn Ledger.changes_only(self, places: [Place], before: Ledger) -> Bool {
+  every other: Place {
+    places.has(other) or @holdings.get(other) == before.holdings.get(other)
+  }
+}
+
 // Adds up the lots themselves, so that the report's totals are a real check.
 pub fn Ledger.remaining(self) -> Money {
   claim @books.whole.sold + result == @books.whole.paid
@@ -89,9 +96,7 @@ pub fn Ledger.buy(edit self, place: Place, lot: Lot) {
   claim @lots_at(place)
     == if succeeds { with_lot((old self).lots_at(place), lot) } else { (old self).lots_at(place) }
 
-  claim every other: Place {
-    other == place or @holdings.get(other) == (old @holdings).get(other)
-  }
+  claim @changes_only([place], old self)
 
   if @books.whole.paid.checked_add(lot.cost) is none { fail TooLarge {} }
   @holdings.get_or_insert(place, Holding()).add(lot)
@@ -115,9 +120,7 @@ pub fn Ledger.sell(edit self, place: Place, wanted: Shares) -> Shares {
   claim @books.whole.sold.units
     == old @books.whole.sold.units + cost_of(had) - cost_of(@lots_at(place))
 
-  claim every other: Place {
-    other == place or @holdings.get(other) == (old @holdings).get(other)
-  }
+  claim @changes_only([place], old self)
 
   edit held = @holdings.get(place) else return wanted
   taken = held.take_oldest(wanted)
@@ -148,9 +151,7 @@ pub fn Ledger.split(edit self, place: Place, ratio: Ratio) {
   }
 
   claim identical(@books, old @books)
-  claim every other: Place {
-    other == place or @holdings.get(other) == (old @holdings).get(other)
-  }
+  claim @changes_only([place], old self)
 
   edit held = @holdings.get(place) else return
   held.split(ratio, held.step())
@@ -166,9 +167,7 @@ pub fn Ledger.return_capital(edit self, place: Place, amount: Money) -> Returned
   claim @books.whole.sold == old @books.whole.sold + result.lowered
     and @books.whole.returned == old @books.whole.returned + result.lowered
   claim @books.counts_in(old @books, place.account)
-  claim every other: Place {
-    other == place or @holdings.get(other) == (old @holdings).get(other)
-  }
+  claim @changes_only([place], old self)
 
   edit held = @holdings.get(place) else return Returned { lowered: 0, over: amount }
   returned = held.return_capital(amount)
@@ -210,11 +209,7 @@ pub fn Ledger.spin_off(edit self, spin_off: SpinOff) {
     (old self).shares_at(spin_off.child).units + spin_off.shares.units > sure_to_fit
   }
 
-  claim every other: Place {
-    other == spin_off.parent
-      or other == spin_off.child
-      or @holdings.get(other) == (old @holdings).get(other)
-  }
+  claim @changes_only([spin_off.parent, spin_off.child], old self)
 
   // This works on copies, so that a failure loses nothing.
   var parent = copy @holdings[spin_off.parent]
@@ -289,11 +284,7 @@ pub fn Ledger.send(edit self, place: Place, wanted: Shares) {
   }
 
   claim identical(@books, old @books)
-  claim every other: Place {
-    other == place
-      or other == place.in_transit()
-      or @holdings.get(other) == (old @holdings).get(other)
-  }
+  claim @changes_only([place, place.in_transit()], old self)
 
   edit held = @holdings.get(place) else return
   taken = held.take_oldest(wanted)
@@ -331,9 +322,7 @@ pub fn Ledger.move(edit self, move: Move) -> Moved {
   }
 
   claim if fails { identical(self, old self) }
-  claim every other: Place {
-    other == move.from or other == move.to or @holdings.get(other) == (old @holdings).get(other)
-  }
+  claim @changes_only([move.from, move.to], old self)
 
   // This works on copies, so that a failure loses nothing.
   var source = copy @holdings.get(move.from) else {

@@ -106,9 +106,7 @@ fn Outcome.follow_single(edit self, entry: Entry) {
     is_done(entry.action, (old @ledger).lots_at(entry.place), @ledger.lots_at(entry.place))
   }
 
-  claim every other: Place {
-    other == entry.place or @ledger.holdings.get(other) == (old @ledger).holdings.get(other)
-  }
+  claim @ledger.changes_only([entry.place], old @ledger)
 
   spec is_doubtful = needs_flag(entry.action, (old @ledger).lots_at(entry.place))
   claim if succeeds {
