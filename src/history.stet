@@ -1,7 +1,8 @@
 // Turns a whole file into one list of entries, oldest first.
 import unicode
-import ./dates { Settled, Written }
+import ./dates { Settled }
 import ./entries { Dialect, Entry }
+import ./evidence
 import ./flags { Flag }
 import ./ledger { Place }
 import ./numbers { SplitStyle }
@@ -38,36 +39,6 @@ pub fn History.account_named(self, name: Str) -> Text {
   accounts = Set.of(@entries.map(entry => entry.place.account)).keys()
   accounts.first_where(account => unicode.name_key(account) == unicode.name_key(name))
     else fail NoSuchAccount { name }
-}
-
-fn dates_of(section: Section) -> List<Written> {
-  section.records.filter_map(record => {
-    field = try record.field('D')
-    Written { line: field.line, text: field.value }
-  })
-}
-
-// A price is one line, such as "IBM",12 3/8," 1/ 2/96".
-fn price_date(field: qif.Field) -> Written? {
-  (_, last) = field.value.cut_last(',')
-  Written { line: field.line, text: (try last).replace("\"", "").trim() }
-}
-
-// Every date in the file is evidence of the order, even in a bank account or a list of prices.
-fn date_runs(sections: [Section]) -> List<List<Written>> {
-  var runs = List<List<Written>>()
-  for section in sections {
-    match section.kind {
-      :investments | :banking => runs.push(dates_of(section))
-      :prices => for record in section.records {
-        // Prices come in no set sequence, so each is a run of its own.
-        for date in record.fields.filter_map(price_date) { runs.push([date]) }
-      }
-      :accounts | :securities | :other => {}
-    }
-  }
-
-  runs
 }
 
 // Names that differ only in case are one name, which is spelled as it was first.
@@ -141,7 +112,7 @@ fn entries_of(section: Section, dialect: Dialect, edit flags: List<Flag>) -> Lis
   }
 
   // This puts the records of one day in the order that they happened.
-  if dates.is_newest_first(dates_of(section), dialect.order) { found.reverse() }
+  if dates.is_newest_first(evidence.dates_of(section), dialect.order) { found.reverse() }
   found
 }
 
@@ -184,7 +155,7 @@ pub fn read(input: [u8], choices: Choices) -> History {
     if choices.order is some(order) {
       result.dates.order == order
     } else {
-      result.dates == dates.settle(date_runs(qif.read(input)))
+      result.dates == dates.settle(evidence.date_runs(qif.read(input)))
     }
   }
 
@@ -199,22 +170,12 @@ pub fn read(input: [u8], choices: Choices) -> History {
 
   sections = qif.read(input)
   if not sections.any(has_investments) { fail NoInvestments {} }
-  settled = if choices.order is some(order) {
-    Settled { order, reason: :chosen }
-  } else {
-    dates.settle(date_runs(sections))
-  }
-
   var flags = List<Flag>(), all = List<Entry>()
-  if settled.reason is :guess {
-    message = "The file doesn't settle the order of its dates. If they aren't {settled.order.label}, say so with --dates."
-    flags.push(Flag { line: none, message })
-  }
-
+  settled = evidence.settle_order(sections, choices.order, edit flags)
   dialect = Dialect { order: settled.order, splits: choices.splits }
   for at, section in sections {
     invariant is_reading_of(sections[..at], settled.order, all, flags)
-    invariant if settled.reason is :guess { flags.size > 0 and flags[0].line is none }
+    invariant if settled.reason is :guess { flags.any(flag => flag.line is none) }
 
     all.append(entries_of(section, dialect, edit flags))
   }
