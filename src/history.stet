@@ -4,10 +4,10 @@ import ./dates { Settled }
 import ./entries { Dialect, Entry }
 import ./evidence
 import ./flags { Flag }
-import ./ledger { Place }
+import ./names { Names }
 import ./numbers { SplitStyle }
 import ./qif { Record, Section }
-import ./renames { Listing, Renames }
+import ./renames { Listing }
 import ./repeats
 import ./signs
 
@@ -39,13 +39,6 @@ pub fn History.account_named(self, name: Str) -> Text {
   accounts = Set.of(@entries.map(entry => entry.place.account)).keys()
   accounts.first_where(account => unicode.name_key(account) == unicode.name_key(name))
     else fail NoSuchAccount { name }
-}
-
-// Names that differ only in case are one name, which is spelled as it was first.
-type Spellings { by_key: Map<Text, Text> = Map() }
-
-fn Spellings.of(edit self, name: Str) -> Text {
-  @by_key.get_or_insert(unicode.name_key(name), name)
 }
 
 fn left_out(record: Record, why: Str) -> Flag {
@@ -116,10 +109,6 @@ fn entries_of(section: Section, dialect: Dialect, edit flags: List<Flag>) -> Lis
   found
 }
 
-fn listing_of(record: Record) -> Listing? {
-  Listing { line: record.line, name: try record.get('N'), symbol: try record.get('S') }
-}
-
 fn has_investments(section: Section) -> Bool {
   section.records.any(record => {
     looks_like_trade(record)
@@ -180,27 +169,16 @@ pub fn read(input: [u8], choices: Choices) -> History {
     all.append(entries_of(section, dialect, edit flags))
   }
 
-  renamed = Renames.read(choices.renames, all.map(entry => entry.place.security))
-  var accounts = Spellings {}, securities = Spellings {}
+  var names = Names(choices.renames, all.map(entry => entry.place.security))
   spec as_read = all
-  for edit entry in all {
-    entry.place = Place {
-      account: accounts.of(entry.place.account),
-      security: securities.of(renamed.apply(entry.place.security)),
-    }
-  }
-
+  names.unify(edit all)
   section_lines = sections.map(section => section.records[0].line)
   flags.append(repeats.find(all, section_lines) + signs.find(all, section_lines))
   prove all.size == as_read.size
     and every i, entry in all { entry == Entry { ..as_read[i], place: entry.place } }
   prove is_reading_of(sections, settled.order, all, flags)
 
-  var listings = sections
-    .filter(section => section.kind is :securities)
-    .flat_map(section => section.records.filter_map(listing_of))
-  for edit listing in listings { listing.name = securities.of(renamed.apply(listing.name)) }
-
+  listings = names.listings_in(sections)
   all.sort_by_int(entry => entry.date.day_number())
   History { entries: all, dates: settled, listings, flags }
 }

@@ -1,0 +1,51 @@
+// Gives each account and each security one name, however its records write it.
+import unicode
+import ./entries { Entry }
+import ./ledger { Place }
+import ./qif { Section }
+import ./renames { Listing, Renames }
+
+// Names that differ only in case are one name, which is spelled as it was first.
+type Spellings { by_key: Map<Text, Text> = Map() }
+
+fn Spellings.of(edit self, name: Str) -> Text {
+  @by_key.get_or_insert(unicode.name_key(name), name)
+}
+
+pub type Names { renames: Renames, accounts: Spellings, securities: Spellings }
+
+// Takes the user's OLD=NEW options, and the file's securities to check them against.
+pub fn Names.new(options: [Text], known: [Text]) -> Names {
+  Names { renames: Renames.read(options, known), accounts: Spellings {}, securities: Spellings {} }
+}
+
+fn Names.security(edit self, written: Str) -> Text { @securities.of(@renames.apply(written)) }
+
+pub fn Names.unify(edit self, edit entries: List<Entry>) {
+  // Only their places change.
+  claim entries.size == old entries.size
+    and every i, entry in entries { entry == Entry { ..(old entries)[i], place: entry.place } }
+
+  for edit entry in entries {
+    entry.place = Place {
+      account: @accounts.of(entry.place.account),
+      security: @security(entry.place.security),
+    }
+  }
+}
+
+// The securities that the file lists with a symbol. Call it after `unify`, since the spelling of
+// the entries comes first.
+pub fn Names.listings_in(edit self, sections: [Section]) -> List<Listing> {
+  var listings = List<Listing>()
+  for section in sections {
+    if section.kind is not :securities { continue }
+    for record in section.records {
+      if record.get('N') is some(name) and record.get('S') is some(symbol) {
+        listings.push(Listing { line: record.line, name: @security(name), symbol })
+      }
+    }
+  }
+
+  listings
+}
