@@ -26,6 +26,8 @@ pub data Entry {
 
 pub fn Entry.flag(self, message: Str) -> Flag { Flag.about(@line, @date, @place, message) }
 
+pub spec fn joined(lists: [List<Entry>]) -> [Entry] { lists.flat_map(list => list) }
+
 // How this file writes what QIF leaves open. `splits` is none unless the user has said.
 pub data Dialect { order: dates.Order, splits: SplitStyle? }
 

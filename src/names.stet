@@ -1,6 +1,6 @@
 // Gives each account and each security one name, however its records write it.
 import unicode
-import ./entries { Entry }
+import ./entries { Entry, joined }
 import ./ledger { Place }
 import ./qif { Section }
 import ./renames { Listing, Renames }
@@ -14,17 +14,31 @@ fn Spellings.of(edit self, name: Str) -> Text {
 
 pub type Names { renames: Renames, accounts: Spellings, securities: Spellings }
 
-// Takes the user's OLD=NEW options, and the file's securities to check them against.
-pub fn Names.new(options: [Text], known: [Text]) -> Names {
+// Takes the user's OLD=NEW options, and each section's entries to check them against.
+pub fn Names.new(options: [Text], sections: [List<Entry>]) -> Names {
+  known = sections.flat_map(entries => entries.map(entry => entry.place.security))
   Names { renames: Renames.read(options, known), accounts: Spellings {}, securities: Spellings {} }
 }
 
 fn Names.security(edit self, written: Str) -> Text { @securities.of(@renames.apply(written)) }
 
-pub fn Names.unify(edit self, edit entries: List<Entry>) {
-  // Only their places change.
-  claim entries.size == old entries.size
-    and every i, entry in entries { entry == Entry { ..(old entries)[i], place: entry.place } }
+spec fn differ_only_in_places(now: [Entry], was: [Entry]) -> Bool {
+  now.size == was.size and every i, entry in now { entry == Entry { ..was[i], place: entry.place } }
+}
+
+pub fn Names.unify(edit self, edit sections: List<List<Entry>>) {
+  claim differ_only_in_places(joined(sections), joined(old sections))
+
+  for at in 0..sections.size {
+    invariant sections.size == old sections.size and sections[at..] == (old sections)[at..]
+    invariant differ_only_in_places(joined(sections[..at]), joined((old sections)[..at]))
+
+    @unify_section(edit sections[at])
+  }
+}
+
+fn Names.unify_section(edit self, edit entries: List<Entry>) {
+  claim differ_only_in_places(entries, old entries)
 
   for edit entry in entries {
     entry.place = Place {

@@ -34,12 +34,9 @@ data Sighting { batch: Int, line: Int }
 
 // A batch is the entries of one day that stand together in one section. Like trades in one batch
 // are common, as when an order is filled in parts.
-fn repeated_trades(all: [Entry], section_lines: [Int]) -> List<Flag> {
+fn repeated_trades(sections: [List<Entry>]) -> List<Flag> {
   var seen = Map<Trade, Sighting>(), found = List<Flag>()
-  batches = all.chunks_by(entry => {
-    (entry.date, section_lines.partition_point(line => line <= entry.line))
-  })
-
+  batches = sections.flat_map(section => section.chunks_by(entry => entry.date))
   for batch, members in batches {
     for entry in members {
       if entry.action is :split(_) { continue }
@@ -52,8 +49,9 @@ fn repeated_trades(all: [Entry], section_lines: [Int]) -> List<Flag> {
 }
 
 // A holding doesn't split twice in one way within a month, wherever the records stand.
-fn repeated_splits(all: [Entry]) -> List<Flag> {
-  in_order = all.filter(entry => entry.action is :split(_)).sorted_by(split => split.date)
+fn repeated_splits(sections: [List<Entry>]) -> List<Flag> {
+  recorded = sections.flat_map(section => section.filter(entry => entry.action is :split(_)))
+  in_order = recorded.sorted_by(split => split.date)
   var found = List<Flag>()
   for _, alike in in_order.group_by(split => (split.place, split.action)) {
     for at, split in alike {
@@ -66,7 +64,7 @@ fn repeated_splits(all: [Entry]) -> List<Flag> {
   found
 }
 
-// `all` is in the order of the sections, and `section_lines` has the line where each begins.
-pub fn find(all: [Entry], section_lines: [Int]) -> List<Flag> {
-  repeated_trades(all, section_lines) + repeated_splits(all)
+// Takes each section's entries.
+pub fn find(sections: [List<Entry>]) -> List<Flag> {
+  repeated_trades(sections) + repeated_splits(sections)
 }

@@ -29,8 +29,7 @@ fn in_section(section: [Entry]) -> List<Flag> {
   })
 }
 
-// `all` is in the order of the sections, and `section_lines` has the line where each begins.
-pub fn find(all: [Entry], section_lines: [Int]) -> List<Flag> {
-  sections = all.chunks_by(entry => section_lines.partition_point(line => line <= entry.line))
+// Takes each section's entries.
+pub fn find(sections: [List<Entry>]) -> List<Flag> {
   sections.flat_map(section => in_section(section))
 }
