@@ -6,6 +6,8 @@ import ./flags { Flag }
 import ./ledger { Ledger, Place }
 
 // Two records may give one split different dates, such as its record date and the day it was paid.
+// repeats.stet depends on this too: two like splits of one holding this near are flagged as a
+// repeat.
 pub const most_days_apart = 31
 
 // A history's splits, and each security's places in the tables' order of accounts.
