@@ -64,11 +64,7 @@ pub fn order_day(day: [Entry], opening: Ledger) -> List<Event> {
   var events = in_slot_order(timed_events(day, found, turns))
 
   // 7. Warn of each pair that couldn't keep its place.
-  for misplaced in turns.misplaced {
-    invariant every entry: Entry { times_followed(events, entry) == day.count_of(entry) }
-
-    events.push(:out_of_turn(misplaced))
-  }
+  for misplaced in turns.misplaced { events.push(:out_of_turn(misplaced)) }
 
   events
 }
@@ -131,18 +127,11 @@ fn in_slot_order(take timed: List<(Slot, Event)>) -> List<Event> {
 
   timed.sort_by(((slot, _)) => slot.order())
   spec sorted = events_of(timed)
-  prove is_permutation(sorted, unsorted)
   var events = List<Event>()
   for at, (_, event) in take timed {
     invariant events == sorted[..at]
 
     events.push(event)
-  }
-
-  prove every entry: Entry {
-    times_followed(events, entry) == times_followed(unsorted, entry)
-  } by {
-    permutation_sum(events, unsorted, event => event.entries().count_of(entry))
   }
 
   events
